@@ -1,0 +1,57 @@
+// The spec, worked out slowly from the maps. It calls nothing of the program's.
+import random
+
+pub data Site {
+  width: Size,
+  height: Size,
+  threshold: u16,
+  crowd: List<u16>,
+  signals: List<List<u16>>,
+}
+
+// Returns the strongest working mast above the threshold. A tie goes to the lower number.
+pub fn Site.server(self, patch: Int, failed: [Int]) -> Int? {
+  var best: Int? = none, best_level = @threshold
+  for mast in 1..=@signals.size {
+    level = @signals[mast - 1][patch]
+    if level > best_level and not failed.has(mast) { (best, best_level) = (mast, level) }
+  }
+
+  best
+}
+
+// Returns the masts that would serve a patch, if each failed in turn.
+pub fn Site.ranking(self, patch: Int) -> List<Int> {
+  var ranking = List<Int>()
+  while @server(patch, ranking) is some(mast) { ranking.push(mast) }
+  ranking
+}
+
+// Makes up a site. It has few different levels, so that ties and signals right at the threshold are
+// common, and its signals stay level for a while, so that neighbors often share a ranking.
+pub fn random_site(seed: u64) -> Site {
+  var rng = random.new(seed)
+  (width, height, mast_count) = (1 + rng.below(40), 1 + rng.below(5), 1 + rng.below(9))
+  levels: List<u16> = if rng.below(2) == 0 {
+    [0, 1, 2, 3, 255]
+  } else {
+    [0, 1, 256, 32_768, 65_535]
+  }
+
+  crowds: List<u16> = [0, 1, 7, 65_535]
+  steadiness = 1 + rng.below(60)
+
+  var signals = List<List<u16>>()
+  for _ in 0..mast_count {
+    var signal = List<u16>(), level = levels[rng.below(levels.size)]
+    for _ in 0..width * height {
+      if rng.below(steadiness) == 0 { level = levels[rng.below(levels.size)] }
+      signal.push(level)
+    }
+
+    signals.push(signal)
+  }
+
+  crowd = List.filled_by(width * height, _ => crowds[rng.below(crowds.size)])
+  Site { width, height, threshold: levels[rng.below(3)], crowd, signals }
+}
