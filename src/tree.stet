@@ -1,0 +1,141 @@
+// The prefix tree of a site's rankings, and the walk that shares the crowd out among working masts.
+//
+// Rankings are numbered in dictionary order, so those that begin alike have consecutive numbers.
+// Number 0 is always the empty ranking, which has no node. A chain of masts with no fork in it is
+// one node. The nodes are kept as varints, each before its children, and are walked as they are:
+//
+//   how many masts the node has, and then those masts
+//   the crowd of all rankings that come before the node
+//   twice the number of rankings below the node, plus 1 if a ranking ends at it
+//   the size in bytes of the nodes below it, if there are any
+//
+// Crowds are running totals, so a subtree's crowd is the difference between its first node's and
+// that of the node after it. That's why no person can be dropped or counted twice.
+import bitset { BitSet }
+import ./ranking { Mast }
+import ./varint { Damaged }
+
+pub data Tree { mast_count: Mast, crowd: Size, nodes: List<u8> }
+
+// What a node holds apart from its masts.
+pub data Node { crowd_before: Size, ends_ranking: Bool, rankings_below: Size, bytes_below: Size }
+
+// Consecutive rankings that go to one mast, or to none. They start where the share before ends.
+pub data Share { server: Mast?, rankings_end: Int, crowd: Size }
+
+// `by_mast[0]` is mast 1's load.
+pub data Loads { by_mast: List<Int>, unserved: Int }
+
+pub fn put_node(edit out: List<u8>, masts: [Mast], node: Node) {
+  require node.rankings_below < 1 << 32
+
+  varint.put(edit out, masts.size)
+  for mast in masts { varint.put(edit out, mast) }
+  varint.put(edit out, node.crowd_before)
+  varint.put(edit out, 2 * node.rankings_below + Int(node.ends_ranking))
+  if node.rankings_below > 0 { varint.put(edit out, node.bytes_below) }
+}
+
+pub fn Tree.loads(self, failed: BitSet) -> Loads fails Damaged {
+  // The loads and the people without service add up to the whole crowd.
+  claim if succeeds { result.by_mast.sum() + result.unserved == @crowd }
+
+  // Every mast has a load, nothing is negative, and a failed mast carries nobody.
+  claim if succeeds { result.by_mast.size == @mast_count and result.unserved >= 0 }
+  claim if succeeds {
+    every index, load in result.by_mast {
+      load >= 0 and if failed.has(index + 1) { load == 0 }
+    }
+  }
+
+  // No bytes, however damaged, can crash it.
+  claim never panics
+
+  shares = @shares(failed)
+  var by_mast = List.filled(@mast_count, 0), unserved = 0
+  for at, share in shares {
+    invariant by_mast.sum() + unserved == shares[..at].sum(earlier => earlier.crowd)
+    invariant unserved >= 0 and every load in by_mast { load >= 0 }
+
+    prove by_mast.sum() + unserved + share.crowd <= @crowd
+
+    if share.server is some(mast) {
+      by_mast[mast - 1] += share.crowd
+    } else {
+      unserved += share.crowd
+    }
+  }
+
+  Loads { by_mast, unserved }
+}
+
+// Gives every ranking to its first working mast. The walk only looks below a node if all its masts
+// have failed, so with few failures it sees very little of the tree.
+pub fn Tree.shares(self, failed: BitSet) -> List<Share> fails Damaged {
+  claim if succeeds { result.sum(share => share.crowd) == @crowd }
+  claim if succeeds {
+    every share in result { @can_serve(share.server, failed) }
+  }
+
+  // The share that's open begins with the empty ranking.
+  var shares = List<Share>(), server: Mast? = none, rankings_end = 1, crowd_shared: Size = 0
+  var at: Size = 0
+  while at < @nodes.size {
+    invariant rankings_end <= at + 1
+
+    node_server = @read_server(edit at, failed)
+    node = @read_node(edit at, crowd_shared)
+    if node_server != server {
+      shares.push(Share { server, rankings_end, crowd: node.crowd_before - crowd_shared })
+      (server, crowd_shared) = (node_server, node.crowd_before)
+    }
+
+    rankings_end += Int(node.ends_ranking)
+    if node_server is not none {
+      rankings_end += node.rankings_below
+      at += node.bytes_below
+    }
+  }
+
+  shares.push(Share { server, rankings_end, crowd: @crowd - crowd_shared })
+  shares
+}
+
+spec fn Tree.can_serve(self, server: Mast?, failed: BitSet) -> Bool {
+  if server is some(mast) { 1 <= mast <= @mast_count and not failed.has(mast) } else { true }
+}
+
+// Reads a node's masts, and returns the first that works.
+fn Tree.read_server(self, edit at: Size, failed: BitSet) -> Mast? fails Damaged {
+  claim if succeeds { @can_serve(result, failed) and old at < at }
+
+  var server: Mast? = none
+  for _ in 0..varint.read(@nodes, edit at, 1, @mast_count) {
+    mast = varint.read(@nodes, edit at, 1, @mast_count)
+    if server is none and not failed.has(mast) { server = Mast(mast) }
+  }
+
+  server
+}
+
+// Reads the rest of a node.
+fn Tree.read_node(self, edit at: Size, least_crowd: Size) -> Node fails Damaged {
+  claim if succeeds { least_crowd <= result.crowd_before <= @crowd }
+  claim if succeeds {
+    old at < at and result.rankings_below <= result.bytes_below <= @nodes.size - at
+  }
+
+  crowd_before = varint.read(@nodes, edit at, least_crowd, @crowd)
+  rankings = varint.read(@nodes, edit at, 1, @nodes.size)
+  rankings_below = rankings / 2
+
+  // A ranking takes at least a byte, so a small pack can't claim to have a huge number of them.
+  bytes_below = if rankings_below == 0 {
+    0
+  } else {
+    varint.read(@nodes, edit at, rankings_below, @nodes.size)
+  }
+
+  if bytes_below > @nodes.size - at { fail Damaged {} }
+  Node { crowd_before, ends_ranking: rankings % 2 == 1, rankings_below, bytes_below }
+}

@@ -1,0 +1,64 @@
+// Number  0   1    2          3       4
+// Ranking []  [1]  [1, 2, 3]  [1, 3]  [3, 2]
+// Crowd   1   2    4          8       16
+fn sample() -> Tree {
+  nodes: List<u8> = [
+    1, 1, 1, 5, 9,   // [1], with two rankings in the 9 bytes below it
+    2, 2, 3, 3, 1,   // [1] and then [2, 3]
+    1, 3, 7, 1,      // [1] and then [3]
+    2, 3, 2, 15, 1,  // [3, 2]
+  ]
+
+  Tree { mast_count: 3, crowd: 31, nodes }
+}
+
+fn loads_without(failed: [Size]) -> Loads { sample().loads(BitSet.of(failed)) }
+
+test "a node is written as the format says" {
+  var out = List<u8>()
+  put_node(edit out, [1], Node {
+    crowd_before: 1,
+    ends_ranking: true,
+    rankings_below: 2,
+    bytes_below: 9,
+  })
+
+  put_node(edit out, [2, 3], Node {
+    crowd_before: 3,
+    ends_ranking: true,
+    rankings_below: 0,
+    bytes_below: 0,
+  })
+
+  expect out == sample().nodes[..10]
+}
+
+test "people move down their rankings as masts fail" {
+  expect loads_without([]) == Loads { by_mast: [14, 0, 16], unserved: 1 }
+  expect loads_without([1]) == Loads { by_mast: [0, 4, 24], unserved: 3 }
+  expect loads_without([1, 2]) == Loads { by_mast: [0, 0, 28], unserved: 3 }
+  expect loads_without([1, 3]) == Loads { by_mast: [0, 20, 0], unserved: 11 }
+  expect loads_without([1, 2, 3]) == Loads { by_mast: [0, 0, 0], unserved: 31 }
+}
+
+test "shares say which rankings go to which mast" {
+  expect sample().shares(BitSet.of([1])) == [
+    Share { server: none, rankings_end: 2, crowd: 3 },
+    Share { server: 2, rankings_end: 3, crowd: 4 },
+    Share { server: 3, rankings_end: 5, crowd: 24 },
+  ]
+}
+
+test "the walk never reads below a working mast" {
+  var tree = sample()
+  tree.nodes[5..14].fill(0xff)
+  expect tree.loads(BitSet.of([2, 3])) == Loads { by_mast: [14, 0, 0], unserved: 17 }
+  expect tree.loads(BitSet.of([1])) fails Damaged {}
+}
+
+test "an unknown mast, a crowd that's too large and a subtree that overruns are refused" {
+  (at, byte) = each((1, 0), (1, 4), (2, 32), (4, 15))
+  var tree = sample()
+  tree.nodes[at] = u8(byte)
+  expect tree.loads(BitSet()) fails Damaged {}
+}
