@@ -55,3 +55,20 @@ pub fn random_site(seed: u64) -> Site {
   crowd = List.filled_by(width * height, _ => crowds[rng.below(crowds.size)])
   Site { width, height, threshold: levels[rng.below(3)], crowd, signals }
 }
+
+// Returns the people without service, and then each mast's load.
+pub fn Site.loads(self, failed: [Int]) -> List<Int> {
+  var loads = List.filled(@signals.size + 1, 0)
+  for patch, people in @crowd { loads[@server(patch, failed) else 0] += people }
+  loads
+}
+
+// Returns the masts whose bits are set, where the lowest bit stands for mast 1.
+pub fn Site.some_masts(self, bits: u16) -> List<Size> {
+  var masts = List<Size>()
+  for mast in 1..=@signals.size {
+    if (bits >> (mast - 1)) & 1 == 1 { masts.push(mast) }
+  }
+
+  masts
+}

@@ -1,0 +1,77 @@
+import bitset { BitSet }
+import ./model { Site }
+import ./tally { Counter }
+
+fn tally_in_parts(site: Site, part_size: Size) -> List<Tally> {
+  var tallies = List<Tally>()
+  for start in 0..site.crowd.size by part_size {
+    end = min(start + part_size, site.crowd.size)
+    var counter = Counter(site.threshold)
+    counter.add(site.signals.map(signal => copy signal[start..end]), site.crowd[start..end])
+    tallies.push(counter.finish())
+  }
+
+  tallies
+}
+
+fn merge_in_parts(site: Site, part_size: Size) -> Merged {
+  merge(tally_in_parts(site, part_size), Mast(site.signals.size))
+}
+
+fn loads_without(merged: Merged, failed: [Size]) -> List<Int> {
+  loads = merged.tree.loads(BitSet.of(failed))
+  [loads.unserved] + loads.by_mast
+}
+
+test "a tree worked by hand" {
+  // The rankings are [3, 2], [1, 3], [1], [], [1, 2, 3] and [1] again.
+  signals: List<List<u16>> = [[0, 9, 9, 0, 9, 1], [1, 0, 0, 0, 8, 0], [2, 5, 0, 0, 7, 0]]
+  site = Site { width: 6, height: 1, threshold: 0, crowd: [16, 8, 1, 1, 4, 1], signals }
+  merged = merge_in_parts(site, 3)
+  expect merged.numbers == [[4, 3, 1], [0, 2, 1]]
+  expect merged.tree.crowd == 31
+  expect merged.tree.nodes == [
+    1, 1, 1, 5, 9,   // [1], with two rankings in the 9 bytes below it
+    2, 2, 3, 3, 1,   // [1] and then [2, 3]
+    1, 3, 7, 1,      // [1] and then [3]
+    2, 3, 2, 15, 1,  // [3, 2]
+  ]
+}
+
+test "a site with no signal has an empty tree" {
+  merged =
+    merge_in_parts(Site { width: 2, height: 1, threshold: 5, crowd: [3, 4], signals: [[5, 0]] }, 1)
+  expect merged.tree.nodes.is_empty() and loads_without(merged, []) == [7, 0]
+}
+
+test "the loads are the model's" (seed: u64, part_size: u8, failures: u16) {
+  site = model.random_site(seed)
+  failed = site.some_masts(failures)
+  merged = merge_in_parts(site, 1 + Int(part_size))
+  expect loads_without(merged, failed) == site.loads(failed.map(mast => Int(mast)))
+}
+
+// Each of three masts is out of reach or has one of three levels, which gives every ranking.
+test "every set of failures, on a site that has every ranking" {
+  signals = List.filled_by(3, mast => List.filled_by(64, patch => u16((patch >> (2 * mast)) % 4)))
+  crowd = List.filled_by(64, patch => u16(patch * patch + 1))
+  site = Site { width: 8, height: 8, threshold: 0, crowd, signals }
+  failed = site.some_masts(u16(each(0..8)))
+  expect loads_without(merge_in_parts(site, 10), failed)
+    == site.loads(failed.map(mast => Int(mast)))
+}
+
+test "identical rankings get one number, in dictionary order" (seed: u64, part_size: u8) {
+  site = model.random_site(seed)
+  var distinct = List.filled_by(site.crowd.size, patch => site.ranking(patch))
+  distinct.push([])
+  distinct.sort()
+  distinct.dedup()
+
+  tallies = tally_in_parts(site, 1 + Int(part_size))
+  for part, numbers in merge(tallies, Mast(site.signals.size)).numbers {
+    for local, number in numbers {
+      expect distinct[number] == tallies[part].ranking(local).map(mast => Int(mast))
+    }
+  }
+}
