@@ -72,3 +72,20 @@ pub fn Site.some_masts(self, bits: u16) -> List<Size> {
 
   masts
 }
+
+// Writes one of the site's maps as a PGM file, with the least maximum that will do.
+pub fn Site.pgm(self, values: [u16], is_text: Bool) -> List<u8> {
+  maximum = max(values.max() else 1, 1)
+  var file = concat(["P{if is_text { 2 } else { 5 }}\n{@width} {@height}\n{maximum}\n"])
+  for value in values {
+    if is_text {
+      file.extend("{value}\n")
+    } else if maximum > 255 {
+      file.put_be16(value)
+    } else {
+      file.push(u8(value))
+    }
+  }
+
+  file
+}

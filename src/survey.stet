@@ -1,0 +1,102 @@
+// Reads a site's maps, and tallies its rankings on all cores.
+//
+// A binary map is never held whole. Each core takes a part of the site, and reads it from every map
+// a strip at a time.
+import cores
+import io
+import ./pgm { Header }
+import ./ranking { Level }
+import ./tally { Counter, Tally }
+
+pub data BadMap { name: Text, reason: Text }
+
+// A text map has no fixed place for each value, so it's parsed as it's opened.
+type Values = parsed(List<u16>) | in_file(io.File)
+
+pub type Grid { pub readonly name: Text, pub readonly header: Header, values: Values }
+
+// How many patches a core tallies in one go, and how many of them it reads at a time.
+pub data Pace { part_size: Size = 1 << 17, strip_size: Size = 1 << 14 }
+
+pub fn open(path: Path, name: Str) -> Grid {
+  file = io.open(path)
+  grid_of(file, name) catch pgm.Problem(problem) { fail BadMap { name, reason: problem.message } }
+}
+
+// `signals[0]` is mast 1's map. The tallies are in the order of their parts.
+pub fn tally_site(
+  crowd: Grid,
+  signals: [Grid],
+  threshold: Level,
+  pace: Pace = Pace {},
+) -> List<Tally> {
+  for signal in signals {
+    if signal.size_text() != crowd.size_text() {
+      reason = "it's {signal.size_text()} patches, but the crowd's map is {crowd.size_text()}"
+      fail BadMap { name: signal.name, reason }
+    }
+  }
+
+  patch_count = crowd.header.patch_count()
+  starts = List.filled_by(patch_count.ceil_div(pace.part_size), part => part * pace.part_size)
+  cores.map(starts, start => {
+    end = min(start + pace.part_size, patch_count)
+    var counter = Counter(threshold), scratch = List<u8>()
+    var people = List<u16>(), levels = List.filled(signals.size, List<Level>())
+    for strip in start..end by pace.strip_size {
+      size = min(pace.strip_size, end - strip)
+      crowd.read(strip, size, edit people, edit scratch)
+      for index, signal in signals { signal.read(strip, size, edit levels[index], edit scratch) }
+      counter.add(levels, people)
+    }
+
+    counter.finish()
+  })
+}
+
+fn grid_of(take file: io.File, name: Str) -> Grid {
+  header = read_header(file)
+  if header.is_text {
+    return Grid {
+      name,
+      header,
+      values: :parsed(header.text_values(file.read_all()[header.size..])),
+    }
+  }
+
+  header.check_file_size(file.size())
+  Grid { name, header, values: :in_file(file) }
+}
+
+// Comments can make a header any length, so this reads until it has a whole one.
+fn read_header(file: io.File) -> Header {
+  var start = List<u8>()
+  while file.read_more(start.size, edit start) {
+    return pgm.read_header(start) catch :too_short { continue }
+  }
+
+  pgm.read_header(start)
+}
+
+fn Grid.size_text(self) -> Text { "{@header.width} by {@header.height}" }
+
+// Makes `values` hold those of `size` patches from `start`.
+fn Grid.read(self, start: Size, size: Size, edit values: List<u16>, edit scratch: List<u8>) {
+  values.truncate(size)
+  values.grow_to(size, 0)
+  match @values {
+    :parsed(all) => values.copy_from(all[start..start + size])
+    :in_file(file) => {
+      byte_count = size * @header.bytes_per_value()
+      scratch.grow_to(byte_count, 0)
+      edit bytes = scratch[..byte_count]
+      if file.read_at(@header.size + start * @header.bytes_per_value(), edit bytes) < byte_count {
+        fail file.error(:changed)
+      }
+
+      @header.binary_values(bytes, edit values) catch problem {
+        fail BadMap { name: @name, reason: problem.message }
+      }
+    }
+  }
+}
