@@ -1,6 +1,8 @@
 // The numbers that a pack is made of: unsigned LEB128, each checked against its range as it's read.
 import leb128
 
+pub const largest = 1 << 56
+
 pub data Damaged {}
 
 pub fn put(edit out: List<u8>, number: Size) { leb128.put(edit out, u64(number)) }
