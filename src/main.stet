@@ -1,17 +1,20 @@
 // masts: packs a site's signal maps, and reports on its coverage when masts fail.
+import bitset { BitSet }
 import cli
 import io
 import system
 import ./merge
-import ./pack
+import ./pack { Pack }
 import ./ranking { Level, Mast }
+import ./report
 import ./run_map
 import ./survey
+import ./varint
 
 // Works out a festival site's coverage when masts fail.
 type Command =
-  // rank and pack one PGM map for each mast, from mast 1 on
-  | pack(signal_maps: SignalMaps, PackOptions)
+  | pack(signal_maps: SignalMaps, PackOptions)  // pack a PGM map for each mast, from mast 1 on
+  | loads(pack: cli.File, LoadsOptions)         // print each working mast's load
 
 type SignalMaps = List<cli.File> where 1 <= it.size <= ranking.max_masts, "takes 1 to 65535 maps"
 
@@ -21,8 +24,31 @@ data PackOptions {
   out: cli.File,     // where to save the pack
 }
 
+data LoadsOptions {
+  failed: List<MastList>,  // the masts that are down, as in 2,5
+}
+
+// Mast numbers with commas between them. It may be empty, for the sake of scripts.
+type MastList { numbers: List<Int> }
+
+MastList is Shown {
+  fn text(self) -> Text { @numbers.map(number => "{number}").join(",") }
+}
+
+MastList is FromText {
+  misfit = "has to be mast numbers with commas between them, as in 2,5"
+
+  fn read(text: Str) -> MastList? {
+    var numbers = List<Int>()
+    if text.is_empty() { return MastList { numbers } }
+    for part in text.split(',') { numbers.push(try part.trim().parse_digits(10)) }
+    MastList { numbers }
+  }
+}
+
 Command is cli.Cli
 PackOptions is cli.Cli { threshold as "--threshold LEVEL", out as "-o --out" }
+LoadsOptions is cli.Cli { failed as "-f --failed MASTS" }
 
 // Each case holds the message for the user.
 type Failure = bad_input(Text) | write_failed(Text)
@@ -46,6 +72,39 @@ fn pack_site(signal_maps: SignalMaps, options: PackOptions) {
   write_output(options.out.path(), add => pack.write(site, merged.tree.nodes, runs, add))
 }
 
+fn print_loads(packed: Pack, options: LoadsOptions) {
+  // Loads come from the tree alone.
+  claim Pack.read_map never called
+
+  failed = failed_masts(options.failed, packed.site.names.size)
+  loads = packed.read_tree().loads(failed)
+  write_output(none, add => add(report.load_table(packed.site, failed, loads)))
+}
+
+fn failed_masts(lists: [MastList], mast_count: Size) -> BitSet {
+  var failed = BitSet()
+  for mast in lists.flat_map(list => list.numbers) {
+    if not 1 <= mast <= mast_count {
+      fail Failure.bad_input("there's no mast {mast}, since the masts go from 1 to {mast_count}")
+    }
+
+    failed.add(mast)
+  }
+
+  failed
+}
+
+// Opens a pack for `use`, and names the file if it turns out to be damaged.
+fn with_pack(file: cli.File, use: fn(Pack) fails io.Error | varint.Damaged | Failure) {
+  use(pack.open(file.path())) catch failure {
+    match failure {
+      pack.NotAPack(_) => fail Failure.bad_input("{file.text()}: it isn't a pack")
+      varint.Damaged(_) => fail Failure.bad_input("{file.text()}: the pack is damaged")
+      else => fail failure
+    }
+  }
+}
+
 fn refuse_to_overwrite(input: cli.File, output: cli.File) {
   if io.is_same_file(input.path(), output.path()) {
     fail Failure.bad_input("{output.text()}: it's an input, so it can't be the output too")
@@ -60,10 +119,11 @@ fn write_output(path: Path?, fill: fn(fn([u8]) fails io.Error) fails io.Error) {
 fn run(command: Command) {
   match command {
     :pack(signal_maps, options) => pack_site(signal_maps, options)
+    :loads(file, options) => with_pack(file, packed => print_loads(packed, options))
   }
 }
 
-fn report(exit_code: u8, message: Str) -> u8 {
+fn report_error(exit_code: u8, message: Str) -> u8 {
   io.report(exit_code, "masts: {system.unquoted_line(message)}")
 }
 
@@ -71,10 +131,10 @@ fn main() -> u8 {
   command = cli.read<Command>("masts") catch e { return cli.report(e) }
   run(command) catch failure {
     return match failure {
-      io.Error(e) => report(2, e.unquoted())
-      survey.BadMap(map) => report(2, "{map.name}: {map.reason}")
-      Failure(:bad_input(message)) => report(2, message)
-      Failure(:write_failed(message)) => report(3, message)
+      io.Error(e) => report_error(2, e.unquoted())
+      survey.BadMap(map) => report_error(2, "{map.name}: {map.reason}")
+      Failure(:bad_input(message)) => report_error(2, message)
+      Failure(:write_failed(message)) => report_error(3, message)
     }
   }
 

@@ -2,6 +2,7 @@
 import server/scenarios {
   CommandResult, check_all_or_nothing, read_file, read_file_bytes, run_command, write_file,
 }
+import ./model
 
 // With a threshold of 10, the rankings are:
 //
@@ -79,5 +80,105 @@ test "whatever fails, the pack is the old one or the new one" with scenarios {
   with_tool(() => {
     expect run_command("pack --crowd crowd --threshold 10 -o site west") == CommandResult {}
     check_all_or_nothing(pack_sample)
+  })
+}
+
+fn with_sample(scene: fn()) {
+  with_tool(() => {
+    expect run_command(pack_sample) == CommandResult {}
+    scene()
+  })
+}
+
+// Packs a generated site as the file "site".
+fn pack_model(site: model.Site) {
+  write_file("crowd", site.pgm(site.crowd, is_text: false))
+  var command = "pack --crowd crowd --threshold {site.threshold} -o site"
+  for index, signal in site.signals {
+    write_file("mast{index}", site.pgm(signal, is_text: index % 2 == 1))
+    command.add(" mast{index}")
+  }
+
+  expect run_command(command) == CommandResult {}
+}
+
+fn failed_option(failed: [Int]) -> Text { "--failed '{failed.map(mast => "{mast}").join(",")}'" }
+
+test "the sample's loads, with and without a failure" with scenarios {
+  with_sample(() => {
+    expect run_command("loads site") == CommandResult {
+      stdout: """
+        mast         people  map
+        1                35  west
+        2                12  east
+        3              1000  south
+        no service       16
+        whole crowd    1063
+
+        """,
+    }
+
+    expect run_command("loads site --failed 1") == CommandResult {
+      stdout: """
+        mast         people  map
+        1            failed  west
+        2                14  east
+        3              1032  south
+        no service       17
+        whole crowd    1063
+
+        """,
+    }
+  })
+}
+
+test "failed masts may come in any order, more than once, and in several options" with scenarios {
+  with_sample(() => {
+    expect run_command("loads site -f 3 -f '1, 3'") == run_command("loads site --failed 1,3")
+    expect run_command("loads site --failed ''") == run_command("loads site")
+  })
+}
+
+test "a mast that doesn't exist is refused" with scenarios {
+  with_sample(() => {
+    for mast in [0, 4, 65_537] {
+      expect run_command("loads site --failed 1,{mast}")
+        == refusal("there's no mast {mast}, since the masts go from 1 to 3")
+    }
+
+    for list in ["west", "1,,2", "-1", "1-3", "99999999999999999999"] {
+      expect run_command("loads site --failed={list}")
+        is CommandResult { exit_code: 2, stdout: "", .. }
+    }
+  })
+}
+
+test "a file that isn't a whole pack is refused" with scenarios {
+  with_sample(() => {
+    bytes = read_file_bytes("site") else panic("it was packed")
+    write_file("cut", bytes[..bytes.size - 1])
+    expect run_command("loads cut") == refusal("cut: the pack is damaged")
+    expect run_command("loads crowd") == refusal("crowd: it isn't a pack")
+    expect run_command("loads gone") == refusal("gone: no such file or folder")
+  })
+}
+
+test "the printed loads are the model's" (seed: u64, failures: u16) with scenarios {
+  site = model.random_site(seed)
+  failed = site.some_masts(failures).map(mast => Int(mast))
+  loads = site.loads(failed)
+  var expected: List<Text> = ["mast people map"]
+  for mast in 1..loads.size {
+    expected.push(
+      "{mast} {if failed.has(mast) { "failed" } else { "{loads[mast]}" }} mast{mast - 1}"
+    )
+  }
+
+  expected.push("no service {loads[0]}")
+  expected.push("whole crowd {site.crowd.sum(people => Int(people))}")
+  with_tool(() => {
+    pack_model(site)
+    printed = run_command("loads site {failed_option(failed)}").stdout
+    expect printed.lines().map(line => line.words().list().join(" ")) == expected
   })
 }
