@@ -8,6 +8,7 @@ import ./pack { Pack }
 import ./ranking { Level, Mast }
 import ./report
 import ./run_map
+import ./sketch
 import ./survey
 import ./varint
 
@@ -15,6 +16,7 @@ import ./varint
 type Command =
   | pack(signal_maps: SignalMaps, PackOptions)  // pack a PGM map for each mast, from mast 1 on
   | loads(pack: cli.File, LoadsOptions)         // print each working mast's load
+  | draw(pack: cli.File, DrawOptions)           // draw the ground without service
 
 type SignalMaps = List<cli.File> where 1 <= it.size <= ranking.max_masts, "takes 1 to 65535 maps"
 
@@ -26,6 +28,11 @@ data PackOptions {
 
 data LoadsOptions {
   failed: List<MastList>,  // the masts that are down, as in 2,5
+}
+
+data DrawOptions {
+  failed: List<MastList>,        // the masts that are down, as in 2,5
+  columns: sketch.Columns = 80,  // shrink the drawing to fit this many characters
 }
 
 // Mast numbers with commas between them. It may be empty, for the sake of scripts.
@@ -49,6 +56,7 @@ MastList is FromText {
 Command is cli.Cli
 PackOptions is cli.Cli { threshold as "--threshold LEVEL", out as "-o --out" }
 LoadsOptions is cli.Cli { failed as "-f --failed MASTS" }
+DrawOptions is cli.Cli { failed as "-f --failed MASTS" }
 
 // Each case holds the message for the user.
 type Failure = bad_input(Text) | write_failed(Text)
@@ -79,6 +87,13 @@ fn print_loads(packed: Pack, options: LoadsOptions) {
   failed = failed_masts(options.failed, packed.site.names.size)
   loads = packed.read_tree().loads(failed)
   write_output(none, add => add(report.load_table(packed.site, failed, loads)))
+}
+
+fn draw(packed: Pack, options: DrawOptions) {
+  failed = failed_masts(options.failed, packed.site.names.size)
+  shares = packed.read_tree().shares(failed)
+  drawing = sketch.draw(packed.read_map(), shares, options.columns)
+  write_output(none, add => add(drawing))
 }
 
 fn failed_masts(lists: [MastList], mast_count: Size) -> BitSet {
@@ -120,6 +135,7 @@ fn run(command: Command) {
   match command {
     :pack(signal_maps, options) => pack_site(signal_maps, options)
     :loads(file, options) => with_pack(file, packed => print_loads(packed, options))
+    :draw(file, options) => with_pack(file, packed => draw(packed, options))
   }
 }
 

@@ -89,3 +89,29 @@ pub fn Site.pgm(self, values: [u16], is_text: Bool) -> List<u8> {
 
   file
 }
+
+// Returns the lines of a drawing that's at most `columns` wide.
+pub fn Site.sketch(self, failed: [Int], columns: Int) -> List<Text> {
+  var across = 1
+  while across * columns < @width { across += 1 }
+  down = if across == 1 { 1 } else { 2 * across }
+
+  var lines = List<Text>()
+  for top in 0..@height by down {
+    var line = ""
+    for left in 0..@width by across {
+      var served = List<Bool>()
+      for y in top..min(top + down, @height) {
+        for x in left..min(left + across, @width) {
+          served.push(@server(y * @width + x, failed) is not none)
+        }
+      }
+
+      line.add(if not served.has(false) { "." } else if served.has(true) { "+" } else { "#" })
+    }
+
+    lines.push(line)
+  }
+
+  lines
+}
