@@ -5,6 +5,7 @@ import io
 import system
 import ./merge
 import ./pack { Pack }
+import ./picture
 import ./ranking { Level, Mast }
 import ./report
 import ./run_map
@@ -32,7 +33,8 @@ data LoadsOptions {
 
 data DrawOptions {
   failed: List<MastList>,        // the masts that are down, as in 2,5
-  columns: sketch.Columns = 80,  // shrink the drawing to fit this many characters
+  columns: sketch.Columns = 80,  // shrink the text to fit this many characters
+  png: cli.File?,                // save a picture in place of printing text
 }
 
 // Mast numbers with commas between them. It may be empty, for the sake of scripts.
@@ -92,8 +94,13 @@ fn print_loads(packed: Pack, options: LoadsOptions) {
 fn draw(packed: Pack, options: DrawOptions) {
   failed = failed_masts(options.failed, packed.site.names.size)
   shares = packed.read_tree().shares(failed)
-  drawing = sketch.draw(packed.read_map(), shares, options.columns)
-  write_output(none, add => add(drawing))
+  if options.png is some(file) {
+    png = picture.draw(packed.read_map(), shares)
+    write_output(file.path(), add => add(png))
+  } else {
+    text = sketch.draw(packed.read_map(), shares, options.columns)
+    write_output(none, add => add(text))
+  }
 }
 
 fn failed_masts(lists: [MastList], mast_count: Size) -> BitSet {
@@ -135,7 +142,10 @@ fn run(command: Command) {
   match command {
     :pack(signal_maps, options) => pack_site(signal_maps, options)
     :loads(file, options) => with_pack(file, packed => print_loads(packed, options))
-    :draw(file, options) => with_pack(file, packed => draw(packed, options))
+    :draw(file, options) => {
+      if options.png is some(png) { refuse_to_overwrite(file, png) }
+      with_pack(file, packed => draw(packed, options))
+    }
   }
 }
 

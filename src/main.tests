@@ -216,3 +216,22 @@ test "the drawing is the model's, at any width" (seed: u64, failures: u16, width
     expect printed.cut_text("\n\n").0 == site.sketch(failed, columns).join("\n")
   })
 }
+
+test "a picture is saved, but never over its pack" with scenarios {
+  with_sample(() => {
+    expect run_command("draw site -f 1 --png holes") == CommandResult {}
+    expect read_file_bytes("holes") is some(png) and png[1..4] == "PNG".bytes
+
+    before = read_file_bytes("site")
+    expect run_command("draw site --png ./site")
+      == refusal("./site: it's an input, so it can't be the output too")
+    expect read_file_bytes("site") == before
+  })
+}
+
+test "whatever fails, the picture is the old one or the new one" with scenarios {
+  with_sample(() => {
+    write_file("holes", "an older picture")
+    check_all_or_nothing("draw site -f 1 --png holes")
+  })
+}

@@ -1,0 +1,46 @@
+import ./inflate { inflate }
+
+// Returns each chunk's contents by its kind, and checks its checksum.
+fn chunks_of(png: [u8]) -> Map<Text, List<u8>> {
+  expect png[..8] == [137, 80, 78, 71, 13, 10, 26, 10]
+  var chunks = Map<Text, List<u8>>(), at = 8
+  while at < png.size {
+    end = at + 8 + png.load_be32(at)
+    expect png.load_be32(end) == crc.crc32(0, png[at + 4..end])
+    chunks.get_or_insert(png[at + 4..at + 8].utf8_lossy(), []).extend(png[at + 8..end])
+    at = end + 4
+  }
+
+  chunks
+}
+
+// Ranking 1 is lost, and ranking 2 goes to mast 5.
+const shares = [
+  Share { server: none, rankings_end: 2, crowd: 0 },
+  Share { server: 5, rankings_end: 3, crowd: 0 },
+]
+
+fn pixels(colors: [(u8, Size)]) -> List<u8> {
+  colors.flat_map(((color, count)) => List.filled(count, color))
+}
+
+test "a large site has a pixel for each patch" {
+  // The runs are 1 patch, 1,100 (which is 0xcc 0x08 as a varint) and 1,099.
+  map = RunMap { width: 1100, height: 2, runs: [0, 1, 2, 0xcc, 0x08, 1, 0xcb, 0x08] }
+  chunks = chunks_of(draw(map, shares))
+  expect chunks.keys() == ["IHDR", "PLTE", "IDAT", "IEND"]
+  expect chunks["IHDR"] == [0, 0, 0x04, 0x4c, 0, 0, 0, 2, 8, 3, 0, 0, 0]
+  expect inflate(chunks["IDAT"]) == pixels([(0, 1), (0, 1), (7, 1099), (0, 1), (7, 1), (1, 1099)])
+}
+
+test "a small site is enlarged" {
+  chunks = chunks_of(draw(RunMap { width: 100, height: 1, runs: [1, 1, 2, 99] }, shares))
+  expect chunks["IHDR"].load_be32(0) == 1000 and chunks["IHDR"].load_be32(4) == 10
+  row = pixels([(0, 1), (1, 10), (7, 990)])
+  expect inflate(chunks["IDAT"]) == List.filled(10, row).flat_map(line => line)
+}
+
+test "the palette has 256 different colors" {
+  colors = palette()
+  expect colors.size == 3 * 256 and Set.of(colors.chunks(3).map(color => copy color)).size == 256
+}
