@@ -1,0 +1,117 @@
+#!/usr/bin/env python3
+"""Runs each command of the built program, $PROGRAM, on a large made-up site in the current folder.
+
+usage: large_site.py [SIDE MASTS]
+
+It reads the picture back with Python's zlib, checks a sample of its patches against the maps, and
+checks that the crowd under each of its colors is exactly the load that was printed.
+"""
+import math
+import os
+import random
+import re
+import struct
+import subprocess
+import sys
+import time
+import zlib
+
+SIDE, MASTS = map(int, sys.argv[1:]) if sys.argv[1:] else (2048, 48)
+assert SIDE > 500 and MASTS < 254, "a pixel has to be one patch, and a color one mast"
+THRESHOLD = 50
+REACH = SIDE // 4
+rng = random.Random(1)
+
+
+def save(name, values):
+    with open(name, "wb") as file:
+        file.write(b"P5 %d %d 255\n" % (SIDE, SIDE) + values)
+
+
+def signal_around_a_mast():
+    """Fades with distance to the threshold, with broad shadows and some grain."""
+    def level(x, y):
+        fade = 40 * math.log10((math.hypot(x, y) + 1) / (0.8 * REACH))
+        shadow = 3 * math.sin(x * 17 / REACH) * math.cos(y * 13 / REACH)
+        return int(THRESHOLD - fade + shadow + rng.random() / 2)
+
+    offsets = range(-REACH, REACH)
+    return [bytes(level(x, y) for x in offsets) for y in offsets]
+
+
+def place(pattern, mast_x, mast_y):
+    signal = bytearray(SIDE * SIDE)
+    left, right = max(mast_x - REACH, 0), min(mast_x + REACH, SIDE)
+    for y in range(max(mast_y - REACH, 0), min(mast_y + REACH, SIDE)):
+        row = pattern[y - mast_y + REACH]
+        signal[y * SIDE + left : y * SIDE + right] = row[left - mast_x + REACH : right - mast_x + REACH]
+    return signal
+
+
+def run(*arguments):
+    start = time.monotonic()
+    output = subprocess.check_output([os.environ["PROGRAM"], *arguments], text=True)
+    print(f"{arguments[0]}: {time.monotonic() - start:.3f} s")
+    return output
+
+
+def read_pixels(name):
+    with open(name, "rb") as file:
+        png = file.read()
+    assert struct.unpack(">II", png[16:24]) == (SIDE, SIDE)
+    at, stream = 8, b""
+    while at < len(png):
+        size, kind = struct.unpack_from(">I4s", png, at)
+        end = at + 8 + size
+        assert struct.unpack_from(">I", png, end)[0] == zlib.crc32(png[at + 4 : end])
+        if kind == b"IDAT":
+            stream += png[at + 8 : end]
+        at = end + 4
+    rows = bytearray(zlib.decompress(stream))
+    assert len(rows) == SIDE * (SIDE + 1) and not any(rows[:: SIDE + 1])
+    del rows[:: SIDE + 1]
+    return bytes(rows)
+
+
+def expected_color(levels, failed):
+    usable = [mast for mast, level in enumerate(levels, 1) if level > THRESHOLD]
+    working = [mast for mast in usable if mast not in failed]
+    if not working:
+        return 1 if usable else 0
+    return 2 + min(working, key=lambda mast: (-levels[mast - 1], mast))
+
+
+crowd = rng.randbytes(SIDE * SIDE).translate(bytes(byte % 4 for byte in range(256)))
+save("crowd.pgm", crowd)
+pattern = signal_around_a_mast()
+names = [f"mast{mast:03}.pgm" for mast in range(1, MASTS + 1)]
+sampled = {rng.randrange(SIDE * SIDE): [] for _ in range(10_000)}
+for name in names:
+    signal = place(pattern, rng.randrange(SIDE), rng.randrange(SIDE))
+    save(name, signal)
+    for patch, levels in sampled.items():
+        levels.append(signal[patch])
+
+run("pack", "--crowd", "crowd.pgm", "--threshold", str(THRESHOLD), "-o", "site.pack", *names)
+assert os.path.getsize("site.pack") < SIDE * SIDE * MASTS / 20
+
+masts = range(1, MASTS + 1)
+for failed in [set(), set(rng.sample(masts, MASTS // 2)), set(masts)]:
+    option = "--failed=" + ",".join(map(str, failed))
+    report = run("loads", "site.pack", option)
+    run("draw", "site.pack", option, "--png", "site.png")
+    pixels = read_pixels("site.png")
+    for patch, levels in sampled.items():
+        assert pixels[patch] == expected_color(levels, failed), patch
+
+    people = [0] * 256
+    for stretch in re.finditer(rb"(?s)(.)\1*", pixels):
+        people[pixels[stretch.start()]] += sum(crowd[stretch.start() : stretch.end()])
+    assert [line.split() for line in report.splitlines()[1:]] == [
+        *([str(m), "failed" if m in failed else str(people[2 + m]), names[m - 1]] for m in masts),
+        ["no", "service", str(people[0] + people[1])],
+        ["whole", "crowd", str(sum(crowd))],
+    ]
+
+    text = run("draw", "site.pack", option, "--columns", str(SIDE)).split("\n\n")[0]
+    assert text.replace("\n", "").encode() == pixels.translate(b"##" + b"." * 254)
