@@ -14,5 +14,21 @@
 3. A failed mast carries nobody.
 4. A drawing never shows ground as served when it isn't, and it agrees with the loads.
 5. Loads come from the tree alone, without a look at the map.
-6. A damaged map or pack is refused, and never turned into an answer.
+6. A malformed map or a damaged pack is refused, and never turned into an answer.
 7. Writing a pack or a picture never destroys an input, and never leaves half a file.
+
+## Other rules
+- A map's values are taken as they stand, and aren't scaled by the maximum in its header. So all the
+  signal maps have to use one scale.
+- A map with too few or too many values, or one above its own maximum, is refused.
+- A site has 1 to 65,535 masts. Binary maps stay open while they're packed, so the system's limit on
+  open files has to allow one for each.
+- Maps and packs have to be files, and not pipes.
+- A pack is for one threshold and one crowd. To change either, pack again.
+- `--failed` may be left out, empty or repeated. A mast number that the pack doesn't have is refused.
+- Ground is drawn as without service even if nobody stands on it.
+- Text is shrunk to 80 columns unless `--columns` says otherwise, and a character is only `.` if all
+  its patches are served. `--columns` has no effect on a picture.
+- A picture has a pixel for each patch, but a small site is enlarged by a whole factor, to at most
+  1,000 pixels on its longer side. Tints repeat after 254 masts.
+- `loads` doesn't read the pack's map, so it still answers if only the bytes there are wrong.

@@ -1,15 +1,37 @@
 #!/bin/sh
-# Tests the output and exit codes of the built program, $PROGRAM. It runs in an empty folder.
+# Runs README.md's example through the built program, $PROGRAM. It starts in an empty folder.
 set -eu
 
-printf 'P2 3 1 99\n1 2 4\n' > crowd.pgm
-printf 'P5 3 1 255\nzaA' > west.pgm
-"$PROGRAM" pack --crowd crowd.pgm --threshold 65 -o site.pack west.pgm
+cp -R "$(dirname "$0")/../sample" .
+"$PROGRAM" pack --crowd sample/crowd.pgm --threshold 58 -o site.pack sample/mast?.pgm
 
-"$PROGRAM" loads site.pack > out
+# The pack has all that the other commands need.
+rm -r sample
+
+"$PROGRAM" loads site.pack --failed 2,5 > out
 diff - out <<'END'
 mast         people  map
-1                 3  west.pgm
-no service        4
-whole crowd       7
+1              2004  sample/mast1.pgm
+2            failed  sample/mast2.pgm
+3              3248  sample/mast3.pgm
+4              3578  sample/mast4.pgm
+5            failed  sample/mast5.pgm
+6              2547  sample/mast6.pgm
+no service     5050
+whole crowd   16427
 END
+
+"$PROGRAM" draw site.pack --failed 2,5 --columns 36 > out
+diff - out <<'END'
+.............+#######++.............
+............+#########+.............
+...........++########++.............
+...........+++++######+.............
+................+#####++............
+...............++#######+++.........
+
+# no service   + partly served   . served   (each is 2 by 4 patches)
+END
+
+"$PROGRAM" draw site.pack --failed 2,5 --png holes.png
+test -s holes.png
