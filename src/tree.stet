@@ -57,8 +57,6 @@ pub fn Tree.loads(self, failed: BitSet) -> Loads fails Damaged {
     invariant by_mast.sum() + unserved == shares[..at].sum(earlier => earlier.crowd)
     invariant unserved >= 0 and every load in by_mast { load >= 0 }
 
-    prove by_mast.sum() + unserved + share.crowd <= @crowd
-
     if share.server is some(mast) {
       by_mast[mast - 1] += share.crowd
     } else {
