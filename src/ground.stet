@@ -1,7 +1,7 @@
 // What each patch of ground gets after some masts have failed.
 import ./ranking { Mast }
 import ./run_map { RunMap }
-import ./tree { Share }
+import ./share { Share }
 
 // `lost` ground has usable masts, but they've all failed.
 pub type Ground = served(Mast) | lost | never_covered

@@ -3,9 +3,9 @@
 // The rankings that begin with one mast are a branch of the tree. Branches have nothing in common,
 // so each is sorted and written on a core of its own.
 import parallel
+import ./old_tree { Node, Tree }
 import ./ranking { Mast }
 import ./tally { Tally }
-import ./tree { Node, Tree }
 
 // `numbers[p][n]` is the tree's number for what part p's tally calls n.
 pub data Merged { tree: Tree, numbers: List<List<u32>> }
@@ -117,7 +117,7 @@ fn write_branch(entries: [Entry], group: Group) -> Branch {
 
       ends_ranking = open.depth == entry.masts.size
       start = backward.size
-      tree.put_node(edit backward, entry.masts[depth_of(path)..open.depth], Node {
+      old_tree.put_node(edit backward, entry.masts[depth_of(path)..open.depth], Node {
         crowd_before,
         ends_ranking,
         rankings_below: rankings_written - open.rankings_written - Int(ends_ranking),

@@ -4,16 +4,17 @@
 //   36 bytes   for each of the three sections, its size (8 bytes) and CRC-32C (4), low byte first
 //   site       varints: the width, the height, the crowd, the number of masts, and each mast's name
 //              as a size and then UTF-8
-//   tree       the nodes, as tree.stet describes
+//   tree       the nodes, as old_tree.stet describes
 //   map        the runs, as run_map.stet describes
 //
 // Each section has its own checksum, so that loads can be trusted without reading the map.
 import crc
 import io
+import ./old_tree { Tree }
 import ./pgm { Side }
 import ./ranking { Mast }
 import ./run_map { RunMap }
-import ./tree { Tree }
+import ./section { Section }
 import ./varint { Damaged }
 
 const magic = "MASTPAK1"
@@ -24,8 +25,6 @@ pub data NotAPack {}
 
 // `names[0]` is the name of mast 1's map.
 pub data Site { width: Side, height: Side, crowd: Size, names: List<Text> }
-
-data Section { start: Size, size: Size, checksum: u32 }
 
 // An open pack. Its tree and its map are only read when they're asked for.
 pub type Pack { pub readonly site: Site, file: io.File, tree: Section, map: Section }
@@ -50,16 +49,16 @@ pub fn open(path: Path) -> Pack {
 
   header = file.read_exact(0, header_size) else fail Damaged {}
   [site, tree, map] = sections_of(header, file.size()) else panic("a pack has three sections")
-  Pack { site: decode_site(read_section(file, site)), file, tree, map }
+  Pack { site: decode_site(site.read(file)), file, tree, map }
 }
 
 pub fn Pack.read_tree(self) -> Tree {
-  nodes = read_section(@file, @tree)
+  nodes = @tree.read(@file)
   Tree { mast_count: Mast(@site.names.size), crowd: @site.crowd, nodes }
 }
 
 pub fn Pack.read_map(self) -> RunMap {
-  RunMap { width: @site.width, height: @site.height, runs: read_section(@file, @map) }
+  RunMap { width: @site.width, height: @site.height, runs: @map.read(@file) }
 }
 
 // Checks that the sections fill the rest of the file exactly.
@@ -74,12 +73,6 @@ fn sections_of(header: [u8], file_size: Size) -> List<Section> fails Damaged {
 
   if start != file_size { fail Damaged {} }
   sections
-}
-
-fn read_section(file: io.File, section: Section) -> List<u8> {
-  bytes = file.read_exact(section.start, section.size) else fail Damaged {}
-  if crc.crc32c(0, bytes) != section.checksum { fail Damaged {} }
-  bytes
 }
 
 fn encode_site(site: Site) -> List<u8> {

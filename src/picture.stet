@@ -6,7 +6,7 @@ import crc
 import ./ground { Ground }
 import ./run_map { RunMap }
 import ./run_zlib { Compressor }
-import ./tree { Share }
+import ./share { Share }
 
 // A small site is enlarged by a whole factor, until its longer side is near this many pixels.
 const comfortable_side = 1000

@@ -2,7 +2,7 @@
 import bitset { BitSet }
 import unicode
 import ./pack { Site }
-import ./tree { Loads }
+import ./share { Loads }
 
 pub fn load_table(site: Site, failed: BitSet, loads: Loads) -> Text {
   var rows: List<List<Text>> = [["mast", "people", "map"]]

@@ -1,7 +1,7 @@
 // Draws the ground without service as text, for a terminal.
 import ./ground { Span }
 import ./run_map { RunMap }
-import ./tree { Share }
+import ./share { Share }
 
 pub type Columns = Int where it >= 1
 

@@ -13,18 +13,13 @@
 // that of the node after it. That's why no person can be dropped or counted twice.
 import bitset { BitSet }
 import ./ranking { Mast }
+import ./share { Loads, Share }
 import ./varint { Damaged }
 
 pub data Tree { mast_count: Mast, crowd: Size, nodes: List<u8> }
 
 // What a node holds apart from its masts.
 pub data Node { crowd_before: Size, ends_ranking: Bool, rankings_below: Size, bytes_below: Size }
-
-// Consecutive rankings that go to one mast, or to none. They start where the share before ends.
-pub data Share { server: Mast?, rankings_end: Int, crowd: Size }
-
-// `by_mast[0]` is mast 1's load.
-pub data Loads { by_mast: List<Int>, unserved: Int }
 
 pub fn put_node(edit out: List<u8>, masts: [Mast], node: Node) {
   require node.rankings_below < 1 << 32

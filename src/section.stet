@@ -1,0 +1,13 @@
+// A piece of a pack that has a checksum of its own, so that it can be trusted without the rest.
+import crc
+import io
+import ./varint { Damaged }
+
+// The checksum is a CRC-32C.
+pub data Section { start: Size, size: Size, checksum: u32 }
+
+pub fn Section.read(self, file: io.File) -> List<u8> {
+  bytes = file.read_exact(@start, @size) else fail Damaged {}
+  if crc.crc32c(0, bytes) != @checksum { fail Damaged {} }
+  bytes
+}

@@ -1,0 +1,8 @@
+// What a walk of the tree finds for one set of failures.
+import ./ranking { Mast }
+
+// Consecutive rankings that go to one mast, or to none. They start where the share before ends.
+pub data Share { server: Mast?, rankings_end: Int, crowd: Size }
+
+// `by_mast[0]` is mast 1's load.
+pub data Loads { by_mast: List<Int>, unserved: Int }
