@@ -1,60 +1,81 @@
 // What each patch of ground gets after some masts have failed.
 import ./ranking { Mast }
-import ./run_map { RunMap }
 import ./share { Share }
+import ./varint { Damaged }
 
 // `lost` ground has usable masts, but they've all failed.
 pub type Ground = served(Mast) | lost | never_covered
 
+// Patches that follow one another in reading order.
+pub data Stretch { ground: Ground, length: Size }
+
 // The columns `start..end` of one row.
 pub data Span { ground: Ground, start: Size, end: Size }
 
-// Passes `visit` each row's number and spans, from the top. It's given the same shares that the
-// loads are added up from, so a drawing can't disagree with them.
-pub fn each_row(map: RunMap, shares: [Share], visit: fn(Size, [Span])) {
-  grounds = grounds_by_ranking(shares)
-  var spans = List<Span>()
-  map.each_span(grounds.size, (number, row, start, end) => {
-    ground = grounds[number]
-    if edit spans.last() is some(last) and last.ground == ground {
-      last.end = end
-    } else {
-      spans.push(Span { ground, start, end })
-    }
+// The rankings `start..end`.
+pub data Range { ground: Ground, start: Size, end: Size }
 
-    if end == map.width {
-      visit(row, spans)
-      spans.clear()
-    }
-  })
-}
+// Says what ground each ranking has. It's made from the shares that the loads are added up from, so
+// a drawing can't disagree with them.
+pub type Legend { ranges: List<Range> }
 
-fn grounds_by_ranking(shares: [Share]) -> List<Ground> {
-  var grounds: List<Ground> = [:never_covered]
+// A drawing that doesn't tell masts apart is given mast 1 for all served ground. Its ranges are
+// then long, and the map is quicker to pass over.
+pub fn Legend.new(shares: [Share], tells_masts_apart: Bool) -> Legend {
+  var ranges: List<Range> = [Range { ground: :never_covered, start: 0, end: 1 }]
   for share in shares {
-    grounds.grow_to(
-      share.rankings_end,
-      if share.server is some(mast) { :served(mast) } else { :lost },
-    )
+    ground: Ground = match share.server {
+      some(mast) => :served(if tells_masts_apart { mast } else { 1 })
+      none => :lost
+    }
+
+    edit last = ranges[ranges.size - 1]
+    if last.ground == ground {
+      last.end = share.rankings_end
+    } else if share.rankings_end > last.end {
+      start = last.end
+      ranges.push(Range { ground, start, end: share.rankings_end })
+    }
   }
 
-  grounds
+  Legend { ranges }
 }
 
-test "rankings that go to one mast make one span, and only the empty one was never covered" {
-  shares = [
-    Share { server: none, rankings_end: 2, crowd: 0 },
-    Share { server: 7, rankings_end: 4, crowd: 0 },
-  ]
+pub fn Legend.ranking_count(self) -> Size { @ranges[@ranges.size - 1].end }
 
-  var rows = List<List<Span>>()
-  map = RunMap { width: 3, height: 2, runs: [0, 1, 2, 1, 3, 2, 1, 2] }
-  each_row(map, shares, (_, spans) => rows.push(copy spans))
-  expect rows == [
-    [
-      Span { ground: :never_covered, start: 0, end: 1 },
-      Span { ground: :served(7), start: 1, end: 3 },
-    ],
-    [Span { ground: :served(7), start: 0, end: 1 }, Span { ground: :lost, start: 1, end: 3 }],
-  ]
+pub inline fn Legend.range_of(self, number: Size) -> Range fails Damaged {
+  @ranges.get(@ranges.partition_point(range => range.end <= number)) else fail Damaged {}
 }
+
+pub trait Canvas { add_row(edit self, spans: [Span]) }
+
+// Cuts stretches into rows for a canvas. Spans that are side by side never have the same ground.
+pub type Painter<C> { canvas: C, width: Size, column: Size = 0, spans: List<Span> = [] }
+
+pub fn Painter.new<C: Canvas>(take canvas: C, width: Size) -> Painter<C> {
+  Painter { canvas, width }
+}
+
+pub fn Painter.add<C: Canvas>(edit self, stretches: [Stretch]) {
+  for stretch in stretches {
+    var left = stretch.length
+    while left > 0 {
+      start = @column
+      @column = min(start + left, @width)
+      left -= @column - start
+      if edit @spans.last() is some(last) and last.ground == stretch.ground {
+        last.end = @column
+      } else {
+        @spans.push(Span { ground: stretch.ground, start, end: @column })
+      }
+
+      if @column == @width {
+        @canvas.add_row(@spans)
+        @spans.clear()
+        @column = 0
+      }
+    }
+  }
+}
+
+pub fn Painter.finish<C: Canvas>(take self) -> C { take @canvas }

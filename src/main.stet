@@ -3,13 +3,14 @@ import bitset { BitSet }
 import cli
 import io
 import system
+import ./ground { Legend }
 import ./merge
 import ./pack { Pack }
-import ./picture
+import ./picture { Picture }
 import ./ranking { Level, Mast }
 import ./report
-import ./run_map
-import ./sketch
+import ./old_run_map
+import ./sketch { Sketch }
 import ./survey
 import ./varint
 
@@ -70,7 +71,7 @@ fn pack_site(signal_maps: SignalMaps, options: PackOptions) {
   signals = signal_maps.map(file => survey.open(file.path(), file.text()))
   tallies = survey.tally_site(crowd, signals, options.threshold)
   merged = merge.merge(tallies, Mast(signals.size))
-  runs = run_map.encode_runs(tallies, merged.numbers)
+  runs = old_run_map.encode_runs(tallies, merged.numbers)
 
   site = pack.Site {
     width: crowd.header.width,
@@ -94,11 +95,13 @@ fn print_loads(packed: Pack, options: LoadsOptions) {
 fn draw(packed: Pack, options: DrawOptions) {
   failed = failed_masts(options.failed, packed.site.names.size)
   shares = packed.read_tree().shares(failed)
+  (width, height) = (packed.site.width, packed.site.height)
   if options.png is some(file) {
-    png = picture.draw(packed.read_map(), shares)
+    png = packed.paint(Legend(shares, tells_masts_apart: true), Picture(width, height)).finish()
     write_output(file.path(), add => add(png))
   } else {
-    text = sketch.draw(packed.read_map(), shares, options.columns)
+    blank = Sketch(width, height, options.columns)
+    text = packed.paint(Legend(shares, tells_masts_apart: false), blank).finish()
     write_output(none, add => add(text))
   }
 }

@@ -10,10 +10,11 @@
 // Each section has its own checksum, so that loads can be trusted without reading the map.
 import crc
 import io
+import ./ground { Canvas, Legend, Painter }
 import ./old_tree { Tree }
 import ./pgm { Side }
 import ./ranking { Mast }
-import ./run_map { RunMap }
+import ./old_run_map { RunMap }
 import ./section { Section }
 import ./varint { Damaged }
 
@@ -59,6 +60,13 @@ pub fn Pack.read_tree(self) -> Tree {
 
 pub fn Pack.read_map(self) -> RunMap {
   RunMap { width: @site.width, height: @site.height, runs: @map.read(@file) }
+}
+
+// Gives a canvas every row of the map.
+pub fn Pack.paint<C: Canvas>(self, legend: Legend, take canvas: C) -> C {
+  var painter = Painter(canvas, @site.width)
+  painter.add(@read_map().stretches(legend))
+  painter.finish()
 }
 
 // Checks that the sections fill the rest of the file exactly.

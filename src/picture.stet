@@ -3,10 +3,9 @@
 // Lost ground is red, and ground that was never covered is charcoal. The rest has a pale tint for
 // its mast, so that the holes stand out.
 import crc
-import ./ground { Ground }
-import ./run_map { RunMap }
+import ./ground { Canvas, Ground, Span }
+import ./pgm { Side }
 import ./run_zlib { Compressor }
-import ./share { Share }
 
 // A small site is enlarged by a whole factor, until its longer side is near this many pixels.
 const comfortable_side = 1000
@@ -15,28 +14,36 @@ const signature: [u8; 8] = [0x89, 'P', 'N', 'G', '\r', '\n', 0x1a, '\n']
 const max_chunk_size = 1 << 20
 const tint_count = 254
 
-pub fn draw(map: RunMap, shares: [Share]) -> List<u8> {
-  zoom = max(comfortable_side / max(map.width, map.height), 1)
-  var pixels = Compressor()
-  ground.each_row(map, shares, (_, spans) => {
-    for _ in 0..zoom {
-      pixels.add_run(0, 1)  // The row has no filter.
+pub type Picture { width: Side, height: Side, zoom: Size, pixels: Compressor }
+
+pub fn Picture.new(width: Side, height: Side) -> Picture {
+  zoom = max(comfortable_side / max(width, height), 1)
+  Picture { width, height, zoom, pixels: Compressor() }
+}
+
+pub Picture is Canvas {
+  fn add_row(edit self, spans: [Span]) {
+    for _ in 0..@zoom {
+      @pixels.add_run(0, 1)  // The row has no filter.
       for span in spans {
-        pixels.add_run(color_index(span.ground), (span.end - span.start) * zoom)
+        @pixels.add_run(color_index(span.ground), (span.end - span.start) * @zoom)
       }
     }
-  })
+  }
+}
 
+// Returns the PNG file.
+pub fn Picture.finish(take self) -> List<u8> {
   var header = List<u8>()
-  header.put_be32(u32(map.width * zoom))
-  header.put_be32(u32(map.height * zoom))
+  header.put_be32(u32(@width * @zoom))
+  header.put_be32(u32(@height * @zoom))
   header.extend([8, 3, 0, 0, 0])  // A pixel is 8 bits, which index a palette.
 
   var png = List<u8>()
   png.extend(signature)
   put_chunk(edit png, "IHDR", header)
   put_chunk(edit png, "PLTE", palette())
-  stream = pixels.finish()
+  stream = (take @pixels).finish()
   for piece in stream.chunks(max_chunk_size) { put_chunk(edit png, "IDAT", piece) }
   put_chunk(edit png, "IEND", [])
   png

@@ -1,3 +1,4 @@
+import ./ground { Painter, Stretch }
 import ./inflate { inflate }
 
 // Returns each chunk's contents by its kind, and checks its checksum.
@@ -14,27 +15,25 @@ fn chunks_of(png: [u8]) -> Map<Text, List<u8>> {
   chunks
 }
 
-// Ranking 1 is lost, and ranking 2 goes to mast 5.
-const shares = [
-  Share { server: none, rankings_end: 2, crowd: 0 },
-  Share { server: 5, rankings_end: 3, crowd: 0 },
-]
+fn draw(width: Side, height: Side, stretches: [(Ground, Size)]) -> List<u8> {
+  var painter = Painter(Picture(width, height), width)
+  painter.add(stretches.map(((ground, length)) => Stretch { ground, length }))
+  painter.finish().finish()
+}
 
 fn pixels(colors: [(u8, Size)]) -> List<u8> {
   colors.flat_map(((color, count)) => List.filled(count, color))
 }
 
 test "a large site has a pixel for each patch" {
-  // The runs are 1 patch, 1,100 (which is 0xcc 0x08 as a varint) and 1,099.
-  map = RunMap { width: 1100, height: 2, runs: [0, 1, 2, 0xcc, 0x08, 1, 0xcb, 0x08] }
-  chunks = chunks_of(draw(map, shares))
+  chunks = chunks_of(draw(1100, 2, [(:never_covered, 1), (:served(5), 1100), (:lost, 1099)]))
   expect chunks.keys() == ["IHDR", "PLTE", "IDAT", "IEND"]
   expect chunks["IHDR"] == [0, 0, 0x04, 0x4c, 0, 0, 0, 2, 8, 3, 0, 0, 0]
   expect inflate(chunks["IDAT"]) == pixels([(0, 1), (0, 1), (7, 1099), (0, 1), (7, 1), (1, 1099)])
 }
 
 test "a small site is enlarged" {
-  chunks = chunks_of(draw(RunMap { width: 100, height: 1, runs: [1, 1, 2, 99] }, shares))
+  chunks = chunks_of(draw(100, 1, [(:lost, 1), (:served(5), 99)]))
   expect chunks["IHDR"].load_be32(0) == 1000 and chunks["IHDR"].load_be32(4) == 10
   row = pixels([(0, 1), (1, 10), (7, 990)])
   expect inflate(chunks["IDAT"]) == List.filled(10, row).flat_map(line => line)

@@ -2,6 +2,7 @@
 //
 // The runs go in reading order, and on from the end of one row to the next. Each is two varints: a
 // ranking's number in the tree, and how many patches have it.
+import ./ground { Legend, Stretch }
 import ./pgm { Side }
 import ./tally { Tally }
 import ./varint { Damaged }
@@ -27,32 +28,23 @@ pub fn encode_runs(tallies: [Tally], numbers: [List<u32>]) -> List<u8> {
   out
 }
 
-// Passes `visit` each run's ranking number, row, first column and end column, in reading order. A
-// run that goes over the end of a row is cut there.
-pub inline fn RunMap.each_span<E>(
-  self,
-  ranking_count: Size,
-  visit: fn(Size, Size, Size, Size) fails E,
-) {
-  require ranking_count >= 1
-
-  var at: Size = 0, number: Size = 0, left: Size = 0
-  for row in 0..@height {
-    var column = 0
-    while column < @width {
-      if left == 0 {
-        number = varint.read(@runs, edit at, 0, ranking_count - 1)
-        left = varint.read(@runs, edit at, 1, varint.largest)
-      }
-
-      length = min(left, @width - column)
-      visit(number, row, column, column + length)
-      column += length
-      left -= length
+pub fn RunMap.stretches(self, legend: Legend) -> List<Stretch> fails Damaged {
+  var stretches = List<Stretch>(), range = legend.range_of(0)
+  var at: Size = 0, left = @width * @height
+  while left > 0 {
+    number = varint.read(@runs, edit at, 0, varint.largest)
+    length = varint.read(@runs, edit at, 1, min(left, varint.largest))
+    left -= length
+    if range.start <= number < range.end and edit stretches.last() is some(last) {
+      last.length += length
+    } else {
+      range = legend.range_of(number)
+      stretches.push(Stretch { ground: range.ground, length })
     }
   }
 
-  if left > 0 or at < @runs.size { fail Damaged {} }
+  if at < @runs.size { fail Damaged {} }
+  stretches
 }
 
 fn put_run(edit out: List<u8>, number: u32, length: Size) {
