@@ -9,7 +9,7 @@ import ./pack { Pack }
 import ./picture { Picture }
 import ./ranking { Level, Mast }
 import ./report
-import ./old_run_map
+import ./site { Site }
 import ./sketch { Sketch }
 import ./survey
 import ./varint
@@ -71,30 +71,32 @@ fn pack_site(signal_maps: SignalMaps, options: PackOptions) {
   signals = signal_maps.map(file => survey.open(file.path(), file.text()))
   tallies = survey.tally_site(crowd, signals, options.threshold)
   merged = merge.merge(tallies, Mast(signals.size))
-  runs = old_run_map.encode_runs(tallies, merged.numbers)
+  bands = merged.bands(tallies)
 
-  site = pack.Site {
+  site = Site {
     width: crowd.header.width,
     height: crowd.header.height,
-    crowd: merged.tree.crowd,
+    crowd: merged.crowd,
     names: signals.map(signal => signal.name),
   }
 
-  write_output(options.out.path(), add => pack.write(site, merged.tree.nodes, runs, add))
+  write_output(options.out.path(), add => {
+    pack.write(site, merged.uncovered, merged.ranking_count, merged.branches, bands, add)
+  })
 }
 
 fn print_loads(packed: Pack, options: LoadsOptions) {
   // Loads come from the tree alone.
-  claim Pack.read_map never called
+  claim Pack.paint never called
 
   failed = failed_masts(options.failed, packed.site.names.size)
-  loads = packed.read_tree().loads(failed)
+  loads = packed.loads(failed)
   write_output(none, add => add(report.load_table(packed.site, failed, loads)))
 }
 
 fn draw(packed: Pack, options: DrawOptions) {
   failed = failed_masts(options.failed, packed.site.names.size)
-  shares = packed.read_tree().shares(failed)
+  shares = packed.shares(failed)
   (width, height) = (packed.site.width, packed.site.height)
   if options.png is some(file) {
     png = packed.paint(Legend(shares, tells_masts_apart: true), Picture(width, height)).finish()

@@ -1,4 +1,5 @@
 // These tests run the real main on a simulated machine.
+import codec
 import server/scenarios {
   CommandResult, check_all_or_nothing, read_file, read_file_bytes, run_command, write_file,
 }
@@ -31,7 +32,7 @@ fn refusal(message: Str) -> CommandResult {
 test "a site is packed quietly" with scenarios {
   with_tool(() => {
     expect run_command(pack_sample) == CommandResult {}
-    expect read_file_bytes("site") is some(bytes) and bytes.starts_with("MASTPAK1")
+    expect read_file_bytes("site") is some(bytes) and bytes.starts_with("MASTPAK2")
   })
 }
 
@@ -198,7 +199,8 @@ test "the sample's ground without service, whole and shrunk" with scenarios {
 test "damage to the map stops a drawing, but loads never look there" with scenarios {
   with_sample(() => {
     var bytes = read_file_bytes("site") else panic("it was packed")
-    bytes[bytes.size - 2] ^= 1
+    contents_start = bytes.size - 12 - Int(bytes.load_le64(bytes.size - 12))
+    bytes[contents_start - 2] ^= 1
     write_file("damaged", bytes)
     expect run_command("draw damaged") == refusal("damaged: the pack is damaged")
     expect run_command("loads damaged -f 2") == run_command("loads site -f 2")
@@ -233,5 +235,22 @@ test "whatever fails, the picture is the old one or the new one" with scenarios 
   with_sample(() => {
     write_file("holes", "an older picture")
     check_all_or_nothing("draw site -f 1 --png holes")
+  })
+}
+
+// This is the sample as the first version of the program packed it.
+const old_sample = """
+  4d41535450414b3115000000000000001c4da9081b00000000000000b6bab4651000000000000000b3a37b0c
+  0402a708030477657374046561737405736f75746801011005080102110101031301010233030401013b0102
+  03023f0101010201050104010001030106010001
+  """
+
+test "a pack in the first format gives the same answers" with scenarios {
+  with_sample(() => {
+    write_file("old", codec.from_hex(old_sample.replace("\n", "")) else panic("it's hex"))
+    for failed in ["''", "1", "2", "3", "1,2", "1,3", "2,3", "1,2,3"] {
+      expect run_command("loads old -f {failed}") == run_command("loads site -f {failed}")
+      expect run_command("draw old -f {failed}") == run_command("draw site -f {failed}")
+    }
   })
 }

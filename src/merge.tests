@@ -1,6 +1,8 @@
 import bitset { BitSet }
 import ./model { Site }
+import ./section { Section }
 import ./tally { Counter }
+import ./tree { Subtree, Tree }
 
 fn tally_in_parts(site: Site, part_size: Size) -> List<Tally> {
   var tallies = List<Tally>()
@@ -18,8 +20,23 @@ fn merge_in_parts(site: Site, part_size: Size) -> Merged {
   merge(tally_in_parts(site, part_size), Mast(site.signals.size))
 }
 
-fn loads_without(merged: Merged, failed: [Size]) -> List<Int> {
-  loads = merged.tree.loads(BitSet.of(failed))
+fn loads_without(site: Site, part_size: Size, failed: [Size]) -> List<Int> {
+  merged = merge_in_parts(site, part_size)
+  pages = merged.branches.flat_map(written => written.pages)
+  bytes = pages + merged.branches.flat_map(written => written.entries)
+  root = Subtree {
+    page: Section { start: pages.size, size: bytes.size - pages.size, checksum: 0 },
+    start: 0,
+    first: 1,
+    ranking_count: merged.ranking_count - 1,
+    crowd: merged.crowd - merged.uncovered,
+  }
+
+  tree = Tree { mast_count: Mast(site.signals.size), uncovered: merged.uncovered, root }
+  loads = tree.loads(BitSet.of(failed), (section, edit page) => {
+    page = copy bytes[section.start..section.start + section.size]
+  })
+
   [loads.unserved] + loads.by_mast
 }
 
@@ -29,26 +46,25 @@ test "a tree worked by hand" {
   site = Site { width: 6, height: 1, threshold: 0, crowd: [16, 8, 1, 1, 4, 1], signals }
   merged = merge_in_parts(site, 3)
   expect merged.numbers == [[4, 3, 1], [0, 2, 1]]
-  expect merged.tree.crowd == 31
-  expect merged.tree.nodes == [
-    1, 1, 1, 5, 9,   // [1], with two rankings in the 9 bytes below it
-    2, 2, 3, 3, 1,   // [1] and then [2, 3]
-    1, 3, 7, 1,      // [1] and then [3]
-    2, 3, 2, 15, 1,  // [3, 2]
+  expect merged.crowd == 31 and merged.uncovered == 1
+  expect merged.branches.flat_map(written => written.entries) == [
+    0, 1, 1, 2,      // [1]
+    2, 2, 2, 3, 4,   // [1] and then [2, 3]
+    2, 1, 3, 8,      // [1] and then [3]
+    0, 2, 3, 2, 16,  // [3, 2]
   ]
 }
 
 test "a site with no signal has an empty tree" {
-  merged =
-    merge_in_parts(Site { width: 2, height: 1, threshold: 5, crowd: [3, 4], signals: [[5, 0]] }, 1)
-  expect merged.tree.nodes.is_empty() and loads_without(merged, []) == [7, 0]
+  site = Site { width: 2, height: 1, threshold: 5, crowd: [3, 4], signals: [[5, 0]] }
+  expect merge_in_parts(site, 1).ranking_count == 1 and loads_without(site, 1, []) == [7, 0]
 }
 
 test "the loads are the model's" (seed: u64, part_size: u8, failures: u16) {
   site = model.random_site(seed)
   failed = site.some_masts(failures)
-  merged = merge_in_parts(site, 1 + Int(part_size))
-  expect loads_without(merged, failed) == site.loads(failed.map(mast => Int(mast)))
+  expect loads_without(site, 1 + Int(part_size), failed)
+    == site.loads(failed.map(mast => Int(mast)))
 }
 
 // Each of three masts is out of reach or has one of three levels, which gives every ranking.
@@ -57,8 +73,7 @@ test "every set of failures, on a site that has every ranking" {
   crowd = List.filled_by(64, patch => u16(patch * patch + 1))
   site = Site { width: 8, height: 8, threshold: 0, crowd, signals }
   failed = site.some_masts(u16(each(0..8)))
-  expect loads_without(merge_in_parts(site, 10), failed)
-    == site.loads(failed.map(mast => Int(mast)))
+  expect loads_without(site, 10, failed) == site.loads(failed.map(mast => Int(mast)))
 }
 
 test "identical rankings get one number, in dictionary order" (seed: u64, part_size: u8) {

@@ -1,4 +1,4 @@
-// The prefix tree of a site's rankings, and the walk that shares the crowd out among working masts.
+// The prefix tree as the first format of pack holds it, and the walk that shares out its crowd.
 //
 // Rankings are numbered in dictionary order, so those that begin alike have consecutive numbers.
 // Number 0 is always the empty ranking, which has no node. A chain of masts with no fork in it is
@@ -19,17 +19,7 @@ import ./varint { Damaged }
 pub data Tree { mast_count: Mast, crowd: Size, nodes: List<u8> }
 
 // What a node holds apart from its masts.
-pub data Node { crowd_before: Size, ends_ranking: Bool, rankings_below: Size, bytes_below: Size }
-
-pub fn put_node(edit out: List<u8>, masts: [Mast], node: Node) {
-  require node.rankings_below < 1 << 32
-
-  varint.put(edit out, masts.size)
-  for mast in masts { varint.put(edit out, mast) }
-  varint.put(edit out, node.crowd_before)
-  varint.put(edit out, 2 * node.rankings_below + Int(node.ends_ranking))
-  if node.rankings_below > 0 { varint.put(edit out, node.bytes_below) }
-}
+data Node { crowd_before: Size, ends_ranking: Bool, rankings_below: Size, bytes_below: Size }
 
 pub fn Tree.loads(self, failed: BitSet) -> Loads fails Damaged {
   // The loads and the people without service add up to the whole crowd.

@@ -14,25 +14,6 @@ fn sample() -> Tree {
 
 fn loads_without(failed: [Size]) -> Loads { sample().loads(BitSet.of(failed)) }
 
-test "a node is written as the format says" {
-  var out = List<u8>()
-  put_node(edit out, [1], Node {
-    crowd_before: 1,
-    ends_ranking: true,
-    rankings_below: 2,
-    bytes_below: 9,
-  })
-
-  put_node(edit out, [2, 3], Node {
-    crowd_before: 3,
-    ends_ranking: true,
-    rankings_below: 0,
-    bytes_below: 0,
-  })
-
-  expect out == sample().nodes[..10]
-}
-
 test "people move down their rankings as masts fail" {
   expect loads_without([]) == Loads { by_mast: [14, 0, 16], unserved: 1 }
   expect loads_without([1]) == Loads { by_mast: [0, 4, 24], unserved: 3 }

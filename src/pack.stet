@@ -1,116 +1,183 @@
 // The file that holds a packed site.
 //
-//   8 bytes    "MASTPAK1"
-//   36 bytes   for each of the three sections, its size (8 bytes) and CRC-32C (4), low byte first
-//   site       varints: the width, the height, the crowd, the number of masts, and each mast's name
-//              as a size and then UTF-8
-//   tree       the nodes, as old_tree.stet describes
-//   map        the runs, as run_map.stet describes
+//   8 bytes    "MASTPAK2"
+//   tree       the pages, as tree.stet describes, with the root's last
+//   map        the bands, as run_map.stet describes
+//   contents   the tree: the crowd that has no mast, the number of rankings, and the sizes of the
+//                pages below the root and of the root's, with the root's checksum
+//              the number of bands, and each one's patches, size and checksum
+//              the site, as site.stet describes
+//   12 bytes   the size of the contents (8 bytes) and their checksum (4), low byte first
 //
-// Each section has its own checksum, so that loads can be trusted without reading the map.
+// The numbers in the contents are varints, apart from checksums. Whatever is read is checked
+// against a checksum that was itself checked, so an answer can be trusted without reading the rest.
+import bitset { BitSet }
+import cores
 import crc
 import io
+import ./branch { Branch }
 import ./ground { Canvas, Legend, Painter }
-import ./old_tree { Tree }
-import ./pgm { Side }
-import ./ranking { Mast }
+import ./old_pack
 import ./old_run_map { RunMap }
+import ./old_tree
+import ./run_map
 import ./section { Section }
+import ./share { Loads, Share }
+import ./site { Site }
+import ./tree { Subtree, Tree }
 import ./varint { Damaged }
 
-const magic = "MASTPAK1"
-const entry_size = 12
-const header_size = magic.size + 3 * entry_size
+const magic = "MASTPAK2"
+const trailer_size = 12
 
 pub data NotAPack {}
 
-// `names[0]` is the name of mast 1's map.
-pub data Site { width: Side, height: Side, crowd: Size, names: List<Text> }
+data Band { section: Section, patch_count: Size }
 
-// An open pack. Its tree and its map are only read when they're asked for.
-pub type Pack { pub readonly site: Site, file: io.File, tree: Section, map: Section }
+type Layout = paged(tree: Tree, bands: List<Band>) | first_format(old_pack.Sections)
 
-// Passes `add` the bytes of a pack.
-pub fn write(site: Site, nodes: [u8], runs: [u8], add: fn([u8]) fails io.Error) {
-  site_bytes = encode_site(site)
-  sections = [site_bytes[..], nodes, runs]
-  var header = copy magic.bytes
-  for section in sections {
-    header.put_le64(u64(section.size))
-    header.put_le32(crc.crc32c(0, section))
-  }
-
-  add(header)
-  for section in sections { add(section) }
-}
+// An open pack. Its tree and its map are only read as they're needed.
+pub type Pack { pub readonly site: Site, file: io.File, layout: Layout }
 
 pub fn open(path: Path) -> Pack {
   file = io.open(path)
-  if file.read_exact(0, magic.size) != magic.bytes { fail NotAPack {} }
+  start = file.read_exact(0, magic.size)
+  if start == old_pack.magic.bytes {
+    sections = old_pack.sections(file)
+    return Pack {
+      site: site.decode(sections.site.read(file)),
+      file,
+      layout: :first_format(sections),
+    }
+  }
 
-  header = file.read_exact(0, header_size) else fail Damaged {}
-  [site, tree, map] = sections_of(header, file.size()) else panic("a pack has three sections")
-  Pack { site: decode_site(site.read(file)), file, tree, map }
+  if start != magic.bytes { fail NotAPack {} }
+
+  contents = find_contents(file)
+  (found, layout) = decode_contents(contents.read(file), contents.start)
+  Pack { site: found, file, layout }
 }
 
-pub fn Pack.read_tree(self) -> Tree {
-  nodes = @tree.read(@file)
-  Tree { mast_count: Mast(@site.names.size), crowd: @site.crowd, nodes }
+pub fn Pack.loads(self, failed: BitSet) -> Loads {
+  match @layout {
+    :paged(root, _) => root.loads(failed, (page, edit bytes) => page.read_into(@file, edit bytes))
+    :first_format(sections) => @read_old_tree(sections.tree).loads(failed)
+  }
 }
 
-pub fn Pack.read_map(self) -> RunMap {
-  RunMap { width: @site.width, height: @site.height, runs: @map.read(@file) }
+pub fn Pack.shares(self, failed: BitSet) -> List<Share> {
+  match @layout {
+    :paged(root, _) => root.shares(failed, (page, edit bytes) => page.read_into(@file, edit bytes))
+    :first_format(sections) => @read_old_tree(sections.tree).shares(failed)
+  }
 }
 
-// Gives a canvas every row of the map.
-pub fn Pack.paint<C: Canvas>(self, legend: Legend, take canvas: C) -> C {
+// Reads the map, and gives a canvas every row of it.
+pub fn Pack.paint<C: Canvas + Owned>(self, legend: Legend, take canvas: C) -> C {
   var painter = Painter(canvas, @site.width)
-  painter.add(@read_map().stretches(legend))
+  match @layout {
+    :paged(_, bands) => {
+      painter = cores.fold(
+        bands,
+        :in_order,
+        painter,
+        band => run_map.stretches(band.section.read(@file), band.patch_count, legend),
+        (edit so_far, take stretches) => so_far.add(stretches),
+      )
+    }
+    :first_format(sections) => {
+      map = RunMap { width: @site.width, height: @site.height, runs: sections.map.read(@file) }
+      painter.add(map.stretches(legend))
+    }
+  }
+
   painter.finish()
 }
 
-// Checks that the sections fill the rest of the file exactly.
-fn sections_of(header: [u8], file_size: Size) -> List<Section> fails Damaged {
-  var sections = List<Section>(), start = header_size
-  for entry in magic.size..header_size by entry_size {
-    size = Size.of(header.load_le64(entry)) else fail Damaged {}
-    if size > file_size - start { fail Damaged {} }
-    sections.push(Section { start, size, checksum: header.load_le32(entry + 8) })
-    start += size
-  }
-
-  if start != file_size { fail Damaged {} }
-  sections
+fn Pack.read_old_tree(self, nodes: Section) -> old_tree.Tree {
+  old_tree.Tree { mast_count: @site.mast_count(), crowd: @site.crowd, nodes: nodes.read(@file) }
 }
 
-fn encode_site(site: Site) -> List<u8> {
-  var out = List<u8>()
-  for number in [site.width, site.height, site.crowd, site.names.size] {
-    varint.put(edit out, number)
-  }
+fn find_contents(file: io.File) -> Section {
+  end = file.size() - trailer_size
+  if end < magic.size { fail Damaged {} }
 
-  for name in site.names {
-    varint.put(edit out, name.size)
-    out.extend(name)
-  }
-
-  out
+  trailer = file.read_exact(end, trailer_size) else fail Damaged {}
+  size = Size.of(trailer.load_le64(0)) else fail Damaged {}
+  if size > end - magic.size { fail Damaged {} }
+  Section { start: end - size, size, checksum: trailer.load_le32(8) }
 }
 
-fn decode_site(bytes: [u8]) -> Site fails Damaged {
+// Checks that the tree and the map fill the file exactly, up to `end`.
+fn decode_contents(bytes: [u8], end: Size) -> (Site, Layout) fails Damaged {
   var at: Size = 0
-  width = varint.read(bytes, edit at, 1, pgm.max_side)
-  height = varint.read(bytes, edit at, 1, pgm.max_side)
-  crowd = varint.read(bytes, edit at, 0, varint.largest)
+  uncovered = varint.read(bytes, edit at, 0, varint.largest)
+  ranking_count = varint.read(bytes, edit at, 1, 1 << 32)
+  var next: Size = magic.size + varint.read(bytes, edit at, 0, end - magic.size)
+  page = decode_section(bytes, edit at, edit next, end)
 
-  var names = List<Text>()
-  for _ in 0..varint.read(bytes, edit at, 1, ranking.max_masts) {
-    size = varint.read(bytes, edit at, 0, bytes.size)
-    name = bytes.slice(at, at + size)?.utf8() else fail Damaged {}
-    names.push(name)
-    at += size
+  var bands = List<Band>(), patch_count = 0
+  for _ in 0..varint.read(bytes, edit at, 1, bytes.size) {
+    patches = varint.read(bytes, edit at, 1, varint.largest - patch_count)
+    bands.push(Band {
+      section: decode_section(bytes, edit at, edit next, end),
+      patch_count: patches,
+    })
+
+    patch_count += patches
   }
 
-  if at != bytes.size { fail Damaged {} }
-  Site { width, height, crowd, names }
+  found = site.decode(bytes[at..])
+  if next != end or patch_count != found.width * found.height { fail Damaged {} }
+
+  crowd = Size.of(found.crowd - uncovered) else fail Damaged {}
+  root = Subtree { page, start: magic.size, first: 1, ranking_count: ranking_count - 1, crowd }
+  layout: Layout = :paged(Tree { mast_count: found.mast_count(), uncovered, root }, bands)
+  (found, layout)
+}
+
+// Reads the size and checksum of the section that starts at `next`, and moves `next` past it.
+fn decode_section(bytes: [u8], edit at: Size, edit next: Size, end: Size) -> Section fails Damaged {
+  size = varint.read(bytes, edit at, 0, end - next)
+  section = Section { start: next, size, checksum: bytes.le32(at) else fail Damaged {} }
+  (at, next) = (at + 4, next + size)
+  section
+}
+
+// Passes `add` the bytes of a pack. `bands` has each one's number of patches, and its runs.
+pub fn write(
+  packed: Site,
+  uncovered: Size,
+  ranking_count: Size,
+  branches: [Branch],
+  bands: [(Size, List<u8>)],
+  add: fn([u8]) fails io.Error,
+) {
+  add(magic)
+  var root = List<u8>(), contents = List<u8>()
+  for written in branches {
+    add(written.pages)
+    root.extend(written.entries)
+  }
+
+  add(root)
+  for number in [uncovered, ranking_count, branches.sum(written => written.pages.size)] {
+    varint.put(edit contents, number)
+  }
+
+  put_section(edit contents, root)
+  varint.put(edit contents, bands.size)
+  for (patch_count, runs) in bands {
+    add(runs)
+    varint.put(edit contents, patch_count)
+    put_section(edit contents, runs)
+  }
+
+  packed.put(edit contents)
+  add(concat([contents, u64(contents.size).le_bytes(), crc.crc32c(0, contents).le_bytes()]))
+}
+
+fn put_section(edit contents: List<u8>, bytes: [u8]) {
+  varint.put(edit contents, bytes.size)
+  contents.put_le32(crc.crc32c(0, bytes))
 }

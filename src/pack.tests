@@ -1,30 +1,68 @@
 import system { FakeDisk }
+import ./branch { Leaf, Sorted }
+import ./ground { Span }
 
 with Fs, Disk, FileInfo, FileControl = FakeDisk.new()
 
-const site = Site { width: 300, height: 2, crowd: 70_000, names: ["gate.pgm", "café.pgm"] }
+const sample_site = Site { width: 300, height: 2, crowd: 70_000, names: ["gate.pgm", "café.pgm"] }
 
-fn sample() -> List<u8> {
+// The rankings are [], [1] and [1, 2]. The last two have a page of their own, and each row is a
+// band.
+fn sample(packed: Site = sample_site) -> List<u8> {
+  leaves = [Leaf { start: 0, size: 1, crowd: 9000 }, Leaf { start: 0, size: 2, crowd: 60_000 }]
+  written = branch.write(Sorted { bytes: [1, 2], width: 1, leaves, shared: [0, 1] }, listed: 1)
+  bands: List<(Size, List<u8>)> = [(300, [43, 1, 0, 0]), (300, [99, 0, 1, 0, 199, 0, 2, 0])]
   var bytes = List<u8>()
-  write(site, "nodes", "runs", piece => bytes.extend(piece)) catch _ { panic("nothing can fail") }
+  write(packed, 1000, 3, [written], bands, piece => bytes.extend(piece)) catch _ {
+    panic("nothing can fail")
+  }
+
   bytes
 }
 
-fn read_whole(bytes: [u8]) -> (Site, Tree, RunMap) {
+// The same site in the first format.
+fn old_sample() -> List<u8> {
+  var site_bytes = List<u8>(), bytes = copy old_pack.magic.bytes
+  sample_site.put(edit site_bytes)
+  nodes: List<u8> = [1, 1, 0xe8, 7, 3, 5, 1, 2, 0x90, 0x4e, 1]
+  sections: List<List<u8>> = [site_bytes, nodes, [0, 0xac, 2, 1, 100, 2, 0xc8, 1]]
+  for piece in sections {
+    bytes.put_le64(u64(piece.size))
+    bytes.put_le32(crc.crc32c(0, piece))
+  }
+
+  bytes + sections.flatten()
+}
+
+type Spans { spans: List<Span> = [] }
+
+Spans is Canvas {
+  fn add_row(edit self, spans: [Span]) { @spans.extend(spans) }
+}
+
+// With mast 1 down, this reads every byte of a sample.
+fn read_whole(bytes: [u8]) -> (Site, Loads, List<Span>) {
   io.save("pack", bytes)
-  pack = open("pack")
-  (pack.site, pack.read_tree(), pack.read_map())
+  (pack, failed) = (open("pack"), BitSet.of([1]))
+  legend = Legend(pack.shares(failed), tells_masts_apart: true)
+  (pack.site, pack.loads(failed), pack.paint(legend, Spans {}).spans)
 }
 
 test "a pack reads back as it was written" {
-  tree = Tree { mast_count: 2, crowd: 70_000, nodes: "nodes".bytes }
-  expect read_whole(sample()) == (site, tree, RunMap { width: 300, height: 2, runs: "runs".bytes })
+  (found, loads, spans) = read_whole(each(sample(), old_sample()))
+  expect found == sample_site and loads == Loads { by_mast: [0, 60_000], unserved: 10_000 }
+  expect spans == [
+    Span { ground: :never_covered, start: 0, end: 300 },
+    Span { ground: :lost, start: 0, end: 100 },
+    Span { ground: :served(2), start: 100, end: 300 },
+  ]
 }
 
 test "any flipped bit is noticed" {
-  for at in 0..sample().size {
+  whole = each(sample(), old_sample())
+  for at in 0..whole.size {
     for bit in 0..8 {
-      var bytes = sample()
+      var bytes = copy whole
       bytes[at] ^= u8(1) << bit
       if at < magic.size {
         expect read_whole(bytes) fails NotAPack {}
@@ -36,16 +74,16 @@ test "any flipped bit is noticed" {
 }
 
 test "a pack that's cut short or added to is refused" {
-  for size in 0..magic.size { expect read_whole(sample()[..size]) fails NotAPack {} }
-  for size in magic.size..sample().size { expect read_whole(sample()[..size]) fails Damaged {} }
-  expect read_whole(sample() + [0]) fails Damaged {}
+  whole = each(sample(), old_sample())
+  for size in 0..magic.size { expect read_whole(whole[..size]) fails NotAPack {} }
+  for size in magic.size..whole.size { expect read_whole(whole[..size]) fails Damaged {} }
+  expect read_whole(whole + [0]) fails Damaged {}
 }
 
-test "a site's section is checked, even if its checksum is right" {
-  expect decode_site([1, 1, 0, 1, 1, 'a']) == Site { width: 1, height: 1, crowd: 0, names: ["a"] }
-  expect decode_site([0, 1, 0, 1, 1, 'a']) fails Damaged {}
-  expect decode_site([1, 1, 0, 0]) fails Damaged {}
-  expect decode_site([1, 1, 0, 1, 2, 'a']) fails Damaged {}
-  expect decode_site([1, 1, 0, 1, 1, 0xff]) fails Damaged {}
-  expect decode_site([1, 1, 0, 1, 1, 'a', 0]) fails Damaged {}
+test "the tree and the map have to fit the site, even if every checksum is right" {
+  for crowd in [999, 69_999, 70_001] {
+    expect read_whole(sample(Site { ..sample_site, crowd })) fails Damaged {}
+  }
+
+  expect read_whole(sample(Site { ..sample_site, height: 3 })) fails Damaged {}
 }

@@ -1,8 +1,8 @@
 // Lays out the loads as a table.
 import bitset { BitSet }
 import unicode
-import ./pack { Site }
 import ./share { Loads }
+import ./site { Site }
 
 pub fn load_table(site: Site, failed: BitSet, loads: Loads) -> Text {
   var rows: List<List<Text>> = [["mast", "people", "map"]]

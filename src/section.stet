@@ -11,3 +11,11 @@ pub fn Section.read(self, file: io.File) -> List<u8> {
   if crc.crc32c(0, bytes) != @checksum { fail Damaged {} }
   bytes
 }
+
+// Reads it into a list that's used again and again, which is quicker for many small sections.
+pub fn Section.read_into(self, file: io.File, edit bytes: List<u8>) {
+  bytes.truncate(@size)
+  bytes.grow_to(@size, 0)
+  if file.read_at(@start, edit bytes) < @size { fail Damaged {} }
+  if crc.crc32c(0, bytes) != @checksum { fail Damaged {} }
+}

@@ -35,3 +35,14 @@ END
 
 "$PROGRAM" draw site.pack --failed 2,5 --png holes.png
 test -s holes.png
+
+# The first version of the program packed the sample as old.pack.
+old="$(dirname "$0")/../sample/old.pack"
+for failed in '' 1 2,5 1,3,4,6 1,2,3,4,5,6; do
+  for pack in site.pack "$old"; do
+    "$PROGRAM" draw "$pack" --failed "$failed" --png holes.png
+    "$PROGRAM" loads "$pack" --failed "$failed" | cat - holes.png > "$(basename "$pack").out"
+  done
+
+  cmp site.pack.out old.pack.out
+done
