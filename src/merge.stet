@@ -3,9 +3,10 @@
 // The rankings that begin with one mast are a branch of the tree. Branches have nothing in common,
 // so each is sorted and written on a core of its own.
 import parallel
-import ./branch { Branch, Leaf, Sorted }
+import ./branch { Branch }
 import ./ranking { Mast }
 import ./run_map
+import ./sorting { Batch }
 import ./spelling { Width }
 import ./tally { Tally }
 
@@ -27,13 +28,10 @@ data Group { sources: List<Source> = [], crowd: Int = 0 }
 // `numbers` has one for each of the group's sources, counted from the branch's first ranking.
 data Written { branch: Branch, ranking_count: Int, numbers: List<u32> }
 
-// A source as it's sorted. `prefix` settles most comparisons without a look at `masts`.
-type Entry { prefix: u64, masts: [Mast], crowd: Int, position: Size }
-
 pub fn merge(tallies: [Tally], mast_count: Mast) -> Merged {
   groups = group_by_first_mast(tallies, mast_count)
   width = spelling.width_for(mast_count)
-  written = parallel.map(groups[1..], group => write_branch(sorted_entries(tallies, group), width))
+  written = parallel.map(groups[1..], group => write_branch(tallies, group, width))
 
   // An empty ranking is in no branch, and so keeps its 0.
   var numbers = tallies.map(part => List.filled(part.crowds.size, u32(0)))
@@ -79,45 +77,17 @@ fn group_by_first_mast(tallies: [Tally], mast_count: Mast) -> List<Group> {
   groups
 }
 
-// Returns a group's rankings in dictionary order.
-fn sorted_entries(tallies: [Tally], group: Group) -> List<Entry> {
-  var entries = List<Entry>()
-  for position, source in group.sources {
-    masts = tallies[source.part].ranking(source.number)
-    crowd = tallies[source.part].crowds[source.number]
-    entries.push(Entry { prefix: prefix_of(masts[1..]), masts, crowd, position })
-  }
-
-  entries.sort_with((a, b) => if a.prefix == b.prefix {
-    a.masts < b.masts
-  } else {
-    a.prefix < b.prefix
-  })
-
-  entries
-}
-
-// Returns the first four masts as one number. No mast is 0, so a shorter ranking sorts first.
-fn prefix_of(masts: [Mast]) -> u64 {
-  var prefix = u64(0)
-  for index, mast in masts.first_items(4) { prefix |= u64(mast) << (48 - 16 * index) }
-  prefix
-}
-
-fn write_branch(entries: [Entry], width: Width) -> Written {
-  var sorted = Sorted { bytes: [], width, leaves: [], shared: [] }
-  var numbers = List.filled(entries.size, u32(0))
-  for index, entry in entries {
-    shared = if index == 0 { 0 } else { entry.masts.common_prefix(entries[index - 1].masts).size }
-    if shared < entry.masts.size {
-      sorted.leaves.push(Leaf { start: sorted.bytes.size, size: u16(entry.masts.size), crowd: 0 })
-      sorted.shared.push(u16(shared))
-      for mast in entry.masts { spelling.put(edit sorted.bytes, mast, width) }
+fn write_branch(tallies: [Tally], group: Group, width: Width) -> Written {
+  var batch = Batch(width), spelled = List<u8>()
+  for source in group.sources {
+    spelled.clear()
+    for mast in tallies[source.part].ranking(source.number) {
+      spelling.put(edit spelled, mast, width)
     }
 
-    numbers[entry.position] = u32(sorted.leaves.size - 1)
-    sorted.leaves[sorted.leaves.size - 1].crowd += entry.crowd
+    batch.add(spelled, u32(tallies[source.part].crowds[source.number]))
   }
 
+  (sorted, numbers) = batch.sort()
   Written { branch: branch.write(sorted), ranking_count: sorted.leaves.size, numbers }
 }

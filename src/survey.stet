@@ -15,8 +15,9 @@ type Values = parsed(List<u16>) | in_file(io.File)
 
 pub type Grid { pub readonly name: Text, pub readonly header: Header, values: Values }
 
-// How many patches a core tallies in one go, and how many of them it reads at a time.
-pub data Pace { part_size: Size = 1 << 17, strip_size: Size = 1 << 14 }
+// How many patches a core tallies in one go, and how many of them it reads at a time. A part is
+// small enough that its crowd fits in 32 bits.
+pub data Pace { part_size: Size = 1 << 16, strip_size: Size = 1 << 14 }
 
 pub fn open(path: Path, name: Str) -> Grid {
   file = io.open(path)
