@@ -18,6 +18,43 @@ pub inline fn read(bytes: [u8], edit at: Size, low: Size, high: Size) -> Size fa
   Int(number)
 }
 
+// Stores three numbers at `at`, and moves past them. There has to be room for a byte more.
+pub inline fn store_three(edit out: [u8], edit at: Size, a: Size, b: Size, c: Size) {
+  if a | b | c < 0x80 {
+    out.store_le32(at, u32(a | (b << 8) | (c << 16)))
+    at += 3
+  } else {
+    for number in [a, b, c] { store(edit out, edit at, number) }
+  }
+}
+
+// Loads three numbers that `store_three` stored, and moves past them.
+pub inline fn load_three(bytes: [u8], edit at: Size) -> (Size, Size, Size) {
+  word = bytes.load_le32(at)
+  if word & 0x80_8080 == 0 {
+    at += 3
+    return (u8.wrap(word), u8.wrap(word >> 8), u8.wrap(word >> 16))
+  }
+
+  var numbers = [Size(0); 3]
+  for edit number in numbers {
+    number = read(bytes, edit at, 0, largest) catch _ { panic("three numbers were stored") }
+  }
+
+  (numbers[0], numbers[1], numbers[2])
+}
+
+inline fn store(edit out: [u8], edit at: Size, number: Size) {
+  var left = number
+  while left >= 0x80 {
+    out[at] = u8.wrap(left) | 0x80
+    (at, left) = (at + 1, left >> 7)
+  }
+
+  out[at] = u8(left)
+  at += 1
+}
+
 test "a number is read back only if it's whole and in range" {
   var bytes = List<u8>(), at: Size = 0
   put(edit bytes, 300)
