@@ -1,28 +1,5 @@
 import random
-
-// Returns each ranking's bytes and crowd.
-pub fn contents(bucket: Bucket) -> List<(List<u8>, Int)> {
-  var out = List.filled(bucket.spelled_size + 3 * bucket.count + slack, u8(0xee)), at: Size = 0
-  var rankings = List<Ranking>()
-  bucket.spell_out(edit out, edit at, 1, 2, (edit _, ranking) => rankings.push(ranking))
-  expect at == out.size - slack
-  rankings.map(ranking => {
-    end = ranking.start + ranking.size
-    expect out[end..end + 2] == [0, 0]
-    (copy out[ranking.start..end], Int(ranking.crowd))
-  })
-}
-
-pub fn bucket_of(spelled: [(List<u8>, Int)]) -> Bucket {
-  var bytes = List<u8>(), rankings = List<Ranking>(), scratch = List<u8>()
-  for (masts, crowd) in spelled {
-    rankings.push(Ranking { start: bytes.size, size: u32(masts.size), crowd: u32(crowd) })
-    bytes.extend(masts)
-  }
-
-  bytes.grow_by(slack, 1)
-  fill(1, bytes, rankings, List.filled_by(rankings.size, index => u16(index)), edit scratch)
-}
+import ./spelled { bucket_of, contents }
 
 test "a ranking is kept as a change to the one before it" {
   bucket = bucket_of([([1, 2, 3], 5), ([1, 2, 4, 3], 128), ([1], 0)])

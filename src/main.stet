@@ -71,7 +71,7 @@ fn pack_site(signal_maps: SignalMaps, options: PackOptions) {
   signals = signal_maps.map(file => survey.open(file.path(), file.text()))
   tallies = survey.tally_site(crowd, signals, options.threshold)
   merged = merge.merge(tallies, Mast(signals.size))
-  bands = merged.bands(tallies)
+  bands = merged.bands()
 
   site = Site {
     width: crowd.header.width,

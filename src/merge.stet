@@ -4,90 +4,99 @@
 // so each is sorted and written on a core of its own.
 import parallel
 import ./branch { Branch }
+import ./bucket { Bucket }
 import ./ranking { Mast }
 import ./run_map
-import ./sorting { Batch }
+import ./sorting
 import ./spelling { Width }
-import ./tally { Tally }
+import ./tally { Runs, Tally }
 
-// `numbers[p][n]` is the tree's number for what part p's tally calls n.
+// A part's bucket holds rankings `start..end` of all those that begin with `mast`.
+data Place { mast: Mast, start: Size, end: Size }
+
+pub data Part { places: List<Place>, runs: Runs }
+
+// The tree's numbers for the rankings in one mast's buckets, each less `first`.
+pub data Numbering { first: Size, numbers: List<u32> }
+
 pub data Merged {
   branches: List<Branch>,
   ranking_count: Size,
   uncovered: Size,
   crowd: Size,
-  numbers: List<List<u32>>,
+  parts: List<Part>,
+  numberings: List<Numbering>,
 }
 
-// One ranking of one part's tally.
-data Source { part: u32, number: u32 }
+// Each part's bucket for one mast.
+data Group { buckets: List<Bucket> = [], count: Size = 0, crowd: Size = 0 }
 
-// What a branch is made from: each ranking that begins with its mast, perhaps from several parts.
-data Group { sources: List<Source> = [], crowd: Int = 0 }
+data Written { branch: Branch, ranking_count: Size, numbers: List<u32> }
 
-// `numbers` has one for each of the group's sources, counted from the branch's first ranking.
-data Written { branch: Branch, ranking_count: Int, numbers: List<u32> }
-
-pub fn merge(tallies: [Tally], mast_count: Mast) -> Merged {
-  groups = group_by_first_mast(tallies, mast_count)
-  width = spelling.width_for(mast_count)
-  written = parallel.map(groups[1..], group => write_branch(tallies, group, width))
-
-  // An empty ranking is in no branch, and so keeps its 0.
-  var numbers = tallies.map(part => List.filled(part.crowds.size, u32(0)))
-  var branches = List<Branch>(), ranking_count = 1
-  for index, each_one in take written {
-    for position, source in groups[index + 1].sources {
-      numbers[source.part][source.number] = u32(ranking_count + each_one.numbers[position])
+pub fn merge(take tallies: List<Tally>, mast_count: Mast) -> Merged {
+  var groups = List.filled(Int(mast_count) + 1, Group {}), parts = List<Part>()
+  for counted in take tallies {
+    var places = List<Place>()
+    for found in take counted.buckets {
+      edit group = groups[found.mast]
+      places.push(Place { mast: found.mast, start: group.count, end: group.count + found.count })
+      group.count += found.count
+      group.crowd += found.crowd
+      group.buckets.push(found)
     }
 
+    parts.push(Part { places, runs: take counted.runs })
+  }
+
+  width = spelling.width_for(mast_count)
+  written = parallel.map(groups[1..], group => write_branch(group.buckets, width))
+
+  // An empty ranking is in no branch, and has the number 0.
+  var numberings: List<Numbering> = [
+    Numbering { first: 0, numbers: List.filled(groups[0].count, 0) },
+  ]
+  var branches = List<Branch>(), ranking_count = 1
+  for each_one in take written {
+    numberings.push(Numbering { first: ranking_count, numbers: take each_one.numbers })
     ranking_count += each_one.ranking_count
     branches.push(take each_one.branch)
   }
 
   crowd = groups.sum(group => group.crowd)
-  Merged { branches, ranking_count, uncovered: groups[0].crowd, crowd, numbers }
+  Merged { branches, ranking_count, uncovered: groups[0].crowd, crowd, parts, numberings }
+}
+
+fn write_branch(buckets: [Bucket], width: Width) -> Written {
+  (sorted, numbers) = sorting.sort(buckets, width)
+  Written { branch: branch.write(sorted), ranking_count: sorted.leaves.size, numbers }
 }
 
 // Returns each part's number of patches, and its band of the map.
-pub fn Merged.bands(self, tallies: [Tally]) -> List<(Size, List<u8>)> {
+pub fn Merged.bands(self) -> List<(Size, List<u8>)> { parallel.map(@parts, part => @band(part)) }
+
+fn Merged.band(self, part: Part) -> (Size, List<u8>) {
+  var tree_numbers = List<u32>()
+  for place in part.places {
+    numbering = @numberings[place.mast]
+    for number in numbering.numbers[place.start..place.end] {
+      tree_numbers.push(u32(numbering.first + number))
+    }
+  }
+
   bits = run_map.length_bits(@ranking_count)
-  parallel.filled_by(tallies.size, part => {
-    var band = List<u8>(), patch_count: Size = 0
-    for run in tallies[part].runs {
-      run_map.put_run(edit band, @numbers[part][run.number], run.length, bits)
-      patch_count += run.length
+  var band = List<u8>(), patch_count: Size = 0
+  var number = tree_numbers[part.runs.numbers[0]], length: Size = 0
+  band.reserve(4 * part.runs.numbers.size)
+  part.runs.each((next, next_length) => {
+    if tree_numbers[next] != number {
+      run_map.put_run(edit band, number, length, bits)
+      (number, length) = (tree_numbers[next], 0)
     }
 
-    (patch_count, band)
+    length += next_length
+    patch_count += next_length
   })
-}
 
-// Returns a group for each mast number. Group 0 has the empty rankings.
-fn group_by_first_mast(tallies: [Tally], mast_count: Mast) -> List<Group> {
-  var groups = List.filled(Int(mast_count) + 1, Group {})
-  for part, counted in tallies {
-    for number, crowd in counted.crowds {
-      edit group = groups[counted.ranking(number).first() else 0]
-      group.sources.push(Source { part: u32(part), number: u32(number) })
-      group.crowd += crowd
-    }
-  }
-
-  groups
-}
-
-fn write_branch(tallies: [Tally], group: Group, width: Width) -> Written {
-  var batch = Batch(width), spelled = List<u8>()
-  for source in group.sources {
-    spelled.clear()
-    for mast in tallies[source.part].ranking(source.number) {
-      spelling.put(edit spelled, mast, width)
-    }
-
-    batch.add(spelled, u32(tallies[source.part].crowds[source.number]))
-  }
-
-  (sorted, numbers) = batch.sort()
-  Written { branch: branch.write(sorted), ranking_count: sorted.leaves.size, numbers }
+  run_map.put_run(edit band, number, length, bits)
+  (patch_count, band)
 }

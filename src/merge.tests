@@ -1,19 +1,19 @@
 import bitset { BitSet }
 import ./model { Site }
 import ./section { Section }
-import ./tally { Counter }
+import ./spelled
 import ./tree { Subtree, Tree }
 
 fn tally_in_parts(site: Site, part_size: Size) -> List<Tally> {
-  var tallies = List<Tally>()
-  for start in 0..site.crowd.size by part_size {
-    end = min(start + part_size, site.crowd.size)
-    var counter = Counter(site.threshold)
-    counter.add(site.signals.map(signal => copy signal[start..end]), site.crowd[start..end])
-    tallies.push(counter.finish())
-  }
+  List.filled_by(site.crowd.size.ceil_div(part_size), part => {
+    spelled.tally_part(site, part * part_size, min((part + 1) * part_size, site.crowd.size))
+  })
+}
 
-  tallies
+// Returns the map's runs, as each one's ranking number and length.
+fn runs_of(merged: Merged) -> List<(Int, Int)> {
+  words = merged.bands().flat_map(((_, band)) => band.load_le32s(word => Int(word)))
+  words.map(word => (word >> 16, word % 65_536 + 1))
 }
 
 fn merge_in_parts(site: Site, part_size: Size) -> Merged {
@@ -45,7 +45,7 @@ test "a tree worked by hand" {
   signals: List<List<u16>> = [[0, 9, 9, 0, 9, 1], [1, 0, 0, 0, 8, 0], [2, 5, 0, 0, 7, 0]]
   site = Site { width: 6, height: 1, threshold: 0, crowd: [16, 8, 1, 1, 4, 1], signals }
   merged = merge_in_parts(site, 3)
-  expect merged.numbers == [[4, 3, 1], [0, 2, 1]]
+  expect runs_of(merged) == [(4, 1), (3, 1), (1, 1), (0, 1), (2, 1), (1, 1)]
   expect merged.crowd == 31 and merged.uncovered == 1
   expect merged.branches.flat_map(written => written.entries) == [
     0, 1, 1, 2,      // [1]
@@ -83,10 +83,15 @@ test "identical rankings get one number, in dictionary order" (seed: u64, part_s
   distinct.sort()
   distinct.dedup()
 
-  tallies = tally_in_parts(site, 1 + Int(part_size))
-  for part, numbers in merge(tallies, Mast(site.signals.size)).numbers {
-    for local, number in numbers {
-      expect distinct[number] == tallies[part].ranking(local).map(mast => Int(mast))
-    }
-  }
+  merged = merge_in_parts(site, 1 + Int(part_size))
+  expect merged.ranking_count == distinct.size
+  expect runs_of(merged).flat_map(((number, length)) => List.filled(length, distinct[number]))
+    == List.filled_by(site.crowd.size, patch => site.ranking(patch))
+}
+
+test "a run goes on across blocks" {
+  signals: List<List<u16>> = [List.filled(150, 1)]
+  site = Site { width: 150, height: 1, threshold: 0, crowd: List.filled(150, 65_535), signals }
+  merged = merge_in_parts(site, 150)
+  expect runs_of(merged) == [(1, 150)] and merged.crowd == 150 * 65_535
 }

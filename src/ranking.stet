@@ -4,6 +4,8 @@
 // folded into one key, so a sorting network of vector minimums and maximums puts every lane in
 // order with no branch that depends on a signal.
 import masks
+import ./block { Block, PatchCount, lanes }
+import ./spelling { Width }
 
 // Masts are numbered from 1. The limit is what fits in a key beside a level.
 pub const max_masts = 65_535
@@ -11,8 +13,6 @@ pub type Mast = u16
 
 // A signal's strength, on any scale where higher is stronger.
 pub type Level = u16
-
-const lanes = 64
 
 // One key for each patch of a block.
 type Keys = [u32; lanes]
@@ -51,37 +51,19 @@ pub proof fn keys_follow_the_rule(
     == (a_level > b_level or (a_level == b_level and a < b)) by bits
 }
 
-// Cuts a strip of `size` patches into stretches that each have one ranking, and passes `visit` each
-// one's ranking, start and end, in order. `signals[0]` has mast 1's levels. Two neighboring
-// stretches may have the same ranking.
-pub fn each_stretch(
-  signals: [List<Level>],
-  size: Size,
-  threshold: Level,
-  visit: fn([Mast], Size, Size),
-) {
+// Ranks a strip of `size` patches, and passes `visit` each block's start and rankings, in order.
+// `signals[0]` has mast 1's levels.
+pub fn each_block(signals: [List<Level>], size: Size, threshold: Level, visit: fn(Size, Block)) {
   require signals.size <= max_masts
 
-  var rows = List.filled(signals.size, [unusable; lanes])
-  var ranking = List.filled(signals.size, Mast(0))
-  for block in 0..size by lanes {
-    block_size = min(lanes, size - block)
-    row_count = load_keys(signals, block, block_size, threshold, edit rows)
+  width = spelling.width_for(Mast(signals.size))
+  var rows = List.filled(signals.size, [unusable; lanes]), ranked = Block {}
+  for start in 0..size by lanes {
+    patch_count = min(lanes, size - start)
+    row_count = load_keys(signals, start, patch_count, threshold, edit rows)
     sort_lanes(edit rows[..row_count])
-
-    var changes = ranking_changes(rows[..row_count]), lane = 0
-    while lane < block_size {
-      var depth = 0
-      while depth < row_count and rows[depth][lane] != unusable {
-        ranking[depth] = mast_of(rows[depth][lane])
-        depth += 1
-      }
-
-      end = min(changes.trailing_zeros(), block_size)
-      visit(ranking[..depth], block + lane, block + end)
-      changes = masks.clear_first_set_bit(changes)
-      lane = end
-    }
+    spell(rows[..row_count], width, patch_count, edit ranked)
+    visit(start, ranked)
   }
 }
 
@@ -89,7 +71,7 @@ pub fn each_stretch(
 // On a large site most masts are out of reach, and so are never sorted.
 simd fn load_keys(
   signals: [List<Level>],
-  block: Size,
+  start: Size,
   block_size: Size,
   threshold: Level,
   edit rows: [Keys],
@@ -99,10 +81,10 @@ simd fn load_keys(
     // A level of 0 is never above the threshold, so it pads the last block.
     var levels = [Level(0); lanes]
     if block_size == lanes {
-      whole = signal[block..block + lanes]
+      whole = signal[start..start + lanes]
       for lane in 0..lanes { levels[lane] = whole[lane] }
     } else {
-      levels[..block_size].copy_from(signal[block..block + block_size])
+      levels[..block_size].copy_from(signal[start..start + block_size])
     }
 
     var strongest = Level(0)
@@ -145,12 +127,25 @@ simd fn sort_lanes(edit rows: [Keys]) {
   }
 }
 
-// Returns a bit for each lane whose ranking differs from that of the lane before it.
-simd fn ranking_changes(rows: [Keys]) -> u64 {
-  var differences = [u32(0); lanes]
-  for row in rows {
-    for lane in 1..lanes { differences[lane] |= row[lane] ^ row[lane - 1] }
+// Makes a block hold the masts of sorted rows.
+simd fn spell(rows: [Keys], width: Width, patch_count: PatchCount, edit ranked: Block) {
+  ranked.make_room(rows.size * width)
+  ranked.words[..ranked.word_count].fill([0; lanes])
+
+  var sizes = [u32(0); lanes], differences = [u32(0); lanes]
+  for depth, row in rows {
+    edit words = ranked.words[depth * width / 8]
+    shift = depth * width % 8 * 8
+    for lane in 0..lanes {
+      mast = u32(mast_of(row[lane]))
+      bytes = if width == 1 { mast } else { (mast >> 8) | ((mast & 0xff) << 8) }
+      words[lane] |= u64(bytes) <<% shift
+    }
+
+    for lane in 0..lanes { sizes[lane] = sizes[lane] +% u32(row[lane] != unusable) }
+    for lane in 0..lanes - 1 { differences[lane] |= row[lane] ^ row[lane + 1] }
   }
 
-  masks.bitmask_x64(lane => mast_of(differences[lane]) != 0)
+  for lane in 0..lanes { ranked.sizes[lane] = u16(sizes[lane]) }
+  ranked.end_runs(masks.bitmask_x64(lane => mast_of(differences[lane]) != 0), patch_count)
 }

@@ -1,12 +1,13 @@
 import random
 import ./model
+import ./spelled
 
-// Returns each patch's ranking, and checks that the stretches follow one another.
+// Returns each patch's ranking, and checks that the blocks follow one another.
 fn rankings_of(signals: [List<Level>], threshold: Level) -> List<List<Int>> {
   var rankings = List<List<Int>>()
-  each_stretch(signals, signals[0].size, threshold, (ranking, start, end) => {
-    expect start == rankings.size and start < end
-    for _ in start..end { rankings.push(ranking.map(mast => Int(mast))) }
+  each_block(signals, signals[0].size, threshold, (start, ranked) => {
+    expect start == rankings.size
+    rankings.append(spelled.block_rankings(ranked, spelling.width_for(Mast(signals.size))))
   })
 
   rankings
@@ -21,10 +22,10 @@ test "a signal at the threshold isn't usable" {
   expect rankings_of([[65_535]], 65_535) == [[]]
 }
 
-test "a stretch goes on while the order holds, even though the levels change" {
-  var ends = List<Int>()
-  each_stretch([[9, 8, 7, 3], [2, 4, 6, 8]], 4, 0, (_, _, end) => ends.push(end))
-  expect ends == [3, 4]
+test "a run goes on while the order holds, even though the levels change" {
+  var ends = List<u64>()
+  each_block([[9, 8, 7, 3], [2, 4, 6, 8]], 4, 0, (_, ranked) => ends.push(ranked.run_ends))
+  expect ends == [0b1100]
 }
 
 test "the highest mast number still loses a tie" {

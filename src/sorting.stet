@@ -5,57 +5,60 @@
 // masts.
 import sorted/numbers
 import ./branch { Leaf, Sorted }
+import ./bucket { Bucket }
 import ./spelling { Width }
 
-// In `records`, a ranking's masts come after its position in the batch (4 bytes), its crowd (4) and
-// its size (2), and end with a mast of 0. `keys` has the byte where each ranking's masts start.
-pub type Batch { width: Width, records: List<u8> = [], keys: List<u64> = [] }
-
+// As it's sorted, a ranking's masts come after its position among all those in the buckets (4
+// bytes), its crowd (4) and its number of masts (2), and end with a mast of 0.
 const header_size = 10
-
-// This many bytes follow the last record, so that a load never has to stop short.
-const slack = 64
 
 // What `shared` holds for a ranking that's the same as the one before it.
 const all_shared = u16.max_value()
 
-pub fn Batch.new(width: Width) -> Batch { Batch { width } }
+// Also returns which leaf each of the buckets' rankings became.
+pub fn sort(buckets: [Bucket], width: Width) -> (Sorted, List<u32>) {
+  count = buckets.sum(each_one => each_one.count)
+  size = buckets.sum(each_one => each_one.spelled_size) + count * (header_size + width)
+  var records = List.filled(size + bucket.slack, u8(0)), keys = List.filled(count, u64(0))
+  spell_out(buckets, width, edit records, edit keys)
 
-pub fn Batch.add(edit self, masts: [u8], crowd: u32) {
-  @records.put_le32(u32(@keys.size))
-  @records.put_le32(crowd)
-  @records.put_le16(u16(masts.size / @width))
-  @keys.push(u64(@records.size))
-  @records.extend(masts)
-  @records.grow_by(@width, 0)
-}
+  layout = key_layout(records.size, width)
+  var shared = List.filled(count, u16(0))
+  sort_from(records, layout, 0, edit keys, edit shared)
 
-// Also returns which leaf each ranking became, in the order that they were added.
-pub fn Batch.sort(take self) -> (Sorted, List<u32>) {
-  @records.grow_by(slack, 0)
-  layout = key_layout(@records.size, @width)
-  var shared = List.filled(@keys.size, u16(0))
-  sort_from(@records, layout, 0, edit @keys, edit shared)
-
-  var leaves = List<Leaf>(), leaf_numbers = List.filled(@keys.size, u32(0))
-  leaves.reserve(@keys.size)
-  for index, key in @keys {
-    @records.prefetch(Int((@keys.get(index + 16) else 0) & layout.start_mask))
+  var leaves = List<Leaf>(), leaf_numbers = List.filled(count, u32(0))
+  leaves.reserve(count)
+  for index, key in keys {
+    records.prefetch(Int((keys.get(index + 16) else 0) & layout.start_mask))
     start = Size(key & layout.start_mask)
-    header = @records[start - header_size..start]
-    (crowd, size) = (header.load_le32(4), header.load_le16(8))
-    if shared[index] < size {
+    header = records[start - header_size..start]
+    leaf = Leaf { start, size: header.load_le16(8), crowd: header.load_le32(4) }
+    if shared[index] < leaf.size {
       shared[leaves.size] = shared[index]
-      leaves.push(Leaf { start, size, crowd })
+      leaves.push(leaf)
     } else {
-      leaves[leaves.size - 1].crowd += crowd
+      leaves[leaves.size - 1].crowd += leaf.crowd
     }
 
     leaf_numbers[header.load_le32(0)] = u32(leaves.size - 1)
   }
 
   shared.truncate(leaves.size)
-  (Sorted { bytes: take @records, width: @width, leaves, shared }, leaf_numbers)
+  (Sorted { bytes: records, width, leaves, shared }, leaf_numbers)
+}
+
+// Makes each key the start of a ranking's masts.
+simd fn spell_out(buckets: [Bucket], width: Width, edit records: [u8], edit keys: [u64]) {
+  var at: Size = 0, position = 0
+  for each_one in buckets {
+    each_one.spell_out(edit records, edit at, header_size, width, (edit header, ranking) => {
+      header.store_le32(0, u32(position))
+      header.store_le32(4, ranking.crowd)
+      header.store_le16(8, u16(ranking.size >> (width - 1)))
+      keys[position] = u64(ranking.start)
+      position += 1
+    })
+  }
 }
 
 // A key has `step` bytes of masts at the top, and a ranking's start in the bits of `start_mask`.

@@ -1,16 +1,17 @@
 import random
+import ./spelled
 
-// Checks a batch against a plain sort. Each ranking's crowd is its position.
+// Checks the sort against a plain one. Each ranking's crowd is its position.
 fn check_sorts(rankings: [List<u16>], width: Width) {
-  var batch = Batch(width), crowds = Map<List<u16>, Int>()
+  var inputs = List<(List<u8>, Int)>(), crowds = Map<List<u16>, Int>()
   for position, masts in rankings {
-    var spelled = List<u8>()
-    for mast in masts { spelling.put(edit spelled, mast, width) }
-    batch.add(spelled, u32(position))
+    var bytes = List<u8>()
+    for mast in masts { spelling.put(edit bytes, mast, width) }
+    inputs.push((bytes, position))
     crowds.get_or_insert(masts, 0) += position
   }
 
-  (found, leaf_numbers) = batch.sort()
+  (found, leaf_numbers) = sort(inputs.chunks(50).map(chunk => spelled.bucket_of(chunk)), width)
   expected = crowds.keys().sorted()
   expect found.leaves.map(leaf => List.filled_by(leaf.size, index => {
     spelling.mast_at(found.bytes, leaf.start + index * width, width)

@@ -5,7 +5,8 @@
 import cores
 import io
 import ./pgm { Header }
-import ./ranking { Level }
+import ./ranking { Level, Mast }
+import ./spelling
 import ./tally { Counter, Tally }
 
 pub data BadMap { name: Text, reason: Text }
@@ -15,9 +16,9 @@ type Values = parsed(List<u16>) | in_file(io.File)
 
 pub type Grid { pub readonly name: Text, pub readonly header: Header, values: Values }
 
-// How many patches a core tallies in one go, and how many of them it reads at a time. A part is
-// small enough that its crowd fits in 32 bits.
-pub data Pace { part_size: Size = 1 << 16, strip_size: Size = 1 << 14 }
+// How many patches a core tallies in one go, and how many of them it reads at a time.
+pub data Pace { part_size: Size = tally.max_patches, strip_size: Size = 1 << 14 }
+  where part_size <= tally.max_patches
 
 pub fn open(path: Path, name: Str) -> Grid {
   file = io.open(path)
@@ -42,16 +43,18 @@ pub fn tally_site(
   starts = List.filled_by(patch_count.ceil_div(pace.part_size), part => part * pace.part_size)
   cores.map(starts, start => {
     end = min(start + pace.part_size, patch_count)
-    var counter = Counter(threshold), scratch = List<u8>()
+    var counter = Counter(spelling.width_for(Mast(signals.size))), scratch = List<u8>()
     var people = List<u16>(), levels = List.filled(signals.size, List<Level>())
     for strip in start..end by pace.strip_size {
       size = min(pace.strip_size, end - strip)
       crowd.read(strip, size, edit people, edit scratch)
       for index, signal in signals { signal.read(strip, size, edit levels[index], edit scratch) }
-      counter.add(levels, people)
+      ranking.each_block(levels, size, threshold, (at, ranked) => {
+        counter.add(ranked, people[at..at + ranked.patch_count])
+      })
     }
 
-    counter.finish()
+    counter.finish(signals.size)
   })
 }
 

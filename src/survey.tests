@@ -1,5 +1,6 @@
 import system { FakeDisk }
 import ./model
+import ./spelled
 
 with Fs, Disk, FileInfo, FileControl = FakeDisk.new()
 
@@ -23,10 +24,8 @@ test "however the site is cut up, each patch has the model's ranking" (
   pace = Pace { part_size: 1 + Int(part_size), strip_size: 1 + Int(strip_size) }
   var rankings = List<List<Int>>(), people = 0
   for part in tally_site(crowd, signals, site.threshold, pace) {
-    people += part.crowds.sum()
-    for run in part.runs {
-      rankings.grow_by(run.length, part.ranking(run.number).map(mast => Int(mast)))
-    }
+    people += part.buckets.sum(each_one => each_one.crowd)
+    rankings.append(spelled.patch_rankings(part, 1))
   }
 
   expect rankings == List.filled_by(site.crowd.size, patch => site.ranking(patch))

@@ -1,0 +1,75 @@
+// Helpers that put rankings into the forms that packing uses, and take them out again.
+import ./block { Block }
+import ./bucket { Bucket, Ranking, slack }
+import ./model { Site }
+import ./ranking
+import ./spelling { Width }
+import ./tally { Counter, Tally }
+
+// Returns each ranking's bytes and crowd.
+pub fn contents(full: Bucket) -> List<(List<u8>, Int)> {
+  var out = List.filled(full.spelled_size + 3 * full.count + slack, u8(0xee)), at: Size = 0
+  var rankings = List<Ranking>()
+  full.spell_out(edit out, edit at, 1, 2, (edit _, ranking) => rankings.push(ranking))
+  expect at == out.size - slack
+  rankings.map(ranking => {
+    end = ranking.start + ranking.size
+    expect out[end..end + 2] == [0, 0]
+    (copy out[ranking.start..end], Int(ranking.crowd))
+  })
+}
+
+pub fn bucket_of(spelled: [(List<u8>, Int)]) -> Bucket {
+  var bytes = List<u8>(), rankings = List<Ranking>(), scratch = List<u8>()
+  for (masts, crowd) in spelled {
+    rankings.push(Ranking { start: bytes.size, size: u32(masts.size), crowd: u32(crowd) })
+    bytes.extend(masts)
+  }
+
+  bytes.grow_by(slack, 1)
+  bucket.fill(1, bytes, rankings, List.filled_by(rankings.size, index => u16(index)), edit scratch)
+}
+
+fn masts_of(bytes: [u8], width: Width) -> List<Int> {
+  bytes.chunks(width).map(mast => Int(spelling.mast_at(mast, 0, width)))
+}
+
+// Returns each patch's ranking, and checks the block's sizes, padding and ends of runs.
+pub fn block_rankings(ranked: Block, width: Width) -> List<List<Int>> {
+  rankings = List.filled_by(ranked.patch_count, lane => {
+    bytes = ranked.words[..ranked.word_count].flat_map(row => row[lane].le_bytes().list())
+    size = ranked.sizes[lane] * width
+    expect bytes.size >= size + width and bytes[size..].all(byte => byte == 0)
+    masts_of(bytes[..size], width)
+  })
+
+  for lane in 0..block.lanes {
+    is_end = lane < rankings.size and rankings.get(lane + 1) != rankings[lane]
+    expect ((ranked.run_ends >> lane) & 1 == 1) == is_end
+  }
+
+  rankings
+}
+
+// Returns each of a tally's rankings, by its number, with its crowd.
+pub fn tally_rankings(counted: Tally, width: Width) -> List<(List<Int>, Int)> {
+  counted.buckets.flat_map(contents).map(((bytes, crowd)) => (masts_of(bytes, width), crowd))
+}
+
+pub fn patch_rankings(counted: Tally, width: Width) -> List<List<Int>> {
+  by_number = tally_rankings(counted, width)
+  var rankings = List<List<Int>>()
+  counted.runs.each((number, length) => rankings.grow_by(length, by_number[number].0))
+  rankings
+}
+
+// Tallies the patches `start..end`.
+pub fn tally_part(site: Site, start: Size, end: Size) -> Tally {
+  var counter = Counter(spelling.width_for(u16(site.signals.size)))
+  signals = site.signals.map(signal => copy signal[start..end])
+  ranking.each_block(signals, end - start, site.threshold, (at, ranked) => {
+    counter.add(ranked, site.crowd[start + at..start + at + ranked.patch_count])
+  })
+
+  counter.finish(site.signals.size)
+}
