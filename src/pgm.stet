@@ -80,6 +80,15 @@ pub simd fn Header.binary_values(self, bytes: [u8], edit values: [u16]) fails Pr
   if largest > @max_value { fail :above_maximum }
 }
 
+// Checks some of the values of a P5 file that has a byte for each.
+pub simd fn Header.check_bytes(self, values: [u8]) fails Problem {
+  if @max_value >= 255 { return }
+
+  var largest = u8(0)
+  for value in values { largest = max(largest, value) }
+  if largest > @max_value { fail :above_maximum }
+}
+
 // Skips spaces and comments, and reads the number after them.
 fn read_number(bytes: [u8], edit at: Size) -> Int fails Problem {
   start = skip_blanks(bytes, at)

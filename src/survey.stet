@@ -4,6 +4,7 @@
 // a strip at a time.
 import cores
 import io
+import ./narrow { Strip }
 import ./pgm { Header }
 import ./ranking { Level, Mast }
 import ./spelling
@@ -41,21 +42,63 @@ pub fn tally_site(
 
   patch_count = crowd.header.patch_count()
   starts = List.filled_by(patch_count.ceil_div(pace.part_size), part => part * pace.part_size)
+  is_narrow =
+    signals.size <= narrow.max_masts and signals.all(signal => signal.header.bytes_per_value() == 1)
   cores.map(starts, start => {
     end = min(start + pace.part_size, patch_count)
-    var counter = Counter(spelling.width_for(Mast(signals.size))), scratch = List<u8>()
-    var people = List<u16>(), levels = List.filled(signals.size, List<Level>())
-    for strip in start..end by pace.strip_size {
-      size = min(pace.strip_size, end - strip)
-      crowd.read(strip, size, edit people, edit scratch)
-      for index, signal in signals { signal.read(strip, size, edit levels[index], edit scratch) }
-      ranking.each_block(levels, size, threshold, (at, ranked) => {
-        counter.add(ranked, people[at..at + ranked.patch_count])
-      })
+    var counter = Counter(spelling.width_for(Mast(signals.size)))
+    if is_narrow {
+      count_narrow(crowd, signals, threshold, start, end, pace.strip_size, edit counter)
+    } else {
+      count_wide(crowd, signals, threshold, start, end, pace.strip_size, edit counter)
     }
 
     counter.finish(signals.size)
   })
+}
+
+fn count_narrow(
+  crowd: Grid,
+  signals: [Grid],
+  threshold: Level,
+  start: Size,
+  end: Size,
+  strip_size: Size,
+  edit counter: Counter,
+) {
+  // No level is above 255, so any higher threshold has the same effect.
+  var strip = Strip(u8(min(threshold, 255))), people = List<u16>(), bytes = List<u8>()
+  for first in start..end by strip_size {
+    size = min(strip_size, end - first)
+    crowd.read(first, size, edit people, edit bytes)
+    strip.reset(size)
+    for index, signal in signals {
+      signal.read_narrow(first, edit bytes[..size])
+      strip.add(u8(index + 1), bytes[..size])
+    }
+
+    strip.each_block((at, ranked) => counter.add(ranked, people[at..at + ranked.patch_count]))
+  }
+}
+
+fn count_wide(
+  crowd: Grid,
+  signals: [Grid],
+  threshold: Level,
+  start: Size,
+  end: Size,
+  strip_size: Size,
+  edit counter: Counter,
+) {
+  var people = List<u16>(), levels = List.filled(signals.size, List<Level>()), bytes = List<u8>()
+  for first in start..end by strip_size {
+    size = min(strip_size, end - first)
+    crowd.read(first, size, edit people, edit bytes)
+    for index, signal in signals { signal.read(first, size, edit levels[index], edit bytes) }
+    ranking.each_block(levels, size, threshold, (at, ranked) => {
+      counter.add(ranked, people[at..at + ranked.patch_count])
+    })
+  }
 }
 
 fn grid_of(take file: io.File, name: Str) -> Grid {
@@ -84,23 +127,41 @@ fn read_header(file: io.File) -> Header {
 
 fn Grid.size_text(self) -> Text { "{@header.width} by {@header.height}" }
 
-// Makes `values` hold those of `size` patches from `start`.
+// Makes `values` hold those of `size` patches from `start`. `scratch` grows to at least that size.
 fn Grid.read(self, start: Size, size: Size, edit values: List<u16>, edit scratch: List<u8>) {
   values.truncate(size)
   values.grow_to(size, 0)
+  byte_count = size * @header.bytes_per_value()
+  scratch.grow_to(byte_count, 0)
   match @values {
     :parsed(all) => values.copy_from(all[start..start + size])
     :in_file(file) => {
-      byte_count = size * @header.bytes_per_value()
-      scratch.grow_to(byte_count, 0)
       edit bytes = scratch[..byte_count]
-      if file.read_at(@header.size + start * @header.bytes_per_value(), edit bytes) < byte_count {
-        fail file.error(:changed)
-      }
-
-      @header.binary_values(bytes, edit values) catch problem {
-        fail BadMap { name: @name, reason: problem.message }
-      }
+      @read_bytes(file, start, edit bytes)
+      @header.binary_values(bytes, edit values) catch problem { fail @bad_map(problem) }
     }
   }
+}
+
+// Reads the values from `start`, of a map whose maximum fits in a byte.
+fn Grid.read_narrow(self, start: Size, edit values: [u8]) {
+  match @values {
+    :parsed(all) => for index, value in all[start..start + values.size] {
+      values[index] = u8(value)
+    }
+    :in_file(file) => {
+      @read_bytes(file, start, edit values)
+      @header.check_bytes(values) catch problem { fail @bad_map(problem) }
+    }
+  }
+}
+
+fn Grid.read_bytes(self, file: io.File, start: Size, edit bytes: [u8]) {
+  if file.read_at(@header.size + start * @header.bytes_per_value(), edit bytes) < bytes.size {
+    fail file.error(:changed)
+  }
+}
+
+fn Grid.bad_map(self, problem: pgm.Problem) -> BadMap {
+  BadMap { name: @name, reason: problem.message }
 }
