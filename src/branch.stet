@@ -15,11 +15,16 @@ pub data Leaf { start: Size, size: u16, crowd: Size }
 pub data Sorted { bytes: List<u8>, width: Width, leaves: List<Leaf>, shared: List<u16> }
 
 // `entries` belong in the root's page, and `pages` are those that they link to.
-pub data Branch { entries: List<u8> = [], pages: List<u8> = [] }
+pub data Branch {
+  entries: List<u8> = [],
+  pages: List<u8> = [],
+  ranking_count: Size,
+  crowd: Size = 0,
+}
 
 pub fn write(sorted: Sorted, listed: Size = max_listed) -> Branch {
-  var branch = Branch {}
-  _ = branch.put_children(sorted, 0, sorted.leaves.size, 0, listed)
+  var branch = Branch { ranking_count: sorted.leaves.size }
+  branch.crowd = branch.put_children(sorted, 0, sorted.leaves.size, 0, listed)
   branch
 }
 

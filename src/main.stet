@@ -5,13 +5,14 @@ import io
 import system
 import ./ground { Legend }
 import ./merge
+import ./output
 import ./pack { Pack }
 import ./picture { Picture }
 import ./ranking { Level, Mast }
 import ./report
-import ./site { Site }
 import ./sketch { Sketch }
 import ./survey
+import ./tally { Tally }
 import ./varint
 
 // Works out a festival site's coverage when masts fail.
@@ -69,20 +70,15 @@ fn pack_site(signal_maps: SignalMaps, options: PackOptions) {
 
   crowd = survey.open(options.crowd.path(), options.crowd.text())
   signals = signal_maps.map(file => survey.open(file.path(), file.text()))
-  tallies = survey.tally_site(crowd, signals, options.threshold)
-  merged = merge.merge(tallies, Mast(signals.size))
-  bands = merged.bands()
-
-  site = Site {
-    width: crowd.header.width,
-    height: crowd.header.height,
-    crowd: merged.crowd,
-    names: signals.map(signal => signal.name),
+  var tallies: List<Tally>? = survey.tally_site(crowd, signals, options.threshold)
+  names = signals.map(signal => signal.name)
+  output.save(options.out.path(), (take out) => {
+    counted = tallies.take() else panic("a pack is filled once")
+    builder = merge.write(counted, Mast(signals.size), pack.Builder(out))
+    builder.finish(crowd.header.width, crowd.header.height, names)
+  }) catch e {
+    fail Failure.write_failed(e.unquoted())
   }
-
-  write_output(options.out.path(), add => {
-    pack.write(site, merged.uncovered, merged.ranking_count, merged.branches, bands, add)
-  })
 }
 
 fn print_loads(packed: Pack, options: LoadsOptions) {

@@ -1,12 +1,13 @@
-// Merges the tallies of a site's parts into one tree.
+// Merges the tallies of a site's parts into one tree and one map, and writes them as they're made.
 //
 // The rankings that begin with one mast are a branch of the tree. Branches have nothing in common,
-// so each is sorted and written on a core of its own.
-import parallel
+// so each is sorted and written on a core of its own. So is each part's band of the map.
+import cores
 import ./branch { Branch }
 import ./bucket { Bucket }
+import ./pack { Builder }
 import ./ranking { Mast }
-import ./run_map
+import ./run_map { LengthBits }
 import ./sorting
 import ./spelling { Width }
 import ./tally { Runs, Tally }
@@ -14,76 +15,84 @@ import ./tally { Runs, Tally }
 // A part's bucket holds rankings `start..end` of all those that begin with `mast`.
 data Place { mast: Mast, start: Size, end: Size }
 
-pub data Part { places: List<Place>, runs: Runs }
-
-// The tree's numbers for the rankings in one mast's buckets, each less `first`.
-pub data Numbering { first: Size, numbers: List<u32> }
-
-pub data Merged {
-  branches: List<Branch>,
-  ranking_count: Size,
-  uncovered: Size,
-  crowd: Size,
-  parts: List<Part>,
-  numberings: List<Numbering>,
-}
+data Part { places: List<Place>, runs: Runs }
 
 // Each part's bucket for one mast.
-data Group { buckets: List<Bucket> = [], count: Size = 0, crowd: Size = 0 }
+data Group { buckets: List<Bucket> = [], count: Size = 0 }
 
-data Written { branch: Branch, ranking_count: Size, numbers: List<u32> }
+// The tree's numbers for the rankings in one mast's buckets, each less `first`.
+data Numbering { first: Size, numbers: List<u32> }
 
-pub fn merge(take tallies: List<Tally>, mast_count: Mast) -> Merged {
+type Progress { builder: Builder, numberings: List<Numbering> }
+
+pub fn write(take tallies: List<Tally>, mast_count: Mast, take builder: Builder) -> Builder {
   var groups = List.filled(Int(mast_count) + 1, Group {}), parts = List<Part>()
-  for counted in take tallies {
-    var places = List<Place>()
-    for found in take counted.buckets {
-      edit group = groups[found.mast]
-      places.push(Place { mast: found.mast, start: group.count, end: group.count + found.count })
-      group.count += found.count
-      group.crowd += found.crowd
-      group.buckets.push(found)
-    }
-
-    parts.push(Part { places, runs: take counted.runs })
-  }
-
-  width = spelling.width_for(mast_count)
-  written = parallel.map(groups[1..], group => write_branch(group.buckets, width))
+  for counted in take tallies { parts.push(deal_out(counted, edit groups)) }
 
   // An empty ranking is in no branch, and has the number 0.
-  var numberings: List<Numbering> = [
-    Numbering { first: 0, numbers: List.filled(groups[0].count, 0) },
-  ]
-  var branches = List<Branch>(), ranking_count = 1
-  for each_one in take written {
-    numberings.push(Numbering { first: ranking_count, numbers: take each_one.numbers })
-    ranking_count += each_one.ranking_count
-    branches.push(take each_one.branch)
+  groups.reverse()
+  uncovered = groups.pop() else panic("there's a group for no mast")
+  builder.add_uncovered(uncovered.buckets.sum(empty => empty.crowd))
+  numberings: List<Numbering> = [Numbering { first: 0, numbers: List.filled(uncovered.count, 0) }]
+
+  // A stream lets go of each group as soon as its branch is written.
+  width = spelling.width_for(mast_count)
+  (progress, _) = cores.fold_stream(
+    groups,
+    (edit left) => left.pop(),
+    :in_order,
+    Progress { builder, numberings },
+    (take group) => write_branch(group, width),
+    (edit so_far, take written) => {
+      so_far.numberings.push(Numbering {
+        first: so_far.builder.ranking_count,
+        numbers: take written.1,
+      })
+
+      so_far.builder.add_branch(written.0)
+    },
+  )
+
+  Progress { builder: with_tree, numberings: all } = take progress
+  bits = run_map.length_bits(with_tree.ranking_count)
+  cores.fold(
+    parts,
+    :in_order,
+    with_tree.end_tree(),
+    part => write_band(part, all, bits),
+    (edit so_far, take band) => so_far.add_band(band.0, band.1),
+  )
+}
+
+// Moves each of a tally's buckets to its mast's group.
+fn deal_out(take counted: Tally, edit groups: [Group]) -> Part {
+  var places = List<Place>()
+  for found in take counted.buckets {
+    edit group = groups[found.mast]
+    places.push(Place { mast: found.mast, start: group.count, end: group.count + found.count })
+    group.count += found.count
+    group.buckets.push(found)
   }
 
-  crowd = groups.sum(group => group.crowd)
-  Merged { branches, ranking_count, uncovered: groups[0].crowd, crowd, parts, numberings }
+  Part { places, runs: take counted.runs }
 }
 
-fn write_branch(buckets: [Bucket], width: Width) -> Written {
-  (sorted, numbers) = sorting.sort(buckets, width)
-  Written { branch: branch.write(sorted), ranking_count: sorted.leaves.size, numbers }
+// Also returns each ranking's number in the branch.
+fn write_branch(take group: Group, width: Width) -> (Branch, List<u32>) {
+  (sorted, numbers) = sorting.sort(group.buckets, width)
+  (branch.write(sorted), numbers)
 }
 
-// Returns each part's number of patches, and its band of the map.
-pub fn Merged.bands(self) -> List<(Size, List<u8>)> { parallel.map(@parts, part => @band(part)) }
-
-fn Merged.band(self, part: Part) -> (Size, List<u8>) {
+// Returns the part's number of patches, and its runs.
+fn write_band(part: Part, numberings: [Numbering], bits: LengthBits) -> (Size, List<u8>) {
   var tree_numbers = List<u32>()
   for place in part.places {
-    numbering = @numberings[place.mast]
+    numbering = numberings[place.mast]
     for number in numbering.numbers[place.start..place.end] {
       tree_numbers.push(u32(numbering.first + number))
     }
   }
 
-  bits = run_map.length_bits(@ranking_count)
   var band = List<u8>(), patch_count: Size = 0
   var number = tree_numbers[part.runs.numbers[0]], length: Size = 0
   band.reserve(4 * part.runs.numbers.size)

@@ -20,6 +20,8 @@ import ./ground { Canvas, Legend, Painter }
 import ./old_pack
 import ./old_run_map { RunMap }
 import ./old_tree
+import ./output { Output }
+import ./pgm { Side }
 import ./run_map
 import ./section { Section }
 import ./share { Loads, Share }
@@ -144,37 +146,57 @@ fn decode_section(bytes: [u8], edit at: Size, edit next: Size, end: Size) -> Sec
   section
 }
 
-// Passes `add` the bytes of a pack. `bands` has each one's number of patches, and its runs.
-pub fn write(
-  packed: Site,
-  uncovered: Size,
-  ranking_count: Size,
-  branches: [Branch],
-  bands: [(Size, List<u8>)],
-  add: fn([u8]) fails io.Error,
-) {
-  add(magic)
-  var root = List<u8>(), contents = List<u8>()
-  for written in branches {
-    add(written.pages)
-    root.extend(written.entries)
-  }
+// Writes a pack from front to back: the branches in order, then the root, and then the bands.
+pub type Builder {
+  out: Output,
+  pub readonly ranking_count: Size = 1,
+  uncovered: Size = 0,
+  crowd: Size = 0,
+  pages_size: Size = 0,
+  root: List<u8> = [],
+  band_count: Size = 0,
+  band_list: List<u8> = [],
+}
 
-  add(root)
-  for number in [uncovered, ranking_count, branches.sum(written => written.pages.size)] {
-    varint.put(edit contents, number)
-  }
+pub fn Builder.new(take out: Output) -> Builder {
+  out.add(magic)
+  Builder { out }
+}
 
-  put_section(edit contents, root)
-  varint.put(edit contents, bands.size)
-  for (patch_count, runs) in bands {
-    add(runs)
-    varint.put(edit contents, patch_count)
-    put_section(edit contents, runs)
-  }
+pub fn Builder.add_uncovered(edit self, crowd: Size) {
+  @uncovered += crowd
+  @crowd += crowd
+}
 
-  packed.put(edit contents)
-  add(concat([contents, u64(contents.size).le_bytes(), crc.crc32c(0, contents).le_bytes()]))
+pub fn Builder.add_branch(edit self, written: Branch) {
+  @out.add(written.pages)
+  @pages_size += written.pages.size
+  @root.extend(written.entries)
+  @ranking_count += written.ranking_count
+  @crowd += written.crowd
+}
+
+pub fn Builder.end_tree(take self) -> Builder {
+  @out.add(@root)
+  self
+}
+
+pub fn Builder.add_band(edit self, patch_count: Size, runs: [u8]) {
+  @out.add(runs)
+  @band_count += 1
+  varint.put(edit @band_list, patch_count)
+  put_section(edit @band_list, runs)
+}
+
+pub fn Builder.finish(take self, width: Side, height: Side, take names: List<Text>) -> Output {
+  var contents = List<u8>()
+  for number in [@uncovered, @ranking_count, @pages_size] { varint.put(edit contents, number) }
+  put_section(edit contents, @root)
+  varint.put(edit contents, @band_count)
+  contents.extend(@band_list)
+  Site { width, height, crowd: @crowd, names }.put(edit contents)
+  @out.add(concat([contents, u64(contents.size).le_bytes(), crc.crc32c(0, contents).le_bytes()]))
+  take @out
 }
 
 fn put_section(edit contents: List<u8>, bytes: [u8]) {

@@ -8,15 +8,17 @@ const sample_site = Site { width: 300, height: 2, crowd: 70_000, names: ["gate.p
 
 // The rankings are [], [1] and [1, 2]. The last two have a page of their own, and each row is a
 // band.
-fn sample(packed: Site = sample_site) -> List<u8> {
+fn sample(crowd: Size = 70_000, height: Side = 2) -> List<u8> {
   leaves = [Leaf { start: 0, size: 1, crowd: 9000 }, Leaf { start: 0, size: 2, crowd: 60_000 }]
-  written = branch.write(Sorted { bytes: [1, 2], width: 1, leaves, shared: [0, 1] }, listed: 1)
-  bands: List<(Size, List<u8>)> = [(300, [43, 1, 0, 0]), (300, [99, 0, 1, 0, 199, 0, 2, 0])]
-  var bytes = List<u8>()
-  write(packed, 1000, 3, [written], bands, piece => bytes.extend(piece)) catch _ {
-    panic("nothing can fail")
-  }
-
+  sorted = Sorted { bytes: [1, 2], width: 1, leaves, shared: [0, 1] }
+  var builder = Builder(:held([]))
+  builder.add_uncovered(1000)
+  builder.add_branch(branch.write(sorted, listed: 1))
+  builder.crowd = crowd
+  builder = builder.end_tree()
+  builder.add_band(300, [43, 1, 0, 0])
+  builder.add_band(300, [99, 0, 1, 0, 199, 0, 2, 0])
+  :held(bytes) = builder.finish(300, height, sample_site.names) else panic("it's held")
   bytes
 }
 
@@ -49,7 +51,7 @@ fn read_whole(bytes: [u8]) -> (Site, Loads, List<Span>) {
 }
 
 test "a pack reads back as it was written" {
-  (found, loads, spans) = read_whole(each(sample(), old_sample()))
+  (found, loads, spans) = read_whole(if each(true, false) { sample() } else { old_sample() })
   expect found == sample_site and loads == Loads { by_mast: [0, 60_000], unserved: 10_000 }
   expect spans == [
     Span { ground: :never_covered, start: 0, end: 300 },
@@ -59,7 +61,7 @@ test "a pack reads back as it was written" {
 }
 
 test "any flipped bit is noticed" {
-  whole = each(sample(), old_sample())
+  whole = if each(true, false) { sample() } else { old_sample() }
   for at in 0..whole.size {
     for bit in 0..8 {
       var bytes = copy whole
@@ -74,16 +76,14 @@ test "any flipped bit is noticed" {
 }
 
 test "a pack that's cut short or added to is refused" {
-  whole = each(sample(), old_sample())
+  whole = if each(true, false) { sample() } else { old_sample() }
   for size in 0..magic.size { expect read_whole(whole[..size]) fails NotAPack {} }
   for size in magic.size..whole.size { expect read_whole(whole[..size]) fails Damaged {} }
   expect read_whole(whole + [0]) fails Damaged {}
 }
 
 test "the tree and the map have to fit the site, even if every checksum is right" {
-  for crowd in [999, 69_999, 70_001] {
-    expect read_whole(sample(Site { ..sample_site, crowd })) fails Damaged {}
-  }
+  for crowd in [999, 69_999, 70_001] { expect read_whole(sample(crowd)) fails Damaged {} }
 
-  expect read_whole(sample(Site { ..sample_site, height: 3 })) fails Damaged {}
+  expect read_whole(sample(height: 3)) fails Damaged {}
 }

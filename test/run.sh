@@ -46,3 +46,12 @@ for failed in '' 1 2,5 1,3,4,6 1,2,3,4,5,6; do
 
   cmp site.pack.out old.pack.out
 done
+
+# A pack can go down a pipe, or through a link, which stays a link.
+cp -R "$(dirname "$0")/../sample" .
+"$PROGRAM" pack --crowd sample/crowd.pgm --threshold 58 -o /dev/stdout sample/mast?.pgm | cmp - site.pack
+: > target.pack
+ln -s target.pack link.pack
+"$PROGRAM" pack --crowd sample/crowd.pgm --threshold 58 -o link.pack sample/mast?.pgm
+test -L link.pack
+cmp target.pack site.pack

@@ -1,0 +1,26 @@
+// Where a pack's bytes go. Cores take turns to add to it, so that it's written as it's made.
+import file_changes { Writer }
+import io
+
+// Only a plain file can be written from any core. Bytes for anything else are held until the end.
+pub type Output = file(Writer) | held(List<u8>)
+
+pub fn Output.add(edit self, bytes: [u8]) fails io.Error {
+  match edit self {
+    :file(writer) => writer.add(bytes)
+    :held(all) => all.extend(bytes)
+  }
+}
+
+// Saves what `fill` adds, all or nothing. `fill` has to return the output that it's given.
+pub fn save(path: Path, fill: fn(take Output) -> Output fails io.Error) {
+  if (io.stat_no_follow(path)?.kind else :file) is :file {
+    file_changes.save_by_writer(path, (edit writer) => {
+      :file(returned) = fill(:file(writer.take())) else panic("the output is returned")
+      writer = returned
+    })
+  } else {
+    :held(all) = fill(:held([])) else panic("the output is returned")
+    io.save_or_print(path, add => add(all))
+  }
+}
