@@ -1,5 +1,6 @@
 // Writes sorted rankings as the pages that tree.stet describes.
 import crc
+import ./bucket
 import ./spelling { Width }
 import ./varint
 
@@ -7,11 +8,18 @@ import ./varint
 // walk, and larger ones mean more bytes to pass over.
 pub const max_listed = 64
 
+// This is only a guess, which saves copying the pages as they grow.
+const typical_entry_size = 24
+
+// The most bytes that a leaf's three varints take.
+const longest_numbers = 3 + 3 + 9
+
 // A ranking of `size` masts, which is spelled from byte `start`.
 pub data Leaf { start: Size, size: u16, crowd: Size }
 
 // Different rankings in dictionary order. `shared` says how many masts each begins with in common
-// with the one before it.
+// with the one before it. Both `bytes` and `shared` may go on past the last ranking, and `bytes`
+// has to, by `bucket.slack`.
 pub data Sorted { bytes: List<u8>, width: Width, leaves: List<Leaf>, shared: List<u16> }
 
 // `entries` belong in the root's page, and `pages` are those that they link to.
@@ -24,6 +32,7 @@ pub data Branch {
 
 pub fn write(sorted: Sorted, listed: Size = max_listed) -> Branch {
   var branch = Branch { ranking_count: sorted.leaves.size }
+  branch.pages.reserve(sorted.leaves.size * typical_entry_size)
   branch.crowd = branch.put_children(sorted, 0, sorted.leaves.size, 0, listed)
   branch
 }
@@ -53,17 +62,32 @@ fn Branch.put_children(
   crowd
 }
 
-fn Branch.put_leaves(edit self, sorted: Sorted, start: Size, end: Size, depth: u16) -> Size {
-  var crowd = 0
-  for index in start..end {
-    leaf = sorted.leaves[index]
-    shared = max(sorted.shared[index], depth)
-    varint.put(edit @entries, 2 * Int(shared - depth))
-    @put_masts(sorted, leaf, shared, leaf.size)
-    varint.put(edit @entries, leaf.crowd)
+simd fn Branch.put_leaves(edit self, sorted: Sorted, start: Size, end: Size, depth: u16) -> Size {
+  (leaves, width) = (sorted.leaves[start..end], sorted.width)
+  var room = bucket.slack
+  for leaf in leaves { room += longest_numbers + Int(leaf.size - depth) * width }
+
+  var at: Size = @entries.size, crowd = 0
+  @entries.grow_by(room, 0)
+  edit out = @entries[..]
+  for index, leaf in leaves {
+    if sorted.leaves.get(start + index + 16) is some(later) {
+      sorted.bytes.prefetch(later.start + 16)
+    }
+
+    shared = max(sorted.shared[start + index], depth)
+    added = Int(leaf.size - shared)
+    varint.store_three(edit out, edit at, 2 * Int(shared - depth), added, leaf.crowd)
+    bucket.copy_with_slack(
+      sorted.bytes[leaf.start + shared * width..],
+      added * width,
+      edit out[at..],
+    )
+    at += added * width
     crowd += leaf.crowd
   }
 
+  @entries.truncate(at)
   crowd
 }
 
@@ -84,16 +108,12 @@ fn Branch.put_link(
   @pages.extend(@entries[page_start..])
   @entries.truncate(page_start)
 
-  varint.put(edit @entries, 1)
-  @put_masts(sorted, sorted.leaves[start], depth, fork)
-  for number in [crowd, end - start, size, size_below] { varint.put(edit @entries, number) }
+  for number in [1, Int(fork - depth), crowd] { varint.put(edit @entries, number) }
+  masts = sorted.bytes[sorted.leaves[start].start..]
+  @entries.extend(masts[depth * sorted.width..fork * sorted.width])
+  for number in [end - start, size, size_below] { varint.put(edit @entries, number) }
   @entries.put_le32(checksum)
   crowd
-}
-
-inline fn Branch.put_masts(edit self, sorted: Sorted, leaf: Leaf, from: u16, to: u16) {
-  varint.put(edit @entries, to - from)
-  @entries.extend(sorted.bytes[leaf.start + from * sorted.width..leaf.start + to * sorted.width])
 }
 
 // Returns how many of the first numbers are above `depth`.

@@ -3,12 +3,14 @@
 // The rankings that begin with one mast are a branch of the tree. Branches have nothing in common,
 // so each is sorted and written on a core of its own. So is each part's band of the map.
 import cores
+import ./block
 import ./branch { Branch }
 import ./bucket { Bucket }
 import ./pack { Builder }
 import ./ranking { Mast }
 import ./run_map { LengthBits }
-import ./sorting
+import ./sorting { Sorter }
+import ./spares { Spares }
 import ./spelling { Width }
 import ./tally { Runs, Tally }
 
@@ -23,6 +25,8 @@ data Group { buckets: List<Bucket> = [], count: Size = 0 }
 // The tree's numbers for the rankings in one mast's buckets, each less `first`.
 data Numbering { first: Size, numbers: List<u32> }
 
+locked port Sorters = Spares<Sorter>
+
 type Progress { builder: Builder, numberings: List<Numbering> }
 
 pub fn write(take tallies: List<Tally>, mast_count: Mast, take builder: Builder) -> Builder {
@@ -35,24 +39,8 @@ pub fn write(take tallies: List<Tally>, mast_count: Mast, take builder: Builder)
   builder.add_uncovered(uncovered.buckets.sum(empty => empty.crowd))
   numberings: List<Numbering> = [Numbering { first: 0, numbers: List.filled(uncovered.count, 0) }]
 
-  // A stream lets go of each group as soon as its branch is written.
   width = spelling.width_for(mast_count)
-  (progress, _) = cores.fold_stream(
-    groups,
-    (edit left) => left.pop(),
-    :in_order,
-    Progress { builder, numberings },
-    (take group) => write_branch(group, width),
-    (edit so_far, take written) => {
-      so_far.numberings.push(Numbering {
-        first: so_far.builder.ranking_count,
-        numbers: take written.1,
-      })
-
-      so_far.builder.add_branch(written.0)
-    },
-  )
-
+  progress = write_branches(groups, width, Progress { builder, numberings })
   Progress { builder: with_tree, numberings: all } = take progress
   bits = run_map.length_bits(with_tree.ranking_count)
   cores.fold(
@@ -62,6 +50,26 @@ pub fn write(take tallies: List<Tally>, mast_count: Mast, take builder: Builder)
     part => write_band(part, all, bits),
     (edit so_far, take band) => so_far.add_band(band.0, band.1),
   )
+}
+
+// Takes the groups from last to first, and lets go of each as soon as its branch is written.
+fn write_branches(take groups: List<Group>, width: Width, take progress: Progress) -> Progress {
+  with Sorters = Spares<Sorter>() {
+    (finished, _) = cores.fold_stream(
+      groups,
+      (edit left) => left.pop(),
+      :in_order,
+      progress,
+      (take group) => write_branch(group, width),
+      (edit so_far, take written) => {
+        first = so_far.builder.ranking_count
+        so_far.builder.add_branch(written.0)
+        so_far.numberings.push(Numbering { first, numbers: take written.1 })
+      },
+    )
+
+    finished
+  }
 }
 
 // Moves each of a tally's buckets to its mast's group.
@@ -79,26 +87,32 @@ fn deal_out(take counted: Tally, edit groups: [Group]) -> Part {
 
 // Also returns each ranking's number in the branch.
 fn write_branch(take group: Group, width: Width) -> (Branch, List<u32>) {
-  (sorted, numbers) = sorting.sort(group.buckets, width)
-  (branch.write(sorted), numbers)
+  var sorter = Sorters.borrow() else Sorter(width)
+  numbers = sorter.sort(group.buckets)
+  written = branch.write(sorter.sorted)
+  Sorters.give_back(sorter)
+  (written, numbers)
 }
 
 // Returns the part's number of patches, and its runs.
-fn write_band(part: Part, numberings: [Numbering], bits: LengthBits) -> (Size, List<u8>) {
+simd fn write_band(part: Part, numberings: [Numbering], bits: LengthBits) -> (Size, List<u8>) {
   var tree_numbers = List<u32>()
+  tree_numbers.reserve(part.places.sum(place => place.end - place.start))
   for place in part.places {
-    numbering = numberings[place.mast]
-    for number in numbering.numbers[place.start..place.end] {
-      tree_numbers.push(u32(numbering.first + number))
+    first = u32(numberings[place.mast].first)
+    for number in numberings[place.mast].numbers[place.start..place.end] {
+      tree_numbers.push(first + number)
     }
   }
 
-  var band = List<u8>(), patch_count: Size = 0
+  most_words = part.runs.numbers.size + ((block.lanes * part.runs.ends.size) >> bits)
+  var band = List.filled(run_map.word_size * most_words, u8(0)), at: Size = 0, patch_count: Size = 0
+
+  // The next run may have the same number, so each is held back until another begins.
   var number = tree_numbers[part.runs.numbers[0]], length: Size = 0
-  band.reserve(4 * part.runs.numbers.size)
   part.runs.each((next, next_length) => {
     if tree_numbers[next] != number {
-      run_map.put_run(edit band, number, length, bits)
+      run_map.store_run(edit band, edit at, number, length, bits)
       (number, length) = (tree_numbers[next], 0)
     }
 
@@ -106,6 +120,7 @@ fn write_band(part: Part, numberings: [Numbering], bits: LengthBits) -> (Size, L
     patch_count += next_length
   })
 
-  run_map.put_run(edit band, number, length, bits)
+  run_map.store_run(edit band, edit at, number, length, bits)
+  band.truncate(at)
   (patch_count, band)
 }

@@ -48,10 +48,10 @@ test "a tree worked by hand" {
   expect merged.runs == [(4, 1), (3, 1), (1, 1), (0, 1), (2, 1), (1, 1)]
   expect loads_without(site, 3, []).sum() == 31 and merged.uncovered == 1
   expect merged.root == [
-    0, 1, 1, 2,      // [1]
-    2, 2, 2, 3, 4,   // [1] and then [2, 3]
-    2, 1, 3, 8,      // [1] and then [3]
-    0, 2, 3, 2, 16,  // [3, 2]
+    0, 1, 2, 1,      // [1]
+    2, 2, 4, 2, 3,   // [1] and then [2, 3]
+    2, 1, 8, 3,      // [1] and then [3]
+    0, 2, 16, 3, 2,  // [3, 2]
   ]
 }
 

@@ -10,7 +10,7 @@ const sample_site = Site { width: 300, height: 2, crowd: 70_000, names: ["gate.p
 // band.
 fn sample(crowd: Size = 70_000, height: Side = 2) -> List<u8> {
   leaves = [Leaf { start: 0, size: 1, crowd: 9000 }, Leaf { start: 0, size: 2, crowd: 60_000 }]
-  sorted = Sorted { bytes: [1, 2], width: 1, leaves, shared: [0, 1] }
+  sorted = Sorted { bytes: concat([[1, 2], [0; 64]]), width: 1, leaves, shared: [0, 1] }
   var builder = Builder(:held([]))
   builder.add_uncovered(1000)
   builder.add_branch(branch.write(sorted, listed: 1))

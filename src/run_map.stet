@@ -13,21 +13,29 @@ pub type RankingCount = Int where 1 <= it <= 1 << 32
 // How many bits of a word are for the length. A run that's too long for them takes several words.
 pub type LengthBits = Int where 0 <= it <= 16
 
-const word_size = 4
+pub const word_size = 4
 const lanes = 32
 
 pub fn length_bits(ranking_count: RankingCount) -> LengthBits {
   min(32 - u64(ranking_count - 1).bit_width(), 16)
 }
 
-pub inline fn put_run(edit band: List<u8>, number: u32, length: Size, bits: LengthBits) {
+// Stores a run at `at`, and moves past it.
+pub inline fn store_run(
+  edit band: [u8],
+  edit at: Size,
+  number: u32,
+  length: Size,
+  bits: LengthBits,
+) {
   var left = length
   while left > 1 << bits {
-    band.put_le32((number << bits) | u32((1 << bits) - 1))
-    left -= 1 << bits
+    band.store_le32(at, (number << bits) | u32((1 << bits) - 1))
+    (at, left) = (at + word_size, left - (1 << bits))
   }
 
-  band.put_le32((number << bits) | u32(left - 1))
+  band.store_le32(at, (number << bits) | u32(left - 1))
+  at += word_size
 }
 
 // Turns a band of `patch_count` patches into ground. Neighbors' rankings mostly begin alike, and so

@@ -14,12 +14,12 @@ fn legend_of(ranking_count: Size, step: Size) -> Legend {
 }
 
 fn band_of(runs: [(Int, Int)], ranking_count: RankingCount) -> List<u8> {
-  var band = List<u8>()
+  var band = List.filled(4 * runs.sum(((_, length)) => length), u8(0)), at: Size = 0
   for (number, length) in runs {
-    put_run(edit band, u32(number), length, length_bits(ranking_count))
+    store_run(edit band, edit at, u32(number), length, length_bits(ranking_count))
   }
 
-  band
+  copy band[..at]
 }
 
 test "a run is written as the format says, and a long one takes several words" {

@@ -11,7 +11,13 @@ fn check_sorts(rankings: [List<u16>], width: Width) {
     crowds.get_or_insert(masts, 0) += position
   }
 
-  (found, leaf_numbers) = sort(inputs.chunks(50).map(chunk => spelled.bucket_of(chunk)), width)
+  // The sorter has been used before, and is full of what it sorted then.
+  var sorter = Sorter(width)
+  _ = sorter.sort([
+    spelled.bucket_of(List.filled_by(99, n => ([1, 1, 9, u8(1 + n % 7)].list(), n))),
+  ])
+  leaf_numbers = sorter.sort(inputs.chunks(50).map(chunk => spelled.bucket_of(chunk)))
+  found = sorter.sorted
   expected = crowds.keys().sorted()
   expect found.leaves.map(leaf => List.filled_by(leaf.size, index => {
     spelling.mast_at(found.bytes, leaf.start + index * width, width)
@@ -19,7 +25,7 @@ fn check_sorts(rankings: [List<u16>], width: Width) {
 
   expect found.leaves.map(leaf => Int(leaf.crowd)) == expected.map(masts => crowds[masts])
   expect leaf_numbers.map(number => expected[number]) == rankings
-  expect found.shared == List.filled_by(expected.size, index => {
+  expect found.shared[..expected.size] == List.filled_by(expected.size, index => {
     if index == 0 { u16(0) } else { u16(expected[index].common_prefix(expected[index - 1]).size) }
   })
 }

@@ -65,11 +65,11 @@ pub fn patch_rankings(counted: Tally, width: Width) -> List<List<Int>> {
 
 // Tallies the patches `start..end`.
 pub fn tally_part(site: Site, start: Size, end: Size) -> Tally {
-  var counter = Counter(spelling.width_for(u16(site.signals.size)))
+  var counter = Counter(u16(site.signals.size))
   signals = site.signals.map(signal => copy signal[start..end])
   ranking.each_block(signals, end - start, site.threshold, (at, ranked) => {
     counter.add(ranked, site.crowd[start + at..start + at + ranked.patch_count])
   })
 
-  counter.finish(site.signals.size)
+  counter.take_tally()
 }

@@ -7,7 +7,7 @@ import io
 import ./narrow { Strip }
 import ./pgm { Header }
 import ./ranking { Level, Mast }
-import ./spelling
+import ./spares { Spares }
 import ./tally { Counter, Tally }
 
 pub data BadMap { name: Text, reason: Text }
@@ -18,7 +18,7 @@ type Values = parsed(List<u16>) | in_file(io.File)
 pub type Grid { pub readonly name: Text, pub readonly header: Header, values: Values }
 
 // How many patches a core tallies in one go, and how many of them it reads at a time.
-pub data Pace { part_size: Size = tally.max_patches, strip_size: Size = 1 << 14 }
+pub data Pace { part_size: Size = tally.max_patches, strip_size: Size = 1 << 15 }
   where part_size <= tally.max_patches
 
 pub fn open(path: Path, name: Str) -> Grid {
@@ -44,61 +44,63 @@ pub fn tally_site(
   starts = List.filled_by(patch_count.ceil_div(pace.part_size), part => part * pace.part_size)
   is_narrow =
     signals.size <= narrow.max_masts and signals.all(signal => signal.header.bytes_per_value() == 1)
-  cores.map(starts, start => {
-    end = min(start + pace.part_size, patch_count)
-    var counter = Counter(spelling.width_for(Mast(signals.size)))
-    if is_narrow {
-      count_narrow(crowd, signals, threshold, start, end, pace.strip_size, edit counter)
-    } else {
-      count_wide(crowd, signals, threshold, start, end, pace.strip_size, edit counter)
-    }
+  with Workspaces = Spares<Workspace>() {
+    cores.map(starts, start => {
+      var space = Workspaces.borrow() else Workspace(Mast(signals.size), threshold)
+      end = min(start + pace.part_size, patch_count)
+      for first in start..end by pace.strip_size {
+        crowd.read(first, min(pace.strip_size, end - first), edit space.people, edit space.bytes)
+        if is_narrow {
+          space.count_narrow(signals, first)
+        } else {
+          space.count_wide(signals, first)
+        }
+      }
 
-    counter.finish(signals.size)
-  })
-}
-
-fn count_narrow(
-  crowd: Grid,
-  signals: [Grid],
-  threshold: Level,
-  start: Size,
-  end: Size,
-  strip_size: Size,
-  edit counter: Counter,
-) {
-  // No level is above 255, so any higher threshold has the same effect.
-  var strip = Strip(u8(min(threshold, 255))), people = List<u16>(), bytes = List<u8>()
-  for first in start..end by strip_size {
-    size = min(strip_size, end - first)
-    crowd.read(first, size, edit people, edit bytes)
-    strip.reset(size)
-    for index, signal in signals {
-      signal.read_narrow(first, edit bytes[..size])
-      strip.add(u8(index + 1), bytes[..size])
-    }
-
-    strip.each_block((at, ranked) => counter.add(ranked, people[at..at + ranked.patch_count]))
-  }
-}
-
-fn count_wide(
-  crowd: Grid,
-  signals: [Grid],
-  threshold: Level,
-  start: Size,
-  end: Size,
-  strip_size: Size,
-  edit counter: Counter,
-) {
-  var people = List<u16>(), levels = List.filled(signals.size, List<Level>()), bytes = List<u8>()
-  for first in start..end by strip_size {
-    size = min(strip_size, end - first)
-    crowd.read(first, size, edit people, edit bytes)
-    for index, signal in signals { signal.read(first, size, edit levels[index], edit bytes) }
-    ranking.each_block(levels, size, threshold, (at, ranked) => {
-      counter.add(ranked, people[at..at + ranked.patch_count])
+      counted = space.counter.take_tally()
+      Workspaces.give_back(space)
+      counted
     })
   }
+}
+
+// What a core needs to tally a part. `people` is the crowd of the strip that's being counted.
+type Workspace {
+  threshold: Level,
+  counter: Counter,
+  strip: Strip,
+  levels: List<List<Level>> = [],
+  people: List<u16> = [],
+  bytes: List<u8> = [],
+}
+
+locked port Workspaces = Spares<Workspace>
+
+fn Workspace.new(mast_count: Mast, threshold: Level) -> Workspace {
+  // No narrow level is above 255, so any higher threshold has the same effect.
+  Workspace { threshold, counter: Counter(mast_count), strip: Strip(u8(min(threshold, 255))) }
+}
+
+fn Workspace.count_narrow(edit self, signals: [Grid], first: Size) {
+  @strip.reset(@people.size)
+  edit levels = @bytes[..@people.size]
+  for index, signal in signals {
+    signal.read_narrow(first, edit levels)
+    @strip.add(u8(index + 1), levels)
+  }
+
+  @strip.each_block((at, ranked) => @counter.add(ranked, @people[at..at + ranked.patch_count]))
+}
+
+fn Workspace.count_wide(edit self, signals: [Grid], first: Size) {
+  @levels.grow_to(signals.size, [])
+  for index, signal in signals {
+    signal.read(first, @people.size, edit @levels[index], edit @bytes)
+  }
+
+  ranking.each_block(@levels, @people.size, @threshold, (at, ranked) => {
+    @counter.add(ranked, @people[at..at + ranked.patch_count])
+  })
 }
 
 fn grid_of(take file: io.File, name: Str) -> Grid {

@@ -8,10 +8,15 @@ fn row_of(signals: List<List<u16>>, crowd: List<u16>) -> Site {
 
 fn tally_of(site: Site) -> Tally { spelled.tally_part(site, 0, site.crowd.size) }
 
+fn list_of(values: [u16]) -> List<u16> { copy values }
+
 test "identical rankings are merged, even when they're far apart" {
-  counted = tally_of(row_of([[9, 8, 1, 0, 7], [2, 3, 5, 0, 6]], [1, 10, 100, 1000, 10_000]))
+  // The first and last patches are in different blocks, and the 61 before the last have no signal.
+  gap = List.filled(61, u16(0))
+  signals: List<List<u16>> = [list_of([9, 8, 1]) + gap + [7], list_of([2, 3, 5]) + gap + [6]]
+  counted = tally_of(row_of(signals, list_of([1, 10, 100, 1000]) + gap[1..].list() + [10_000]))
   expect spelled.tally_rankings(counted, 1) == [([], 1000), ([1, 2], 10_011), ([2, 1], 100)]
-  expect counted.runs == Runs { numbers: [1, 2, 0, 1], ends: [0b11110] }
+  expect counted.runs == Runs { numbers: [1, 2, 0, 1], ends: [0b110 | (1 << 63), 1] }
 }
 
 test "the largest part can have the largest crowd on every patch" {
@@ -22,7 +27,7 @@ test "the largest part can have the largest crowd on every patch" {
 // Among this many rankings, thousands share a slot.
 test "rankings with the same hash are kept apart, even if every patch has its own" {
   set_time_limit(120s)
-  var rng = random.new(1), counter = Counter(1), expected = List<List<Int>>()
+  var rng = random.new(1), counter = Counter(255), expected = List<List<Int>>()
   for start in 0..max_patches by lanes {
     var ranked = Block { sizes: [3; lanes], run_ends: u64.max_value() }
     ranked.make_room(3)
@@ -35,7 +40,7 @@ test "rankings with the same hash are kept apart, even if every patch has its ow
     counter.add(ranked, [1; lanes])
   }
 
-  expect spelled.patch_rankings(counter.finish(255), 1) == expected
+  expect spelled.patch_rankings(counter.take_tally(), 1) == expected
 }
 
 test "a tally has each of the model's rankings, with its crowd" (seed: u64) {

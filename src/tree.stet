@@ -8,8 +8,8 @@
 //
 //   varint   twice the number of masts that it shares with the entry before, plus 1 for a link
 //   varint   how many more masts it has
-//            those masts, as spelling.stet describes
 //   varint   the ranking's crowd, or the subtree's total
+//            its further masts, as spelling.stet describes
 //
 // A link goes on with three varints: the subtree's number of rankings, the size of its page, and
 // the size of all the pages below that. It ends with its page's checksum, low byte first. The pages
@@ -85,6 +85,7 @@ fn Tree.share_page(
     head = varint.read(page, edit at, 0, 2 * depth + 1)
     shared = head / 2
     added = varint.read(page, edit at, 0, @mast_count - shared)
+    crowd = varint.read(page, edit at, 0, crowd_left)
     masts = page.slice(at, at + added * width) else fail Damaged {}
     (at, depth) = (at + masts.size, shared + added)
 
@@ -97,7 +98,6 @@ fn Tree.share_page(
       server = @first_working(masts, failed, edit skipped)
     }
 
-    crowd = varint.read(page, edit at, 0, crowd_left)
     crowd_left -= crowd
     if head % 2 == 0 {
       if number == rankings_end { fail Damaged {} }

@@ -1,5 +1,6 @@
 import crc
 import ./branch { Leaf, Sorted }
+import ./bucket
 import ./model
 
 // A tree and the bytes of its pages.
@@ -18,6 +19,7 @@ fn paged(crowds: Map<List<Int>, Int>, mast_count: Mast, listed: Size) -> Paged {
     before = masts
   }
 
+  sorted.bytes.grow_by(bucket.slack, 0)
   written = branch.write(sorted, listed)
   root = Subtree {
     page: Section {
@@ -54,16 +56,16 @@ fn sample(listed: Size = 2) -> Paged {
 }
 
 test "pages are written as the format says" {
-  expect sample(3).bytes == [0, 1, 1, 2, 2, 2, 2, 3, 4, 2, 1, 3, 8, 0, 2, 3, 2, 16]
+  expect sample(3).bytes == [0, 1, 2, 1, 2, 2, 4, 2, 3, 2, 1, 8, 3, 0, 2, 16, 3, 2]
 
   below: List<u8> = [
     0, 0, 2,        // [1] itself
-    0, 2, 2, 3, 4,  // [1] and then [2, 3]
-    0, 1, 3, 8,     // [1] and then [3]
+    0, 2, 4, 2, 3,  // [1] and then [2, 3]
+    0, 1, 8, 3,     // [1] and then [3]
   ]
 
-  link = concat([[1, 1, 1, 14, 3, 12, 0], crc.crc32c(0, below).le_bytes()])
-  expect sample(2).bytes == concat([below, link, [0, 2, 3, 2, 16]])
+  link = concat([[1, 1, 14, 1, 3, 12, 0], crc.crc32c(0, below).le_bytes()])
+  expect sample(2).bytes == concat([below, link, [0, 2, 16, 3, 2]])
 }
 
 test "people move down their rankings as masts fail" {
@@ -84,7 +86,7 @@ test "the walk never reads a page below a working mast" {
 
 test "an unknown mast, and a total or a size that doesn't fit, are refused" {
   (at, byte) =
-    each((12, 3), (14, 0), (14, 4), (15, 13), (15, 15), (16, 2), (16, 4), (17, 11), (18, 1))
+    each((12, 3), (14, 13), (14, 15), (15, 0), (15, 4), (16, 2), (16, 4), (17, 11), (18, 1))
   var tree = sample()
   tree.bytes[at] = u8(byte)
   expect tree.loads([]) fails Damaged {}
