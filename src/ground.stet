@@ -17,7 +17,12 @@ pub data Range { ground: Ground, start: Size, end: Size }
 
 // Says what ground each ranking has. It's made from the shares that the loads are added up from, so
 // a drawing can't disagree with them.
-pub type Legend { ranges: List<Range> }
+//
+// The numbers are cut into slots of `1 << slot_bits`, and `firsts` has the range that each slot
+// begins in. Most slots are all in one range, so most lookups need no search.
+pub type Legend { ranges: List<Range>, slot_bits: SlotBits, firsts: List<u32> }
+
+type SlotBits = Int where 0 <= it < 63
 
 // A drawing that doesn't tell masts apart is given mast 1 for all served ground. Its ranges are
 // then long, and the map is quicker to pass over.
@@ -38,13 +43,25 @@ pub fn Legend.new(shares: [Share], tells_masts_apart: Bool) -> Legend {
     }
   }
 
-  Legend { ranges }
+  last_number = ranges[ranges.size - 1].end - 1
+  slot_bits = max(u64(last_number).bit_width() - u64(ranges.size).bit_width() - 2, 0)
+  var firsts = List<u32>()
+  for index, range in ranges {
+    firsts.grow_to(((range.end - 1) >> slot_bits) + 1, u32(index))
+  }
+
+  firsts.push(u32(ranges.size - 1))
+  Legend { ranges, slot_bits, firsts }
 }
 
 pub fn Legend.ranking_count(self) -> Size { @ranges[@ranges.size - 1].end }
 
 pub inline fn Legend.range_of(self, number: Size) -> Range fails Damaged {
-  @ranges.get(@ranges.partition_point(range => range.end <= number)) else fail Damaged {}
+  if number >= @ranking_count() { fail Damaged {} }
+
+  (first, last) = (Int(@firsts[number >> @slot_bits]), Int(@firsts[(number >> @slot_bits) + 1]))
+  if number < @ranges[first].end { return @ranges[first] }
+  @ranges[first + @ranges[first..last].partition_point(range => range.end <= number)]
 }
 
 pub trait Canvas { add_row(edit self, spans: [Span]) }

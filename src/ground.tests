@@ -39,3 +39,16 @@ test "stretches of one ground make one span, which is cut at the end of each row
     [Span { ground: :served(7), start: 0, end: 1 }, Span { ground: :lost, start: 1, end: 3 }],
   ]
 }
+
+test "every number is in the range that a plain search finds" (lengths: List<u8>) {
+  var uneven = List<Share>(), end = 1
+  for index, length in lengths {
+    end += if length % 4 == 0 { Int(length) } else { 1 }
+    uneven.push(Share { server: u16(1 + index % 3), rankings_end: end, crowd: 0 })
+  }
+
+  legend = Legend(uneven, tells_masts_apart: true)
+  for number in 0..end {
+    expect legend.range_of(number) == legend.ranges.first_where(range => number < range.end)
+  }
+}

@@ -50,7 +50,12 @@ pub simd fn stretches(band: [u8], patch_count: Size, legend: Legend) -> List<Str
     range = legend.range_of(band.load_le32(at) >> bits)
     (lowest, highest) = (u32(range.start << bits), u32((range.end << bits) - 1))
     length = pass_runs(band, edit at, lowest, highest, length_mask)
-    found.push(Stretch { ground: range.ground, length })
+    if edit found.last() is some(last) and last.ground == range.ground {
+      last.length += length
+    } else {
+      found.push(Stretch { ground: range.ground, length })
+    }
+
     covered += length
   }
 

@@ -1,12 +1,21 @@
 // Compresses runs of equal bytes as a zlib stream (RFC 1950 and 1951), without ever expanding them.
 //
 // There's one block, with the fixed codes. A run is its byte, and then copies from one byte back.
+import arrays
 import cursor/low_bits
 
 const adler_modulus = 65_521
 const end_of_block = 256
 const shortest_copy = 3
 const longest_copy = 258
+
+// `width` bits, as they're written from the lowest.
+data Code { bits: u32, width: u8 }
+
+const literals: [Code; 256] = arrays.filled_by(byte => symbol_code(byte))
+
+// `copies[n]` copies `n + shortest_copy` bytes.
+const copies: [Code; 256] = arrays.filled_by(offset => copy_code(offset + shortest_copy))
 
 pub type Compressor { bits: low_bits.Writer, adler_low: Int = 1, adler_high: Int = 0 }
 
@@ -16,47 +25,52 @@ pub fn Compressor.new() -> Compressor {
   Compressor { bits }
 }
 
-pub fn Compressor.add_run(edit self, byte: u8, length: Size) {
-  var done = 0
-  while done < length {
-    size = if done == 0 or length - done < shortest_copy {
-      1
-    } else {
-      min(length - done, longest_copy)
-    }
+pub inline fn Compressor.add_run(edit self, byte: u8, length: Size) {
+  if length == 0 { return }
 
-    if size == 1 { @put_symbol(byte) } else { @put_copy(size) }
-
-    // This is what `size` steps of Adler-32 come to, when they all add the same byte.
-    @adler_high = (@adler_high + size * @adler_low + size * (size + 1) / 2 * byte) % adler_modulus
-    @adler_low = (@adler_low + size * byte) % adler_modulus
-    done += size
+  literal = literals[byte]
+  @put(literal)
+  var left = length - 1
+  while left > longest_copy {
+    @put(copies[longest_copy - shortest_copy])
+    left -= longest_copy
   }
+
+  // Short runs are common and hard to predict, so the two ways to end are chosen with no branch.
+  copied = copies[max(left - shortest_copy, 0)]
+  twice = literal.bits | (literal.bits << literal.width)
+  bits = if left < shortest_copy { twice } else { copied.bits }
+  @bits.put(bits, if left < shortest_copy { left * literal.width } else { copied.width })
+
+  // This is what `length` steps of Adler-32 come to, when they all add the same byte.
+  steps = length % adler_modulus
+  @adler_high = (@adler_high + steps * @adler_low + steps * (steps + 1) / 2 * byte) % adler_modulus
+  @adler_low = (@adler_low + steps * byte) % adler_modulus
 }
 
 pub fn Compressor.finish(take self) -> List<u8> {
-  @put_symbol(end_of_block)
+  @put(symbol_code(end_of_block))
   checksum = u32(@adler_high << 16) | u32(@adler_low)
   var stream = (take @bits).finish()
   stream.put_be32(checksum)
   stream
 }
 
-fn Compressor.put_copy(edit self, length: Size) {
-  if length == longest_copy {
-    @put_symbol(285)
-  } else {
-    // After the first eight symbols, each four take one more extra bit.
-    offset = length - shortest_copy
-    extra_bits = max(u64(offset).bit_width() - 3, 0)
-    @put_symbol(257 + 4 * extra_bits + (offset >> extra_bits))
-    @bits.put(offset % (1 << extra_bits), extra_bits)
-  }
+inline fn Compressor.put(edit self, code: Code) { @bits.put(code.bits, code.width) }
 
-  @bits.put(0, 5)  // The distance is 1.
+// A copy ends with five zeros, which say that its distance is 1.
+fn copy_code(length: Size) -> Code {
+  // After the first eight symbols, each four take one more extra bit.
+  offset = length - shortest_copy
+  extra_bits = if length == longest_copy { 0 } else { max(u64(offset).bit_width() - 3, 0) }
+  symbol = symbol_code(
+    if length == longest_copy { 285 } else { 257 + 4 * extra_bits + (offset >> extra_bits) }
+  )
+  extra = u32(offset % (1 << extra_bits))
+  Code { bits: symbol.bits | (extra << symbol.width), width: u8(symbol.width + extra_bits + 5) }
 }
 
-fn Compressor.put_symbol(edit self, symbol: Size) {
+fn symbol_code(symbol: Size) -> Code {
   (code, width) = match symbol {
     0..=143 => (0x30 + symbol, 8)
     144..=255 => (0x190 + symbol - 144, 9)
@@ -65,5 +79,5 @@ fn Compressor.put_symbol(edit self, symbol: Size) {
   }
 
   // Unlike other fields, a code is written from its highest bit.
-  @bits.put(Int(u32(code).reverse_bits() >> (32 - width)), width)
+  Code { bits: u32(code).reverse_bits() >> (32 - width), width: u8(width) }
 }

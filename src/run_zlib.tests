@@ -14,3 +14,7 @@ test "every byte, and every length up to two whole copies" {
 test "any runs read back" (runs: List<(u8, u16)>) {
   expect reads_back(runs.map(((byte, length)) => (byte, Size(length % 1000))))
 }
+
+test "a run that's longer than the checksum's modulus reads back" {
+  expect reads_back([(7, 3), (255, adler_modulus + each(-1, 0, 1000)), (1, 2)])
+}
