@@ -6,7 +6,7 @@ import ./varint
 
 // A subtree with more rankings than this gets its own page. Smaller pages mean more reads for a
 // walk, and larger ones mean more bytes to pass over.
-pub const max_listed = 64
+pub const max_listed = 128
 
 // This is only a guess, which saves copying the pages as they grow.
 const typical_entry_size = 24

@@ -62,7 +62,10 @@ pub inline fn Bucket.spell_out(
   // so soon after they were stored.
   var head = [u8(0); slack], from: Size = 0, start_before: Size = 0
   for _ in 0..@count {
-    (shared, added, crowd) = varint.load_three(@changes, edit from)
+    (shared, added, crowd) = varint.read_three(@changes, edit from) catch _ {
+      panic("`fill` wrote them")
+    }
+
     (start, size) = (at + header_size, shared + added)
     source = @changes[from - shared..from - shared + slack]
     (kept, filled) = (u8(min(shared, slack)), u8(min(size, slack)))

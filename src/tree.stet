@@ -82,10 +82,10 @@ fn Tree.share_page(
   // The rankings from `open_start` go to `server`, and aren't in `shares` yet.
   var open_start = number, open_crowd: Size = 0
   while at < page.size {
-    head = varint.read(page, edit at, 0, 2 * depth + 1)
+    (head, added, crowd) = varint.read_three(page, edit at)
     shared = head / 2
-    added = varint.read(page, edit at, 0, @mast_count - shared)
-    crowd = varint.read(page, edit at, 0, crowd_left)
+    if shared > depth or added > @mast_count - shared or crowd > crowd_left { fail Damaged {} }
+
     masts = page.slice(at, at + added * width) else fail Damaged {}
     (at, depth) = (at + masts.size, shared + added)
 

@@ -28,20 +28,16 @@ pub inline fn store_three(edit out: [u8], edit at: Size, a: Size, b: Size, c: Si
   }
 }
 
-// Loads three numbers that `store_three` stored, and moves past them.
-pub inline fn load_three(bytes: [u8], edit at: Size) -> (Size, Size, Size) {
-  word = bytes.load_le32(at)
-  if word & 0x80_8080 == 0 {
+// Reads three numbers, and moves past them. They're usually a byte each.
+pub inline fn read_three(bytes: [u8], edit at: Size) -> (Size, Size, Size) fails Damaged {
+  if bytes.le32(at) is some(word) and word & 0x80_8080 == 0 {
     at += 3
     return (u8.wrap(word), u8.wrap(word >> 8), u8.wrap(word >> 16))
   }
 
-  var numbers = [Size(0); 3]
-  for edit number in numbers {
-    number = read(bytes, edit at, 0, largest) catch _ { panic("three numbers were stored") }
-  }
-
-  (numbers[0], numbers[1], numbers[2])
+  a = read(bytes, edit at, 0, largest)
+  b = read(bytes, edit at, 0, largest)
+  (a, b, read(bytes, edit at, 0, largest))
 }
 
 inline fn store(edit out: [u8], edit at: Size, number: Size) {
