@@ -17,8 +17,9 @@ type Values = parsed(List<u16>) | in_file(io.File)
 
 pub type Grid { pub readonly name: Text, pub readonly header: Header, values: Values }
 
-// How many patches a core tallies in one go, and how many of them it reads at a time.
-pub data Pace { part_size: Size = tally.max_patches, strip_size: Size = 1 << 15 }
+// How many patches a core tallies in one go, and how many of them it reads at a time if levels are
+// wide. A narrow part is read whole, since only the masts that are in reach are kept.
+pub data Pace { part_size: Size = tally.max_patches, strip_size: Size = 1 << 14 }
   where part_size <= tally.max_patches
 
 pub fn open(path: Path, name: Str) -> Grid {
@@ -44,12 +45,13 @@ pub fn tally_site(
   starts = List.filled_by(patch_count.ceil_div(pace.part_size), part => part * pace.part_size)
   is_narrow =
     signals.size <= narrow.max_masts and signals.all(signal => signal.header.bytes_per_value() == 1)
+  strip_size = if is_narrow { pace.part_size } else { pace.strip_size }
   with Workspaces = Spares<Workspace>() {
     cores.map(starts, start => {
       var space = Workspaces.borrow() else Workspace(Mast(signals.size), threshold)
       end = min(start + pace.part_size, patch_count)
-      for first in start..end by pace.strip_size {
-        crowd.read(first, min(pace.strip_size, end - first), edit space.people, edit space.bytes)
+      for first in start..end by strip_size {
+        crowd.read(first, min(strip_size, end - first), edit space.people, edit space.bytes)
         if is_narrow {
           space.count_narrow(signals, first)
         } else {

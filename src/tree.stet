@@ -90,12 +90,14 @@ fn Tree.share_page(
     (at, depth) = (at + masts.size, shared + added)
 
     if shared <= skipped {
-      if number > open_start {
+      skipped = shared
+      next_server = @first_working(masts, failed, edit skipped)
+      if next_server != server and number > open_start {
         shares.push(Share { server, rankings_end: number, crowd: open_crowd })
+        (open_start, open_crowd) = (number, 0)
       }
 
-      (open_start, open_crowd, skipped) = (number, 0, shared)
-      server = @first_working(masts, failed, edit skipped)
+      server = next_server
     }
 
     crowd_left -= crowd
@@ -110,9 +112,13 @@ fn Tree.share_page(
     size_below = varint.read(page, edit at, 0, subtree.page.start - below - size)
     checksum = page.le32(at) else fail Damaged {}
     if server is none {
+      if number > open_start {
+        shares.push(Share { server, rankings_end: number, crowd: open_crowd })
+      }
+
       linked = Section { start: below + size_below, size, checksum }
       pending.push(Subtree { page: linked, start: below, first: number, ranking_count, crowd })
-      open_start = number + ranking_count
+      (open_start, open_crowd) = (number + ranking_count, 0)
     } else {
       open_crowd += crowd
     }
