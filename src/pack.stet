@@ -40,6 +40,15 @@ type Layout = paged(tree: Tree, bands: List<Band>) | first_format(old_pack.Secti
 
 // An open pack. Its tree and its map are only read as they're needed.
 pub type Pack { pub readonly site: Site, file: io.File, layout: Layout }
+  claim fits(@layout, @site)
+
+spec fn fits(layout: Layout, found: Site) -> Bool {
+  if layout is :paged(top, _) {
+    top.uncovered + top.root.crowd == found.crowd and top.mast_count == found.names.size
+  } else {
+    true
+  }
+}
 
 pub fn open(path: Path) -> Pack {
   file = io.open(path)
@@ -61,6 +70,10 @@ pub fn open(path: Path) -> Pack {
 }
 
 pub fn Pack.loads(self, failed: BitSet) -> Loads {
+  // The loads and the people without service add up to the crowd that's printed with them.
+  claim if succeeds { result.total() == @site.crowd }
+  claim if succeeds { result.is_sound(@site.mast_count(), failed) }
+
   match @layout {
     :paged(root, _) => root.loads(failed, (page, edit bytes) => page.read_into(@file, edit bytes))
     :first_format(sections) => @read_old_tree(sections.tree).loads(failed)
@@ -112,6 +125,8 @@ fn find_contents(file: io.File) -> Section {
 
 // Checks that the tree and the map fill the file exactly, up to `end`.
 fn decode_contents(bytes: [u8], end: Size) -> (Site, Layout) fails Damaged {
+  claim if succeeds { fits(result.1, result.0) }
+
   var at: Size = 0
   uncovered = varint.read(bytes, edit at, 0, varint.largest)
   ranking_count = varint.read(bytes, edit at, 1, 1 << 32)

@@ -17,12 +17,13 @@
 import bitset { BitSet }
 import ./ranking { Mast }
 import ./section { Section }
-import ./share { Loads, Share }
+import ./share { Loads, Share, can_serve }
 import ./spelling
 import ./varint { Damaged }
 
 // A subtree has the rankings from number `first`, and its pages begin at `start`.
 pub data Subtree { page: Section, start: Size, first: Size, ranking_count: Size, crowd: Size }
+  where start <= page.start, first + ranking_count <= 1 << 32
 
 // `uncovered` is the crowd of the empty ranking.
 pub data Tree { mast_count: Mast, uncovered: Size, root: Subtree }
@@ -33,16 +34,37 @@ pub fn Tree.loads<E>(
   failed: BitSet,
   read_page: fn(Section, edit List<u8>) fails E | Damaged,
 ) -> Loads fails E | Damaged {
+  // The loads and the people without service add up to the whole crowd.
+  claim if succeeds { result.total() == @uncovered + @root.crowd }
+
+  // Every mast has a load, nothing is negative, and a failed mast carries nobody.
+  claim if succeeds { result.is_sound(@mast_count, failed) }
+
+  // No bytes, however damaged, can crash it.
+  claim never panics
+
   var loads = Loads { by_mast: List.filled(@mast_count, 0), unserved: @uncovered }
   var pending: List<Subtree> = [@root], page = List<u8>(), shares = List<Share>()
-  while pending.pop() is some(subtree) {
+  loop {
+    invariant loads.total() + pending.sum(left => left.crowd) == @uncovered + @root.crowd
+    invariant loads.is_sound(@mast_count, failed)
+
+    subtree = pending.pop() else return loads
     read_page(subtree.page, edit page)
     shares.clear()
     @share_page(subtree, page, failed, edit shares, edit pending)
-    loads.add(shares)
-  }
+    spec before = loads.total()
+    for at, share in shares {
+      invariant loads.total() == before + shares[..at].sum(earlier => earlier.crowd)
+      invariant loads.is_sound(@mast_count, failed)
 
-  loads
+      if share.server is some(mast) {
+        loads.by_mast[mast - 1] += share.crowd
+      } else {
+        loads.unserved += share.crowd
+      }
+    }
+  }
 }
 
 // Gives every ranking to its first working mast.
@@ -51,9 +73,18 @@ pub fn Tree.shares<E>(
   failed: BitSet,
   read_page: fn(Section, edit List<u8>) fails E | Damaged,
 ) -> List<Share> fails E | Damaged {
+  claim if succeeds { result.sum(share => share.crowd) == @uncovered + @root.crowd }
+  claim if succeeds {
+    every share in result { can_serve(share.server, @mast_count, failed) }
+  }
+
   var shares: List<Share> = [Share { server: none, rankings_end: 1, crowd: @uncovered }]
   var pending: List<Subtree> = [@root], page = List<u8>()
-  while pending.pop() is some(subtree) {
+  loop {
+    invariant crowd_in(shares, pending) == @uncovered + @root.crowd
+    invariant every share in shares { can_serve(share.server, @mast_count, failed) }
+
+    subtree = pending.pop() else break
     read_page(subtree.page, edit page)
     @share_page(subtree, page, failed, edit shares, edit pending)
   }
@@ -72,6 +103,15 @@ fn Tree.share_page(
   edit shares: List<Share>,
   edit pending: List<Subtree>,
 ) fails Damaged {
+  claim if succeeds {
+    crowd_in(shares, pending) == crowd_in(old shares, old pending) + subtree.crowd
+  }
+
+  claim if succeeds
+      and (every share in old shares { can_serve(share.server, @mast_count, failed) }) {
+    every share in shares { can_serve(share.server, @mast_count, failed) }
+  }
+
   width = spelling.width_for(@mast_count)
   rankings_end = subtree.first + subtree.ranking_count
   var at: Size = 0, number = subtree.first, crowd_left = subtree.crowd, below = subtree.start
@@ -82,6 +122,16 @@ fn Tree.share_page(
   // The rankings from `open_start` go to `server`, and aren't in `shares` yet.
   var open_start = number, open_crowd: Size = 0
   while at < page.size {
+    invariant crowd_in(shares, pending) + open_crowd + crowd_left
+      == crowd_in(old shares, old pending) + subtree.crowd
+    invariant open_crowd + crowd_left <= subtree.crowd
+      and if number == open_start { open_crowd == 0 }
+    invariant open_start <= number <= rankings_end and below <= subtree.page.start
+    invariant depth <= @mast_count and can_serve(server, @mast_count, failed)
+    invariant if every share in old shares { can_serve(share.server, @mast_count, failed) } {
+      every share in shares { can_serve(share.server, @mast_count, failed) }
+    }
+
     (head, added, crowd) = varint.read_three(page, edit at)
     shared = head / 2
     if shared > depth or added > @mast_count - shared or crowd > crowd_left { fail Damaged {} }
@@ -90,14 +140,13 @@ fn Tree.share_page(
     (at, depth) = (at + masts.size, shared + added)
 
     if shared <= skipped {
-      skipped = shared
-      next_server = @first_working(masts, failed, edit skipped)
+      (next_server, passed) = @first_working(masts, failed)
       if next_server != server and number > open_start {
         shares.push(Share { server, rankings_end: number, crowd: open_crowd })
         (open_start, open_crowd) = (number, 0)
       }
 
-      server = next_server
+      (server, skipped) = (next_server, shared + passed)
     }
 
     crowd_left -= crowd
@@ -132,16 +181,23 @@ fn Tree.share_page(
   }
 }
 
-// Returns the first of some masts that works, and counts those before it in `skipped`.
-inline fn Tree.first_working(self, masts: [u8], failed: BitSet, edit skipped: Size) -> Mast?
-    fails Damaged {
-  width = spelling.width_for(@mast_count)
-  for at in 0..masts.size - width + 1 by width {
-    mast = spelling.mast_at(masts, at, width)
-    if not 1 <= mast <= @mast_count { fail Damaged {} }
-    if not failed.has(mast) { return mast }
-    skipped += 1
+spec fn crowd_in(shares: [Share], pending: [Subtree]) -> Int {
+  shares.sum(each_one => each_one.crowd) + pending.sum(left => left.crowd)
+}
+
+// Returns the first of some masts that works, and how many come before it.
+inline fn Tree.first_working(self, masts: [u8], failed: BitSet) -> (Mast?, Size) fails Damaged {
+  claim if succeeds {
+    can_serve(result.0, @mast_count, failed) and result.1 <= masts.size
   }
 
-  none
+  width = spelling.width_for(@mast_count)
+  count = masts.size >> (width - 1)
+  for index in 0..count {
+    mast = spelling.mast_at(masts, index * width, width)
+    if not 1 <= mast <= @mast_count { fail Damaged {} }
+    if not failed.has(mast) { return (mast, index) }
+  }
+
+  (none, count)
 }
