@@ -1,6 +1,7 @@
 import bitset { BitSet }
 import io
 import leb128
+import random
 import system { FakeDisk }
 import ./model { Site }
 import ./spelled
@@ -95,4 +96,24 @@ test "a run goes on across blocks" {
   site = Site { width: 150, height: 1, threshold: 0, crowd: List.filled(150, 65_535), signals }
   expect layout_of(pack_in_parts(site, 150)).runs == [(1, 150)]
   expect loads_without(site, 150, []) == [0, 150 * 65_535]
+}
+
+// Mast 1 is usually the strongest, so its branch has pages below pages.
+test "a noisy site's loads are the model's, with one byte for a mast or two" {
+  set_time_limit(120s)
+  var rng = random.new(1)
+  (mast_count, size) = (each(9, 255, 256), 3000)
+  heard: List<Size> = [1, 2, 3, 4, 5, 6, mast_count - 2, mast_count - 1, mast_count]
+  signals = List.filled_by(mast_count, index => {
+    levels = if index == 0 { 40 } else if heard.has(index + 1) { 6 } else { 1 }
+    List.filled_by(size, _ => u16(rng.below(levels)))
+  })
+
+  crowd = List.filled_by(size, _ => u16(rng.below(300)))
+  site = Site { width: size, height: 1, threshold: 0, crowd, signals }
+  io.save("pack", pack_in_parts(site, 1000))
+  for count in [0, 1, 3, 8] {
+    loads = pack.open("pack").loads(BitSet.of(heard[..count]))
+    expect [loads.unserved] + loads.by_mast == site.loads(heard[..count].map(mast => Int(mast)))
+  }
 }

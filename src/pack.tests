@@ -87,3 +87,19 @@ test "the tree and the map have to fit the site, even if every checksum is right
 
   expect read_whole(sample(height: 3)) fails Damaged {}
 }
+
+test "loads that don't reach a flipped bit are still right" {
+  whole = sample()
+  var answered = 0
+  for at in magic.size..whole.size {
+    var bytes = copy whole
+    bytes[at] ^= 1
+    io.save("pack", bytes)
+    loads = open("pack").loads(BitSet()) catch Damaged {} { continue }
+    expect loads == Loads { by_mast: [69_000, 0], unserved: 1000 }
+    answered += 1
+  }
+
+  // These are the bytes of the page below mast 1, and of the map.
+  expect answered == 10 + 12
+}

@@ -57,3 +57,25 @@ test "a map that shrinks while it's open is refused" {
   io.open_to_write("./a").resize(12)
   expect tally_site(crowd, signals, 0) fails io.Error { reason: :changed, .. }
 }
+
+test "no level of one byte is above a threshold of two" {
+  (crowd, signals) = (grid("crowd", "P2 2 1 9\n1 2"), [grid("a", "P2 2 1 255\n1 255")])
+  for (threshold, last) in [(254, [1].list()), (255, []), (256, []), (65_535, [])] {
+    expect spelled.patch_rankings(tally_site(crowd, signals, u16(threshold))[0], 1) == [[], last]
+  }
+}
+
+test "cores that share workspaces give the tallies that one core does" {
+  site = model.random_site(3)
+  crowd = grid("crowd", site.pgm(site.crowd, is_text: false))
+  signals = List.filled_by(site.signals.size, index => {
+    grid("mast{index}", site.pgm(site.signals[index], is_text: false))
+  })
+
+  pace = Pace { part_size: site.crowd.size.ceil_div(6) }
+  expected = List.filled_by(site.crowd.size, patch => site.ranking(patch))
+  simulate(() => {
+    parts = tally_site(crowd, signals, site.threshold, pace) catch io.Error(_) { return }
+    expect parts.flat_map(part => spelled.patch_rankings(part, 1)) == expected
+  })
+}

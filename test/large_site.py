@@ -6,6 +6,7 @@ usage: large_site.py [SIDE MASTS]
 It reads the picture back with Python's zlib, checks a sample of its patches against the maps, and
 checks that the crowd under each of its colors is exactly the load that was printed.
 """
+import filecmp
 import math
 import os
 import random
@@ -115,3 +116,11 @@ for failed in [set(), set(rng.sample(masts, MASTS // 2)), set(masts)]:
 
     text = run("draw", "site.pack", option, "--columns", str(SIDE)).split("\n\n")[0]
     assert text.replace("\n", "").encode() == pixels.translate(b"##" + b"." * 254)
+
+# One map of two bytes a patch sends the site through the wide ranking, which has to agree.
+wide = bytearray(2 * SIDE * SIDE)
+wide[1::2] = signal
+with open(names[-1], "wb") as file:
+    file.write(b"P5 %d %d 65535\n" % (SIDE, SIDE) + wide)
+run("pack", "--crowd", "crowd.pgm", "--threshold", str(THRESHOLD), "-o", "wide.pack", *names)
+assert filecmp.cmp("site.pack", "wide.pack", shallow=False)
