@@ -1,5 +1,4 @@
-// Ranks the usable masts at each patch, for a site whose levels and mast numbers each fit in a
-// byte.
+// Ranks the usable masts at each patch, where levels and mast numbers each fit in a byte.
 //
 // It works as ranking.stet does, but a key is half the size, and rows are sorted in registers.
 import masks

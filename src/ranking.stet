@@ -1,4 +1,5 @@
-// Ranks the usable masts at each patch.
+// Ranks the usable masts at each patch, for any site. narrow.stet is quicker for those that it
+// takes.
 //
 // Patches are ranked 64 at a time, one in each vector lane. A mast's signal and its number are
 // folded into one key, so a sorting network of vector minimums and maximums puts every lane in

@@ -1,7 +1,6 @@
 // Compresses runs of equal bytes as a zlib stream (RFC 1950 and 1951), without ever expanding them.
 //
 // There's one block, with the fixed codes. A run is its byte, and then copies from one byte back.
-import arrays
 import cursor/low_bits
 
 const adler_modulus = 65_521
@@ -12,10 +11,10 @@ const longest_copy = 258
 // `width` bits, as they're written from the lowest.
 data Code { bits: u32, width: u8 }
 
-const literals: [Code; 256] = arrays.filled_by(byte => symbol_code(byte))
+const literals: List<Code> = List.filled_by(256, byte => symbol_code(byte))
 
 // `copies[n]` copies `n + shortest_copy` bytes.
-const copies: [Code; 256] = arrays.filled_by(offset => copy_code(offset + shortest_copy))
+const copies: List<Code> = List.filled_by(256, offset => copy_code(offset + shortest_copy))
 
 pub type Compressor { bits: low_bits.Writer, adler_low: Int = 1, adler_high: Int = 0 }
 

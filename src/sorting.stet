@@ -1,8 +1,7 @@
 // Puts a branch's rankings in dictionary order, and merges those that are identical.
 //
 // Rankings are sorted by a few masts at a time. Those masts and the ranking's place are folded into
-// one number, so the work is all done by a vector sort. Any that tie are sorted by their next
-// masts.
+// one key, so only numbers are compared. Any that tie are sorted by their next masts.
 import masks
 import sorted/numbers
 import ./branch { Leaf, Sorted }
@@ -13,8 +12,8 @@ import ./spelling { Width }
 // bytes), its crowd (4) and its number of masts (2), and end with a mast of 0.
 const header_size = 10
 
-// Its lists are kept from one sort to the next. `keys` has a key of 0 first, and is padded to whole
-// words of `ties`.
+// Its lists are kept from one sort to the next. `keys` begins with a spare, so that every key has
+// one before it, and is padded so that it can be read 64 at a time.
 pub type Sorter { pub readonly sorted: Sorted, keys: List<u64> = [] }
 
 pub fn Sorter.new(width: Width) -> Sorter {

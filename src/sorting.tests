@@ -6,7 +6,7 @@ fn check_sorts(rankings: [List<u16>], width: Width) {
   var inputs = List<(List<u8>, Int)>(), crowds = Map<List<u16>, Int>()
   for position, masts in rankings {
     var bytes = List<u8>()
-    for mast in masts { spelling.put(edit bytes, mast, width) }
+    for mast in masts { spelled.put_mast(edit bytes, mast, width) }
     inputs.push((bytes, position))
     crowds.get_or_insert(masts, 0) += position
   }

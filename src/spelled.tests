@@ -30,6 +30,10 @@ pub fn bucket_of(spelled: [(List<u8>, Int)]) -> Bucket {
   bucket.fill(1, bytes, rankings, List.filled_by(rankings.size, index => u16(index)), edit scratch)
 }
 
+pub fn put_mast(edit out: List<u8>, mast: u16, width: Width) {
+  if width == 1 { out.push(u8(mast)) } else { out.put_be16(mast) }
+}
+
 fn masts_of(bytes: [u8], width: Width) -> List<Int> {
   bytes.chunks(width).map(mast => Int(spelling.mast_at(mast, 0, width)))
 }

@@ -10,10 +10,6 @@ pub fn width_for(mast_count: Mast) -> Width {
   if mast_count <= 255 { 1 } else { 2 }
 }
 
-pub fn put(edit out: List<u8>, mast: Mast, width: Width) {
-  if width == 1 { out.push(u8(mast)) } else { out.put_be16(mast) }
-}
-
 // Returns the mast whose first byte is at `at`.
 pub inline fn mast_at(bytes: [u8], at: Size, width: Width) -> Mast {
   require at + width <= bytes.size

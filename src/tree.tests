@@ -2,6 +2,7 @@ import crc
 import ./branch { Leaf, Sorted }
 import ./bucket
 import ./model
+import ./spelled
 
 // A tree and the bytes of its pages.
 data Paged { tree: Tree, bytes: List<u8> }
@@ -15,7 +16,10 @@ fn paged(crowds: Map<List<Int>, Int>, mast_count: Mast, listed: Size) -> Paged {
     leaf = Leaf { start: sorted.bytes.size, size: u16(masts.size), crowd: crowds[masts] }
     sorted.leaves.push(leaf)
     sorted.shared.push(u16(masts.common_prefix(before).size))
-    for mast in masts { spelling.put(edit sorted.bytes, Mast(mast), sorted.width) }
+    for mast in masts {
+      spelled.put_mast(edit sorted.bytes, Mast(mast), sorted.width)
+    }
+
     before = masts
   }
 
