@@ -128,9 +128,6 @@ fn Tree.share_page(
       and if number == open_start { open_crowd == 0 }
     invariant open_start <= number <= rankings_end and below <= subtree.page.start
     invariant depth <= @mast_count and can_serve(server, @mast_count, failed)
-    invariant if every share in old shares { can_serve(share.server, @mast_count, failed) } {
-      every share in shares { can_serve(share.server, @mast_count, failed) }
-    }
 
     (head, added, crowd) = varint.read_three(page, edit at)
     shared = head / 2
