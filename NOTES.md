@@ -6,6 +6,8 @@
   whole number from 0 to 65,535, and dBm have to be shifted into that range first.
 - Can a mast be full? The spec gives no capacity, so a mast takes every patch where it's the
   strongest one working.
+- Should damage anywhere in a pack's tree stop an answer? The spec asks for quick answers, so only
+  the pages that an answer needs are read and checked. No command checks a whole pack.
 
 ## Rules that must always hold
 1. Each patch goes to its strongest working mast above the threshold, and a tie goes to the lower
@@ -14,7 +16,8 @@
 3. A failed mast carries nobody.
 4. A drawing never shows ground as served when it isn't, and it agrees with the loads.
 5. Loads come from the tree alone, without a look at the map.
-6. A malformed map or a damaged pack is refused, and never turned into an answer.
+6. A malformed map is refused. So is a pack that's damaged in any part that a command reads, and
+   damage is never turned into an answer.
 7. Writing a pack or a picture never destroys an input, and never leaves half a file.
 
 ## Other rules
@@ -31,4 +34,6 @@
   its patches are served. `--columns` has no effect on a picture.
 - A picture has a pixel for each patch, but a small site is enlarged by a whole factor, to at most
   1,000 pixels on its longer side. Tints repeat after 254 masts.
-- `loads` doesn't read the pack's map, so it still answers if only the bytes there are wrong.
+- `loads` doesn't read the pack's map, and no command reads the tree's pages below a working mast.
+  So it still answers, and rightly, if only the bytes there are wrong. A pack in the first format
+  has its whole tree read and checked.

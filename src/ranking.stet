@@ -1,5 +1,4 @@
-// Ranks the usable masts at each patch, for any site. narrow.stet is quicker for those that it
-// takes.
+// Ranks the usable masts at each patch of any site. Most sites can use narrow.stet instead.
 //
 // Patches are ranked 64 at a time, one in each vector lane. A mast's signal and its number are
 // folded into one key, so a sorting network of vector minimums and maximums puts every lane in
