@@ -1,8 +1,12 @@
 // Ranks the usable masts at each patch, where levels and mast numbers each fit in a byte.
 //
 // It works as ranking.stet does, but a key is half the size, and rows are sorted in registers.
+part proofs/narrow
+
 import masks
-import ./block { Block, PatchCount, lanes }
+import ./block { Block, PatchCount, byte_of, lane_byte, lanes }
+import ./spelling
+import ./rule { is_ranking, is_usable, levels_at }
 
 pub const max_masts = 255
 
@@ -40,52 +44,126 @@ pub proof fn keys_follow_the_rule(a: u8, a_level: u8, b: u8, b_level: u8, thresh
 // Row 0 is zeros, and stands for a mast that isn't there. `next_row[mast]` is the first of a mast's
 // rows, and `in_reach` has a set of masts for each block.
 pub type Strip {
-  threshold: u8,
-  size: Size = 0,
+  pub readonly threshold: u8,
+  pub readonly size: Size = 0,
   rows: List<[u8; lanes]> = [[0; lanes]],
   row_count: Size = 1,
   next_row: [Size; 256] = [0; 256],
   in_reach: List<[u64; 4]> = [],
+
+  // The levels that have been added, and how many blocks of them have been ranked.
+  pub readonly signals: ProofOnly<List<List<u16>>> = proof_only([]),
+  pub readonly ranked_count: ProofOnly<Int> = proof_only(0),
 }
+  claim @row_count >= 1 and @rows.size >= 1 and @rows[0] == [0; lanes]
+  claim @signals.size <= max_masts and @in_reach.size == (@size + lanes - 1) / lanes
+  claim every signal in @signals { signal.size == @size }
+  claim every index in 0..@in_reach.size { is_reach(@in_reach[index], @signals, index, @threshold) }
+  claim @ranked_count >= 0 and every index, signal in @signals {
+    has_rows(
+      @rows,
+      @row_count,
+      @next_row[index + 1],
+      signal,
+      @ranked_count,
+      @in_reach.size,
+      @threshold,
+    )
+  }
 
 pub fn Strip.new(threshold: u8) -> Strip { Strip { threshold } }
 
 // Begins a strip of `size` patches.
 pub fn Strip.reset(edit self, size: Size) {
+  claim @size == size
+    and @signals.is_empty()
+    and @ranked_count == 0
+    and @threshold == old @threshold
+
   (@size, @row_count) = (size, 1)
+  (@signals, @ranked_count) = (proof_only([]), proof_only(0))
   @in_reach.clear()
   @in_reach.grow_to(size.ceil_div(lanes), [0; 4])
+  proof zero_has_no_bits()
 }
 
 pub simd fn Strip.add(edit self, mast: u8, levels: [u8]) {
   require mast >= 1, levels.size == @size
+  proved require mast == @signals.size + 1, @ranked_count == 0
+  claim @signals == old @signals + [widened(levels)]
+  claim @size == old @size and @ranked_count == 0 and @threshold == old @threshold
 
   @next_row[mast] = @row_count
   @rows.grow_to(@row_count + @in_reach.size, [0; lanes])
-  edit rows = @rows[..]
-  edit in_reach = @in_reach[..]
-  (word, bit, threshold) = (mast / 64, u64(1) << (mast % 64), @threshold)
-  var count = @row_count
+  spec grown = @rows
+  @row_count = add_rows(mast, levels, @threshold, @row_count, edit @rows, edit @in_reach)
+  @signals = proof_only(@signals + [widened(levels)])
+  prove every index, signal in old @signals {
+    has_rows(@rows, @row_count, @next_row[index + 1], signal, 0, @in_reach.size, @threshold)
+  } by {
+    rows_stay(
+      @rows,
+      @row_count,
+      old @rows,
+      old @row_count,
+      @next_row[index + 1],
+      signal,
+      @in_reach.size,
+      @threshold,
+    )
+  }
+}
+
+// Adds a mast's rows from row `first`, and returns where they end.
+inline fn add_rows(
+  mast: u8,
+  levels: [u8],
+  threshold: u8,
+  first: Size,
+  edit rows: [[u8; lanes]],
+  edit in_reach: [[u64; 4]],
+) -> Size {
+  spec signal = widened(levels)
+  proved require in_reach.size == (levels.size + lanes - 1) / lanes,
+    first + in_reach.size <= rows.size
+  claim first <= result and every at in 0..first { rows[at] == (old rows)[at] }
+  claim has_rows(rows, result, first, signal, 0, in_reach.size, threshold)
+  claim are_marked(in_reach, old in_reach, mast, signal, in_reach.size, threshold)
+
+  (word, bit) = (mast / 64, u64(1) << (mast % 64))
+  var count = first
   for index in 0..levels.size / lanes {
+    invariant count == first + reached(signal, index, threshold)
+    invariant every at in 0..first { rows[at] == (old rows)[at] }
+    invariant has_rows(rows, count, first, signal, 0, index, threshold)
+    invariant are_marked(in_reach, old in_reach, mast, signal, index, threshold)
+
     whole = levels[index * lanes..index * lanes + lanes]
     var row = [u8(0); lanes]
     for lane in 0..lanes { row[lane] = whole[lane] }
+    prove is_row(row, signal, index)
+    proof zero_has_no_bits()
     if masks.bitmask_x64(lane => row[lane] > threshold) == 0 { continue }
+    prove reaches(signal, index, threshold)
     rows[count] = row
+    proof one_more_mast(in_reach[index], mast)
     in_reach[index][word] |= bit
     count += 1
   }
 
   // A level of 0 is never above the threshold, so it pads the last block.
   rest = levels[levels.size / lanes * lanes..]
+  prove rest.any(level => level > threshold) == reaches(signal, levels.size / lanes, threshold)
   if rest.any(level => level > threshold) {
     rows[count] = [0; lanes]
     rows[count][..rest.size].copy_from(rest)
+    prove is_row(rows[count], signal, in_reach.size - 1)
+    proof one_more_mast(in_reach[in_reach.size - 1], mast)
     in_reach[in_reach.size - 1][word] |= bit
     count += 1
   }
 
-  @row_count = count
+  count
 }
 
 // A mast that's in reach of a block, and its row.
@@ -93,28 +171,160 @@ data Source { mast: u8, row: Size }
 
 // Passes `visit` each block's start and rankings, in order. It can only be called once for a strip.
 pub fn Strip.each_block(edit self, visit: fn(Size, Block)) {
-  var ranked = Block {}, sources = [Source { mast: 0, row: 0 }; 256], groups = List<Group>()
-  for index, masts in @in_reach {
-    var count = 0
-    for word, bits in masts {
-      var left = bits
-      while left != 0 {
-        mast = 64 * word + masks.first_set_bit(left)
-        sources[count] = Source { mast: u8(mast), row: @next_row[mast] }
-        @rows.prefetch(@next_row[mast] + 2)
-        @next_row[mast] += 1
-        (left, count) = (masks.clear_first_set_bit(left), count + 1)
-      }
-    }
+  proved require @ranked_count == 0
 
-    // The last group always has a spare row, whose 0 ends the longest ranking.
-    group_count = count / 8 + 1
-    sources[count..8 * group_count].fill(Source { mast: 0, row: 0 })
-    groups.grow_to(group_count, [[unusable; half]; 8])
-    patch_count = min(lanes, @size - index * lanes)
-    rank(@rows, sources, @threshold, edit groups[..group_count], patch_count, edit ranked)
+  var ranked = Block {}, sources = [Source { mast: 0, row: 0 }; 256], groups = List<Group>()
+  for index in 0..@in_reach.size {
+    invariant @ranked_count == index and @signals == old @signals
+    invariant @size == old @size and @threshold == old @threshold
+
+    @rank_block(index, edit sources, edit groups, edit ranked)
     visit(index * lanes, ranked)
   }
+}
+
+// Ranks the strip's next block. `sources` and `groups` are scratch space.
+inline fn Strip.rank_block(
+  edit self,
+  index: Size,
+  edit sources: [Source; 256],
+  edit groups: List<Group>,
+  edit ranked: Block,
+) {
+  proved require index == @ranked_count, index * lanes < @size
+
+  // Each patch's ranking has just the masts that are above the threshold there, strongest first,
+  // and a tie goes to the lower number.
+  claim every lane in 0..ranked.patch_count {
+    is_ranking(ranked.ranking(lane, 1), levels_at(@signals, index * lanes + lane), @threshold)
+  }
+
+  claim ranked.patch_count == min(lanes, @size - index * lanes) and ranked.is_sound(1)
+  claim @ranked_count == index + 1 and @signals == old @signals
+  claim @size == old @size and @threshold == old @threshold
+
+  count = take_sources(@in_reach[index], @rows, edit @next_row, edit sources)
+  @ranked_count = proof_only(index + 1)
+  prove every at, signal in @signals {
+    has_rows(@rows, @row_count, @next_row[at + 1], signal, index + 1, @in_reach.size, @threshold)
+  } by {
+    prove has_rows(
+      @rows,
+      @row_count,
+      (old @next_row)[at + 1],
+      signal,
+      index,
+      @in_reach.size,
+      @threshold,
+    )
+    prove reached(signal, index + 1, @threshold)
+      == reached(signal, index, @threshold) + Int(has_mast(@in_reach[index], at + 1))
+  }
+
+  // The last group always has a spare row, whose 0 ends the longest ranking.
+  group_count = count / 8 + 1
+  spec found = sources[..count]
+  prove every source in found {
+    source.row < @rows.size and is_row(@rows[source.row], @signals[source.mast - 1], index)
+  } by {
+    prove has_rows(
+      @rows,
+      @row_count,
+      source.row,
+      @signals[source.mast - 1],
+      index,
+      @in_reach.size,
+      @threshold,
+    )
+  }
+
+  sources[count..8 * group_count].fill(Source { mast: 0, row: 0 })
+  groups.grow_to(group_count, [[unusable; half]; 8])
+  patch_count = min(lanes, @size - index * lanes)
+  prove every lane in 0..lanes {
+    are_keys(
+      keys_of(@rows, sources[..8 * group_count], lane, @threshold),
+      levels_at(@signals, index * lanes + lane),
+      @threshold,
+    )
+  } by {
+    sources_give_keys(
+      @rows,
+      sources[..8 * group_count],
+      found,
+      @in_reach[index],
+      old @next_row,
+      @signals,
+      index,
+      lane,
+      @threshold,
+    )
+  }
+
+  rank(@rows, sources, @threshold, edit groups[..group_count], patch_count, edit ranked)
+  prove every lane in 0..lanes {
+    is_ranking(ranked.ranking(lane, 1), levels_at(@signals, index * lanes + lane), @threshold)
+  } by {
+    sorted_keys_are_the_ranking(
+      keys_of(@rows, sources[..8 * group_count], lane, @threshold),
+      ranked.ranking(lane, 1),
+      levels_at(@signals, index * lanes + lane),
+      @threshold,
+    )
+  }
+}
+
+// Lists the masts of a set in order, and moves each on to its next row. Returns how many there are.
+inline fn take_sources(
+  masts: [u64; 4],
+  rows: [[u8; lanes]],
+  edit next_row: [Size; 256],
+  edit sources: [Source; 256],
+) -> Size {
+  proved require not has_mast(masts, 0)
+  claim result <= max_masts and are_sources(sources[..result], masts, old next_row, 256)
+  claim every mast in 0..256 {
+    next_row[mast] == (old next_row)[mast] + Int(has_mast(masts, mast))
+  }
+
+  var count = 0
+  for word, bits in masts {
+    invariant 0 <= count <= max(64 * word - 1, 0)
+      and are_sources(sources[..count], masts, old next_row, 64 * word)
+    invariant every mast in 0..256 {
+      next_row[mast] == (old next_row)[mast] + Int(mast < 64 * word and has_mast(masts, mast))
+    }
+
+    var left = bits
+    spec var from = 64 * word
+    while left != 0 {
+      invariant 64 * word <= from <= 64 * word + 64
+      invariant every k in 0..64 {
+        has_bit(left, k) == (64 * word + k >= from and has_bit(bits, k))
+      }
+
+      invariant 0 <= count <= max(from - 1, 0)
+        and are_sources(sources[..count], masts, old next_row, from)
+      invariant every mast in 0..256 {
+        next_row[mast] == (old next_row)[mast] + Int(mast < from and has_mast(masts, mast))
+      }
+
+      mast = 64 * word + masks.first_set_bit(left)
+      prove has_mast(masts, mast) and every skipped in from..mast { not has_mast(masts, skipped) }
+      spec before = sources[..count]
+      sources[count] = Source { mast: u8(mast), row: next_row[mast] }
+      prove sources[..count + 1] == before + [sources[count]]
+      rows.prefetch(next_row[mast] + 2)
+      next_row[mast] += 1
+      (left, count) = (masks.clear_first_set_bit(left), count + 1)
+      spec from = mast + 1
+    }
+
+    proof zero_has_no_bits()
+    prove every skipped in from..64 * word + 64 { not has_mast(masts, skipped) }
+  }
+
+  count
 }
 
 simd fn rank(
@@ -125,41 +335,243 @@ simd fn rank(
   patch_count: PatchCount,
   edit ranked: Block,
 ) {
+  spec used = sources.first_items(8 * (old groups).size)
+  proved require 1 <= groups.size <= 32, 8 * groups.size <= sources.size
+  proved require every lane in 0..lanes { can_be_spelled(keys_of(rows, used, lane, threshold)) }
+  claim ranked.patch_count == patch_count and ranked.is_sound(1)
+  claim every lane in 0..lanes {
+    are_masts_of(ranked.ranking(lane, 1), keys_of(rows, used, lane, threshold).sorted())
+  }
+
   ranked.make_room(8 * groups.size - 1)
   var longest = u16(0)
   for side in 0..2 {
-    for index in 0..groups.size {
-      eight = sources[8 * index..8 * index + 8]
-      var carried: Group = [[unusable; half]; 8]
-      for k in 0..8 {
-        (mast, row) = (eight[k].mast, rows[eight[k].row][side * half..side * half + half])
-        for lane in 0..half { carried[k][lane] = key_of(mast, row[lane], threshold) }
-      }
-
-      sort_group(edit carried)
-      for edit earlier in groups[..index] { merge_groups(edit earlier, edit carried) }
-      groups[index] = carried
+    invariant groups.size <= ranked.words.size and longest < 8 * groups.size
+    invariant every lane in 0..side * half {
+      has_keys(
+        ranked.words,
+        lane,
+        ranked.sizes[lane],
+        keys_of(rows, used, lane, threshold).sorted(),
+      ) and ranked.sizes[lane] <= longest
     }
 
-    var sizes = [u16(0); half]
-    for index, group in groups {
-      spell(group, edit ranked.words[index][side * half..side * half + half])
-      for k in 0..8 {
-        for lane in 0..half { sizes[lane] = sizes[lane] +% u16(group[k][lane] != unusable) }
-      }
+    sort_side(rows, sources, side, threshold, edit groups)
+    prove every lane in 0..half { can_be_spelled(columns(groups, lane)) } by {
+      sorting_keeps_masts(keys_of(rows, used, side * half + lane, threshold))
     }
 
+    spec before = ranked.words
+    sizes = spell_side(groups, side, edit ranked.words)
     for lane in 0..half { ranked.sizes[side * half + lane] = sizes[lane] }
-    for size in sizes { longest = max(longest, size) }
+    spec longest_before = longest
+    for at, size in sizes {
+      invariant longest_before <= longest < 8 * groups.size
+        and every earlier in 0..at { sizes[earlier] <= longest }
+
+      longest = max(longest, size)
+    }
+
+    prove every lane in 0..side * half + half {
+      has_keys(
+        ranked.words,
+        lane,
+        ranked.sizes[lane],
+        keys_of(rows, used, lane, threshold).sorted(),
+      )
+    } by {
+      if lane >= side * half {
+        prove has_keys(
+          ranked.words,
+          lane,
+          sizes[lane - side * half],
+          columns(groups, lane - side * half),
+        )
+      } else {
+        prove every at in 0..8 * groups.size {
+          lane_byte(ranked.words, lane, at) == lane_byte(before, lane, at)
+        }
+      }
+    }
   }
 
   ranked.make_room(longest)
+  ranked.end_runs(differences_in(ranked.words[..ranked.word_count]), patch_count)
+  prove every lane in 0..lanes {
+    ranked.is_padded(lane, 1)
+      and are_masts_of(ranked.ranking(lane, 1), keys_of(rows, used, lane, threshold).sorted())
+  } by {
+    lane_is_spelled(ranked, lane, keys_of(rows, used, lane, threshold).sorted())
+  }
+
+  prove every lane in 0..patch_count - 1 {
+    has_bit(ranked.run_ends, lane) or ranked.spelling(lane, 1) == ranked.spelling(lane + 1, 1)
+  } by {
+    if not has_bit(ranked.run_ends, lane) { lanes_agree(ranked, lane) }
+  }
+}
+
+// Fills `groups` with the sorted keys of one half of a block.
+inline fn sort_side(
+  rows: [[u8; lanes]],
+  sources: [Source],
+  side: Size,
+  threshold: u8,
+  edit groups: [Group],
+) {
+  spec used = sources.first_items(8 * (old groups).size)
+  proved require side < 2, 8 * groups.size <= sources.size
+  claim every lane in 0..half {
+    columns(groups, lane) == keys_of(rows, used, side * half + lane, threshold).sorted()
+  }
+
+  for index in 0..groups.size {
+    invariant every lane in 0..half { are_in_order(groups[..index], lane) }
+    invariant every lane in 0..half {
+      is_permutation(
+        columns(groups[..index], lane),
+        keys_of(rows, used, side * half + lane, threshold)[..8 * index],
+      )
+    }
+
+    eight = sources[8 * index..8 * index + 8]
+    var carried: Group = [[unusable; half]; 8]
+    for k in 0..8 {
+      invariant every done in 0..k {
+        every lane in 0..half {
+          carried[done][lane]
+            == keys_of(rows, used, side * half + lane, threshold)[8 * index + done]
+        }
+      }
+
+      (mast, row) = (eight[k].mast, rows[eight[k].row][side * half..side * half + half])
+      for lane in 0..half { carried[k][lane] = key_of(mast, row[lane], threshold) }
+    }
+
+    spec (before, loaded) = (groups[..index], carried)
+    sort_group(edit carried)
+    spec sorted = carried
+    insert_group(edit groups[..index], edit carried)
+    spec merged = groups[..index]
+    groups[index] = carried
+    prove groups[..index + 1] == merged + [carried]
+    prove every lane in 0..half {
+      is_permutation(
+        columns(groups[..index + 1], lane),
+        keys_of(rows, used, side * half + lane, threshold)[..8 * index + 8],
+      )
+    } by {
+      keys = keys_of(rows, used, side * half + lane, threshold)
+      prove keys[..8 * index + 8] == keys[..8 * index] + column(loaded, lane)
+      prove columns(merged + [carried], lane) == columns(merged, lane) + column(carried, lane)
+      prove is_permutation(
+        columns(before, lane) + column(sorted, lane),
+        keys[..8 * index] + column(loaded, lane),
+      )
+    }
+  }
+
+  prove every lane in 0..half {
+    columns(groups, lane) == keys_of(rows, used, side * half + lane, threshold).sorted()
+  } by {
+    ordered_groups_are_sorted(groups, lane, keys_of(rows, used, side * half + lane, threshold))
+  }
+}
+
+// Merges a sorted group into sorted groups, and leaves it with each lane's eight greatest keys.
+inline fn insert_group(edit groups: [Group], edit carried: Group) {
+  proved require every lane in 0..half { are_in_order(groups, lane) and is_in_order(carried, lane) }
+  claim every lane in 0..half { are_in_order(groups + [carried], lane) }
+  claim every lane in 0..half {
+    is_permutation(
+      columns(groups, lane) + column(carried, lane),
+      columns(old groups, lane) + column(old carried, lane),
+    )
+  }
+
+  for index in 0..groups.size {
+    invariant every lane in 0..half {
+      are_in_order(groups, lane)
+        and is_in_order(carried, lane)
+        and (index == 0 or groups[index - 1][7][lane] <= carried[0][lane])
+    }
+
+    invariant every lane in 0..half {
+      is_permutation(
+        columns(groups, lane) + column(carried, lane),
+        columns(old groups, lane) + column(old carried, lane),
+      )
+    }
+
+    spec (before, carried_before) = (groups, carried)
+    merge_groups(edit groups[index], edit carried)
+    prove every lane in 0..half {
+      is_permutation(
+        columns(groups, lane) + column(carried, lane),
+        columns(before, lane) + column(carried_before, lane),
+      )
+    } by {
+      one_group_changes(before, index, groups[index], carried, carried_before, lane)
+    }
+  }
+}
+
+// Spells the rankings of one half of a block, and returns their sizes.
+inline fn spell_side(groups: [Group], side: Size, edit words: [block.Words]) -> [u16; half] {
+  proved require side < 2, groups.size <= 32, groups.size <= words.size
+  proved require every lane in 0..half {
+    can_be_spelled(columns(groups, lane)) and is_ascending(columns(groups, lane))
+  }
+
+  claim every lane in 0..half {
+    has_keys(words, side * half + lane, result[lane], columns(groups, lane))
+  }
+
+  claim every index in 0..words.size {
+    every lane in 0..side * half { words[index][lane] == (old words)[index][lane] }
+  }
+
+  var sizes = [u16(0); half]
+  for index, group in groups {
+    invariant every done in 0..index {
+      every lane in 0..half { is_word(words[done][side * half + lane], groups[done], lane) }
+    }
+
+    invariant every lane in 0..half { usable_end(columns(groups, lane), 8 * index, sizes[lane]) }
+    invariant every other in 0..words.size {
+      every lane in 0..side * half { words[other][lane] == (old words)[other][lane] }
+    }
+
+    spell(group, edit words[index][side * half..side * half + half])
+    for k in 0..8 {
+      invariant every lane in 0..half {
+        usable_end(columns(groups, lane), 8 * index + k, sizes[lane])
+      }
+
+      prove every lane in 0..half { group[k][lane] == columns(groups, lane)[8 * index + k] }
+      for lane in 0..half { sizes[lane] = sizes[lane] +% u16(group[k][lane] != unusable) }
+    }
+  }
+
+  sizes
+}
+
+// Returns a bit for each lane that differs from the next.
+inline fn differences_in(rows: [block.Words]) -> u64 {
+  claim every lane in 0..lanes - 1 {
+    has_bit(result, lane) or every words in rows { words[lane] == words[lane + 1] }
+  }
+
   var differences = u64(0)
-  for words in ranked.words[..ranked.word_count] {
+  for at, words in rows {
+    invariant every lane in 0..lanes - 1 {
+      has_bit(differences, lane) or every done in 0..at { rows[done][lane] == rows[done][lane + 1] }
+    }
+
     differences |= masks.bitmask_x64(lane => words[lane] != words[(lane + 1) % lanes])
   }
 
-  ranked.end_runs(differences, patch_count)
+  differences
 }
 
 // The shortest sorting network for eight rows.
@@ -215,24 +627,80 @@ const merge_steps: [(Int, Int); 25] = [
 ]
 
 inline fn sort_group(edit rows: Group) {
+  claim every lane in 0..half { is_in_order(rows, lane) }
+  claim every lane in 0..half { is_permutation(column(rows, lane), column(old rows, lane)) }
+
   for step in 0..19 {
+    invariant every lane in 0..half {
+      column(rows, lane) == after_steps(column(old rows, lane), sort_steps, step)
+    }
+
     order_rows(edit rows, sort_steps[step].0, sort_steps[step].1)
+  }
+
+  prove every lane in 0..half { is_in_order(rows, lane) } by {
+    the_network_sorts(column(old rows, lane))
   }
 }
 
 // Given two sorted groups, leaves each lane's eight least keys in `low`, and the rest in `high`.
 inline fn merge_groups(edit low: Group, edit high: Group) {
+  proved require every lane in 0..half { is_in_order(low, lane) and is_in_order(high, lane) }
+  claim every lane in 0..half {
+    is_in_order(low, lane)
+      and is_in_order(high, lane)
+      and low[7][lane] <= high[0][lane]
+      and low[7][lane] <= (old low)[7][lane]
+      and low[0][lane] == min((old low)[0][lane], (old high)[0][lane])
+  }
+
+  claim every lane in 0..half {
+    is_permutation(
+      column(low, lane) + column(high, lane),
+      column(old low, lane) + column(old high, lane),
+    )
+  }
+
   var rows = [[unusable; half]; 16]
   for k in 0..8 { (rows[k], rows[k + 8]) = (low[k], high[k]) }
+  spec joined = rows
+  prove every lane in 0..half {
+    column(joined, lane) == column(low, lane) + column(high, lane)
+  }
+
   for step in 0..25 {
+    invariant every lane in 0..half {
+      column(rows, lane) == after_steps(column(joined, lane), merge_steps, step)
+    }
+
     order_rows(edit rows, merge_steps[step].0, merge_steps[step].1)
   }
 
+  prove every lane in 0..half { is_merged(column(rows, lane), column(joined, lane)) } by {
+    the_network_merges(column(joined, lane))
+  }
+
   for k in 0..8 { (low[k], high[k]) = (rows[k], rows[k + 8]) }
+  prove every lane in 0..half { column(rows, lane) == column(low, lane) + column(high, lane) }
 }
 
 inline fn order_rows<n>(edit rows: [Keys; n], a: Int, b: Int) {
+  claim every lane in 0..half {
+    column(rows, lane) == with_ordered(column(old rows, lane), a, b)
+  }
+
   for lane in 0..half {
+    invariant every other in 0..half {
+      every at in 0..n {
+        rows[at][other]
+          == if other < lane {
+            with_ordered(column(old rows, other), a, b)[at]
+          } else {
+            (old rows)[at][other]
+          }
+      }
+    }
+
     (rows[a][lane], rows[b][lane]) =
       (min(rows[a][lane], rows[b][lane]), max(rows[a][lane], rows[b][lane]))
   }
@@ -241,21 +709,40 @@ inline fn order_rows<n>(edit rows: [Keys; n], a: Int, b: Int) {
 // Joins each lane's eight masts into a word, by twos, then fours, and then all eight.
 inline fn spell(group: Group, edit words: [u64]) {
   require words.size == half
+  claim every lane in 0..half { is_word(words[lane], group, lane) }
 
   var twos = [[u16(0); half]; 4], fours = [[u32(0); half]; 2]
-  for k in 0..4 {
-    for lane in 0..half {
-      twos[k][lane] = (group[2 * k][lane] & 0xff) | (group[2 * k + 1][lane] <<% 8)
-    }
-  }
-
-  for k in 0..2 {
-    for lane in 0..half {
-      fours[k][lane] = u32(twos[2 * k][lane]) | (u32(twos[2 * k + 1][lane]) << 16)
-    }
-  }
-
+  for k in 0..4 { twos[k] = join_masts(group[2 * k], group[2 * k + 1]) }
+  for k in 0..2 { fours[k] = join_twos(twos[2 * k], twos[2 * k + 1]) }
   for lane in 0..half {
+    invariant every done in 0..lane { is_word(words[done], group, done) }
+
     words[lane] = u64(fours[0][lane]) | (u64(fours[1][lane]) << 32)
+    prove words[lane] == joined_masts(
+      group[0][lane],
+      group[1][lane],
+      group[2][lane],
+      group[3][lane],
+      group[4][lane],
+      group[5][lane],
+      group[6][lane],
+      group[7][lane],
+    )
   }
+}
+
+inline fn join_masts(first: Keys, second: Keys) -> [u16; half] {
+  claim every lane in 0..half { result[lane] == (first[lane] & 0xff) | (second[lane] <<% 8) }
+
+  var twos = [u16(0); half]
+  for lane in 0..half { twos[lane] = (first[lane] & 0xff) | (second[lane] <<% 8) }
+  twos
+}
+
+inline fn join_twos(first: [u16; half], second: [u16; half]) -> [u32; half] {
+  claim every lane in 0..half { result[lane] == u32(first[lane]) | (u32(second[lane]) << 16) }
+
+  var fours = [u32(0); half]
+  for lane in 0..half { fours[lane] = u32(first[lane]) | (u32(second[lane]) << 16) }
+  fours
 }
