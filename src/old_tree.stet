@@ -55,7 +55,10 @@ pub fn Tree.loads(self, failed: BitSet) -> Loads fails Damaged {
 // Gives every ranking to its first working mast. The walk only looks below a node if all its masts
 // have failed, so with few failures it sees very little of the tree.
 pub fn Tree.shares(self, failed: BitSet) -> List<Share> fails Damaged {
-  claim if succeeds { result.sum(share => share.crowd) == @crowd }
+  claim if succeeds {
+    result.sum(share => share.crowd) == @crowd and share.are_in_order(result)
+  }
+
   claim if succeeds {
     every share in result { @can_serve(share.server, failed) }
   }
@@ -65,6 +68,8 @@ pub fn Tree.shares(self, failed: BitSet) -> List<Share> fails Damaged {
   var at: Size = 0
   while at < @nodes.size {
     invariant rankings_end <= at + 1
+    invariant share.are_in_order(shares)
+      and every found in shares { found.rankings_end <= rankings_end }
 
     node_server = @read_server(edit at, failed)
     node = @read_node(edit at, crowd_shared)

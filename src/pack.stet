@@ -22,6 +22,7 @@ import ./old_run_map { RunMap }
 import ./old_tree
 import ./output { Output }
 import ./pgm { Side }
+import ./rule { Counted }
 import ./run_map
 import ./section { Section }
 import ./share { Loads, Share }
@@ -69,20 +70,68 @@ pub fn open(path: Path) -> Pack {
   Pack { site: found, file, layout }
 }
 
+// The pack's file holds `contents`, which has a whole tree in the paged format.
+pub spec fn Pack.holds(self, contents: [u8]) -> Bool {
+  io.holds(@file.name, contents) and @layout is :paged(top, _) and top.is_in(contents)
+}
+
+pub spec fn Pack.rankings(self, contents: [u8]) -> [Counted] {
+  if @layout is :paged(top, _) { top.rankings(contents) } else { [] }
+}
+
 pub fn Pack.loads(self, failed: BitSet) -> Loads {
+  // Each mast carries just the people whose first working mast it is, and the rest have no service.
+  claim every contents: List<u8> {
+    if succeeds and @holds(contents) { result.are_for(@rankings(contents), failed) }
+  }
+
   // The loads and the people without service add up to the crowd that's printed with them.
   claim if succeeds { result.total() == @site.crowd }
   claim if succeeds { result.is_sound(@site.mast_count(), failed) }
 
   match @layout {
-    :paged(root, _) => root.loads(failed, (page, edit bytes) => page.read_into(@file, edit bytes))
+    :paged(root, _) => {
+      loads = root.loads(failed, (page, edit bytes) => page.read_into(@file, edit bytes))
+      prove every contents: List<u8> {
+        if io.holds(@file.name, contents) { tree.pages_are_from(contents) }
+      }
+
+      loads
+    }
     :first_format(sections) => @read_old_tree(sections.tree).loads(failed)
   }
 }
 
 pub fn Pack.shares(self, failed: BitSet) -> List<Share> {
+  // Each ranking goes to its first working mast, and the shares add up to the very same loads.
+  claim every contents: List<u8> {
+    if succeeds and @holds(contents) { share.are_for(result, @rankings(contents), failed) }
+  }
+
+  // In either format, everybody is in a share, and none is a failed mast's.
+  claim if succeeds {
+    result.sum(found => found.crowd) == @site.crowd and share.are_in_order(result)
+  }
+
+  claim if succeeds {
+    every found in result { share.can_serve(found.server, @site.mast_count(), failed) }
+  }
+
   match @layout {
-    :paged(root, _) => root.shares(failed, (page, edit bytes) => page.read_into(@file, edit bytes))
+    :paged(root, _) => {
+      shares = root.shares(failed, (page, edit bytes) => page.read_into(@file, edit bytes))
+      prove every contents: List<u8> {
+        if io.holds(@file.name, contents) { tree.pages_are_from(contents) }
+      }
+
+      prove every contents: List<u8> {
+        if io.holds(@file.name, contents) and root.is_in(contents) {
+          share.are_for(shares, root.rankings(contents), failed)
+        }
+      }
+
+      shares
+    }
     :first_format(sections) => @read_old_tree(sections.tree).shares(failed)
   }
 }

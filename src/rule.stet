@@ -58,3 +58,25 @@ pub proof fn a_ranking_finds_the_strongest_working_mast(
     }
   }
 }
+
+// Some people, and the ranking of the ground that they're on.
+pub spec data Counted { masts: List<u16>, crowd: Int }
+
+// All that's ever asked about people. Mast 0's load is the people without service.
+pub spec type Question = whole_crowd | load(mast: u16, failed: BitSet)
+
+pub spec fn Question.counts(self, masts: [u16]) -> Bool {
+  match self {
+    :whole_crowd => true
+    :load(mast, failed) => first_working(masts, failed) == mast
+  }
+}
+
+pub spec fn crowd_in(rankings: [Counted], question: Question) -> Int {
+  rankings.sum(ranking => if question.counts(ranking.masts) { ranking.crowd } else { 0 })
+}
+
+// The same rankings, with some masts put before each.
+pub spec fn behind(front: [u16], rankings: [Counted]) -> [Counted] {
+  rankings.map(ranking => Counted { masts: front + ranking.masts, crowd: ranking.crowd })
+}

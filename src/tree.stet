@@ -14,11 +14,15 @@
 // A link goes on with three varints: the subtree's number of rankings, the size of its page, and
 // the size of all the pages below that. It ends with its page's checksum, low byte first. The pages
 // below a page come just before it, in the order of their links.
+part proofs/tree
+
 import bitset { BitSet }
+import ./pages { Entry, Place }
 import ./ranking { Mast }
+import ./rule { Counted }
 import ./section { Section }
-import ./share { Loads, Share, can_serve }
-import ./spelling
+import ./share { Loads, Share, can_serve, load_in }
+import ./spelling { Width }
 import ./varint { Damaged }
 
 // A subtree has the rankings from number `first`, and its pages begin at `start`.
@@ -28,12 +32,56 @@ pub data Subtree { page: Section, start: Size, first: Size, ranking_count: Size,
 // `uncovered` is the crowd of the empty ranking.
 pub data Tree { mast_count: Mast, uncovered: Size, root: Subtree }
 
+pub spec fn Subtree.place(self) -> Place {
+  Place {
+    start: @start,
+    page_start: @page.start,
+    page_size: @page.size,
+    count: @ranking_count,
+    crowd: @crowd,
+  }
+}
+
+pub spec fn Tree.width(self) -> Width { spelling.width_for(@mast_count) }
+
+// All the rankings that this tree has in a pack, by their numbers.
+pub spec fn Tree.rankings(self, file: [u8]) -> [Counted] {
+  [Counted { masts: [], crowd: @uncovered }] + pages.rankings_at(file, @root.place(), @width())
+}
+
+pub spec fn Tree.is_in(self, file: [u8]) -> Bool {
+  @root.first == 1 and pages.is_whole(file, @root.place(), @width())
+}
+
+// `file` has a whole tree here. It may have been damaged since, but not in a page that was read.
+pub spec fn Tree.is_read_from(self, file: [u8]) -> Bool { @is_in(file) and pages_are_from(file) }
+
+pub spec fn pages_are_from(file: [u8]) -> Bool {
+  every fetch(_, section, page) returned _ {
+    page == pages.part_of(file, section.start, section.size)
+  }
+}
+
+// Claims can name this function's calls, where they can't name those of a parameter.
+fn fetch<E>(
+  read_page: fn(Section, edit List<u8>) fails E | Damaged,
+  section: Section,
+  edit page: List<u8>,
+) fails E | Damaged {
+  read_page(section, edit page)
+}
+
 // `read_page` makes a list hold a page's bytes.
 pub fn Tree.loads<E>(
   self,
   failed: BitSet,
   read_page: fn(Section, edit List<u8>) fails E | Damaged,
 ) -> Loads fails E | Damaged {
+  // Each mast carries just the people whose first working mast it is.
+  claim every file: List<u8> {
+    if succeeds and @is_read_from(file) { result.are_for(@rankings(file), failed) }
+  }
+
   // The loads and the people without service add up to the whole crowd.
   claim if succeeds { result.total() == @uncovered + @root.crowd }
 
@@ -48,14 +96,38 @@ pub fn Tree.loads<E>(
   loop {
     invariant loads.total() + pending.sum(left => left.crowd) == @uncovered + @root.crowd
     invariant loads.is_sound(@mast_count, failed)
+    invariant every file: List<u8> {
+      if @is_read_from(file) {
+        are_whole(file, pending, @width()) and every mast: Mast {
+          loads.of(mast) + load_below(file, pending, @width(), failed, mast)
+            == rule.crowd_in(@rankings(file), :load(mast, failed))
+        }
+      }
+    }
 
     subtree = pending.pop() else return loads
-    read_page(subtree.page, edit page)
+    fetch(read_page, subtree.page, edit page)
     shares.clear()
+    spec (before, left) = (loads, pending)
     @share_page(subtree, page, failed, edit shares, edit pending)
-    spec before = loads.total()
+    prove every file: List<u8> {
+      if @is_read_from(file) {
+        are_whole(file, pending, @width()) and every mast: Mast {
+          loads.of(mast) + load_in(shares, mast) + load_below(file, pending, @width(), failed, mast)
+            == rule.crowd_in(@rankings(file), :load(mast, failed))
+        }
+      }
+    } by {
+      loads_move_down(file, subtree, @width(), failed, shares, pending[left.size..])
+      prove pending == left + pending[left.size..]
+    }
+
     for at, share in shares {
-      invariant loads.total() == before + shares[..at].sum(earlier => earlier.crowd)
+      invariant every mast: Mast {
+        loads.of(mast) == before.of(mast) + load_in(shares[..at], mast)
+      }
+
+      invariant loads.total() == before.total() + shares[..at].sum(earlier => earlier.crowd)
       invariant loads.is_sound(@mast_count, failed)
 
       if share.server is some(mast) {
@@ -73,6 +145,11 @@ pub fn Tree.shares<E>(
   failed: BitSet,
   read_page: fn(Section, edit List<u8>) fails E | Damaged,
 ) -> List<Share> fails E | Damaged {
+  claim every file: List<u8> {
+    if succeeds and @is_read_from(file) { share.are_for(result, @rankings(file), failed) }
+  }
+
+  claim if succeeds { share.are_in_order(result) }
   claim if succeeds { result.sum(share => share.crowd) == @uncovered + @root.crowd }
   claim if succeeds {
     every share in result { can_serve(share.server, @mast_count, failed) }
@@ -83,13 +160,56 @@ pub fn Tree.shares<E>(
   loop {
     invariant crowd_in(shares, pending) == @uncovered + @root.crowd
     invariant every share in shares { can_serve(share.server, @mast_count, failed) }
+    invariant every file: List<u8> {
+      if @is_read_from(file) {
+        are_whole(file, pending, @width())
+          and is_on_the_way(file, @rankings(file), shares, pending, @width(), failed)
+          and every mast: Mast {
+            load_in(shares, mast) + load_below(file, pending, @width(), failed, mast)
+              == rule.crowd_in(@rankings(file), :load(mast, failed))
+          }
+      }
+    }
 
     subtree = pending.pop() else break
-    read_page(subtree.page, edit page)
+    fetch(read_page, subtree.page, edit page)
+    spec (before, left) = (shares, pending)
     @share_page(subtree, page, failed, edit shares, edit pending)
+    spec (added, opened) = (shares[before.size..], pending[left.size..])
+    prove shares == before + added and pending == left + opened
+    prove every file: List<u8> {
+      if @is_read_from(file) {
+        are_whole(file, pending, @width())
+          and is_on_the_way(file, @rankings(file), shares, pending, @width(), failed)
+          and every mast: Mast {
+            load_in(shares, mast) + load_below(file, pending, @width(), failed, mast)
+              == rule.crowd_in(@rankings(file), :load(mast, failed))
+          }
+      }
+    } by {
+      loads_move_down(file, subtree, @width(), failed, added, opened)
+      servers_move_down(
+        file,
+        @rankings(file),
+        before,
+        left,
+        subtree,
+        @width(),
+        failed,
+        added,
+        opened,
+      )
+    }
   }
 
+  spec unsorted = shares
   shares.sort_by_int(share => share.rankings_end)
+  prove every file: List<u8> {
+    if @is_read_from(file) { share.are_for(shares, @rankings(file), failed) }
+  } by {
+    sorted_shares_are_right(file, @rankings(file), shares, unsorted, @width(), failed)
+  }
+
   shares
 }
 
@@ -103,6 +223,21 @@ fn Tree.share_page(
   edit shares: List<Share>,
   edit pending: List<Subtree>,
 ) fails Damaged {
+  spec entries = pages.entries_after(page, pages.no_entry(subtree.start), @width())
+  claim if succeeds {
+    (old shares).is_prefix_of(shares) and (old pending).is_prefix_of(pending)
+  }
+
+  claim if succeeds {
+    is_shared_out(
+      entries,
+      failed,
+      subtree.first,
+      shares[old shares.size..],
+      pending[old pending.size..],
+    )
+  }
+
   claim if succeeds {
     crowd_in(shares, pending) == crowd_in(old shares, old pending) + subtree.crowd
   }
@@ -121,7 +256,26 @@ fn Tree.share_page(
 
   // The rankings from `open_start` go to `server`, and aren't in `shares` yet.
   var open_start = number, open_crowd: Size = 0
+  spec var done: List<Entry> = [], latest = pages.no_entry(subtree.start)
+  spec var new_shares: List<Share> = [], opened: List<Subtree> = []
   while at < page.size {
+    invariant entries == done + pages.entries_after(page, latest, width)
+    invariant latest == (done.last() else pages.no_entry(subtree.start)) and are_counted(done)
+    invariant latest.end == at
+      and latest.masts.size == depth
+      and latest.count_through == number - subtree.first
+    invariant latest.place.page_start + latest.place.page_size == below
+    invariant is_found(latest.masts, failed, skipped, server)
+    invariant (number > open_start) == (done.size > 0 and not is_open(latest, failed))
+    invariant shares == old shares + new_shares and pending == old pending + opened
+    invariant are_opened(opened, done, failed, subtree.first)
+    invariant end_rightly(new_shares, done, failed, subtree.first)
+    invariant end_at_changes(new_shares, done, done.size - 1, failed, subtree.first)
+    invariant every mast: Mast {
+      load_in(new_shares, mast) + (if mast == (server else 0) { open_crowd } else { 0 })
+        == load_here(done, failed, mast)
+    }
+
     invariant crowd_in(shares, pending) + open_crowd + crowd_left
       == crowd_in(old shares, old pending) + subtree.crowd
     invariant open_crowd + crowd_left <= subtree.crowd
@@ -129,27 +283,36 @@ fn Tree.share_page(
     invariant open_start <= number <= rankings_end and below <= subtree.page.start
     invariant depth <= @mast_count and can_serve(server, @mast_count, failed)
 
+    spec entry = pages.next_entry(page, latest, width)
     (head, added, crowd) = varint.read_three(page, edit at)
     shared = head / 2
     if shared > depth or added > @mast_count - shared or crowd > crowd_left { fail Damaged {} }
 
     masts = page.slice(at, at + added * width) else fail Damaged {}
     (at, depth) = (at + masts.size, shared + added)
+    prove entry.masts == latest.masts[..shared] + spelling.masts_in(masts, width) by {
+      unfold pages.next_entry(page, latest, width)
+    }
 
     if shared <= skipped {
       (next_server, passed) = @first_working(masts, failed)
       if next_server != server and number > open_start {
         shares.push(Share { server, rankings_end: number, crowd: open_crowd })
+        spec new_shares = new_shares + [Share { server, rankings_end: number, crowd: open_crowd }]
         (open_start, open_crowd) = (number, 0)
       }
 
       (server, skipped) = (next_server, shared + passed)
     }
 
+    prove is_found(entry.masts, failed, skipped, server)
     crowd_left -= crowd
     if head % 2 == 0 {
       if number == rankings_end { fail Damaged {} }
       (number, open_crowd) = (number + 1, open_crowd + crowd)
+      proof unfold pages.next_entry(page, latest, width)
+      spec done = done + [entry]
+      spec latest = entry
       continue
     }
 
@@ -160,38 +323,49 @@ fn Tree.share_page(
     if server is none {
       if number > open_start {
         shares.push(Share { server, rankings_end: number, crowd: open_crowd })
+        spec new_shares = new_shares + [Share { server, rankings_end: number, crowd: open_crowd }]
       }
 
       linked = Section { start: below + size_below, size, checksum }
       pending.push(Subtree { page: linked, start: below, first: number, ranking_count, crowd })
+      spec opened = opened + [pending[pending.size - 1]]
       (open_start, open_crowd) = (number + ranking_count, 0)
     } else {
       open_crowd += crowd
     }
 
     (at, number, below) = (at + 4, number + ranking_count, below + size_below + size)
+    proof unfold pages.next_entry(page, latest, width)
+    spec done = done + [entry]
+    spec latest = entry
   }
 
   if crowd_left > 0 or number < rankings_end or below < subtree.page.start { fail Damaged {} }
   if number > open_start {
     shares.push(Share { server, rankings_end, crowd: open_crowd })
+    spec new_shares = new_shares + [Share { server, rankings_end, crowd: open_crowd }]
   }
-}
 
-spec fn crowd_in(shares: [Share], pending: [Subtree]) -> Int {
-  shares.sum(each_one => each_one.crowd) + pending.sum(left => left.crowd)
+  prove entries == done
+    and shares[old shares.size..] == new_shares
+    and pending[old pending.size..] == opened
 }
 
 // Returns the first of some masts that works, and how many come before it.
 inline fn Tree.first_working(self, masts: [u8], failed: BitSet) -> (Mast?, Size) fails Damaged {
   claim if succeeds {
-    can_serve(result.0, @mast_count, failed) and result.1 <= masts.size
+    can_serve(result.0, @mast_count, failed)
+      and result.1 <= masts.size
+      and is_found(spelling.masts_in(masts, @width()), failed, result.1, result.0)
   }
 
   width = spelling.width_for(@mast_count)
   count = masts.size >> (width - 1)
   for index in 0..count {
+    invariant every passed in 0..index { failed.has(spelling.masts_in(masts, width)[passed]) }
+
     mast = spelling.mast_at(masts, index * width, width)
+    prove mast == spelling.mast_in(masts, index, width)
     if not 1 <= mast <= @mast_count { fail Damaged {} }
     if not failed.has(mast) { return (mast, index) }
   }

@@ -7,9 +7,45 @@ pub data Damaged {}
 
 pub fn put(edit out: List<u8>, number: Size) { leb128.put(edit out, u64(number)) }
 
+pub spec fn number_at(bytes: [u8], at: Int) -> Int {
+  opaque
+
+  claim result >= 0
+
+  if 0 <= at <= bytes.size { leb128.first(bytes[at..]) } else { 0 }
+}
+
+pub spec fn number_end(bytes: [u8], at: Int) -> Int {
+  opaque
+
+  claim result >= at
+
+  if 0 <= at <= bytes.size { at + leb128.end(bytes[at..], 0) } else { at }
+}
+
+// The three numbers from `at`, and where they end.
+pub spec fn three_at(bytes: [u8], at: Int) -> (Int, Int, Int, Int) {
+  second = number_end(bytes, at)
+  third = number_end(bytes, second)
+  (
+    number_at(bytes, at),
+    number_at(bytes, second),
+    number_at(bytes, third),
+    number_end(bytes, third),
+  )
+}
+
+proof fn one_byte(bytes: [u8], at: Int) {
+  require 0 <= at < bytes.size, bytes[at] < 0x80
+  claim number_at(bytes, at) == bytes[at] and number_end(bytes, at) == at + 1
+}
+
 // Reads the number at `at`, and moves past it.
 pub inline fn read(bytes: [u8], edit at: Size, low: Size, high: Size) -> Size fails Damaged {
   claim if succeeds { low <= result <= high and old at < at <= bytes.size }
+  claim if succeeds {
+    result == number_at(bytes, old at) and at == number_end(bytes, old at)
+  }
 
   var end: Int = at
   number = leb128.read(bytes, edit end) else fail Damaged {}
@@ -30,7 +66,19 @@ pub inline fn store_three(edit out: [u8], edit at: Size, a: Size, b: Size, c: Si
 
 // Reads three numbers, and moves past them. They're usually a byte each.
 pub inline fn read_three(bytes: [u8], edit at: Size) -> (Size, Size, Size) fails Damaged {
+  claim if succeeds {
+    three_at(bytes, old at) == (result.0, result.1, result.2, at)
+  }
+
+  claim if succeeds { old at < at <= bytes.size }
+
   if bytes.le32(at) is some(word) and word & 0x80_8080 == 0 {
+    proof {
+      one_byte(bytes, at)
+      one_byte(bytes, at + 1)
+      one_byte(bytes, at + 2)
+    }
+
     at += 3
     return (u8.wrap(word), u8.wrap(word >> 8), u8.wrap(word >> 16))
   }
