@@ -1,5 +1,8 @@
 // What each patch of ground gets after some masts have failed.
+part proofs/ground
+
 import ./ranking { Mast }
+import ./repeats { repeated }
 import ./share { Share }
 import ./varint { Damaged }
 
@@ -8,6 +11,11 @@ pub type Ground = served(Mast) | lost | never_covered
 
 // Patches that follow one another in reading order.
 pub data Stretch { ground: Ground, length: Size }
+
+// Each patch's ground.
+pub spec fn patches_in(stretches: [Stretch]) -> [Ground] {
+  stretches.flat_map(stretch => repeated(stretch.ground, stretch.length))
+}
 
 // The columns `start..end` of one row.
 pub data Span { ground: Ground, start: Size, end: Size }
@@ -21,45 +29,110 @@ pub data Range { ground: Ground, start: Size, end: Size }
 // The numbers are cut into slots of `1 << slot_bits`, and `firsts` has the range that each slot
 // begins in. Most slots are all in one range, so most lookups need no search.
 pub type Legend { ranges: List<Range>, slot_bits: SlotBits, firsts: List<u32> }
+  claim are_consecutive(@ranges)
+  claim are_firsts(@firsts, @ranges, @slot_bits)
 
 type SlotBits = Int where 0 <= it < 63
+
+pub spec fn Legend.ground_at(self, number: Int) -> Ground { ground_in(@ranges, number) }
+
+// The ground of a ranking that goes to `server`, which is 0 if all its masts have failed.
+pub spec fn ground_for(number: Int, server: Mast, tells_masts_apart: Bool) -> Ground {
+  if number == 0 { return :never_covered }
+  if server == 0 {
+    :lost
+  } else {
+    :served(if tells_masts_apart { server } else { 1 })
+  }
+}
 
 // A drawing that doesn't tell masts apart is given mast 1 for all served ground. Its ranges are
 // then long, and the map is quicker to pass over.
 pub fn Legend.new(shares: [Share], tells_masts_apart: Bool) -> Legend {
-  var ranges: List<Range> = [Range { ground: :never_covered, start: 0, end: 1 }]
-  for share in shares {
-    ground: Ground = match share.server {
-      some(mast) => :served(if tells_masts_apart { mast } else { 1 })
-      none => :lost
-    }
+  proved require share.are_in_order(shares), every found in shares { found.server != 0 }
 
-    edit last = ranges[ranges.size - 1]
-    if last.ground == ground {
-      last.end = share.rankings_end
-    } else if share.rankings_end > last.end {
-      start = last.end
-      ranges.push(Range { ground, start, end: share.rankings_end })
-    }
+  // Each ranking has the ground that its share gives it.
+  claim result.ranking_count() == max(share.ranking_count(shares), 1)
+  claim every number in 0..result.ranking_count() {
+    result.ground_at(number)
+      == ground_for(number, share.server_at(shares, number), tells_masts_apart)
   }
 
+  ranges = ranges_of(shares, tells_masts_apart)
   last_number = ranges[ranges.size - 1].end - 1
   slot_bits = max(u64(last_number).bit_width() - u64(ranges.size).bit_width() - 2, 0)
   var firsts = List<u32>()
   for index, range in ranges {
+    invariant firsts.size
+      == if index == 0 { 0 } else { ((ranges[index - 1].end - 1) >> slot_bits) + 1 }
+    invariant every slot, first in firsts { is_first(first, slot, ranges, slot_bits) }
+
+    proof if index > 0 {
+      slots_are_in_order(ranges[index - 1].end - 1, range.end - 1, slot_bits)
+    }
+
     firsts.grow_to(((range.end - 1) >> slot_bits) + 1, u32(index))
   }
 
   firsts.push(u32(ranges.size - 1))
-  Legend { ranges, slot_bits, firsts }
+  legend = Legend { ranges, slot_bits, firsts }
+  prove every number in 0..legend.ranking_count() {
+    legend.ground_at(number)
+      == ground_for(number, share.server_at(shares, number), tells_masts_apart)
+  } by {
+    prove legend.ranges.any(range => number < range.end)
+  }
+
+  legend
+}
+
+fn ranges_of(shares: [Share], tells_masts_apart: Bool) -> List<Range> {
+  proved require share.are_in_order(shares), every found in shares { found.server != 0 }
+  claim are_consecutive(result)
+    and result[result.size - 1].end == max(share.ranking_count(shares), 1)
+  claim follow(result, shares, tells_masts_apart)
+
+  var ranges: List<Range> = [Range { ground: :never_covered, start: 0, end: 1 }]
+  for at, found in shares {
+    invariant are_consecutive(ranges) and follow(ranges, shares, tells_masts_apart)
+    invariant ranges[ranges.size - 1].end == max(share.ranking_count(shares[..at]), 1)
+    invariant ranges[0] == Range { ground: :never_covered, start: 0, end: 1 }
+
+    ground: Ground = match found.server {
+      some(mast) => :served(if tells_masts_apart { mast } else { 1 })
+      none => :lost
+    }
+
+    prove every number in ranges[ranges.size - 1].end..found.rankings_end {
+      share.server_at(shares, number) == (found.server else 0)
+    }
+
+    edit last = ranges[ranges.size - 1]
+    if last.ground == ground {
+      last.end = found.rankings_end
+    } else if found.rankings_end > last.end {
+      start = last.end
+      ranges.push(Range { ground, start, end: found.rankings_end })
+    }
+  }
+
+  ranges
 }
 
 pub fn Legend.ranking_count(self) -> Size { @ranges[@ranges.size - 1].end }
 
 pub inline fn Legend.range_of(self, number: Size) -> Range fails Damaged {
+  claim succeeds == (number < @ranking_count())
+  claim if succeeds { result.start <= number < result.end <= @ranking_count() }
+  claim if succeeds {
+    every other in result.start..result.end { @ground_at(other) == result.ground }
+  }
+
   if number >= @ranking_count() { fail Damaged {} }
 
   (first, last) = (Int(@firsts[number >> @slot_bits]), Int(@firsts[(number >> @slot_bits) + 1]))
+  proof slot_has_number(@firsts, @ranges, @slot_bits, number)
+  proof ranges_have_their_ground(@ranges)
   if number < @ranges[first].end { return @ranges[first] }
   @ranges[first + @ranges[first..last].partition_point(range => range.end <= number)]
 }

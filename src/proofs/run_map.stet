@@ -1,0 +1,54 @@
+// Why passing over many runs at a time gives each patch its own ground.
+part of run_map
+
+// The bytes `start..end` are whole words, each in `lowest..=highest`.
+spec fn are_within(band: [u8], start: Int, end: Int, lowest: Int, highest: Int) -> Bool {
+  0 <= start <= end <= band.size
+    and start % word_size == 0
+    and end % word_size == 0
+    and every word in start / word_size..end / word_size {
+      lowest <= band.load_le32(word_size * word) <= highest
+    }
+}
+
+proof fn bits_before_the_first(mask: u32, lane: Int) {
+  require 0 <= lane < mask.trailing_zeros()
+  claim not has_bit(mask, lane) by bits
+}
+
+proof fn number_is_in_range(word: u32, bits: LengthBits, start: Size, end: Size) {
+  require start <= 1 << 32, end <= 1 << 32
+  require start << bits <= word < end << bits
+  claim start <= number_of(word, bits) < end by { cases bits }
+}
+
+proof fn runs_have_one_ground(
+  band: [u8],
+  start: Int,
+  end: Int,
+  bits: LengthBits,
+  legend: Legend,
+  range: ground.Range,
+) {
+  require range.start < range.end <= 1 << 32
+  require are_within(band, start, end, range.start << bits, (range.end << bits) - 1)
+  require every number in range.start..range.end { legend.ground_at(number) == range.ground }
+  decreases end
+
+  spec length = numbers_in(band, end, bits).size - numbers_in(band, start, bits).size
+  claim length >= 0
+  claim numbers_in(band, end, bits).map(number => legend.ground_at(number))
+    == numbers_in(band, start, bits).map(number => legend.ground_at(number))
+      + repeated(range.ground, length)
+
+  if start < end {
+    word = band.load_le32(end - word_size)
+    prove word == band.load_le32(word_size * (end / word_size - 1))
+    runs_have_one_ground(band, start, end - word_size, bits, legend, range)
+    number_is_in_range(word, bits, range.start, range.end)
+    prove repeated(number_of(word, bits), length_of(word, bits))
+        .map(number => legend.ground_at(number))
+      == repeated(range.ground, length_of(word, bits))
+    repeats_join(range.ground, length - length_of(word, bits), length_of(word, bits))
+  }
+}
