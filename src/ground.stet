@@ -137,35 +137,104 @@ pub inline fn Legend.range_of(self, number: Size) -> Range fails Damaged {
   @ranges[first + @ranges[first..last].partition_point(range => range.end <= number)]
 }
 
-pub trait Canvas { add_row(edit self, spans: [Span]) }
+// Spans cover a row's first `width` patches in order.
+pub spec fn are_spans(spans: [Span], row: [Ground]) -> Bool {
+  row.size == (spans.last()?.end else 0) and every at, span in spans {
+    span.start == (if at == 0 { 0 } else { spans[at - 1].end })
+      and span.start < span.end <= row.size
+      and every x in span.start..span.end { row[x] == span.ground }
+  }
+}
+
+pub spec fn rows_of(patches: [Ground], width: Int) -> [List<Ground>] {
+  if not 1 <= width <= patches.size { return [] }
+  rows_of(patches[..patches.size - width], width) + [patches[patches.size - width..]]
+}
+
+pub trait Canvas {
+  // Whether it has drawn just these rows. A canvas that doesn't say has nothing proved of it.
+  spec shows(self, _rows: [List<Ground>], _width: Int) -> Bool { true }
+
+  add_row(edit self, spans: [Span])
+    claim every rows: List<List<Ground>> {
+      every row: List<Ground> {
+        if (old self).shows(rows, row.size) and are_spans(spans, row) {
+          @shows(rows + [row], row.size)
+        }
+      }
+    }
+}
 
 // Cuts stretches into rows for a canvas. Spans that are side by side never have the same ground.
-pub type Painter<C> { canvas: C, width: Size, column: Size = 0, spans: List<Span> = [] }
+pub type Painter<C: Canvas> {
+  canvas: C,
+  pub readonly width: Size,
+  column: Size = 0,
+  spans: List<Span> = [],
+
+  // The patches that have been added, as whole rows and then part of one.
+  rows: ProofOnly<List<List<Ground>>> = proof_only([]),
+  row: ProofOnly<List<Ground>> = proof_only([]),
+}
+  claim @canvas.shows(@rows, @width) and every row in @rows { row.size == @width }
+  claim are_spans(@spans, @row) and @row.size == @column and @column < @width
+
+pub spec fn Painter.patches<C: Canvas>(self) -> [Ground] { @rows.flat_map(row => row) + @row }
 
 pub fn Painter.new<C: Canvas>(take canvas: C, width: Size) -> Painter<C> {
+  proved require width >= 1, canvas.shows([], width)
+  claim result.width == width and result.patches().is_empty()
+
   Painter { canvas, width }
 }
 
 pub fn Painter.add<C: Canvas>(edit self, stretches: [Stretch]) {
-  for stretch in stretches {
-    var left = stretch.length
-    while left > 0 {
-      start = @column
-      @column = min(start + left, @width)
-      left -= @column - start
-      if edit @spans.last() is some(last) and last.ground == stretch.ground {
-        last.end = @column
-      } else {
-        @spans.push(Span { ground: stretch.ground, start, end: @column })
-      }
+  claim @patches() == (old self).patches() + patches_in(stretches) and @width == old @width
 
-      if @column == @width {
-        @canvas.add_row(@spans)
-        @spans.clear()
-        @column = 0
-      }
+  for at, stretch in stretches {
+    invariant @patches() == (old self).patches() + patches_in(stretches[..at])
+      and @width == old @width
+
+    var left = stretch.length
+    spec before = @patches()
+    while left > 0 {
+      invariant 0 <= left <= stretch.length and @width == old @width
+      invariant @patches() == before + repeated(stretch.ground, stretch.length - left)
+
+      length = min(left, @width - @column)
+      proof repeats.repeats_join(stretch.ground, stretch.length - left, length)
+      @add_span(stretch.ground, length)
+      left -= length
     }
   }
 }
 
-pub fn Painter.finish<C: Canvas>(take self) -> C { take @canvas }
+inline fn Painter.add_span<C: Canvas>(edit self, ground: Ground, length: Size) {
+  proved require 1 <= length <= @width - @column
+  claim @patches() == (old self).patches() + repeated(ground, length) and @width == old @width
+
+  start = @column
+  @column += length
+  @row = proof_only(@row + repeated(ground, length))
+  if edit @spans.last() is some(last) and last.ground == ground {
+    last.end = @column
+  } else {
+    @spans.push(Span { ground, start, end: @column })
+  }
+
+  prove are_spans(@spans, @row)
+  if @column == @width {
+    @canvas.add_row(@spans)
+    @spans.clear()
+    @column = 0
+    (@rows, @row) = (proof_only(@rows + [@row]), proof_only([]))
+  }
+}
+
+pub fn Painter.finish<C: Canvas>(take self) -> C {
+  // Once it has had whole rows, the canvas shows every patch that was added.
+  claim if @patches().size % @width == 0 { result.shows(rows_of(@patches(), @width), @width) }
+
+  proof whole_rows(@rows, @row, @width)
+  take @canvas
+}

@@ -3,7 +3,6 @@ import bitset { BitSet }
 import cli
 import io
 import system
-import ./ground { Legend }
 import ./merge
 import ./output
 import ./pack { Pack }
@@ -92,14 +91,13 @@ fn print_loads(packed: Pack, options: LoadsOptions) {
 
 fn draw(packed: Pack, options: DrawOptions) {
   failed = failed_masts(options.failed, packed.site.names.size)
-  shares = packed.shares(failed)
+  legend = packed.legend(failed, tells_masts_apart: options.png is not none)
   (width, height) = (packed.site.width, packed.site.height)
   if options.png is some(file) {
-    png = packed.paint(Legend(shares, tells_masts_apart: true), Picture(width, height)).finish()
+    png = packed.paint(legend, Picture(width, height)).finish()
     write_output(file.path(), add => add(png))
   } else {
-    blank = Sketch(width, height, options.columns)
-    text = packed.paint(Legend(shares, tells_masts_apart: false), blank).finish()
+    text = packed.paint(legend, Sketch(width, height, options.columns)).finish()
     write_output(none, add => add(text))
   }
 }

@@ -16,13 +16,13 @@ import cores
 import crc
 import io
 import ./branch { Branch }
-import ./ground { Canvas, Legend, Painter }
+import ./ground { Canvas, Legend, Painter, ground_for }
 import ./old_pack
 import ./old_run_map { RunMap }
 import ./old_tree
 import ./output { Output }
 import ./pgm { Side }
-import ./rule { Counted }
+import ./rule { Counted, first_working }
 import ./run_map
 import ./section { Section }
 import ./share { Loads, Share }
@@ -44,8 +44,10 @@ pub type Pack { pub readonly site: Site, file: io.File, layout: Layout }
   claim fits(@layout, @site)
 
 spec fn fits(layout: Layout, found: Site) -> Bool {
-  if layout is :paged(top, _) {
-    top.uncovered + top.root.crowd == found.crowd and top.mast_count == found.names.size
+  if layout is :paged(top, bands) {
+    top.uncovered + top.root.crowd == found.crowd
+      and top.mast_count == found.names.size
+      and bands.sum(band => band.patch_count) == found.width * found.height
   } else {
     true
   }
@@ -136,8 +138,26 @@ pub fn Pack.shares(self, failed: BitSet) -> List<Share> {
   }
 }
 
+pub fn Pack.legend(self, failed: BitSet, tells_masts_apart: Bool) -> Legend {
+  // A ranking is drawn as served just if it has a working mast, and then as the first one's. That's
+  // the mast whose load has its crowd.
+  claim every contents: List<u8> {
+    if succeeds and @holds(contents) {
+      result.ranking_count() == @rankings(contents).size
+        and every number, ranking in @rankings(contents) {
+          result.ground_at(number)
+            == ground_for(number, first_working(ranking.masts, failed), tells_masts_apart)
+        }
+    }
+  }
+
+  Legend(@shares(failed), tells_masts_apart)
+}
+
 // Reads the map, and gives a canvas every row of it.
 pub fn Pack.paint<C: Canvas + Owned>(self, legend: Legend, take canvas: C) -> C {
+  proved require canvas.shows([], @site.width)
+
   var painter = Painter(canvas, @site.width)
   match @layout {
     :paged(_, bands) => {

@@ -46,7 +46,7 @@ Spans is Canvas {
 fn read_whole(bytes: [u8]) -> (Site, Loads, List<Span>) {
   io.save("pack", bytes)
   (pack, failed) = (open("pack"), BitSet.of([1]))
-  legend = Legend(pack.shares(failed), tells_masts_apart: true)
+  legend = pack.legend(failed, tells_masts_apart: true)
   (pack.site, pack.loads(failed), pack.paint(legend, Spans {}).spans)
 }
 

@@ -80,3 +80,25 @@ pub proof fn last_stretch_grows(after: [Stretch], before: [Stretch], length: Int
   prove after == before[..last] + [after[last]] and before == before[..last] + [before[last]]
   repeats.repeats_join(before[last].ground, before[last].length, length)
 }
+
+proof fn rows_come_back(rows: [List<Ground>], width: Int) {
+  require width >= 1, every row in rows { row.size == width }
+  decreases rows.size
+  claim rows.flat_map(row => row).size == rows.size * width
+  claim rows_of(rows.flat_map(row => row), width) == rows
+
+  if rows.last() is some(last) {
+    rows_come_back(rows[..rows.size - 1], width)
+    prove rows.flat_map(row => row) == rows[..rows.size - 1].flat_map(row => row) + last
+  }
+}
+
+proof fn whole_rows(rows: [List<Ground>], rest: [Ground], width: Int) {
+  require rest.size < width, every row in rows { row.size == width }
+
+  spec patches = rows.flat_map(row => row) + rest
+  claim if patches.size % width == 0 { rows_of(patches, width) == rows }
+
+  rows_come_back(rows, width)
+  prove (rows.size * width + rest.size) % width == rest.size
+}
