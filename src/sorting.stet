@@ -66,13 +66,19 @@ simd fn merge_same(edit sorted: Sorted, keys: [u64], start_mask: u64) -> List<u3
 simd fn spell_out(buckets: [Bucket], width: Width, edit records: [u8], edit keys: [u64]) {
   var at: Size = 0, position = 0
   for each_one in buckets {
-    each_one.spell_out(edit records, edit at, header_size, width, (edit header, ranking) => {
+    var cursor = bucket.Cursor()
+    for index in 0..each_one.count {
+      invariant cursor.is_after(index, each_one, records, at)
+
+      start = at + header_size
+      ranking = each_one.spell_next(edit cursor, index, edit records, start, width)
+      edit header = records[at..start]
       header.store_le32(0, u32(position))
       header.store_le32(4, ranking.crowd)
       header.store_le16(8, u16(ranking.size >> (width - 1)))
-      keys[position] = u64(ranking.start)
-      position += 1
-    })
+      keys[position] = u64(start)
+      (at, position) = (start + ranking.size + width, position + 1)
+    }
   }
 }
 

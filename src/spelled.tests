@@ -9,8 +9,12 @@ import ./tally { Counter, Tally }
 // Returns each ranking's bytes and crowd.
 pub fn contents(full: Bucket) -> List<(List<u8>, Int)> {
   var out = List.filled(full.spelled_size + 3 * full.count + slack, u8(0xee)), at: Size = 0
-  var rankings = List<Ranking>()
-  full.spell_out(edit out, edit at, 1, 2, (edit _, ranking) => rankings.push(ranking))
+  var rankings = List<Ranking>(), cursor = bucket.Cursor()
+  for index in 0..full.count {
+    rankings.push(full.spell_next(edit cursor, index, edit out, at + 1, 2))
+    at += 1 + rankings[index].size + 2
+  }
+
   expect at == out.size - slack
   rankings.map(ranking => {
     end = ranking.start + ranking.size

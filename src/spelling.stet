@@ -3,6 +3,7 @@
 // A mast takes one byte if the site has few enough, and otherwise two. No mast is 0, so rankings
 // that end with a 0 are in dictionary order when their bytes are.
 import ./ranking { Mast }
+import ./rule { Counted, Question }
 
 pub type Width = Int where 1 <= it <= 2
 
@@ -40,4 +41,34 @@ pub spec fn is_spelling(bytes: [u8], width: Width) -> Bool {
   count = masts_in(bytes, width).size
   bytes.size == size_of(count, width)
     and every depth in 0..count { mast_in(bytes, depth, width) != 0 }
+}
+
+// Some people, and the bytes of the ranking of the ground that they're on.
+pub spec data Spelled { bytes: List<u8>, crowd: Int }
+
+pub spec fn counted(rankings: [Spelled], width: Width) -> [Counted] {
+  rankings.map(ranking => Counted { masts: masts_in(ranking.bytes, width), crowd: ranking.crowd })
+}
+
+pub spec fn counts(question: Question, bytes: [u8], width: Width) -> Bool {
+  opaque
+  question.counts(masts_in(bytes, width))
+}
+
+pub spec fn crowd_in(rankings: [Spelled], width: Width, question: Question) -> Int {
+  rankings.sum(ranking => if counts(question, ranking.bytes, width) { ranking.crowd } else { 0 })
+}
+
+// Whichever masts fail, the two have the same loads, and they have the same crowd in all.
+pub spec fn have_same_loads(a: [Spelled], b: [Spelled], width: Width) -> Bool {
+  every question: Question { crowd_in(a, width, question) == crowd_in(b, width, question) }
+}
+
+// A spelling is at `start`, with a mast of 0 after it.
+pub spec fn is_ended_at(bytes: [u8], spelled: [u8], start: Int, width: Width) -> Bool {
+  end = start + spelled.size
+  appears_at(bytes, spelled, start)
+    and end + width <= bytes.size
+    and bytes[end] == 0
+    and bytes[end + width - 1] == 0
 }

@@ -1,11 +1,17 @@
 // The numbers that a pack is made of: unsigned LEB128, each checked against its range as it's read.
+part proofs/varint
+
 import leb128
 
 pub const largest = 1 << 56
 
 pub data Damaged {}
 
-pub fn put(edit out: List<u8>, number: Size) { leb128.put(edit out, u64(number)) }
+pub fn put(edit out: List<u8>, number: Size) {
+  claim out == old out + encoded(number)
+
+  leb128.put(edit out, u64(number))
+}
 
 pub spec fn number_at(bytes: [u8], at: Int) -> Int {
   opaque
@@ -35,10 +41,13 @@ pub spec fn three_at(bytes: [u8], at: Int) -> (Int, Int, Int, Int) {
   )
 }
 
-proof fn one_byte(bytes: [u8], at: Int) {
-  require 0 <= at < bytes.size, bytes[at] < 0x80
-  claim number_at(bytes, at) == bytes[at] and number_end(bytes, at) == at + 1
+pub spec fn encoded(number: Int) -> [u8] {
+  claim result.size >= 1
+
+  leb128.encoding(max(number, 0))
 }
+
+pub spec fn three_encoded(a: Int, b: Int, c: Int) -> [u8] { encoded(a) + encoded(b) + encoded(c) }
 
 // Reads the number at `at`, and moves past it.
 pub inline fn read(bytes: [u8], edit at: Size, low: Size, high: Size) -> Size fails Damaged {
@@ -56,11 +65,17 @@ pub inline fn read(bytes: [u8], edit at: Size, low: Size, high: Size) -> Size fa
 
 // Stores three numbers at `at`, and moves past them. There has to be room for a byte more.
 pub inline fn store_three(edit out: [u8], edit at: Size, a: Size, b: Size, c: Size) {
+  claim old at <= at <= out.size and out[..at] == (old out)[..old at] + three_encoded(a, b, c)
+
   if a | b | c < 0x80 {
+    prove a < 0x80 and b < 0x80 and c < 0x80 by bits
     out.store_le32(at, u32(a | (b << 8) | (c << 16)))
+    prove out[at] == a and out[at + 1] == b and out[at + 2] == c
     at += 3
   } else {
-    for number in [a, b, c] { store(edit out, edit at, number) }
+    store(edit out, edit at, a)
+    store(edit out, edit at, b)
+    store(edit out, edit at, c)
   }
 }
 
@@ -89,8 +104,16 @@ pub inline fn read_three(bytes: [u8], edit at: Size) -> (Size, Size, Size) fails
 }
 
 inline fn store(edit out: [u8], edit at: Size, number: Size) {
+  claim old at <= at <= out.size and out[..at] == (old out)[..old at] + encoded(number)
+
   var left = number
   while left >= 0x80 {
+    invariant old at <= at
+      and if at <= out.size {
+        out[..at] + encoded(left) == (old out)[..old at] + encoded(number)
+      }
+
+    prove u8.wrap(left) | 0x80 == 128 + left % 128 and left >> 7 == left / 128 by bits
     out[at] = u8.wrap(left) | 0x80
     (at, left) = (at + 1, left >> 7)
   }
