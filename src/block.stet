@@ -1,5 +1,5 @@
 // The rankings of up to 64 patches in a row, one in each vector lane.
-import ./spelling { Width, is_spelling, masts_in, size_of }
+import ./spelling { Spelled, Width, is_spelling, masts_in, size_of }
 
 pub const lanes = 64
 pub type PatchCount = Int where 1 <= it <= lanes
@@ -45,6 +45,17 @@ pub spec fn Block.spelling(self, lane: Int, width: Width) -> [u8] {
 
 pub spec fn Block.ranking(self, lane: Int, width: Width) -> [u16] {
   masts_in(@spelling(lane, width), width)
+}
+
+// Each patch's ranking, with the people on it.
+pub spec fn Block.patches(self, crowd: [u16], width: Width) -> [Spelled] {
+  claim result.size == crowd.size
+  claim every lane, people in crowd {
+    result[lane] == Spelled { bytes: @spelling(lane, width), crowd: people }
+  }
+
+  range_list(0, crowd.size)
+    .map(lane => Spelled { bytes: @spelling(lane, width), crowd: crowd[lane] })
 }
 
 // A lane spells a ranking, and has only zeros after it.

@@ -169,28 +169,13 @@ inline fn add_rows(
 // A mast that's in reach of a block, and its row.
 data Source { mast: u8, row: Size }
 
-// Passes `visit` each block's start and rankings, in order. It can only be called once for a strip.
-pub fn Strip.each_block(edit self, visit: fn(Size, Block)) {
-  proved require @ranked_count == 0
+// This is kept from one block to the next.
+pub type Scratch { sources: [Source; 256], groups: List<Group> = [] }
 
-  var ranked = Block {}, sources = [Source { mast: 0, row: 0 }; 256], groups = List<Group>()
-  for index in 0..@in_reach.size {
-    invariant @ranked_count == index and @signals == old @signals
-    invariant @size == old @size and @threshold == old @threshold
+pub fn Scratch.new() -> Scratch { Scratch { sources: [Source { mast: 0, row: 0 }; 256] } }
 
-    @rank_block(index, edit sources, edit groups, edit ranked)
-    visit(index * lanes, ranked)
-  }
-}
-
-// Ranks the strip's next block. `sources` and `groups` are scratch space.
-inline fn Strip.rank_block(
-  edit self,
-  index: Size,
-  edit sources: [Source; 256],
-  edit groups: List<Group>,
-  edit ranked: Block,
-) {
+// Ranks one block. They have to be taken in order, and once each.
+pub inline fn Strip.rank_block(edit self, index: Size, edit scratch: Scratch, edit ranked: Block) {
   proved require index == @ranked_count, index * lanes < @size
 
   // Each patch's ranking has just the masts that are above the threshold there, strongest first,
@@ -203,6 +188,8 @@ inline fn Strip.rank_block(
   claim @ranked_count == index + 1 and @signals == old @signals
   claim @size == old @size and @threshold == old @threshold
 
+  edit sources = scratch.sources
+  edit groups = scratch.groups
   count = take_sources(@in_reach[index], @rows, edit @next_row, edit sources)
   @ranked_count = proof_only(index + 1)
   prove every at, signal in @signals {

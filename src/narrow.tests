@@ -7,11 +7,12 @@ fn Strip.rankings(edit self, signals: [List<u8>]) -> List<List<Int>> {
   @reset(signals[0].size)
   for index, signal in signals { @add(u8(index + 1), signal) }
 
-  var rankings = List<List<Int>>()
-  @each_block((start, ranked) => {
-    expect start == rankings.size
+  var rankings = List<List<Int>>(), scratch = Scratch(), ranked = Block {}
+  for index in 0..@size.ceil_div(lanes) {
+    expect index * lanes == rankings.size
+    @rank_block(index, edit scratch, edit ranked)
     rankings.append(spelled.block_rankings(ranked, 1))
-  })
+  }
 
   rankings
 }

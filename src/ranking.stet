@@ -54,28 +54,21 @@ pub proof fn keys_follow_the_rule(
     == (a_level > b_level or (a_level == b_level and a < b)) by bits
 }
 
-// Ranks a strip of `size` patches, and passes `visit` each block's start and rankings, in order.
-// `signals[0]` has mast 1's levels.
-pub fn each_block(signals: [List<Level>], size: Size, threshold: Level, visit: fn(Size, Block)) {
-  require signals.size <= max_masts
+// This is kept from one block to the next.
+pub type Scratch { rows: List<Keys> = [] }
 
-  var rows = List.filled(signals.size, [unusable; lanes]), ranked = Block {}
-  for start in 0..size by lanes {
-    rank(signals, start, min(lanes, size - start), threshold, edit rows, edit ranked)
-    visit(start, ranked)
-  }
-}
+pub fn Scratch.new() -> Scratch { Scratch {} }
 
-// Ranks the block of patches from `start`. `rows` is scratch space.
-inline fn rank(
+// Ranks the block of patches from `start`. `signals[0]` has mast 1's levels.
+pub inline fn rank_block(
   signals: [List<Level>],
   start: Size,
   patch_count: PatchCount,
   threshold: Level,
-  edit rows: [Keys],
+  edit scratch: Scratch,
   edit ranked: Block,
 ) {
-  proved require signals.size <= max_masts
+  require signals.size <= max_masts
   spec spelled_width = spelling.width_for(Mast(signals.size))
 
   // Each patch's ranking has just the masts that are above the threshold there, strongest first,
@@ -87,6 +80,8 @@ inline fn rank(
   claim ranked.patch_count == patch_count and ranked.is_sound(spelled_width)
 
   width = spelling.width_for(Mast(signals.size))
+  scratch.rows.grow_to(signals.size, [unusable; lanes])
+  edit rows = scratch.rows[..]
   row_count = load_keys(signals, start, patch_count, threshold, edit rows)
   spec loaded = rows[..row_count]
   sort_lanes(edit rows[..row_count])

@@ -5,7 +5,7 @@ import ./spelled
 // Returns each patch's ranking, and checks that the blocks follow one another.
 fn rankings_of(signals: [List<Level>], threshold: Level) -> List<List<Int>> {
   var rankings = List<List<Int>>()
-  each_block(signals, signals[0].size, threshold, (start, ranked) => {
+  spelled.each_block(signals, signals[0].size, threshold, (start, ranked) => {
     expect start == rankings.size
     rankings.append(spelled.block_rankings(ranked, spelling.width_for(Mast(signals.size))))
   })
@@ -24,7 +24,7 @@ test "a signal at the threshold isn't usable" {
 
 test "a run goes on while the order holds, even though the levels change" {
   var ends = List<u64>()
-  each_block([[9, 8, 7, 3], [2, 4, 6, 8]], 4, 0, (_, ranked) => ends.push(ranked.run_ends))
+  spelled.each_block([[9, 8, 7, 3], [2, 4, 6, 8]], 4, 0, (_, ranked) => ends.push(ranked.run_ends))
   expect ends == [0b1100]
 }
 

@@ -71,11 +71,27 @@ pub fn patch_rankings(counted: Tally, width: Width) -> List<List<Int>> {
   rankings
 }
 
+// Ranks `size` patches by the wide ranking, and passes `visit` each block's start and rankings.
+pub fn each_block(signals: [List<u16>], size: Size, threshold: u16, visit: fn(Size, Block)) {
+  var scratch = ranking.Scratch(), ranked = Block {}
+  for start in 0..size by block.lanes {
+    ranking.rank_block(
+      signals,
+      start,
+      min(block.lanes, size - start),
+      threshold,
+      edit scratch,
+      edit ranked,
+    )
+    visit(start, ranked)
+  }
+}
+
 // Tallies the patches `start..end`.
 pub fn tally_part(site: Site, start: Size, end: Size) -> Tally {
   var counter = Counter(u16(site.signals.size))
   signals = site.signals.map(signal => copy signal[start..end])
-  ranking.each_block(signals, end - start, site.threshold, (at, ranked) => {
+  each_block(signals, end - start, site.threshold, (at, ranked) => {
     counter.add(ranked, site.crowd[start + at..start + at + ranked.patch_count])
   })
 

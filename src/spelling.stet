@@ -72,3 +72,13 @@ pub spec fn is_ended_at(bytes: [u8], spelled: [u8], start: Int, width: Width) ->
     and bytes[end] == 0
     and bytes[end + width - 1] == 0
 }
+
+// The zeros that end a ranking keep a longer one from passing for it.
+pub proof fn only_one_ends_here(bytes: [u8], a: [u8], b: [u8], start: Int, width: Width) {
+  require is_spelling(a, width), is_ended_at(bytes, a, start, width)
+  require is_spelling(b, width), is_ended_at(bytes, b, start, width)
+  claim a == b
+
+  depth = min(masts_in(a, width).size, masts_in(b, width).size)
+  prove mast_in(a, depth, width) == 0 and mast_in(b, depth, width) == 0
+}

@@ -4,10 +4,13 @@
 // a strip at a time.
 import cores
 import io
+import ./block { Block, lanes }
 import ./narrow { Strip }
 import ./pgm { Header }
 import ./ranking { Level, Mast }
+import ./rule { is_ranking, levels_at }
 import ./spares { Spares }
+import ./spelling { Spelled, masts_in }
 import ./tally { Counter, Tally }
 
 pub data BadMap { name: Text, reason: Text }
@@ -87,11 +90,15 @@ fn Workspace.count_narrow(edit self, signals: [Grid], first: Size) {
   @strip.reset(@people.size)
   edit levels = @bytes[..@people.size]
   for index, signal in signals {
+    invariant @strip.signals.size == index
+      and @strip.ranked_count == 0
+      and @strip.size == @people.size
+
     signal.read_narrow(first, edit levels)
     @strip.add(u8(index + 1), levels)
   }
 
-  @strip.each_block((at, ranked) => @counter.add(ranked, @people[at..at + ranked.patch_count]))
+  count_strip(edit @strip, @people, edit @counter)
 }
 
 fn Workspace.count_wide(edit self, signals: [Grid], first: Size) {
@@ -100,9 +107,83 @@ fn Workspace.count_wide(edit self, signals: [Grid], first: Size) {
     signal.read(first, @people.size, edit @levels[index], edit @bytes)
   }
 
-  ranking.each_block(@levels, @people.size, @threshold, (at, ranked) => {
-    @counter.add(ranked, @people[at..at + ranked.patch_count])
-  })
+  count_levels(@levels, @threshold, @people, edit @counter)
+}
+
+// The patches after `before` have these people on them, and the rankings that the rule gives them.
+spec fn are_added(
+  patches: [Spelled],
+  before: [Spelled],
+  people: [u16],
+  signals: [List<Level>],
+  threshold: Level,
+) -> Bool {
+  signals.size <= ranking.max_masts
+    and patches.size == before.size + people.size
+    and before.is_prefix_of(patches)
+    and every at in 0..people.size {
+      patch = patches[before.size + at]
+      patch.crowd == people[at]
+        and is_ranking(
+          masts_in(patch.bytes, spelling.width_for(Mast(signals.size))),
+          levels_at(signals, at),
+          threshold,
+        )
+    }
+}
+
+fn count_strip(edit strip: Strip, people: [u16], edit counter: Counter) {
+  require counter.mast_count <= narrow.max_masts
+  proved require strip.ranked_count == 0, strip.size == people.size
+  claim are_added(
+    counter.patches,
+    old counter.patches,
+    people,
+    old strip.signals,
+    old strip.threshold,
+  )
+  claim counter.mast_count == old counter.mast_count and strip.threshold == old strip.threshold
+
+  var scratch = narrow.Scratch(), ranked = Block {}
+  for index in 0..people.size.ceil_div(lanes) {
+    invariant strip.ranked_count == index
+      and strip.size == people.size
+      and strip.signals == old strip.signals
+    invariant counter.mast_count == old counter.mast_count
+      and strip.threshold == old strip.threshold
+    invariant are_added(
+      counter.patches,
+      old counter.patches,
+      people[..min(index * lanes, people.size)],
+      strip.signals,
+      strip.threshold,
+    )
+
+    strip.rank_block(index, edit scratch, edit ranked)
+    counter.add(ranked, people[index * lanes..index * lanes + ranked.patch_count])
+  }
+}
+
+fn count_levels(signals: [List<Level>], threshold: Level, people: [u16], edit counter: Counter) {
+  require counter.mast_count == signals.size
+  claim are_added(counter.patches, old counter.patches, people, signals, threshold)
+  claim counter.mast_count == old counter.mast_count
+
+  var scratch = ranking.Scratch(), ranked = Block {}
+  for index in 0..people.size.ceil_div(lanes) {
+    invariant counter.mast_count == old counter.mast_count
+    invariant are_added(
+      counter.patches,
+      old counter.patches,
+      people[..min(index * lanes, people.size)],
+      signals,
+      threshold,
+    )
+
+    (start, end) = (index * lanes, min(index * lanes + lanes, people.size))
+    ranking.rank_block(signals, start, end - start, threshold, edit scratch, edit ranked)
+    counter.add(ranked, people[start..end])
+  }
 }
 
 fn grid_of(take file: io.File, name: Str) -> Grid {
