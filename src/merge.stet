@@ -75,14 +75,15 @@ fn write_branches(take groups: List<Group>, width: Width, take progress: Progres
 // Moves each of a tally's buckets to its mast's group.
 fn deal_out(take counted: Tally, edit groups: [Group]) -> Part {
   var places = List<Place>()
-  for found in take counted.buckets {
+  (buckets, runs) = counted.into_parts()
+  for found in take buckets {
     edit group = groups[found.mast]
     places.push(Place { mast: found.mast, start: group.count, end: group.count + found.count })
     group.count += found.count
     group.buckets.push(found)
   }
 
-  Part { places, runs: take counted.runs }
+  Part { places, runs }
 }
 
 // Also returns each ranking's number in the branch.

@@ -65,9 +65,17 @@ pub fn Header.text_values(self, bytes: [u8]) -> List<u16> fails Problem {
   values
 }
 
+// Value `index` of a P5 file's values.
+pub spec fn Header.value_in(self, bytes: [u8], start: Int, index: Int) -> u16 {
+  if @max_value <= 255 { return bytes.get(start + index) else 0 }
+  u16(256 * (bytes.get(start + 2 * index) else 0) + (bytes.get(start + 2 * index + 1) else 0))
+}
+
 // Reads some of the values of a P5 file.
 pub simd fn Header.binary_values(self, bytes: [u8], edit values: [u16]) fails Problem {
   require bytes.size == values.size * @bytes_per_value()
+  claim every index, value in values { value == @value_in(bytes, 0, index) }
+  claim succeeds == every value in values { value <= @max_value }
 
   if @bytes_per_value() == 1 {
     for i in 0..values.size { values[i] = bytes[i] }
@@ -82,6 +90,8 @@ pub simd fn Header.binary_values(self, bytes: [u8], edit values: [u16]) fails Pr
 
 // Checks some of the values of a P5 file that has a byte for each.
 pub simd fn Header.check_bytes(self, values: [u8]) fails Problem {
+  claim succeeds == every value in values { value <= @max_value }
+
   if @max_value >= 255 { return }
 
   var largest = u8(0)

@@ -2,6 +2,8 @@
 //
 // A binary map is never held whole. Each core takes a part of the site, and reads it from every map
 // a strip at a time.
+part proofs/survey
+
 import cores
 import io
 import ./block { Block, lanes }
@@ -25,6 +27,60 @@ pub type Grid { pub readonly name: Text, pub readonly header: Header, values: Va
 pub data Pace { part_size: Size = tally.max_patches, strip_size: Size = 1 << 14 }
   where part_size <= tally.max_patches
 
+// If a map is read as it's needed, its file holds `contents` all the while.
+pub spec fn Grid.holds(self, contents: [u8]) -> Bool {
+  if @values is :in_file(file) { io.holds(file.name, contents) } else { true }
+}
+
+pub spec fn Grid.value_at(self, contents: [u8], patch: Int) -> u16 {
+  match @values {
+    :parsed(all) => all.get(patch) else 0
+    :in_file(_) => @header.value_in(contents, @header.size, patch)
+  }
+}
+
+// The contents of a site's files.
+pub data Files { crowd: List<u8>, signals: List<List<u8>> }
+
+pub spec fn Files.are_held(self, crowd: Grid, signals: [Grid]) -> Bool {
+  crowd.holds(@crowd) and @are_signals_held(signals)
+}
+
+pub spec fn Files.are_signals_held(self, signals: [Grid]) -> Bool {
+  @signals.size == signals.size
+    and every index in 0..signals.size { signals[index].holds(@signals[index]) }
+}
+
+pub spec fn Files.levels_at(self, signals: [Grid], patch: Int) -> [u16] {
+  claim result.size == signals.size
+  claim every index in 0..signals.size {
+    result[index] == signals[index].value_at(@signals.get(index) else [], patch)
+  }
+
+  range_list(0, signals.size)
+    .map(index => signals[index].value_at(@signals.get(index) else [], patch))
+}
+
+// These are the site's patches from `start`. Each has the people that the crowd's map gives it, and
+// the ranking that the rule gives its signals.
+pub spec fn Files.have(
+  self,
+  patches: [Spelled],
+  start: Int,
+  crowd: Grid,
+  signals: [Grid],
+  threshold: Level,
+) -> Bool {
+  signals.size <= ranking.max_masts and every at, patch in patches {
+    patch.crowd == crowd.value_at(@crowd, start + at)
+      and is_ranking(
+        masts_in(patch.bytes, spelling.width_for(Mast(signals.size))),
+        @levels_at(signals, start + at),
+        threshold,
+      )
+  }
+}
+
 pub fn open(path: Path, name: Str) -> Grid {
   file = io.open(path)
   grid_of(file, name) catch pgm.Problem(problem) { fail BadMap { name, reason: problem.message } }
@@ -37,6 +93,24 @@ pub fn tally_site(
   threshold: Level,
   pace: Pace = Pace {},
 ) -> List<Tally> {
+  spec part_count = (crowd.header.patch_count() + pace.part_size - 1) / max(pace.part_size, 1)
+
+  // Each of the site's patches is in one tally, with its people and its ranking.
+  claim if succeeds {
+    result.size == part_count and every part, counted in result {
+      counted.patches.size
+        == min(pace.part_size, crowd.header.patch_count() - part * pace.part_size)
+    }
+  }
+
+  claim every files: Files {
+    if succeeds and files.are_held(crowd, signals) {
+      every part, counted in result {
+        files.have(counted.patches, part * pace.part_size, crowd, signals, threshold)
+      }
+    }
+  }
+
   for signal in signals {
     if signal.size_text() != crowd.size_text() {
       reason = "it's {signal.size_text()} patches, but the crowd's map is {crowd.size_text()}"
@@ -46,23 +120,11 @@ pub fn tally_site(
 
   patch_count = crowd.header.patch_count()
   starts = List.filled_by(patch_count.ceil_div(pace.part_size), part => part * pace.part_size)
-  is_narrow =
-    signals.size <= narrow.max_masts and signals.all(signal => signal.header.bytes_per_value() == 1)
-  strip_size = if is_narrow { pace.part_size } else { pace.strip_size }
   with Workspaces = Spares<Workspace>() {
     cores.map(starts, start => {
       var space = Workspaces.borrow() else Workspace(Mast(signals.size), threshold)
       end = min(start + pace.part_size, patch_count)
-      for first in start..end by strip_size {
-        crowd.read(first, min(strip_size, end - first), edit space.people, edit space.bytes)
-        if is_narrow {
-          space.count_narrow(signals, first)
-        } else {
-          space.count_wide(signals, first)
-        }
-      }
-
-      counted = space.counter.take_tally()
+      counted = space.tally_part(crowd, signals, threshold, start, end, pace.strip_size)
       Workspaces.give_back(space)
       counted
     })
@@ -71,7 +133,6 @@ pub fn tally_site(
 
 // What a core needs to tally a part. `people` is the crowd of the strip that's being counted.
 type Workspace {
-  threshold: Level,
   counter: Counter,
   strip: Strip,
   levels: List<List<Level>> = [],
@@ -83,53 +144,208 @@ locked port Workspaces = Spares<Workspace>
 
 fn Workspace.new(mast_count: Mast, threshold: Level) -> Workspace {
   // No narrow level is above 255, so any higher threshold has the same effect.
-  Workspace { threshold, counter: Counter(mast_count), strip: Strip(u8(min(threshold, 255))) }
+  Workspace { counter: Counter(mast_count), strip: Strip(u8(min(threshold, 255))) }
 }
 
-fn Workspace.count_narrow(edit self, signals: [Grid], first: Size) {
-  @strip.reset(@people.size)
-  edit levels = @bytes[..@people.size]
-  for index, signal in signals {
-    invariant @strip.signals.size == index
-      and @strip.ranked_count == 0
-      and @strip.size == @people.size
-
-    signal.read_narrow(first, edit levels)
-    @strip.add(u8(index + 1), levels)
-  }
-
-  count_strip(edit @strip, @people, edit @counter)
-}
-
-fn Workspace.count_wide(edit self, signals: [Grid], first: Size) {
-  @levels.grow_to(signals.size, [])
-  for index, signal in signals {
-    signal.read(first, @people.size, edit @levels[index], edit @bytes)
-  }
-
-  count_levels(@levels, @threshold, @people, edit @counter)
-}
-
-// The patches after `before` have these people on them, and the rankings that the rule gives them.
-spec fn are_added(
-  patches: [Spelled],
-  before: [Spelled],
-  people: [u16],
-  signals: [List<Level>],
+// Tallies the patches `start..end`.
+fn Workspace.tally_part(
+  edit self,
+  crowd: Grid,
+  signals: [Grid],
   threshold: Level,
-) -> Bool {
-  signals.size <= ranking.max_masts
-    and patches.size == before.size + people.size
-    and before.is_prefix_of(patches)
-    and every at in 0..people.size {
-      patch = patches[before.size + at]
-      patch.crowd == people[at]
-        and is_ranking(
-          masts_in(patch.bytes, spelling.width_for(Mast(signals.size))),
-          levels_at(signals, at),
+  start: Size,
+  end: Size,
+  wide_size: Size,
+) -> Tally {
+  require @counter.is_empty(),
+    @counter.mast_count == signals.size,
+    @strip.threshold == min(threshold, 255)
+  require start <= end, wide_size >= 1
+  claim if succeeds { result.patches.size == end - start }
+  claim every files: Files {
+    if succeeds and files.are_held(crowd, signals) {
+      files.have(result.patches, start, crowd, signals, threshold)
+    }
+  }
+
+  is_narrow =
+    signals.size <= narrow.max_masts and signals.all(signal => signal.header.bytes_per_value() == 1)
+  var first = start
+  while first < end {
+    invariant start <= first <= end and @counter.patches.size == first - start
+    invariant @counter.mast_count == signals.size and @strip.threshold == min(threshold, 255)
+    invariant every files: Files {
+      if files.are_held(crowd, signals) {
+        files.have(@counter.patches, start, crowd, signals, threshold)
+      }
+    }
+
+    size = if is_narrow { end - first } else { min(wide_size, end - first) }
+    crowd.read(first, size, edit @people, edit @bytes)
+    prove every contents: List<u8> {
+      if crowd.holds(contents) { crowd.has_values(contents, first, @people) }
+    }
+
+    prove every files: Files {
+      if files.are_held(crowd, signals) { crowd.has_values(files.crowd, first, @people) }
+    }
+
+    spec before = @counter.patches
+    if is_narrow {
+      read_strip(signals, first, edit @bytes[..size], edit @strip)
+      spec levels = @strip.signals
+      prove every files: Files {
+        if files.are_held(crowd, signals) { files.have(before, start, crowd, signals, threshold) }
+      }
+
+      prove every files: Files {
+        if files.are_held(crowd, signals) { crowd.has_values(files.crowd, first, @people) }
+      }
+
+      prove every files: Files {
+        if files.are_held(crowd, signals) { files.have_levels(levels, first, size, signals) }
+      }
+
+      count_strip(edit @strip, @people, edit @counter)
+      prove every files: Files {
+        if files.are_held(crowd, signals) {
+          files.have(@counter.patches, start, crowd, signals, threshold)
+        }
+      } by {
+        strip_is_added(
+          files, @counter.patches, before, @people, levels, start, crowd, signals, threshold,
+          @strip.threshold,
+        )
+      }
+    } else {
+      read_levels(signals, first, size, edit @levels, edit @bytes)
+      prove every files: Files {
+        if files.are_held(crowd, signals) { files.have(before, start, crowd, signals, threshold) }
+      }
+
+      prove every files: Files {
+        if files.are_held(crowd, signals) { crowd.has_values(files.crowd, first, @people) }
+      }
+
+      prove every files: Files {
+        if files.are_held(crowd, signals) { files.have_levels(@levels, first, size, signals) }
+      }
+
+      count_levels(@levels, threshold, @people, edit @counter)
+      prove every files: Files {
+        if files.are_held(crowd, signals) {
+          files.have(@counter.patches, start, crowd, signals, threshold)
+        }
+      } by {
+        strip_is_added(
+          files, @counter.patches, before, @people, @levels, start, crowd, signals, threshold,
           threshold,
         )
+      }
     }
+
+    first += size
+  }
+
+  @counter.take_tally()
+}
+
+// Fills a strip from patch `first`, with as many patches as `scratch` has bytes.
+fn read_strip(signals: [Grid], first: Size, edit scratch: [u8], edit strip: Strip) {
+  proved require every signal in signals { signal.header.max_value <= 255 }
+  claim strip.threshold == old strip.threshold
+  claim if succeeds {
+    strip.size == scratch.size and strip.ranked_count == 0 and are_narrow(strip.signals)
+  }
+
+  claim if succeeds { strip.signals.size == signals.size }
+  claim every files: Files {
+    if succeeds and files.are_signals_held(signals) {
+      files.have_levels(strip.signals, first, scratch.size, signals)
+    }
+  }
+
+  strip.reset(scratch.size)
+  for index, signal in signals {
+    invariant strip.signals.size == index and strip.ranked_count == 0 and strip.size == scratch.size
+    invariant strip.threshold == old strip.threshold and are_narrow(strip.signals)
+    invariant every files: Files {
+      if files.are_signals_held(signals) {
+        files.have_levels(strip.signals, first, scratch.size, signals)
+      }
+    }
+
+    signal.read_narrow(first, edit scratch)
+    prove every files: Files {
+      if files.are_signals_held(signals) {
+        files.have_levels(strip.signals, first, scratch.size, signals)
+      }
+    }
+
+    prove every contents: List<u8> {
+      if signal.holds(contents) { signal.has_values(contents, first, narrow.widened(scratch)) }
+    }
+
+    prove every files: Files {
+      if files.are_signals_held(signals) { signal.holds(files.signals[index]) }
+    }
+
+    prove every files: Files {
+      if files.are_signals_held(signals) {
+        signal.has_values(files.signals[index], first, narrow.widened(scratch))
+      }
+    }
+
+    strip.add(u8(index + 1), scratch)
+  }
+}
+
+// Makes `levels` hold each mast's, for `size` patches from `first`.
+fn read_levels(
+  signals: [Grid],
+  first: Size,
+  size: Size,
+  edit levels: List<List<Level>>,
+  edit scratch: List<u8>,
+) {
+  claim if succeeds { levels.size == signals.size }
+  claim every files: Files {
+    if succeeds and files.are_signals_held(signals) {
+      files.have_levels(levels, first, size, signals)
+    }
+  }
+
+  levels.truncate(signals.size)
+  levels.grow_to(signals.size, [])
+  for index, signal in signals {
+    invariant levels.size == signals.size
+    invariant every files: Files {
+      if files.are_signals_held(signals) {
+        files.have_levels(levels[..index], first, size, signals)
+      }
+    }
+
+    spec before = levels[..index]
+    signal.read(first, size, edit levels[index], edit scratch)
+    prove levels[..index + 1] == before + [levels[index]]
+    prove every files: Files {
+      if files.are_signals_held(signals) { files.have_levels(before, first, size, signals) }
+    }
+
+    prove every contents: List<u8> {
+      if signal.holds(contents) { signal.has_values(contents, first, levels[index]) }
+    }
+
+    prove every files: Files {
+      if files.are_signals_held(signals) { signal.holds(files.signals[index]) }
+    }
+
+    prove every files: Files {
+      if files.are_signals_held(signals) {
+        signal.has_values(files.signals[index], first, levels[index])
+      }
+    }
+  }
 }
 
 fn count_strip(edit strip: Strip, people: [u16], edit counter: Counter) {
@@ -214,6 +430,11 @@ fn Grid.size_text(self) -> Text { "{@header.width} by {@header.height}" }
 
 // Makes `values` hold those of `size` patches from `start`. `scratch` grows to at least that size.
 fn Grid.read(self, start: Size, size: Size, edit values: List<u16>, edit scratch: List<u8>) {
+  claim if succeeds { values.size == size and scratch.size >= size }
+  claim every contents: List<u8> {
+    if succeeds and @holds(contents) { @has_values(contents, start, values) }
+  }
+
   values.truncate(size)
   values.grow_to(size, 0)
   byte_count = size * @header.bytes_per_value()
@@ -230,6 +451,11 @@ fn Grid.read(self, start: Size, size: Size, edit values: List<u16>, edit scratch
 
 // Reads the values from `start`, of a map whose maximum fits in a byte.
 fn Grid.read_narrow(self, start: Size, edit values: [u8]) {
+  proved require @header.max_value <= 255
+  claim every contents: List<u8> {
+    if succeeds and @holds(contents) { @has_values(contents, start, narrow.widened(values)) }
+  }
+
   match @values {
     :parsed(all) => for index, value in all[start..start + values.size] {
       values[index] = u8(value)
@@ -242,6 +468,14 @@ fn Grid.read_narrow(self, start: Size, edit values: [u8]) {
 }
 
 fn Grid.read_bytes(self, file: io.File, start: Size, edit bytes: [u8]) {
+  claim every contents: List<u8> {
+    if succeeds and io.holds(file.name, contents) {
+      every at, byte in bytes {
+        contents.get(@header.size + start * @header.bytes_per_value() + at) == byte
+      }
+    }
+  }
+
   if file.read_at(@header.size + start * @header.bytes_per_value(), edit bytes) < bytes.size {
     fail file.error(:changed)
   }

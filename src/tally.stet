@@ -20,7 +20,20 @@ pub const max_patches = 1 << 16
 pub data Runs { numbers: List<u16> = [], ends: List<u64> = [] }
 
 // The buckets are in order of mast, and rankings are numbered through them in turn.
-pub data Tally { buckets: List<Bucket>, runs: Runs }
+pub type Tally {
+  pub readonly mast_count: Mast,
+  pub readonly buckets: List<Bucket>,
+  pub readonly runs: Runs,
+  pub readonly patches: ProofOnly<List<Spelled>>,
+}
+  claim @is_of(@patches, spelling.width_for(@mast_count))
+
+pub fn Tally.into_parts(take self) -> (List<Bucket>, Runs) {
+  claim identical(result.0, @buckets) and result.1 == @runs
+
+  Tally { buckets, runs, .. } = take self
+  (buckets, runs)
+}
 
 // The lengths of a block's runs from lane `start`, where `ends` has the bits from there on.
 pub spec fn run_lengths(ends: u64, start: Int) -> [Int] {
@@ -442,7 +455,9 @@ inline fn slots_of(words: [Words]) -> [u16; lanes] {
 pub fn Counter.take_tally(edit self) -> Tally {
   // Each patch has its own ranking in the tally, and nobody is lost, counted twice or given another
   // patch's ranking.
-  claim result.is_of(old @patches, @width())
+  claim result.patches == old @patches
+    and result.is_of(old @patches, @width())
+    and result.mast_count == @mast_count
   claim @patches.is_empty() and @mast_count == old @mast_count
 
   spec all = @seen.all()
@@ -461,9 +476,10 @@ pub fn Counter.take_tally(edit self) -> Tally {
   numbers = @run_numbers[..@run_count].map(number => new_numbers[number])
   proof runs_are_renumbered(@run_numbers[..@run_count], numbers, new_numbers, lengths_of(@run_ends))
   runs = Runs { numbers, ends: replace(edit @run_ends, []) }
+  counted = Tally { mast_count: @mast_count, buckets, runs, patches: @patches }
   @seen.clear()
   (@run_count, @patches) = (0, proof_only([]))
-  Tally { buckets, runs }
+  counted
 }
 
 fn Seen.clear(edit self) {
