@@ -1,7 +1,8 @@
 // Writes sorted rankings as the pages that tree.stet describes.
 import crc
 import ./bucket
-import ./spelling { Width }
+import ./pages
+import ./spelling { Spelled, Width, follows, is_spelling, size_of }
 import ./varint
 
 // A subtree with more rankings than this gets its own page. Smaller pages mean more reads for a
@@ -21,6 +22,36 @@ pub data Leaf { start: Size, size: u16, crowd: Size }
 // with the one before it. Both `bytes` and `shared` may go on past the last ranking, and `bytes`
 // has to, by `bucket.slack`.
 pub data Sorted { bytes: List<u8>, width: Width, leaves: List<Leaf>, shared: List<u16> }
+
+pub spec fn spelled_in(bytes: [u8], leaves: [Leaf], width: Width) -> [Spelled] {
+  claim result.size == leaves.size
+  claim every at, leaf in leaves {
+    result[at] == Spelled {
+      bytes: pages.part_of(bytes, leaf.start, size_of(leaf.size, width)),
+      crowd: leaf.crowd,
+    }
+  }
+
+  leaves.map(leaf => Spelled {
+    bytes: pages.part_of(bytes, leaf.start, size_of(leaf.size, width)),
+    crowd: leaf.crowd,
+  })
+}
+
+pub spec fn Sorted.rankings(self) -> [Spelled] { spelled_in(@bytes, @leaves, @width) }
+
+// The rankings are all different and in dictionary order, and `shared` is right.
+pub spec fn are_sorted(rankings: [Spelled], shared: [u16], width: Width) -> Bool {
+  rankings.size <= shared.size and every at, ranking in rankings {
+    is_spelling(ranking.bytes, width)
+      and follows(
+        if at == 0 { [] } else { rankings[at - 1].bytes },
+        ranking.bytes,
+        shared[at],
+        width,
+      )
+  }
+}
 
 // `entries` belong in the root's page, and `pages` are those that they link to.
 pub data Branch {

@@ -12,7 +12,7 @@ import ./run_map { LengthBits }
 import ./sorting { Sorter }
 import ./spares { Spares }
 import ./spelling { Width }
-import ./tally { Runs, Tally }
+import ./tally { Runs, Tally, held_in, is_by_first_mast }
 
 // A part's bucket holds rankings `start..end` of all those that begin with `mast`.
 data Place { mast: Mast, start: Size, end: Size }
@@ -20,7 +20,9 @@ data Place { mast: Mast, start: Size, end: Size }
 data Part { places: List<Place>, runs: Runs }
 
 // Each part's bucket for one mast.
-data Group { buckets: List<Bucket> = [], count: Size = 0 }
+type Group { width: Width, buckets: List<Bucket> = [], count: Size = 0 }
+  claim @count == held_in(@buckets).size
+    and every full in @buckets { is_by_first_mast(full, @width) }
 
 // The tree's numbers for the rankings in one mast's buckets, each less `first`.
 data Numbering { first: Size, numbers: List<u32> }
@@ -30,7 +32,8 @@ locked port Sorters = Spares<Sorter>
 type Progress { builder: Builder, numberings: List<Numbering> }
 
 pub fn write(take tallies: List<Tally>, mast_count: Mast, take builder: Builder) -> Builder {
-  var groups = List.filled(Int(mast_count) + 1, Group {}), parts = List<Part>()
+  width = spelling.width_for(mast_count)
+  var groups = List.filled(Int(mast_count) + 1, Group { width }), parts = List<Part>()
   for counted in take tallies { parts.push(deal_out(counted, edit groups)) }
 
   // An empty ranking is in no branch, and has the number 0.
@@ -39,8 +42,7 @@ pub fn write(take tallies: List<Tally>, mast_count: Mast, take builder: Builder)
   builder.add_uncovered(uncovered.buckets.sum(empty => empty.crowd))
   numberings: List<Numbering> = [Numbering { first: 0, numbers: List.filled(uncovered.count, 0) }]
 
-  width = spelling.width_for(mast_count)
-  progress = write_branches(groups, width, Progress { builder, numberings })
+  progress = write_branches(groups, Progress { builder, numberings })
   Progress { builder: with_tree, numberings: all } = take progress
   bits = run_map.length_bits(with_tree.ranking_count)
   cores.fold(
@@ -53,14 +55,14 @@ pub fn write(take tallies: List<Tally>, mast_count: Mast, take builder: Builder)
 }
 
 // Takes the groups from last to first, and lets go of each as soon as its branch is written.
-fn write_branches(take groups: List<Group>, width: Width, take progress: Progress) -> Progress {
+fn write_branches(take groups: List<Group>, take progress: Progress) -> Progress {
   with Sorters = Spares<Sorter>() {
     (finished, _) = cores.fold_stream(
       groups,
       (edit left) => left.pop(),
       :in_order,
       progress,
-      (take group) => write_branch(group, width),
+      (take group) => write_branch(group),
       (edit so_far, take written) => {
         first = so_far.builder.ranking_count
         so_far.builder.add_branch(written.0)
@@ -75,20 +77,31 @@ fn write_branches(take groups: List<Group>, width: Width, take progress: Progres
 // Moves each of a tally's buckets to its mast's group.
 fn deal_out(take counted: Tally, edit groups: [Group]) -> Part {
   var places = List<Place>()
+  width = spelling.width_for(counted.mast_count)
   (buckets, runs) = counted.into_parts()
   for found in take buckets {
     edit group = groups[found.mast]
     places.push(Place { mast: found.mast, start: group.count, end: group.count + found.count })
-    group.count += found.count
-    group.buckets.push(found)
+    group.add(found, width)
   }
 
   Part { places, runs }
 }
 
+fn Group.add(edit self, take full: Bucket, width: Width) {
+  require width == @width
+  proved require is_by_first_mast(full, width)
+  claim held_in(@buckets) == held_in(old @buckets) + full.held and @width == old @width
+
+  @count += full.count
+  @buckets.push(full)
+}
+
 // Also returns each ranking's number in the branch.
-fn write_branch(take group: Group, width: Width) -> (Branch, List<u32>) {
-  var sorter = Sorters.borrow() else Sorter(width)
+fn write_branch(take group: Group) -> (Branch, List<u32>) {
+  var sorter = Sorters.borrow() else Sorter(group.width)
+  if sorter.sorted.width != group.width { panic("a site has one width") }
+
   numbers = sorter.sort(group.buckets)
   written = branch.write(sorter.sorted)
   Sorters.give_back(sorter)

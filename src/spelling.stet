@@ -82,3 +82,12 @@ pub proof fn only_one_ends_here(bytes: [u8], a: [u8], b: [u8], start: Int, width
   depth = min(masts_in(a, width).size, masts_in(b, width).size)
   prove mast_in(a, depth, width) == 0 and mast_in(b, depth, width) == 0
 }
+
+// A ranking comes after `before` in dictionary order, and begins with just `shared` of its masts.
+pub spec fn follows(before: [u8], bytes: [u8], shared: Int, width: Width) -> Bool {
+  size = size_of(shared, width)
+  0 <= size <= before.size
+    and size < bytes.size
+    and (every at in 0..size { before[at] == bytes[at] })
+    and mast_in(before, shared, width) < mast_in(bytes, shared, width)
+}
