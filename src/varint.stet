@@ -13,6 +13,14 @@ pub fn put(edit out: List<u8>, number: Size) {
   leb128.put(edit out, u64(number))
 }
 
+pub fn put_three(edit out: List<u8>, a: Size, b: Size, c: Size) {
+  claim out == old out + three_encoded(a, b, c)
+
+  put(edit out, a)
+  put(edit out, b)
+  put(edit out, c)
+}
+
 pub spec fn number_at(bytes: [u8], at: Int) -> Int {
   opaque
 
