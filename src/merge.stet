@@ -2,22 +2,28 @@
 //
 // The rankings that begin with one mast are a branch of the tree. Branches have nothing in common,
 // so each is sorted and written on a core of its own. So is each part's band of the map.
+part proofs/merge
+
 import cores
+import masks
 import ./block
 import ./branch { Branch }
 import ./bucket { Bucket }
 import ./pack { Builder }
 import ./ranking { Mast }
+import ./repeats { expanded, repeated }
+import ./rule { Question }
 import ./run_map { LengthBits }
 import ./sorting { Sorter }
 import ./spares { Spares }
-import ./spelling { Width }
-import ./tally { Runs, Tally, held_in, is_by_first_mast }
+import ./spelling { Spelled, Width, crowd_in }
+import ./tally { Runs, Tally, held_in, is_by_first_mast, lengths_of, run_lengths }
 
 // A part's bucket holds rankings `start..end` of all those that begin with `mast`.
 data Place { mast: Mast, start: Size, end: Size }
 
-data Part { places: List<Place>, runs: Runs }
+type Part { places: List<Place>, runs: Runs }
+  claim @runs.numbers.size == lengths_of(@runs.ends).size
 
 // Each part's bucket for one mast.
 type Group { width: Width, buckets: List<Bucket> = [], count: Size = 0 }
@@ -76,15 +82,46 @@ fn write_branches(take groups: List<Group>, take progress: Progress) -> Progress
 
 // Moves each of a tally's buckets to its mast's group.
 fn deal_out(take counted: Tally, edit groups: [Group]) -> Part {
+  spec held = held_in((old counted).buckets)
+
+  // The part can find each of its rankings again, and the groups gain just its people.
+  claim result.runs == counted.runs
+    and held_at(result.places, groups) == held
+    and have_grown(groups, old groups)
+  claim every question: Question {
+    crowd_in_groups(groups, question)
+      == crowd_in_groups(old groups, question)
+        + crowd_in(held, spelling.width_for(counted.mast_count), question)
+  }
+
   var places = List<Place>()
   width = spelling.width_for(counted.mast_count)
   (buckets, runs) = counted.into_parts()
-  for found in take buckets {
+  spec all = buckets
+  for at, found in take buckets {
+    invariant held_at(places, groups) == held_in(all[..at]) and have_grown(groups, old groups)
+    invariant every place in places { is_inside(place, groups) }
+    invariant every question: Question {
+      crowd_in_groups(groups, question)
+        == crowd_in_groups(old groups, question) + crowd_in(held_in(all[..at]), width, question)
+    }
+
+    spec (before, added) = (groups, found.held)
+    prove held_in(all[..at + 1]) == held_in(all[..at]) + added
     edit group = groups[found.mast]
-    places.push(Place { mast: found.mast, start: group.count, end: group.count + found.count })
+    place = Place { mast: found.mast, start: group.count, end: group.count + found.count }
     group.add(found, width)
+    proof places_stay_right(places, groups, before)
+    prove is_inside(place, groups) and held_at([place], groups) == added
+    prove every question: Question {
+      crowd_in_groups(groups, question)
+        == crowd_in_groups(before, question) + crowd_in(added, width, question)
+    }
+
+    places.push(place)
   }
 
+  prove all[..all.size] == all
   Part { places, runs }
 }
 
@@ -99,42 +136,113 @@ fn Group.add(edit self, take full: Bucket, width: Width) {
 
 // Also returns each ranking's number in the branch.
 fn write_branch(take group: Group) -> (Branch, List<u32>) {
+  spec held = held_in((old group).buckets)
+  spec rankings = branch.rankings_in(result.0.nodes)
+
+  // Each ranking's number leads to its own masts, and the branch has the group's loads.
+  claim result.1.size == held.size and every position, number in result.1 {
+    number < rankings.size
+      and rankings[number].masts == spelling.masts_in(held[position].bytes, group.width)
+  }
+
+  claim every question: Question {
+    rule.crowd_in(rankings, question) == crowd_in(held, group.width, question)
+  }
+
   var sorter = Sorters.borrow() else Sorter(group.width)
   if sorter.sorted.width != group.width { panic("a site has one width") }
 
   numbers = sorter.sort(group.buckets)
   written = branch.write(sorter.sorted)
+  proof spelling.counted_has_the_same_loads(sorter.sorted.rankings(), group.width)
   Sorters.give_back(sorter)
   (written, numbers)
 }
 
 // Returns the part's number of patches, and its runs.
 simd fn write_band(part: Part, numberings: [Numbering], bits: LengthBits) -> (Size, List<u8>) {
-  var tree_numbers = List<u32>()
-  tree_numbers.reserve(part.places.sum(place => place.end - place.start))
-  for place in part.places {
-    first = u32(numberings[place.mast].first)
-    for number in numberings[place.mast].numbers[place.start..place.end] {
-      tree_numbers.push(first + number)
-    }
-  }
+  // Each patch has the tree's number for its ranking.
+  claim run_map.numbers_in(result.1, result.1.size, bits)
+    == renumbered(part.runs.patch_numbers(), tree_numbers_of(part.places, numberings))
+  claim result.0 == part.runs.patch_numbers().size
 
+  tree_numbers = tree_numbers_for(part.places, numberings)
+  spec new_numbers = tree_numbers_of(part.places, numberings)
   most_words = part.runs.numbers.size + ((block.lanes * part.runs.ends.size) >> bits)
   var band = List.filled(run_map.word_size * most_words, u8(0)), at: Size = 0, patch_count: Size = 0
 
   // The next run may have the same number, so each is held back until another begins.
-  var number = tree_numbers[part.runs.numbers[0]], length: Size = 0
-  part.runs.each((next, next_length) => {
-    if tree_numbers[next] != number {
-      run_map.store_run(edit band, edit at, number, length, bits)
-      (number, length) = (tree_numbers[next], 0)
+  var number = tree_numbers[part.runs.numbers[0]], length: Size = 0, run: Size = 0
+  spec var lengths: List<Int> = []
+  for index, block_ends in part.runs.ends {
+    invariant lengths == lengths_of(part.runs.ends[..index])
+      and lengths.size == run
+      and run <= part.runs.numbers.size
+    invariant has_runs(
+      band,
+      at,
+      bits,
+      number,
+      length,
+      renumbered(expanded(part.runs.numbers[..run], lengths), new_numbers),
+    )
+    invariant patch_count == expanded(part.runs.numbers[..run], lengths).size
+
+    var ends = block_ends, start = 0
+    while ends != 0 {
+      invariant lengths + run_lengths(ends, start) == lengths_of(part.runs.ends[..index + 1])
+      invariant lengths.size == run and run <= part.runs.numbers.size
+      invariant has_runs(
+        band,
+        at,
+        bits,
+        number,
+        length,
+        renumbered(expanded(part.runs.numbers[..run], lengths), new_numbers),
+      )
+      invariant patch_count == expanded(part.runs.numbers[..run], lengths).size
+
+      end = masks.first_set_bit(ends) + 1
+      (next, next_length) = (tree_numbers[part.runs.numbers[run]], Size(end - start))
+      proof one_more_run(part.runs.numbers, run, lengths, next_length, new_numbers)
+      if next != number {
+        run_map.store_run(edit band, edit at, number, length, bits)
+        (number, length) = (next, 0)
+      }
+
+      proof repeats.repeats_join(Int(number), length, next_length)
+      length += next_length
+      patch_count += next_length
+      (ends, start, run) = (masks.clear_first_set_bit(ends), end, run + 1)
+      spec lengths = lengths + [next_length]
     }
+  }
 
-    length += next_length
-    patch_count += next_length
-  })
-
+  prove part.runs.numbers[..run] == part.runs.numbers
   run_map.store_run(edit band, edit at, number, length, bits)
+  spec whole = band
   band.truncate(at)
+  proof run_map.earlier_runs_stay(band, whole, at, bits)
   (patch_count, band)
+}
+
+// Returns the tree's number for each of a part's rankings.
+inline fn tree_numbers_for(places: [Place], numberings: [Numbering]) -> List<u32> {
+  claim result.map(number => Int(number)) == tree_numbers_of(places, numberings)
+
+  var tree_numbers = List<u32>()
+  tree_numbers.reserve(places.sum(place => place.end - place.start))
+  for at, place in places {
+    invariant tree_numbers.map(number => Int(number)) == tree_numbers_of(places[..at], numberings)
+
+    first = u32(numberings[place.mast].first)
+    for index, number in numberings[place.mast].numbers[place.start..place.end] {
+      invariant tree_numbers.map(done => Int(done))
+        == tree_numbers_of(places[..at], numberings) + numbers_at(place, numberings)[..index]
+
+      tree_numbers.push(first + number)
+    }
+  }
+
+  tree_numbers
 }

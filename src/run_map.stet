@@ -59,13 +59,35 @@ pub inline fn store_run(
   length: Size,
   bits: LengthBits,
 ) {
+  claim numbers_in(band, at, bits)
+    == numbers_in(old band, old at, bits) + repeated(Int(number), length)
+  claim at <= band.size
+
   var left = length
   while left > 1 << bits {
-    band.store_le32(at, (number << bits) | u32((1 << bits) - 1))
-    (at, left) = (at + word_size, left - (1 << bits))
+    invariant 0 <= left <= length
+    invariant numbers_in(band, at, bits)
+      == numbers_in(old band, old at, bits) + repeated(Int(number), length - left)
+
+    store_word(edit band, edit at, number, 1 << bits, bits)
+    proof repeats_join(Int(number), length - left, 1 << bits)
+    left -= 1 << bits
   }
 
-  band.store_le32(at, (number << bits) | u32(left - 1))
+  store_word(edit band, edit at, number, left, bits)
+  proof repeats_join(Int(number), length - left, left)
+}
+
+inline fn store_word(edit band: [u8], edit at: Size, number: u32, length: Size, bits: LengthBits) {
+  proved require length <= 1 << bits
+  claim numbers_in(band, at, bits)
+    == numbers_in(old band, old at, bits) + repeated(Int(number), length)
+  claim at <= band.size
+
+  word = (number << bits) | u32(length - 1)
+  prove number_of(word, bits) == number and length_of(word, bits) == length by { cases bits }
+  band.store_le32(at, word)
+  proof earlier_runs_stay(band, old band, at, bits)
   at += word_size
 }
 

@@ -66,8 +66,15 @@ pub fn tally_rankings(counted: Tally, width: Width) -> List<(List<Int>, Int)> {
 
 pub fn patch_rankings(counted: Tally, width: Width) -> List<List<Int>> {
   by_number = tally_rankings(counted, width)
-  var rankings = List<List<Int>>()
-  counted.runs.each((number, length) => rankings.grow_by(length, by_number[number].0))
+  var rankings = List<List<Int>>(), run = 0
+  for ends in counted.runs.ends {
+    for lane in 0..ends.bit_width() {
+      rankings.push(by_number[counted.runs.numbers[run]].0)
+      run += Int((ends >> lane) & 1)
+    }
+  }
+
+  expect run == counted.runs.numbers.size
   rankings
 }
 

@@ -91,3 +91,9 @@ pub spec fn follows(before: [u8], bytes: [u8], shared: Int, width: Width) -> Boo
     and (every at in 0..size { before[at] == bytes[at] })
     and mast_in(before, shared, width) < mast_in(bytes, shared, width)
 }
+
+pub proof fn counted_has_the_same_loads(rankings: [Spelled], width: Width) {
+  claim every question: Question {
+    rule.crowd_in(counted(rankings, width), question) == crowd_in(rankings, width, question)
+  }
+}

@@ -642,16 +642,3 @@ inline fn Seen.first_mast(self, number: Size) -> Mast {
   prove is_stored(@bytes, @byte_count, @rankings[number], @width)
   spelling.mast_at(@bytes, @rankings[number].start, @width)
 }
-
-// Passes `visit` each run's ranking number and length. A run is cut at the end of each block.
-pub inline fn Runs.each(self, visit: fn(u16, Size)) {
-  var run = 0
-  for block_ends in @ends {
-    var ends = block_ends, start = 0
-    while ends != 0 {
-      end = masks.first_set_bit(ends) + 1
-      visit(@numbers[run], end - start)
-      (ends, start, run) = (masks.clear_first_set_bit(ends), end, run + 1)
-    }
-  }
-}

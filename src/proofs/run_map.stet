@@ -52,3 +52,14 @@ proof fn runs_have_one_ground(
     repeats_join(range.ground, length - length_of(word, bits), length_of(word, bits))
   }
 }
+
+pub proof fn earlier_runs_stay(band: [u8], before: [u8], end: Int, bits: LengthBits) {
+  require end <= band.size, end <= before.size, every at in 0..end { band[at] == before[at] }
+  decreases max(end, 0)
+  claim numbers_in(band, end, bits) == numbers_in(before, end, bits)
+
+  if end >= word_size {
+    earlier_runs_stay(band, before, end - word_size, bits)
+    prove band.load_le32(end - word_size) == before.load_le32(end - word_size)
+  }
+}
