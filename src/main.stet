@@ -65,6 +65,11 @@ DrawOptions is cli.Cli { failed as "-f --failed MASTS" }
 type Failure = bad_input(Text) | write_failed(Text)
 
 fn pack_site(signal_maps: SignalMaps, options: PackOptions) {
+  // The crowd that the pack records is that of the tallies, and so that of the crowd's map.
+  claim before pack.Builder.finish(builder, _, _, _) {
+    last survey.tally_site returned tallies and builder.crowd == tally.people_in(tallies)
+  }
+
   for input in signal_maps + [options.crowd] { refuse_to_overwrite(input, options.out) }
 
   crowd = survey.open(options.crowd.path(), options.crowd.text())

@@ -38,6 +38,11 @@ locked port Sorters = Spares<Sorter>
 type Progress { builder: Builder, numberings: List<Numbering> }
 
 pub fn write(take tallies: List<Tally>, mast_count: Mast, take builder: Builder) -> Builder {
+  // The crowd that the pack records is just the tallies' people. No proof follows the two folds, so
+  // this rests on the test at the end.
+  claim if succeeds { result.crowd == builder.crowd + tally.people_in(tallies) }
+
+  whole_crowd = builder.crowd + tally.total_crowd(tallies)
   width = spelling.width_for(mast_count)
   var groups = List.filled(Int(mast_count) + 1, Group { width }), parts = List<Part>()
   for counted in take tallies { parts.push(deal_out(counted, edit groups)) }
@@ -51,13 +56,16 @@ pub fn write(take tallies: List<Tally>, mast_count: Mast, take builder: Builder)
   progress = write_branches(groups, Progress { builder, numberings })
   Progress { builder: with_tree, numberings: all } = take progress
   bits = run_map.length_bits(with_tree.ranking_count)
-  cores.fold(
+  finished = cores.fold(
     parts,
     :in_order,
     with_tree.end_tree(),
     part => write_band(part, all, bits),
     (edit so_far, take band) => so_far.add_band(band.0, band.1),
   )
+
+  if finished.crowd != whole_crowd { panic("the tree has everybody once") }
+  finished
 }
 
 // Takes the groups from last to first, and lets go of each as soon as its branch is written.

@@ -15,7 +15,7 @@ import bitset { BitSet }
 import cores
 import crc
 import io
-import ./branch { Branch }
+import ./branch { Branch, Node, rankings_in }
 import ./ground { Canvas, Legend, Painter, ground_for }
 import ./old_pack
 import ./old_run_map { RunMap }
@@ -235,14 +235,23 @@ pub type Builder {
   out: Output,
   pub readonly ranking_count: Size = 1,
   uncovered: Size = 0,
-  crowd: Size = 0,
+  pub readonly crowd: Size = 0,
   pages_size: Size = 0,
   root: List<u8> = [],
   band_count: Size = 0,
   band_list: List<u8> = [],
+
+  // The branches so far.
+  nodes: ProofOnly<List<Node>> = proof_only([]),
 }
+  // The totals that the pack records are those of the rankings in its tree.
+  claim @crowd == @uncovered + rule.crowd_in(rankings_in(@nodes), :whole_crowd)
+  claim @ranking_count == 1 + rankings_in(@nodes).size
+  claim @root == branch.entries_of(@nodes) and @pages_size == branch.pages_of(@nodes).size
 
 pub fn Builder.new(take out: Output) -> Builder {
+  claim if succeeds { result.crowd == 0 }
+
   out.add(magic)
   Builder { out }
 }
@@ -253,11 +262,17 @@ pub fn Builder.add_uncovered(edit self, crowd: Size) {
 }
 
 pub fn Builder.add_branch(edit self, written: Branch) {
+  claim if succeeds {
+    rankings_in(@nodes) == rankings_in(old @nodes) + rankings_in(written.nodes)
+  }
+
   @out.add(written.pages)
   @pages_size += written.pages.size
   @root.extend(written.entries)
   @ranking_count += written.ranking_count
   @crowd += written.crowd
+  proof branch.nodes_join(@nodes, written.nodes, written.width)
+  @nodes = proof_only(@nodes + written.nodes)
 }
 
 pub fn Builder.end_tree(take self) -> Builder {

@@ -39,6 +39,11 @@ pub spec fn Grid.value_at(self, contents: [u8], patch: Int) -> u16 {
   }
 }
 
+// The total of a map's first `count` values.
+pub spec fn Grid.total(self, contents: [u8], count: Int) -> Int {
+  if count <= 0 { 0 } else { @total(contents, count - 1) + @value_at(contents, count - 1) }
+}
+
 // The contents of a site's files.
 pub data Files { crowd: List<u8>, signals: List<List<u8>> }
 
@@ -111,6 +116,13 @@ pub fn tally_site(
     }
   }
 
+  // So the tallies' people are just those of the crowd's map.
+  claim every files: Files {
+    if succeeds and files.are_held(crowd, signals) {
+      tally.people_in(result) == crowd.total(files.crowd, crowd.header.patch_count())
+    }
+  }
+
   for signal in signals {
     if signal.size_text() != crowd.size_text() {
       reason = "it's {signal.size_text()} patches, but the crowd's map is {crowd.size_text()}"
@@ -121,13 +133,31 @@ pub fn tally_site(
   patch_count = crowd.header.patch_count()
   starts = List.filled_by(patch_count.ceil_div(pace.part_size), part => part * pace.part_size)
   with Workspaces = Spares<Workspace>() {
-    cores.map(starts, start => {
+    tallies = cores.map(starts, start => {
       var space = Workspaces.borrow() else Workspace(Mast(signals.size), threshold)
       end = min(start + pace.part_size, patch_count)
       counted = space.tally_part(crowd, signals, threshold, start, end, pace.strip_size)
       Workspaces.give_back(space)
       counted
     })
+
+    prove every files: Files {
+      if files.are_held(crowd, signals) {
+        every part, counted in tallies {
+          files.have(counted.patches, part * pace.part_size, crowd, signals, threshold)
+        }
+      }
+    }
+
+    prove every files: Files {
+      if files.are_held(crowd, signals) {
+        tally.people_in(tallies) == crowd.total(files.crowd, patch_count)
+      }
+    } by {
+      parts_add_up(files, tallies, pace.part_size, patch_count, crowd, signals, threshold)
+    }
+
+    tallies
   }
 }
 

@@ -28,6 +28,24 @@ pub type Tally {
 }
   claim @is_of(@patches, spelling.width_for(@mast_count))
 
+pub spec fn Tally.people(self) -> Int { @patches.sum(patch => patch.crowd) }
+
+pub spec fn people_in(tallies: [Tally]) -> Int { tallies.sum(counted => counted.people()) }
+
+pub fn total_crowd(tallies: [Tally]) -> Int {
+  claim result == people_in(tallies)
+
+  var total = 0
+  for at, counted in tallies {
+    invariant total == people_in(tallies[..at])
+
+    proof buckets_have_the_people(counted)
+    total += counted.buckets.sum(full => full.crowd)
+  }
+
+  total
+}
+
 pub fn Tally.into_parts(take self) -> (List<Bucket>, Runs) {
   claim identical(result.0, @buckets) and result.1 == @runs
 

@@ -82,3 +82,48 @@ proof fn strip_is_added(
     prove is_ranking(masts_in(patches[at].bytes, width), levels_at(levels, at - before.size), used)
   }
 }
+
+proof fn part_adds_up(crowd: Grid, contents: [u8], patches: [Spelled], start: Int) {
+  require start >= 0,
+    every at, patch in patches { patch.crowd == crowd.value_at(contents, start + at) }
+  decreases patches.size
+  claim crowd.total(contents, start + patches.size)
+    == crowd.total(contents, start) + patches.sum(patch => patch.crowd)
+
+  if patches.size > 0 {
+    part_adds_up(crowd, contents, patches[..patches.size - 1], start)
+  }
+}
+
+proof fn parts_add_up(
+  files: Files,
+  tallies: [Tally],
+  part_size: Int,
+  patch_count: Int,
+  crowd: Grid,
+  signals: [Grid],
+  threshold: Level,
+) {
+  require part_size >= 1, patch_count >= 0
+  require every part, counted in tallies {
+    counted.patches.size == min(part_size, patch_count - part * part_size)
+      and files.have(counted.patches, part * part_size, crowd, signals, threshold)
+  }
+
+  decreases tallies.size
+  claim tally.people_in(tallies)
+    == crowd.total(files.crowd, min(tallies.size * part_size, patch_count))
+
+  if tallies.last() is some(last) {
+    parts_add_up(
+      files,
+      tallies[..tallies.size - 1],
+      part_size,
+      patch_count,
+      crowd,
+      signals,
+      threshold,
+    )
+    part_adds_up(crowd, files.crowd, last.patches, (tallies.size - 1) * part_size)
+  }
+}

@@ -346,3 +346,26 @@ spec fn are_picked(held: [Spelled], rankings: [Spelled], order: [u16]) -> Bool {
   held.size <= order.size
     and every at, ranking in held { order[at] < rankings.size and ranking == rankings[order[at]] }
 }
+
+proof fn whole_crowd_counts_everybody(rankings: [Spelled], width: Width) {
+  claim crowd_in(rankings, width, :whole_crowd) == rankings.sum(ranking => ranking.crowd)
+}
+
+proof fn buckets_add_up(buckets: [Bucket]) {
+  decreases buckets.size
+  claim buckets.sum(full => full.crowd) == held_in(buckets).sum(ranking => ranking.crowd)
+
+  if buckets.last() is some(last) {
+    buckets_add_up(buckets[..buckets.size - 1])
+    prove held_in(buckets) == held_in(buckets[..buckets.size - 1]) + last.held
+  }
+}
+
+proof fn buckets_have_the_people(counted: Tally) {
+  claim counted.buckets.sum(full => full.crowd) == counted.people()
+
+  width = spelling.width_for(counted.mast_count)
+  whole_crowd_counts_everybody(held_in(counted.buckets), width)
+  whole_crowd_counts_everybody(counted.patches, width)
+  buckets_add_up(counted.buckets)
+}
