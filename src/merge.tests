@@ -3,6 +3,7 @@ import io
 import leb128
 import random
 import system { FakeDisk }
+import ./ground { Canvas, Ground, Span }
 import ./model { Site }
 import ./spelled
 
@@ -116,4 +117,52 @@ test "a noisy site's loads are the model's, with one byte for a mast or two" {
     loads = pack.open("pack").loads(BitSet.of(heard[..count]))
     expect [loads.unserved] + loads.by_mast == site.loads(heard[..count].map(mast => Int(mast)))
   }
+}
+
+type Patches { all: List<Ground> = [] }
+
+Patches is Canvas {
+  fn add_row(edit self, spans: [Span]) {
+    for span in spans { @all.grow_by(span.end - span.start, span.ground) }
+  }
+}
+
+// No proof follows the folds that join branches and bands, or the pack's list of contents.
+fn check_every_patch(site: Site, failed: [Size]) {
+  (packed, down) = (pack.open("pack"), failed.map(mast => Int(mast)))
+  legend = packed.legend(BitSet.of(failed), tells_masts_apart: true)
+  expect packed.paint(legend, Patches {}).all == List.filled_by(site.crowd.size, patch => {
+    unserved: Ground = if site.server(patch, []) is none { :never_covered } else { :lost }
+    if site.server(patch, down) is some(mast) { :served(Mast(mast)) } else { unserved }
+  })
+
+  loads = packed.loads(BitSet.of(failed))
+  expect [loads.unserved] + loads.by_mast == site.loads(down)
+  expect packed.site.crowd == site.crowd.sum(people => Int(people))
+}
+
+test "each patch is drawn with the model's mast, with one byte for a mast or two" (
+  seed: u64,
+  part_size: u8,
+  failures: u16,
+  is_wide: Bool,
+) {
+  // The masts that can be heard are numbered on both sides of 256.
+  var site = model.random_site(seed)
+  silent = if is_wide { 255 } else { 0 }
+  failed = site.some_masts(failures).map(mast => Size(if mast == 1 { 1 } else { mast + silent }))
+  for _ in 0..silent { site.signals.insert(1, List.filled(site.crowd.size, 0)) }
+
+  io.save("pack", pack_in_parts(site, 1 + Int(part_size) % 70))
+  check_every_patch(site, failed)
+}
+
+test "whichever core finishes first, branches and bands are joined in order" {
+  signals = List.filled_by(3, mast => List.filled_by(64, patch => u16((patch >> (2 * mast)) % 4)))
+  crowd = List.filled_by(64, patch => u16(patch * patch + 1))
+  site = Site { width: 8, height: 8, threshold: 0, crowd, signals }
+  simulate(only: [], () => {
+    io.save("pack", pack_in_parts(site, 13))
+    check_every_patch(site, [2])
+  })
 }

@@ -1,3 +1,5 @@
+import ./model
+
 // Number  0   1    2          3       4
 // Ranking []  [1]  [1, 2, 3]  [1, 3]  [3, 2]
 // Crowd   1   2    4          8       16
@@ -42,4 +44,47 @@ test "an unknown mast, a crowd that's too large and a subtree that overruns are 
   var tree = sample()
   tree.nodes[at] = u8(byte)
   expect tree.loads(BitSet()) fails Damaged {}
+}
+
+// Writes the nodes for different rankings in dictionary order, which have `depth` masts in common.
+fn nodes_for(rankings: [(List<Int>, Int)], depth: Int, crowd_before: Int) -> List<u8> {
+  var nodes = List<u8>(), before = crowd_before
+  for group in rankings.chunks_by(((masts, _)) => masts[depth]) {
+    (first, first_crowd) = group[0]
+    fork = first.common_prefix(group[group.size - 1].0).size
+    ending = Int(first.size == fork)
+    below = nodes_for(group[ending..], fork, before + ending * first_crowd)
+    varint.put(edit nodes, fork - depth)
+    for mast in first[depth..fork] { varint.put(edit nodes, mast) }
+    varint.put(edit nodes, before)
+    varint.put(edit nodes, 2 * (group.size - ending) + ending)
+    if not below.is_empty() { varint.put(edit nodes, below.size) }
+    nodes.append(below)
+    before += group.sum(((_, crowd)) => crowd)
+  }
+
+  nodes
+}
+
+expect nodes_for([([1], 2), ([1, 2, 3], 4), ([1, 3], 8), ([3, 2], 16)], 0, 1) == sample().nodes
+
+test "loads and shares are the model's" (seed: u64, failures: u16) {
+  site = model.random_site(seed)
+  failed = site.some_masts(failures)
+  var crowds = Map<List<Int>, Int>.of_pairs([([], 0)])
+  for patch, people in site.crowd { crowds.get_or_insert(site.ranking(patch), 0) += people }
+
+  rankings = crowds.keys().sorted().map(masts => (masts, crowds[masts]))
+  nodes = nodes_for(rankings[1..], 0, rankings[0].1)
+  tree = Tree { mast_count: Mast(site.signals.size), crowd: crowds.values().sum(), nodes }
+  loads = tree.loads(BitSet.of(failed))
+  expect [loads.unserved] + loads.by_mast == site.loads(failed.map(mast => Int(mast)))
+
+  var servers = List<Int>()
+  for found in tree.shares(BitSet.of(failed)) {
+    servers.grow_to(found.rankings_end, found.server else 0)
+  }
+
+  expect servers
+    == rankings.map(((masts, _)) => masts.first_where(mast => not failed.has(mast)) else 0)
 }
