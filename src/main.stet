@@ -89,6 +89,11 @@ fn print_loads(packed: Pack, options: LoadsOptions) {
   // Loads come from the tree alone.
   claim Pack.paint never called
 
+  // The table has the loads that were worked out, for the same failures.
+  claim before report.load_table(_, down, printed) {
+    last Pack.loads(_, asked) returned found and identical(asked, down) and found == printed
+  }
+
   failed = failed_masts(options.failed, packed.site.names.size)
   loads = packed.loads(failed)
   write_output(none, add => add(report.load_table(packed.site, failed, loads)))
@@ -108,6 +113,13 @@ fn draw(packed: Pack, options: DrawOptions) {
 }
 
 fn failed_masts(lists: [MastList], mast_count: Size) -> BitSet {
+  // Just the masts that were named count as failed, and a mast that the pack lacks is refused.
+  spec named = lists.flat_map(list => list.numbers)
+  claim succeeds == every mast in named { 1 <= mast <= mast_count }
+  claim if succeeds {
+    every mast: Mast { result.has(mast) == named.has(mast) }
+  }
+
   var failed = BitSet()
   for mast in lists.flat_map(list => list.numbers) {
     if not 1 <= mast <= mast_count {

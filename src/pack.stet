@@ -82,6 +82,8 @@ pub spec fn Pack.rankings(self, contents: [u8]) -> [Counted] {
 }
 
 pub fn Pack.loads(self, failed: BitSet) -> Loads {
+  claim never uses files except [files.read]
+
   // Each mast carries just the people whose first working mast it is, and the rest have no service.
   claim every contents: List<u8> {
     if succeeds and @holds(contents) { result.are_for(@rankings(contents), failed) }
@@ -139,6 +141,8 @@ pub fn Pack.shares(self, failed: BitSet) -> List<Share> {
 }
 
 pub fn Pack.legend(self, failed: BitSet, tells_masts_apart: Bool) -> Legend {
+  claim never uses files except [files.read]
+
   // A ranking is drawn as served just if it has a working mast, and then as the first one's. That's
   // the mast whose load has its crowd.
   claim every contents: List<u8> {

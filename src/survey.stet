@@ -98,6 +98,8 @@ pub fn tally_site(
   threshold: Level,
   pace: Pace = Pace {},
 ) -> List<Tally> {
+  claim never uses files except [files.read]
+
   spec part_count = (crowd.header.patch_count() + pace.part_size - 1) / max(pace.part_size, 1)
 
   // Each of the site's patches is in one tally, with its people and its ranking.
