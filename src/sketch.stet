@@ -93,6 +93,9 @@ pub Sketch is Canvas {
   }
 
   fn add_row(edit self, spans: [Span]) {
+    claim @width == old @width and @height == old @height
+    claim @cell_width == old @cell_width and @cell_height == old @cell_height
+
     spec before = self
     count_row(edit @unserved, spans, @cell_width)
     spec counts = @unserved

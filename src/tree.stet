@@ -130,7 +130,13 @@ pub fn Tree.loads<E>(
       invariant loads.total() == before.total() + shares[..at].sum(earlier => earlier.crowd)
       invariant loads.is_sound(@mast_count, failed)
 
+      // No load can overflow, since none is more than the whole crowd.
+      prove shares[..at].sum(earlier => earlier.crowd) + share.crowd
+        <= shares.sum(any_one => any_one.crowd)
+      prove loads.total() + share.crowd <= @uncovered + @root.crowd
       if share.server is some(mast) {
+        // This is one of the loads in that total.
+        prove loads.by_mast[mast - 1] <= loads.total()
         loads.by_mast[mast - 1] += share.crowd
       } else {
         loads.unserved += share.crowd
