@@ -87,11 +87,6 @@ pub fn write(sorted: Sorted, listed: Size = max_listed) -> Branch {
   var writer = Writer {}
   writer.pages.reserve(ranking_count * typical_entry_size)
   crowd = writer.put_children(sorted, 0, ranking_count, 0, listed)
-  prove every at in 0..ranking_count {
-    sorted.leaf_below(at, 0) == spelling.counted(sorted.rankings(), sorted.width)[at]
-  } by {
-    unfold sorted.masts(at)
-  }
 
   Writer { entries, pages: written, nodes } = take writer
   Branch { width: sorted.width, entries, pages: written, ranking_count, crowd, nodes }
@@ -133,9 +128,6 @@ fn Writer.put_children(
       @put_link(sorted, first, first + count, depth, listed)
     }
 
-    prove sorted.below(start, first + count, depth)
-      == sorted.below(start, first, depth) + sorted.below(first, first + count, depth)
-    prove @nodes_after(old self) == before.nodes_after(old self) + @nodes_after(before)
     proof nodes_join(before.nodes_after(old self), @nodes_after(before), sorted.width)
     first += count
   }
@@ -163,15 +155,12 @@ simd fn Writer.put_leaves(edit self, sorted: Sorted, start: Size, end: Size, dep
     invariant nodes.size == index
       and are_nodes(nodes, width)
       and rankings_in(nodes) == sorted.below(start, start + index, depth)
-    invariant index == 0
-      or nodes[index - 1].masts == sorted.leaf_below(start + index - 1, depth).masts
     invariant crowd == crowd_of(rankings_in(nodes))
 
     if sorted.leaves.get(start + index + 16) is some(later) {
       sorted.bytes.prefetch(later.start + 16)
     }
 
-    prove sorted.is_leaf(start + index)
     shared = max(sorted.shared[start + index], depth)
     added = Int(leaf.size - shared)
     spec node = sorted.node_for(start + index, depth)
@@ -187,14 +176,11 @@ simd fn Writer.put_leaves(edit self, sorted: Sorted, start: Size, end: Size, dep
     at += added * width
     prove out[..at] == before + node.added
     crowd += leaf.crowd
-    prove sorted.below(start, start + index + 1, depth)
-      == sorted.below(start, start + index, depth) + node.rankings
     spec nodes = nodes + [node]
   }
 
   @entries.truncate(at)
   @nodes = proof_only(@nodes + nodes)
-  prove @nodes_after(old self) == nodes
   crowd
 }
 

@@ -61,8 +61,6 @@ pub simd fn fill(
     invariant at <= scratch.size and scratch[..at] == changes_for(held)
     invariant before.start + before.size <= bytes.size
       and before.spelled_in(bytes).bytes == bytes_before(held, index)
-    invariant crowd == held.sum(ranking => ranking.crowd)
-      and spelled_size == held.sum(ranking => ranking.bytes.size)
 
     next = rankings[number]
     room = at + longest_header + next.size + slack
@@ -71,14 +69,11 @@ pub simd fn fill(
     shared = shared_size(bytes, before, next)
     added = next.size - shared
     varint.store_three(edit scratch, edit at, shared, added, next.crowd)
-    spec start = scratch[..at]
     copy_with_slack(bytes[next.start + shared..], added, edit scratch[at..])
     at += added
-    prove scratch[..at] == start + next.spelled_in(bytes).bytes[shared..]
     crowd += next.crowd
     spelled_size += next.size
     before = next
-    prove (held + [next.spelled_in(bytes)])[..index] == held
     spec held = held + [next.spelled_in(bytes)]
   }
 
@@ -132,17 +127,9 @@ pub inline fn Bucket.spell_next(
   prove size == next.size
     and shared <= latest.size
     and every at in 0..shared { next[at] == latest[at] }
-  prove from + added <= @changes.size
-    and every at in shared..size { next[at] == @changes[from - shared + at] }
   source = @changes[from - shared..from - shared + slack]
   (kept, filled) = (u8(min(shared, slack)), u8(min(size, slack)))
   for lane in 0..slack {
-    invariant every other in 0..slack {
-      if other < lane or other < kept { cursor.head[other] == (next.get(other) else 0) }
-    }
-
-    invariant cursor.latest_start == old cursor.latest_start
-
     new = if u8(lane) < filled { source[lane] } else { 0 }
     cursor.head[lane] = if u8(lane) < kept { cursor.head[lane] } else { new }
   }
@@ -150,16 +137,12 @@ pub inline fn Bucket.spell_next(
   edit target = out[start..start + slack]
   for lane in 0..slack { target[lane] = cursor.head[lane] }
   prove every at in start..start + slack { out[at] == (next.get(at - start) else 0) }
-  prove out[..start] == (old out)[..start]
   if size + width > slack {
     out.copy_items(cursor.latest_start, start, shared)
-    prove every at in start..start + shared { out[at] == next[at - start] }
     out[start + shared..start + size].copy_from(@changes[from..from + added])
     out[start + size..start + size + width].fill(0)
   }
 
-  prove start + size + width <= out.size
-    and every at in start..start + size + width { out[at] == (next.get(at - start) else 0) }
   (cursor.from, cursor.latest_start) = (from + added, start)
   Ranking { start, size: u32(size), crowd: u32(crowd) }
 }

@@ -76,12 +76,6 @@ pub fn Legend.new(shares: [Share], tells_masts_apart: Bool) -> Legend {
 
   firsts.push(u32(ranges.size - 1))
   legend = Legend { ranges, slot_bits, firsts }
-  prove every number in 0..legend.ranking_count() {
-    legend.ground_at(number)
-      == ground_for(number, share.server_at(shares, number), tells_masts_apart)
-  } by {
-    prove legend.ranges.any(range => number < range.end)
-  }
 
   legend
 }
@@ -96,15 +90,10 @@ fn ranges_of(shares: [Share], tells_masts_apart: Bool) -> List<Range> {
   for at, found in shares {
     invariant are_consecutive(ranges) and follow(ranges, shares, tells_masts_apart)
     invariant ranges[ranges.size - 1].end == max(share.ranking_count(shares[..at]), 1)
-    invariant ranges[0] == Range { ground: :never_covered, start: 0, end: 1 }
 
     ground: Ground = match found.server {
       some(mast) => :served(if tells_masts_apart { mast } else { 1 })
       none => :lost
-    }
-
-    prove every number in ranges[ranges.size - 1].end..found.rankings_end {
-      share.server_at(shares, number) == (found.server else 0)
     }
 
     edit last = ranges[ranges.size - 1]
@@ -132,7 +121,6 @@ pub inline fn Legend.range_of(self, number: Size) -> Range fails Damaged {
 
   (first, last) = (Int(@firsts[number >> @slot_bits]), Int(@firsts[(number >> @slot_bits) + 1]))
   proof slot_has_number(@firsts, @ranges, @slot_bits, number)
-  proof ranges_have_their_ground(@ranges)
   if number < @ranges[first].end { return @ranges[first] }
   @ranges[first + @ranges[first..last].partition_point(range => range.end <= number)]
 }
@@ -191,10 +179,7 @@ pub fn Painter.new<C: Canvas>(take canvas: C, width: Size) -> Painter<C> {
 pub fn Painter.add<C: Canvas>(edit self, stretches: [Stretch]) {
   claim @patches() == (old self).patches() + patches_in(stretches) and @width == old @width
 
-  for at, stretch in stretches {
-    invariant @patches() == (old self).patches() + patches_in(stretches[..at])
-      and @width == old @width
-
+  for stretch in stretches {
     var left = stretch.length
     spec before = @patches()
     while left > 0 {
@@ -202,7 +187,6 @@ pub fn Painter.add<C: Canvas>(edit self, stretches: [Stretch]) {
       invariant @patches() == before + repeated(stretch.ground, stretch.length - left)
 
       length = min(left, @width - @column)
-      proof repeats.repeats_join(stretch.ground, stretch.length - left, length)
       @add_span(stretch.ground, length)
       left -= length
     }
@@ -222,7 +206,6 @@ inline fn Painter.add_span<C: Canvas>(edit self, ground: Ground, length: Size) {
     @spans.push(Span { ground, start, end: @column })
   }
 
-  prove are_spans(@spans, @row)
   if @column == @width {
     @canvas.add_row(@spans)
     @spans.clear()

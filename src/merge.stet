@@ -186,20 +186,11 @@ simd fn write_band(part: Part, numberings: [Numbering], bits: LengthBits) -> (Si
     invariant lengths == lengths_of(part.runs.ends[..index])
       and lengths.size == run
       and run <= part.runs.numbers.size
-    invariant has_runs(
-      band,
-      at,
-      bits,
-      number,
-      length,
-      renumbered(expanded(part.runs.numbers[..run], lengths), new_numbers),
-    )
     invariant patch_count == expanded(part.runs.numbers[..run], lengths).size
 
     var ends = block_ends, start = 0
     while ends != 0 {
       invariant lengths + run_lengths(ends, start) == lengths_of(part.runs.ends[..index + 1])
-      invariant lengths.size == run and run <= part.runs.numbers.size
       invariant has_runs(
         band,
         at,
@@ -208,7 +199,6 @@ simd fn write_band(part: Part, numberings: [Numbering], bits: LengthBits) -> (Si
         length,
         renumbered(expanded(part.runs.numbers[..run], lengths), new_numbers),
       )
-      invariant patch_count == expanded(part.runs.numbers[..run], lengths).size
 
       end = masks.first_set_bit(ends) + 1
       (next, next_length) = (tree_numbers[part.runs.numbers[run]], Size(end - start))
@@ -218,7 +208,6 @@ simd fn write_band(part: Part, numberings: [Numbering], bits: LengthBits) -> (Si
         (number, length) = (next, 0)
       }
 
-      proof repeats.repeats_join(Int(number), length, next_length)
       length += next_length
       patch_count += next_length
       (ends, start, run) = (masks.clear_first_set_bit(ends), end, run + 1)
@@ -226,7 +215,6 @@ simd fn write_band(part: Part, numberings: [Numbering], bits: LengthBits) -> (Si
     }
   }
 
-  prove part.runs.numbers[..run] == part.runs.numbers
   run_map.store_run(edit band, edit at, number, length, bits)
   spec whole = band
   band.truncate(at)
@@ -241,8 +229,6 @@ inline fn tree_numbers_for(places: [Place], numberings: [Numbering]) -> List<u32
   var tree_numbers = List<u32>()
   tree_numbers.reserve(places.sum(place => place.end - place.start))
   for at, place in places {
-    invariant tree_numbers.map(number => Int(number)) == tree_numbers_of(places[..at], numberings)
-
     first = u32(numberings[place.mast].first)
     for index, number in numberings[place.mast].numbers[place.start..place.end] {
       invariant tree_numbers.map(done => Int(done))

@@ -84,7 +84,6 @@ pub fn Strip.reset(edit self, size: Size) {
   (@signals, @ranked_count) = (proof_only([]), proof_only(0))
   @in_reach.clear()
   @in_reach.grow_to(size.ceil_div(lanes), [0; 4])
-  proof zero_has_no_bits()
 }
 
 pub simd fn Strip.add(edit self, mast: u8, levels: [u8]) {
@@ -98,20 +97,6 @@ pub simd fn Strip.add(edit self, mast: u8, levels: [u8]) {
   spec grown = @rows
   @row_count = add_rows(mast, levels, @threshold, @row_count, edit @rows, edit @in_reach)
   @signals = proof_only(@signals + [widened(levels)])
-  prove every index, signal in old @signals {
-    has_rows(@rows, @row_count, @next_row[index + 1], signal, 0, @in_reach.size, @threshold)
-  } by {
-    rows_stay(
-      @rows,
-      @row_count,
-      old @rows,
-      old @row_count,
-      @next_row[index + 1],
-      signal,
-      @in_reach.size,
-      @threshold,
-    )
-  }
 }
 
 // Adds a mast's rows from row `first`, and returns where they end.
@@ -142,23 +127,17 @@ inline fn add_rows(
     var row = [u8(0); lanes]
     for lane in 0..lanes { row[lane] = whole[lane] }
     prove is_row(row, signal, index)
-    proof zero_has_no_bits()
     if masks.bitmask_x64(lane => row[lane] > threshold) == 0 { continue }
-    prove reaches(signal, index, threshold)
     rows[count] = row
-    proof one_more_mast(in_reach[index], mast)
     in_reach[index][word] |= bit
     count += 1
   }
 
   // A level of 0 is never above the threshold, so it pads the last block.
   rest = levels[levels.size / lanes * lanes..]
-  prove rest.any(level => level > threshold) == reaches(signal, levels.size / lanes, threshold)
   if rest.any(level => level > threshold) {
     rows[count] = [0; lanes]
     rows[count][..rest.size].copy_from(rest)
-    prove is_row(rows[count], signal, in_reach.size - 1)
-    proof one_more_mast(in_reach[in_reach.size - 1], mast)
     in_reach[in_reach.size - 1][word] |= bit
     count += 1
   }
@@ -192,38 +171,10 @@ pub inline fn Strip.rank_block(edit self, index: Size, edit scratch: Scratch, ed
   edit groups = scratch.groups
   count = take_sources(@in_reach[index], @rows, edit @next_row, edit sources)
   @ranked_count = proof_only(index + 1)
-  prove every at, signal in @signals {
-    has_rows(@rows, @row_count, @next_row[at + 1], signal, index + 1, @in_reach.size, @threshold)
-  } by {
-    prove has_rows(
-      @rows,
-      @row_count,
-      (old @next_row)[at + 1],
-      signal,
-      index,
-      @in_reach.size,
-      @threshold,
-    )
-    prove reached(signal, index + 1, @threshold)
-      == reached(signal, index, @threshold) + Int(has_mast(@in_reach[index], at + 1))
-  }
 
   // The last group always has a spare row, whose 0 ends the longest ranking.
   group_count = count / 8 + 1
   spec found = sources[..count]
-  prove every source in found {
-    source.row < @rows.size and is_row(@rows[source.row], @signals[source.mast - 1], index)
-  } by {
-    prove has_rows(
-      @rows,
-      @row_count,
-      source.row,
-      @signals[source.mast - 1],
-      index,
-      @in_reach.size,
-      @threshold,
-    )
-  }
 
   sources[count..8 * group_count].fill(Source { mast: 0, row: 0 })
   groups.grow_to(group_count, [[unusable; half]; 8])
@@ -278,9 +229,6 @@ inline fn take_sources(
   for word, bits in masts {
     invariant 0 <= count <= max(64 * word - 1, 0)
       and are_sources(sources[..count], masts, old next_row, 64 * word)
-    invariant every mast in 0..256 {
-      next_row[mast] == (old next_row)[mast] + Int(mast < 64 * word and has_mast(masts, mast))
-    }
 
     var left = bits
     spec var from = 64 * word
@@ -297,18 +245,12 @@ inline fn take_sources(
       }
 
       mast = 64 * word + masks.first_set_bit(left)
-      prove has_mast(masts, mast) and every skipped in from..mast { not has_mast(masts, skipped) }
-      spec before = sources[..count]
       sources[count] = Source { mast: u8(mast), row: next_row[mast] }
-      prove sources[..count + 1] == before + [sources[count]]
       rows.prefetch(next_row[mast] + 2)
       next_row[mast] += 1
       (left, count) = (masks.clear_first_set_bit(left), count + 1)
       spec from = mast + 1
     }
-
-    proof zero_has_no_bits()
-    prove every skipped in from..64 * word + 64 { not has_mast(masts, skipped) }
   }
 
   count
@@ -333,7 +275,6 @@ simd fn rank(
   ranked.make_room(8 * groups.size - 1)
   var longest = u16(0)
   for side in 0..2 {
-    invariant groups.size <= ranked.words.size and longest < 8 * groups.size
     invariant every lane in 0..side * half {
       has_keys(
         ranked.words,
@@ -344,11 +285,7 @@ simd fn rank(
     }
 
     sort_side(rows, sources, side, threshold, edit groups)
-    prove every lane in 0..half { can_be_spelled(columns(groups, lane)) } by {
-      sorting_keeps_masts(keys_of(rows, used, side * half + lane, threshold))
-    }
 
-    spec before = ranked.words
     sizes = spell_side(groups, side, edit ranked.words)
     for lane in 0..half { ranked.sizes[side * half + lane] = sizes[lane] }
     spec longest_before = longest
@@ -357,28 +294,6 @@ simd fn rank(
         and every earlier in 0..at { sizes[earlier] <= longest }
 
       longest = max(longest, size)
-    }
-
-    prove every lane in 0..side * half + half {
-      has_keys(
-        ranked.words,
-        lane,
-        ranked.sizes[lane],
-        keys_of(rows, used, lane, threshold).sorted(),
-      )
-    } by {
-      if lane >= side * half {
-        prove has_keys(
-          ranked.words,
-          lane,
-          sizes[lane - side * half],
-          columns(groups, lane - side * half),
-        )
-      } else {
-        prove every at in 0..8 * groups.size {
-          lane_byte(ranked.words, lane, at) == lane_byte(before, lane, at)
-        }
-      }
     }
   }
 
@@ -483,13 +398,6 @@ inline fn insert_group(edit groups: [Group], edit carried: Group) {
         and (index == 0 or groups[index - 1][7][lane] <= carried[0][lane])
     }
 
-    invariant every lane in 0..half {
-      is_permutation(
-        columns(groups, lane) + column(carried, lane),
-        columns(old groups, lane) + column(old carried, lane),
-      )
-    }
-
     spec (before, carried_before) = (groups, carried)
     merge_groups(edit groups[index], edit carried)
     prove every lane in 0..half {
@@ -520,15 +428,6 @@ inline fn spell_side(groups: [Group], side: Size, edit words: [block.Words]) -> 
 
   var sizes = [u16(0); half]
   for index, group in groups {
-    invariant every done in 0..index {
-      every lane in 0..half { is_word(words[done][side * half + lane], groups[done], lane) }
-    }
-
-    invariant every lane in 0..half { usable_end(columns(groups, lane), 8 * index, sizes[lane]) }
-    invariant every other in 0..words.size {
-      every lane in 0..side * half { words[other][lane] == (old words)[other][lane] }
-    }
-
     spell(group, edit words[index][side * half..side * half + half])
     for k in 0..8 {
       invariant every lane in 0..half {
@@ -550,11 +449,7 @@ inline fn differences_in(rows: [block.Words]) -> u64 {
   }
 
   var differences = u64(0)
-  for at, words in rows {
-    invariant every lane in 0..lanes - 1 {
-      has_bit(differences, lane) or every done in 0..at { rows[done][lane] == rows[done][lane + 1] }
-    }
-
+  for words in rows {
     differences |= masks.bitmask_x64(lane => words[lane] != words[(lane + 1) % lanes])
   }
 

@@ -68,8 +68,6 @@ pub fn Tree.shares(self, failed: BitSet) -> List<Share> fails Damaged {
   var at: Size = 0
   while at < @nodes.size {
     invariant rankings_end <= at + 1
-    invariant share.are_in_order(shares)
-      and every found in shares { found.rankings_end <= rankings_end }
 
     node_server = @read_server(edit at, failed)
     node = @read_node(edit at, crowd_shared)

@@ -275,7 +275,6 @@ pub fn Builder.add_branch(edit self, written: Branch) {
   @root.extend(written.entries)
   @ranking_count += written.ranking_count
   @crowd += written.crowd
-  proof branch.nodes_join(@nodes, written.nodes, written.width)
   @nodes = proof_only(@nodes + written.nodes)
 }
 

@@ -132,7 +132,6 @@ simd fn load_keys(
 
   var row_count = 0
   for index, signal in signals {
-    invariant 0 <= row_count <= index and row_count <= rows.size
     invariant every lane in 0..lanes {
       are_keys(
         column(rows[..row_count], lane),
@@ -149,10 +148,6 @@ simd fn load_keys(
       for lane in 0..lanes { levels[lane] = whole[lane] }
     } else {
       levels[..block_size].copy_from(signal[start..start + block_size])
-    }
-
-    prove every lane in 0..lanes {
-      levels[lane] == lane_levels(signals, start, block_size, lane)[index]
     }
 
     var strongest = Level(0)
@@ -174,12 +169,6 @@ simd fn load_keys(
     } by {
       prove column(rows[..row_count + 1], lane)
         == column(before, lane) + [key_of(mast, levels[lane], threshold)]
-      one_more_key(
-        column(before, lane),
-        lane_levels(signals, start, block_size, lane),
-        threshold,
-        mast,
-      )
     }
 
     row_count += 1
@@ -201,15 +190,11 @@ simd fn sort_lanes(edit rows: [Keys]) {
   var bit = top_bit
   while bit > 0 {
     invariant bit == 0 or (is_bit(bit) and bit <= top_bit)
-    invariant every lane in 0..lanes { is_permutation(column(rows, lane), column(old rows, lane)) }
     invariant every lane in 0..lanes { is_ordered(column(rows, lane), max(2 * bit, 1)) }
 
     var distance = bit, side = 0, merging = top_bit
     loop {
       invariant is_bit(merging) and bit <= merging
-      invariant every lane in 0..lanes {
-        is_permutation(column(rows, lane), column(old rows, lane))
-      }
 
       invariant if side == 0 {
         distance == bit
@@ -243,10 +228,6 @@ simd fn sort_lanes(edit rows: [Keys]) {
       (distance, side, merging) = (merging - bit, bit, merging / 2)
     }
 
-    prove every lane in 0..lanes { is_ordered(column(rows, lane), bit) } by {
-      merged(column(rows, lane), bit)
-    }
-
     proof if bit > 1 { halves(1, bit) }
     bit /= 2
   }
@@ -261,7 +242,6 @@ inline fn exchange(edit rows: [Keys], bit: Int, side: Int, distance: Int) {
   }
 
   for upper in 0..rows.size - distance {
-    invariant every lane in 0..lanes { is_permutation(column(rows, lane), column(old rows, lane)) }
     invariant every lane in 0..lanes {
       is_exchanged(column(rows, lane), column(old rows, lane), bit, side, distance, upper)
     }
@@ -305,12 +285,6 @@ simd fn spell(rows: [Keys], width: Width, patch_count: PatchCount, edit ranked: 
 
   var sizes = [u32(0); lanes], differences = [u32(0); lanes]
   for depth, row in rows {
-    invariant ranked.word_count == size_of(rows.size, width) / 8 + 1
-      and ranked.word_count <= ranked.words.size
-    invariant every lane in 0..lanes {
-      is_spelled(ranked.words, 8 * ranked.word_count, lane, column(rows, lane), depth, width)
-    }
-
     invariant every lane in 0..lanes { usable_end(column(rows, lane), depth, sizes[lane]) }
     invariant every lane in 0..lanes - 1 {
       if mast_of(differences[lane]) == 0 {

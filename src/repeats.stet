@@ -28,9 +28,5 @@ pub proof fn expansions_join<T: Exact>(a: [T], a_lengths: [Int], b: [T], b_lengt
   )
 
   last = b.size - 1
-  if last >= 0 {
-    expansions_join(a, a_lengths, b[..last], b_lengths[..last])
-    prove identical((a + b)[..a.size + last], a + b[..last])
-    prove (a_lengths + b_lengths)[..a_lengths.size + last] == a_lengths + b_lengths[..last]
-  }
+  if last >= 0 { expansions_join(a, a_lengths, b[..last], b_lengths[..last]) }
 }

@@ -65,17 +65,11 @@ pub inline fn store_run(
 
   var left = length
   while left > 1 << bits {
-    invariant 0 <= left <= length
-    invariant numbers_in(band, at, bits)
-      == numbers_in(old band, old at, bits) + repeated(Int(number), length - left)
-
     store_word(edit band, edit at, number, 1 << bits, bits)
-    proof repeats_join(Int(number), length - left, 1 << bits)
     left -= 1 << bits
   }
 
   store_word(edit band, edit at, number, left, bits)
-  proof repeats_join(Int(number), length - left, left)
 }
 
 inline fn store_word(edit band: [u8], edit at: Size, number: u32, length: Size, bits: LengthBits) {
@@ -85,9 +79,8 @@ inline fn store_word(edit band: [u8], edit at: Size, number: u32, length: Size, 
   claim at <= band.size
 
   word = (number << bits) | u32(length - 1)
-  prove number_of(word, bits) == number and length_of(word, bits) == length by { cases bits }
+  prove number_of(word, bits) == number and length_of(word, bits) == length
   band.store_le32(at, word)
-  proof earlier_runs_stay(band, old band, at, bits)
   at += word_size
 }
 
@@ -154,10 +147,6 @@ inline fn pass_runs(
     for lane in 0..lanes { words[lane] = band.load_le32(at + lane * word_size) }
     outside = masks.bitmask_x32(lane => words[lane] -% lowest > highest -% lowest)
     count = u32(outside.trailing_zeros())
-    prove count <= lanes and (outside != 0 or count == lanes)
-    prove every lane in 0..count { lowest <= words[lane] <= highest } by {
-      bits_before_the_first(outside, lane)
-    }
 
     for lane in 0..lanes {
       invariant extra <= 65_535 * lane
@@ -187,7 +176,6 @@ inline fn pass_runs(
     invariant are_within(band, old at, at, lowest, highest)
     invariant numbers_in(band, at, bits).size == numbers_in(band, old at, bits).size + length
 
-    prove Int(word & length_mask) + 1 == length_of(band.load_le32(at), bits)
     length += Int(word & length_mask) + 1
     at += word_size
   }

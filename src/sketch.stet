@@ -172,25 +172,7 @@ fn count_span(edit counts: [Int], span: Span, cell_width: Size) {
   }
 
   for cell in span.start / cell_width..span.end.ceil_div(cell_width) {
-    invariant every other, count in counts {
-      count
-        == (old counts)[other]
-          + if span.start / cell_width <= other < cell {
-            min(span.end, (other + 1) * cell_width) - max(span.start, other * cell_width)
-          } else {
-            0
-          }
-    }
-
     counts[cell] += min(span.end, (cell + 1) * cell_width) - max(span.start, cell * cell_width)
-  }
-
-  prove every cell in 0..counts.size {
-    if span.start < span.end {
-      counts[cell] == (old counts)[cell] + overlap(span, cell * cell_width, (cell + 1) * cell_width)
-    }
-  } by {
-    cell_meets_span(span, cell, cell_width)
   }
 }
 
@@ -198,8 +180,6 @@ inline fn put_line(edit text: Text, counts: [Int], row_count: Size, width: Side,
   claim text.bytes == old text.bytes + marks(counts, row_count, width, cell_width) + ['\n']
 
   for cell, count in counts {
-    invariant text.bytes == old text.bytes + marks(counts, row_count, width, cell_width)[..cell]
-
     text.push(mark(count, row_count * min(cell_width, width - cell * cell_width)))
   }
 

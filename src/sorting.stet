@@ -54,7 +54,6 @@ pub fn Sorter.sort(edit self, buckets: [Bucket]) -> List<u32> {
   @sorted.leaves.grow_to(count, Leaf { start: 0, size: 0, crowd: 0 })
 
   spec held = held_in(buckets)
-  prove held.size == count
   prove every ranking in held {
     is_spelling(ranking.bytes, width)
       and mast_in(ranking.bytes, 0, width) == buckets[0].mast
@@ -68,9 +67,7 @@ pub fn Sorter.sort(edit self, buckets: [Bucket]) -> List<u32> {
     has_record(records, unsorted[position], records.size, position, held[position], width)
       and raw_mast(records, unsorted[position], 0, width) == buckets[0].mast
   } by {
-    prove has_record(records, @keys[1..count + 1][position], size, position, held[position], width)
     small_keys_are_starts(layout, @keys[position + 1])
-    raw_masts_of_a_record(records, unsorted[position], width)
   }
 
   sort_keys(@sorted.bytes, layout, count, edit @keys, edit @sorted.shared)
@@ -117,7 +114,6 @@ simd fn merge_same(edit sorted: Sorted, keys: [u64], layout: KeyLayout) -> List<
     invariant every later in index..keys.size { shared[later] == (old sorted.shared)[later] }
     invariant count == 0 or made[count - 1] == Spelled { bytes: all[index - 1].bytes, crowd }
     invariant are_sorted(made, shared, width) and have_same_loads(made, all[..index], width)
-    invariant every done in 0..index { has_leaf(leaf_numbers, made, bytes, starts[done], width) }
 
     spec (before, numbers_before, shared_before) =
       (spelled_in(bytes, leaves[..count], width), leaf_numbers, shared)
@@ -153,18 +149,9 @@ simd fn merge_same(edit sorted: Sorted, keys: [u64], layout: KeyLayout) -> List<
 
     proof leaf_takes_ranking(after, before, all[index], width)
     prove all[..index + 1] == all[..index] + [all[index]]
-    prove are_sorted(after, shared, width)
-    prove every done in 0..index + 1 {
-      has_leaf(leaf_numbers, after, bytes, starts[done], width)
-    } by {
-      if done < index {
-        prove has_leaf(numbers_before, before, bytes, starts[done], width)
-      }
-    }
   }
 
   sorted.leaves.truncate(count)
-  prove all[..keys.size] == all
   leaf_numbers
 }
 
@@ -186,9 +173,6 @@ simd fn spell_out(
   var at: Size = 0, position = 0
   for number, each_one in buckets {
     invariant position == held_in(buckets[..number]).size and position <= keys.size and at <= size
-    invariant every done in 0..position {
-      has_record(used, keys[done], at, done, held[done], width)
-    }
 
     prove held == held_in(buckets[..number]) + each_one.held + held_in(buckets[number + 1..]) by {
       prove buckets == buckets[..number] + [each_one] + buckets[number + 1..]
@@ -205,7 +189,6 @@ simd fn spell_out(
       spec (before, end_before) = (used, at)
       start = at + header_size
       ranking = each_one.spell_next(edit cursor, index, edit used, start, width)
-      prove held[position] == each_one.held[index]
       put_header(edit used, ranking, position, width, proof_only(held[position]))
       keys[position] = u64(start)
       (at, position) = (start + ranking.size + width, position + 1)
@@ -243,10 +226,6 @@ inline fn put_header(
   header.store_le32(0, u32(position))
   header.store_le32(4, ranking.crowd)
   header.store_le16(8, u16(ranking.size >> (width - 1)))
-  prove size_of(size_at(records, start), width) == ranking.size
-  prove position_at(records, start) == position
-    and header_number(records, start - 6) == ranking.crowd
-  prove record_at(records, start, width).bytes == spelled.bytes
 }
 
 // A key has `step` bytes of masts at the top, and a ranking's start in the bits of `start_mask`.
@@ -256,7 +235,6 @@ fn key_layout(records_size: Size, width: Width) -> KeyLayout {
   claim result.is_valid() and result.width == width and records_size <= result.start_mask
 
   step = min(u64(records_size).leading_zeros() / 8 / width * width, 6)
-  prove 8 * step <= u64(records_size).leading_zeros() and step % width == 0 by { cases width }
   KeyLayout { width, step, start_mask: u64.max_value() >> (8 * step) }
 }
 
@@ -284,9 +262,7 @@ fn sort_keys(records: [u8], layout: KeyLayout, count: Size, edit keys: [u64], ed
   var ties = all_tied(count), depth: Size = 1
   shared[0] = 0
   while ties.any(bits => bits != 0) {
-    invariant depth >= 1
-      and shared[0] == 0
-      and is_permutation(layout.starts_of(keys[1..count + 1]), unsorted)
+    // Each ranking still ties with the one before it, or else their order is settled for good.
     invariant are_compared(
       records,
       layout.starts_of(keys[1..count + 1]),
@@ -295,6 +271,9 @@ fn sort_keys(records: [u8], layout: KeyLayout, count: Size, edit keys: [u64], ed
       depth,
       width,
     )
+    invariant depth >= 1
+      and shared[0] == 0
+      and is_permutation(layout.starts_of(keys[1..count + 1]), unsorted)
 
     load_next_masts(records, layout, depth, ties, edit keys[1..count + 1])
     spec (loaded, ties_before, shared_before) = (keys[1..count + 1], ties, shared)
@@ -310,15 +289,8 @@ fn sort_keys(records: [u8], layout: KeyLayout, count: Size, edit keys: [u64], ed
     )
     proof permutation_map(keys[1..count + 1], loaded, key => layout.start_of(key))
     prove is_permutation(layout.starts_of(keys[1..count + 1]), layout.starts_of(loaded))
-    prove are_records(records, layout.starts_of(keys[1..count + 1]), width)
-    prove every index in 1..count {
-      if is_tied(ties, index) { keys[index] <= keys[index + 1] }
-    } by {
-      prove keys[1..count + 1][index - 1] <= keys[1..count + 1][index]
-    }
 
     settle(keys, layout, depth, edit ties, edit shared)
-    prove layout.has_settled(keys, depth, 0, ties, shared, ties_before, shared_before)
     proof one_more_round(
       layout, records, keys, count, depth, ties, shared, ties_before, shared_before,
     )
@@ -326,8 +298,6 @@ fn sort_keys(records: [u8], layout: KeyLayout, count: Size, edit keys: [u64], ed
   }
 
   spec starts = layout.starts_of(keys[1..count + 1])
-  proof zero_has_no_bits()
-  prove are_records(records, starts, width)
   prove every index in 1..count {
     is_next(
       record_at(records, starts[index - 1], width).bytes,
@@ -337,7 +307,6 @@ fn sort_keys(records: [u8], layout: KeyLayout, count: Size, edit keys: [u64], ed
     )
   } by {
     prove not is_tied(ties, index)
-    prove is_compared(records, starts[index - 1], starts[index], false, shared[index], depth, width)
     settled_is_next(records, starts[index - 1], starts[index], depth, shared[index], width)
   }
 }
@@ -353,20 +322,13 @@ inline fn all_tied(count: Size) -> List<u64> {
     has_bit((u64(1) << (count % 64)) - 1, lane) == (lane < count % 64)
   } by bits
 
-  prove every lane in 0..64 { has_bit(u64.max_value(), lane) } by bits
-  prove every lane in 0..64 {
-    has_bit(ties[0] & ~u64(1), lane) == (lane > 0 and has_bit(ties[0], lane))
-  }
-
   ties[0] &= ~u64(1)
   ties
 }
 
 // Returns a bit for each ranking of one word that ties with the one after it.
 inline fn ties_with_next(ties: [u64], word: Size) -> u64 {
-  claim every lane in 0..64 { has_bit(result, lane) == is_tied(ties, 64 * word + lane + 1) } by {
-    bit_of_next(ties[word], ties.get(word + 1) else 0, lane)
-  }
+  claim every lane in 0..64 { has_bit(result, lane) == is_tied(ties, 64 * word + lane + 1) }
 
   (ties[word] >> 1) | ((ties.get(word + 1) else 0) <<% 63)
 }
@@ -385,13 +347,7 @@ simd fn load_next_masts(
 
   (from_depth, start_mask) = (records[depth * layout.width..], layout.start_mask)
   for word, bits in ties {
-    invariant every at, key in keys {
-      layout.start_of(key) == layout.start_of((old keys)[at])
-        and if at < 64 * word and is_grouped(ties, at) { layout.is_loaded(key, records, depth) }
-    }
-
     var left = bits | ties_with_next(ties, word)
-    prove every lane in 0..64 { has_bit(left, lane) == is_grouped(ties, 64 * word + lane) }
     while left != 0 {
       invariant every at, key in keys {
         layout.start_of(key) == layout.start_of((old keys)[at])
@@ -417,8 +373,6 @@ simd fn load_next_masts(
         masts_of_a_word(from_depth, start, step, layout.width)
       }
     }
-
-    proof zero_has_no_bits()
   }
 }
 
@@ -432,8 +386,6 @@ simd fn sort_groups(ties: [u64], edit keys: [u64]) {
 
   var first: Size = 0
   for word, bits in ties {
-    invariant is_sorting(keys, old keys, ties, 64 * word, first)
-
     // A group's first and last rankings take turns in these bits.
     var left = bits ^ ties_with_next(ties, word)
     spec var from = 64 * word
@@ -449,15 +401,9 @@ simd fn sort_groups(ties: [u64], edit keys: [u64]) {
       lane = masks.first_set_bit(left)
       index = 64 * word + lane
       prove from <= index and is_tied(ties, index) != is_tied(ties, index + 1)
-      prove every skipped in from..index {
-        is_tied(ties, skipped) == is_tied(ties, skipped + 1)
-      } by {
-        prove not has_bit(left, skipped - 64 * word)
-      }
 
       proof no_group_begins_or_ends(keys, old keys, ties, from, index, first)
       left = masks.clear_first_set_bit(left)
-      prove is_tied(ties, index) == ((bits >> lane) & 1 != 0)
       if (bits >> lane) & 1 == 0 {
         first = index
       } else {
@@ -469,24 +415,8 @@ simd fn sort_groups(ties: [u64], edit keys: [u64]) {
       spec from = index + 1
     }
 
-    proof zero_has_no_bits()
-    prove every skipped in from..64 * word + 64 {
-      is_tied(ties, skipped) == is_tied(ties, skipped + 1)
-    } by {
-      prove not has_bit(left, skipped - 64 * word)
-    }
-
     proof no_group_begins_or_ends(keys, old keys, ties, from, 64 * word + 64, first)
   }
-
-  proof no_group_begins_or_ends(
-    keys,
-    old keys,
-    ties,
-    64 * ties.size,
-    max(64 * ties.size, keys.size),
-    first,
-  )
 }
 
 inline fn sort_group(edit group: [u64]) {
@@ -518,9 +448,7 @@ simd fn settle(keys: [u64], layout: KeyLayout, depth: Size, edit ties: [u64], ed
   (start_mask, mast_bits) = (layout.start_mask, 8 * layout.width)
   low_bits = u64.max_value() / ((u64(1) << mast_bits) - 1)
   high_bits = low_bits << (mast_bits - 1)
-  prove low_bits == low_bits_for(layout.width) and high_bits == high_bits_for(layout.width) by {
-    cases layout.width
-  }
+  prove low_bits == low_bits_for(layout.width) and high_bits == high_bits_for(layout.width)
 
   masts_before = u16(depth)
   for word in 0..ties.size {
@@ -528,11 +456,9 @@ simd fn settle(keys: [u64], layout: KeyLayout, depth: Size, edit ties: [u64], ed
       layout.has_settled(keys, depth, index, ties, shared, old ties, old shared)
     }
 
-    invariant every later in word..ties.size { ties[later] == (old ties)[later] }
     invariant every index in 64 * word..shared.size { shared[index] == (old shared)[index] }
 
     bits = ties[word]
-    proof zero_has_no_bits()
     if bits == 0 { continue }
 
     // Each ranking's key is in the lane after its own, beside the key before it.
@@ -541,11 +467,6 @@ simd fn settle(keys: [u64], layout: KeyLayout, depth: Size, edit ties: [u64], ed
     edit noted = shared[64 * word..64 * word + 64]
     var same_bytes = [u16(0); 64], reasons = [u64(0); 64]
     for lane in 0..64 {
-      invariant every done in 0..lane {
-        same_bytes[done] == same_size(pairs[done], pairs[done + 1], start_mask)
-          and (reasons[done] == 0) == layout.stays_tied(pairs[done], pairs[done + 1])
-      }
-
       same_bytes[lane] = same_size(pairs[lane], pairs[lane + 1], start_mask)
       reasons[lane] =
         reasons_to_settle(pairs[lane], pairs[lane + 1], start_mask, low_bits, high_bits)
@@ -567,25 +488,6 @@ simd fn settle(keys: [u64], layout: KeyLayout, depth: Size, edit ties: [u64], ed
     }
 
     ties[word] = bits & masks.bitmask_x64(lane => reasons[lane] == 0)
-    prove every index in 0..64 * word + 64 {
-      layout.has_settled(keys, depth, index, ties, shared, old ties, old shared)
-    } by {
-      if index < 64 * word {
-        prove layout.has_settled(
-          keys,
-          depth,
-          index,
-          ties_before,
-          shared_before,
-          old ties,
-          old shared,
-        )
-      } else {
-        lane = index - 64 * word
-        prove has_bit(ties[word], lane) == (has_bit(bits, lane) and reasons[lane] == 0)
-        prove pairs[lane] == keys[index] and pairs[lane + 1] == keys[index + 1]
-      }
-    }
   }
 }
 

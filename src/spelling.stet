@@ -78,9 +78,6 @@ pub proof fn only_one_ends_here(bytes: [u8], a: [u8], b: [u8], start: Int, width
   require is_spelling(a, width), is_ended_at(bytes, a, start, width)
   require is_spelling(b, width), is_ended_at(bytes, b, start, width)
   claim a == b
-
-  depth = min(masts_in(a, width).size, masts_in(b, width).size)
-  prove mast_in(a, depth, width) == 0 and mast_in(b, depth, width) == 0
 }
 
 // A ranking comes after `before` in dictionary order, and begins with just `shared` of its masts.

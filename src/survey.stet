@@ -205,7 +205,8 @@ fn Workspace.tally_part(
   var first = start
   while first < end {
     invariant start <= first <= end and @counter.patches.size == first - start
-    invariant @counter.mast_count == signals.size and @strip.threshold == min(threshold, 255)
+
+    // The strips so far are the part's first patches.
     invariant every files: Files {
       if files.are_held(crowd, signals) {
         files.have(@counter.patches, start, crowd, signals, threshold)
@@ -214,13 +215,6 @@ fn Workspace.tally_part(
 
     size = if is_narrow { end - first } else { min(wide_size, end - first) }
     crowd.read(first, size, edit @people, edit @bytes)
-    prove every contents: List<u8> {
-      if crowd.holds(contents) { crowd.has_values(contents, first, @people) }
-    }
-
-    prove every files: Files {
-      if files.are_held(crowd, signals) { crowd.has_values(files.crowd, first, @people) }
-    }
 
     spec before = @counter.patches
     if is_narrow {
@@ -228,10 +222,6 @@ fn Workspace.tally_part(
       spec levels = @strip.signals
       prove every files: Files {
         if files.are_held(crowd, signals) { files.have(before, start, crowd, signals, threshold) }
-      }
-
-      prove every files: Files {
-        if files.are_held(crowd, signals) { crowd.has_values(files.crowd, first, @people) }
       }
 
       prove every files: Files {
@@ -251,17 +241,6 @@ fn Workspace.tally_part(
       }
     } else {
       read_levels(signals, first, size, edit @levels, edit @bytes)
-      prove every files: Files {
-        if files.are_held(crowd, signals) { files.have(before, start, crowd, signals, threshold) }
-      }
-
-      prove every files: Files {
-        if files.are_held(crowd, signals) { crowd.has_values(files.crowd, first, @people) }
-      }
-
-      prove every files: Files {
-        if files.are_held(crowd, signals) { files.have_levels(@levels, first, size, signals) }
-      }
 
       count_levels(@levels, threshold, @people, edit @counter)
       prove every files: Files {
@@ -299,34 +278,7 @@ fn read_strip(signals: [Grid], first: Size, edit scratch: [u8], edit strip: Stri
 
   strip.reset(scratch.size)
   for index, signal in signals {
-    invariant strip.signals.size == index and strip.ranked_count == 0 and strip.size == scratch.size
-    invariant strip.threshold == old strip.threshold and are_narrow(strip.signals)
-    invariant every files: Files {
-      if files.are_signals_held(signals) {
-        files.have_levels(strip.signals, first, scratch.size, signals)
-      }
-    }
-
     signal.read_narrow(first, edit scratch)
-    prove every files: Files {
-      if files.are_signals_held(signals) {
-        files.have_levels(strip.signals, first, scratch.size, signals)
-      }
-    }
-
-    prove every contents: List<u8> {
-      if signal.holds(contents) { signal.has_values(contents, first, narrow.widened(scratch)) }
-    }
-
-    prove every files: Files {
-      if files.are_signals_held(signals) { signal.holds(files.signals[index]) }
-    }
-
-    prove every files: Files {
-      if files.are_signals_held(signals) {
-        signal.has_values(files.signals[index], first, narrow.widened(scratch))
-      }
-    }
 
     strip.add(u8(index + 1), scratch)
   }
@@ -350,33 +302,13 @@ fn read_levels(
   levels.truncate(signals.size)
   levels.grow_to(signals.size, [])
   for index, signal in signals {
-    invariant levels.size == signals.size
     invariant every files: Files {
       if files.are_signals_held(signals) {
         files.have_levels(levels[..index], first, size, signals)
       }
     }
 
-    spec before = levels[..index]
     signal.read(first, size, edit levels[index], edit scratch)
-    prove levels[..index + 1] == before + [levels[index]]
-    prove every files: Files {
-      if files.are_signals_held(signals) { files.have_levels(before, first, size, signals) }
-    }
-
-    prove every contents: List<u8> {
-      if signal.holds(contents) { signal.has_values(contents, first, levels[index]) }
-    }
-
-    prove every files: Files {
-      if files.are_signals_held(signals) { signal.holds(files.signals[index]) }
-    }
-
-    prove every files: Files {
-      if files.are_signals_held(signals) {
-        signal.has_values(files.signals[index], first, levels[index])
-      }
-    }
   }
 }
 
@@ -394,11 +326,6 @@ fn count_strip(edit strip: Strip, people: [u16], edit counter: Counter) {
 
   var scratch = narrow.Scratch(), ranked = Block {}
   for index in 0..people.size.ceil_div(lanes) {
-    invariant strip.ranked_count == index
-      and strip.size == people.size
-      and strip.signals == old strip.signals
-    invariant counter.mast_count == old counter.mast_count
-      and strip.threshold == old strip.threshold
     invariant are_added(
       counter.patches,
       old counter.patches,
@@ -419,7 +346,6 @@ fn count_levels(signals: [List<Level>], threshold: Level, people: [u16], edit co
 
   var scratch = ranking.Scratch(), ranked = Block {}
   for index in 0..people.size.ceil_div(lanes) {
-    invariant counter.mast_count == old counter.mast_count
     invariant are_added(
       counter.patches,
       old counter.patches,

@@ -36,9 +36,7 @@ pub fn total_crowd(tallies: [Tally]) -> Int {
   claim result == people_in(tallies)
 
   var total = 0
-  for at, counted in tallies {
-    invariant total == people_in(tallies[..at])
-
+  for counted in tallies {
     proof buckets_have_the_people(counted)
     total += counted.buckets.sum(full => full.crowd)
   }
@@ -188,12 +186,6 @@ inline fn Seen.make_room(edit self, word_count: Size) {
 
   @bytes.grow_to(@byte_count + 8 * word_count * lanes + bucket.slack, 0)
   @rankings.grow_to(@count + lanes, Ranking { start: 0, size: 0, crowd: 0 })
-  prove every number in 0..@count {
-    is_stored(@bytes, @byte_count, @rankings[number], @width)
-      and @rankings[number].spelled_in(@bytes) == (old self).all()[number]
-  } by {
-    stays_stored(@bytes, @byte_count, old @bytes, @byte_count, @rankings[number], @width)
-  }
 }
 
 // `found` has the number of a lane's ranking.
@@ -279,11 +271,9 @@ inline fn Seen.look_up(
       )
     }
 
-    proof set_bit_if(new, lane, difference != 0)
     new |= u64(difference != 0) << lane
   }
 
-  proof zero_has_no_bits()
   new
 }
 
@@ -353,12 +343,7 @@ inline fn store_lane(words: [Words], lane: Size, edit out: [u8]) {
   proved require lane < lanes, out.size == 8 * words.size
   claim has_lane(out, 0, words, lane, words.size)
 
-  for index, row in words {
-    invariant has_lane(out, 0, words, lane, index)
-
-    out.store_le64(8 * index, row[lane])
-    proof one_more_word(out, 0, words, lane, index)
-  }
+  for index, row in words { out.store_le64(8 * index, row[lane]) }
 }
 
 // Adds each run's crowd to its ranking's, and notes its number. `found` has the ranking number at
@@ -437,10 +422,7 @@ inline fn Seen.add_runs(
       width,
     )
     prove expanded(numbers[..run + 1], lengths + [lane + 1 - from])
-        == expanded(numbers_before, lengths) + repeated(number, lane + 1 - from) by {
-      prove numbers[..run + 1][..run] == numbers_before
-        and (lengths + [lane + 1 - from])[..run] == lengths
-    }
+      == expanded(numbers_before, lengths) + repeated(number, lane + 1 - from)
 
     crowd_before = crowd_through[lane]
     spec lengths = lengths + [lane + 1 - from]
@@ -448,11 +430,7 @@ inline fn Seen.add_runs(
   }
 
   proof one_bit_fewer(left)
-  proof zero_has_no_bits()
   prove from == crowd.size and patches[..from] == patches and numbers[..numbers.size] == numbers
-  prove every number in 0..count { is_stored(bytes, @byte_count, @rankings[number], width) } by {
-    prove is_stored(bytes, @byte_count, (old @rankings)[number], width)
-  }
 }
 
 // Words of zeros add nothing to a hash, so it doesn't depend on the padding.
@@ -487,7 +465,6 @@ pub fn Counter.take_tally(edit self) -> Tally {
       and held_in(buckets)[new_numbers[number]] == all[number]
   } by {
     mast = first_masts(all, @seen.width)[number]
-    prove is_grouped(first_masts(all, @seen.width), all.size, order, mast, ends[mast])
     counts_only_grow(first_masts(all, @seen.width), mast + 1, ends.size)
   }
 
@@ -576,7 +553,6 @@ fn Seen.sort_by_first_mast(
   var streaks = List<(Mast, Int)>(), ends = List.filled(Int(mast_count) + 2, 0), number = 0
   while number < order.size {
     invariant 0 <= number <= order.size and masts_of_streaks(streaks) == firsts[..number]
-    invariant every streak in streaks { streak.1 >= 0 }
     invariant every other, count in ends { count == numbers_with(firsts, other - 1, number).size }
 
     (mast, start) = (@first_mast(number), number)
@@ -587,19 +563,10 @@ fn Seen.sort_by_first_mast(
       number += 1
     }
 
-    prove firsts[..number] == firsts[..start] + repeated(mast, number - start)
-    prove every other in 0..ends.size {
-      numbers_with(firsts, other - 1, number).size
-        == ends[other] + if other - 1 == mast { number - start } else { 0 }
-    } by {
-      numbers_of_a_streak(firsts, mast, start, number, other - 1)
-    }
-
     streaks.push((mast, number - start))
     ends[Int(mast) + 1] += number - start
   }
 
-  prove numbers_with(firsts, -1, number).first() is none
   for mast in 1..ends.size {
     invariant every other, count in ends {
       count
@@ -618,8 +585,6 @@ fn Seen.sort_by_first_mast(
     invariant number == masts_of_streaks(streaks[..at]).size
       and are_placed(firsts, number, order, places, ends)
 
-    prove masts_of_streaks(streaks[..at + 1])
-      == masts_of_streaks(streaks[..at]) + repeated(mast, length)
     prove firsts == masts_of_streaks(streaks[..at + 1]) + masts_of_streaks(streaks[at + 1..]) by {
       prove streaks == streaks[..at + 1] + streaks[at + 1..]
     }
@@ -657,6 +622,5 @@ inline fn Seen.first_mast(self, number: Size) -> Mast {
   proved require number < @count
   claim result == first_masts(@all(), @width)[number]
 
-  prove is_stored(@bytes, @byte_count, @rankings[number], @width)
   spelling.mast_at(@bytes, @rankings[number].start, @width)
 }

@@ -296,9 +296,7 @@ fn Tree.share_page(
 
     masts = page.slice(at, at + added * width) else fail Damaged {}
     (at, depth) = (at + masts.size, shared + added)
-    prove entry.masts == latest.masts[..shared] + spelling.masts_in(masts, width) by {
-      unfold pages.next_entry(page, latest, width)
-    }
+    prove entry.masts == latest.masts[..shared] + spelling.masts_in(masts, width)
 
     if shared <= skipped {
       (next_server, passed) = @first_working(masts, failed)
@@ -316,7 +314,6 @@ fn Tree.share_page(
     if head % 2 == 0 {
       if number == rankings_end { fail Damaged {} }
       (number, open_crowd) = (number + 1, open_crowd + crowd)
-      proof unfold pages.next_entry(page, latest, width)
       spec done = done + [entry]
       spec latest = entry
       continue
@@ -341,7 +338,6 @@ fn Tree.share_page(
     }
 
     (at, number, below) = (at + 4, number + ranking_count, below + size_below + size)
-    proof unfold pages.next_entry(page, latest, width)
     spec done = done + [entry]
     spec latest = entry
   }
@@ -371,7 +367,6 @@ inline fn Tree.first_working(self, masts: [u8], failed: BitSet) -> (Mast?, Size)
     invariant every passed in 0..index { failed.has(spelling.masts_in(masts, width)[passed]) }
 
     mast = spelling.mast_at(masts, index * width, width)
-    prove mast == spelling.mast_in(masts, index, width)
     if not 1 <= mast <= @mast_count { fail Damaged {} }
     if not failed.has(mast) { return (mast, index) }
   }

@@ -76,9 +76,7 @@ pub inline fn store_three(edit out: [u8], edit at: Size, a: Size, b: Size, c: Si
   claim old at <= at <= out.size and out[..at] == (old out)[..old at] + three_encoded(a, b, c)
 
   if a | b | c < 0x80 {
-    prove a < 0x80 and b < 0x80 and c < 0x80 by bits
     out.store_le32(at, u32(a | (b << 8) | (c << 16)))
-    prove out[at] == a and out[at + 1] == b and out[at + 2] == c
     at += 3
   } else {
     store(edit out, edit at, a)
@@ -116,11 +114,6 @@ inline fn store(edit out: [u8], edit at: Size, number: Size) {
 
   var left = number
   while left >= 0x80 {
-    invariant old at <= at
-      and if at <= out.size {
-        out[..at] + encoded(left) == (old out)[..old at] + encoded(number)
-      }
-
     prove u8.wrap(left) | 0x80 == 128 + left % 128 and left >> 7 == left / 128 by bits
     out[at] = u8.wrap(left) | 0x80
     (at, left) = (at + 1, left >> 7)

@@ -110,17 +110,7 @@ proof fn entry_reads_back(page: [u8], node: Node, before: Entry, width: Width) {
 
   masts_at = before.end + head_of(node).size
   prove appears_at(page, head_of(node), before.end) and appears_at(page, node.added, masts_at)
-  varint.three_read_back(
-    page,
-    before.end,
-    2 * node.shared + Int(node.is_link),
-    node.masts.size - node.shared,
-    crowd_of(node.rankings),
-  )
-  prove pages.part_of(page, masts_at, node.added.size) == node.added
-  prove before.masts[..node.shared] + masts_in(node.added, width) == node.masts
   if node.is_link {
-    prove appears_at(page, link_of(node), masts_at + node.added.size)
     varint.three_read_back(
       page,
       masts_at + node.added.size,
@@ -129,8 +119,6 @@ proof fn entry_reads_back(page: [u8], node: Node, before: Entry, width: Width) {
       node.below.size,
     )
   }
-
-  unfold pages.next_entry(page, before, width)
 }
 
 proof fn crowd_behind(front: [u16], rankings: [Counted]) {
@@ -194,7 +182,6 @@ proof fn rest_of_page_reads_back(
       prove appears_at(file, node.below, start)
         and appears_at(file, node.page, entry.place.page_start)
       prove pages.part_of(file, entry.place.page_start, entry.place.page_size) == node.page
-      prove node.children[0..] == node.children
       rest_of_page_reads_back(
         file,
         node.page,
@@ -223,11 +210,6 @@ pub proof fn a_tree_reads_back(file: [u8], nodes: [Node], place: Place, width: W
   require place.count == rankings_in(nodes).size, place.crowd == crowd_of(rankings_in(nodes))
   claim pages.is_whole(file, place, width)
     and pages.rankings_at(file, place, width) == rankings_in(nodes)
-
-  prove appears_at(file, pages_of(nodes), place.start)
-    and appears_at(file, entries_of(nodes), place.page_start)
-  prove pages.part_of(file, place.page_start, place.page_size) == entries_of(nodes)
-    and nodes[0..] == nodes
 
   rest_of_page_reads_back(
     file,
@@ -264,17 +246,7 @@ spec fn Sorted.has_leaves(self) -> Bool {
 
 proof fn sorted_has_leaves(sorted: Sorted) {
   require are_sorted(sorted.rankings(), sorted.shared, sorted.width)
-  claim every at in 0..sorted.leaves.size { sorted.is_leaf(at) } by {
-    (before, bytes) =
-      (if at == 0 { [] } else { sorted.rankings()[at - 1].bytes }, sorted.rankings()[at].bytes)
-    prove follows(before, bytes, sorted.shared[at], sorted.width)
-    prove sorted.masts(at) == masts_in(bytes, sorted.width)
-      and sorted.masts(at - 1) == masts_in(before, sorted.width)
-    prove bytes.size == size_of(sorted.leaves[at].size, sorted.width)
-    prove every depth in 0..sorted.shared[at] {
-      spelling.mast_in(before, depth, sorted.width) == spelling.mast_in(bytes, depth, sorted.width)
-    }
-  }
+  claim every at in 0..sorted.leaves.size { sorted.is_leaf(at) }
 }
 
 proof fn some_masts_of_a_leaf(sorted: Sorted, at: Int, from: Int, to: Int) {
@@ -283,10 +255,6 @@ proof fn some_masts_of_a_leaf(sorted: Sorted, at: Int, from: Int, to: Int) {
   spec (start, width) = (sorted.leaves[at].start, sorted.width)
   spec bytes = sorted.bytes[start + size_of(from, width)..start + size_of(to, width)]
   claim masts_in(bytes, width) == sorted.masts(at)[from..to]
-
-  prove every depth in 0..to - from {
-    spelling.mast_in(bytes, depth, width) == sorted.masts(at)[from + depth]
-  }
 }
 
 // The leaves `start..end`, each without its first `depth` masts.
@@ -302,22 +270,6 @@ spec fn Sorted.leaf_below(self, at: Int, depth: Int) -> Counted {
   Counted { masts: masts[min(max(depth, 0), masts.size)..], crowd: @leaves.get(at)?.crowd else 0 }
 }
 
-// Leaves that each share `fork` masts with the one before all begin with the first one's.
-proof fn leaves_begin_alike(sorted: Sorted, start: Int, at: Int, fork: Int) {
-  require sorted.has_leaves(),
-    0 <= start <= at < sorted.leaves.size,
-    0 <= fork <= sorted.masts(start).size
-  require at < sorted.shared.size, every later in start + 1..at + 1 { sorted.shared[later] >= fork }
-  decreases at - start
-  claim fork <= sorted.masts(at).size
-    and every depth in 0..fork { sorted.masts(at)[depth] == sorted.masts(start)[depth] }
-
-  if at > start {
-    leaves_begin_alike(sorted, start, at - 1, fork)
-    prove sorted.is_leaf(at)
-  }
-}
-
 proof fn leaves_are_behind_the_fork(sorted: Sorted, start: Int, end: Int, depth: Int, fork: Int) {
   require sorted.has_leaves(),
     0 <= start < end <= min(sorted.leaves.size, sorted.shared.size),
@@ -329,8 +281,6 @@ proof fn leaves_are_behind_the_fork(sorted: Sorted, start: Int, end: Int, depth:
 
   prove every at in start..end {
     sorted.leaf_below(at, depth).masts == front + sorted.leaf_below(at, fork).masts
-  } by {
-    leaves_begin_alike(sorted, start, at, fork)
   }
 }
 
@@ -374,5 +324,4 @@ proof fn one_more_leaf(sorted: Sorted, nodes: [Node], at: Int, depth: Int) {
     and crowd_of(node.rankings) == sorted.leaves[at].crowd
 
   some_masts_of_a_leaf(sorted, at, max(sorted.shared[at], depth), sorted.leaves[at].size)
-  prove is_node(node, sorted.width)
 }

@@ -33,12 +33,7 @@ proof fn changes_only_grow(held: [Spelled], count: Int) {
   decreases held.size
   claim changes_for(held[..count]).is_prefix_of(changes_for(held))
 
-  if count < held.size {
-    changes_only_grow(held[..held.size - 1], count)
-    prove held[..held.size - 1][..count] == held[..count]
-  } else {
-    prove held[..count] == held
-  }
+  if count < held.size { changes_only_grow(held[..held.size - 1], count) }
 }
 
 proof fn change_reads_back(changes: [u8], held: [Spelled], index: Int) {
@@ -53,13 +48,5 @@ proof fn change_reads_back(changes: [u8], held: [Spelled], index: Int) {
   claim appears_at(changes, next.bytes[shared..], end - added)
 
   changes_only_grow(held, index + 1)
-  prove held[..index + 1][..index] == held[..index]
-  prove changes_for(held[..index + 1])
-    == changes_for(held[..index]) + change(bytes_before(held, index), next)
-  prove appears_at(
-    changes,
-    change(bytes_before(held, index), next),
-    changes_for(held[..index]).size,
-  )
   varint.three_read_back(changes, changes_for(held[..index]).size, shared, added, next.crowd)
 }

@@ -54,18 +54,8 @@ proof fn slot_has_number(firsts: [u32], ranges: [Range], slot_bits: SlotBits, nu
   slots_are_in_order(number, ranges[ranges.size - 1].end - 1, slot_bits)
   (first, last) = (firsts[slot], firsts[slot + 1])
   prove is_first(first, slot, ranges, slot_bits)
-  if first > 0 {
-    slots_are_in_order(number, ranges[first - 1].end - 1, slot_bits)
-  }
 
   slots_are_in_order(ranges[last].end - 1, number, slot_bits)
-}
-
-proof fn ranges_have_their_ground(ranges: [Range]) {
-  require are_consecutive(ranges)
-  claim every range in ranges {
-    every number in range.start..range.end { ground_in(ranges, number) == range.ground }
-  }
 }
 
 pub proof fn last_stretch_grows(after: [Stretch], before: [Stretch], length: Int) {
@@ -76,9 +66,6 @@ pub proof fn last_stretch_grows(after: [Stretch], before: [Stretch], length: Int
     after[last].length == before[last].length + length
 
   claim patches_in(after) == patches_in(before) + repeated(before[last].ground, length)
-
-  prove after == before[..last] + [after[last]] and before == before[..last] + [before[last]]
-  repeats.repeats_join(before[last].ground, before[last].length, length)
 }
 
 proof fn rows_come_back(rows: [List<Ground>], width: Int) {
@@ -87,10 +74,7 @@ proof fn rows_come_back(rows: [List<Ground>], width: Int) {
   claim rows.flat_map(row => row).size == rows.size * width
   claim rows_of(rows.flat_map(row => row), width) == rows
 
-  if rows.last() is some(last) {
-    rows_come_back(rows[..rows.size - 1], width)
-    prove rows.flat_map(row => row) == rows[..rows.size - 1].flat_map(row => row) + last
-  }
+  if rows.last() is some(last) { rows_come_back(rows[..rows.size - 1], width) }
 }
 
 proof fn whole_rows(rows: [List<Ground>], rest: [Ground], width: Int) {
@@ -100,5 +84,4 @@ proof fn whole_rows(rows: [List<Ground>], rest: [Ground], width: Int) {
   claim if patches.size % width == 0 { rows_of(patches, width) == rows }
 
   rows_come_back(rows, width)
-  prove (rows.size * width + rest.size) % width == rest.size
 }

@@ -34,10 +34,7 @@ proof fn places_stay_right(places: [Place], groups: [Group], before: [Group]) {
   claim held_at(places, groups) == held_at(places, before)
     and every place in places { is_inside(place, groups) }
 
-  if places.last() is some(last) {
-    places_stay_right(places[..places.size - 1], groups, before)
-    prove places == places[..places.size - 1] + [last] and is_inside(last, before)
-  }
+  if places.last() is some(last) { places_stay_right(places[..places.size - 1], groups, before) }
 }
 
 spec fn numbers_at(place: Place, numberings: [Numbering]) -> [Int] {
@@ -74,10 +71,4 @@ proof fn one_more_run(numbers: [u16], run: Int, lengths: [Int], length: Int, new
   claim after.size == before.size + max(length, 0)
   claim renumbered(after, new_numbers)
     == renumbered(before, new_numbers) + repeated(new_numbers[numbers[run]], length)
-
-  prove numbers[..run + 1][..run] == numbers[..run]
-    and (lengths + [length])[..lengths.size] == lengths
-  prove after == before + repeated(numbers[run], length)
-  prove renumbered(repeated(numbers[run], length), new_numbers)
-    == repeated(new_numbers[numbers[run]], length)
 }

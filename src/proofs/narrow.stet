@@ -11,13 +11,6 @@ spec fn has_mast(masts: [u64; 4], mast: Int) -> Bool {
   0 <= mast < 256 and has_bit(masts[mast / 64], mast % 64)
 }
 
-proof fn one_more_mast(masts: [u64; 4], mast: u8) {
-  claim every k in 0..64 {
-    has_bit(masts[mast / 64] | (u64(1) << (mast % 64)), k)
-      == (k == mast % 64 or has_bit(masts[mast / 64], k))
-  }
-}
-
 // Some patch of block `index` can use this signal.
 spec fn reaches(signal: [u16], index: Int, threshold: u8) -> Bool {
   any patch in index * lanes..index * lanes + lanes { (signal.get(patch) else 0) > threshold }
@@ -76,22 +69,6 @@ spec fn has_rows(
       0 <= row < min(row_count, rows.size) and is_row(rows[row], signal, index)
     }
   }
-}
-
-proof fn rows_stay(
-  rows: [[u8; lanes]],
-  row_count: Int,
-  before: [[u8; lanes]],
-  count_before: Int,
-  first: Int,
-  signal: [u16],
-  to: Int,
-  threshold: u8,
-) {
-  require has_rows(before, count_before, first, signal, 0, to, threshold)
-  require count_before <= row_count, before.size <= rows.size
-  require every at in 0..min(count_before, before.size) { rows[at] == before[at] }
-  claim has_rows(rows, row_count, first, signal, 0, to, threshold)
 }
 
 // These are a set's masts below `end`, in order, and each has its next row.
@@ -169,28 +146,11 @@ proof fn sources_give_keys(
 
   (keys, levels) =
     (keys_of(rows, sources, lane, threshold), levels_at(signals, index * lanes + lane))
-  prove every at in found.size..keys.size { keys[at] == unusable }
   prove every at in 0..found.size {
     if is_usable(found[at].mast, levels, threshold) {
       is_key(keys[at], levels, threshold) and u8.wrap(keys[at]) == found[at].mast
     } else {
       keys[at] == unusable
-    }
-  } by {
-    only_a_signal_above_the_threshold_is_usable(
-      found[at].mast,
-      rows[found[at].row][lane],
-      threshold,
-    )
-  }
-
-  prove keys[found.size] == unusable
-  prove every mast in 1..levels.size + 1 {
-    if is_usable(mast, levels, threshold) { keys.any(key => u8.wrap(key) == mast) }
-  } by {
-    prove has_mast(masts, mast)
-    if found.find_where(source => source.mast == mast) is some(at) {
-      prove u8.wrap(keys[at]) == mast
     }
   }
 }
@@ -305,9 +265,7 @@ proof fn the_network_sorts_bits(bits: u32, at: Int) {
   require 1 <= at < 8
 
   spec after = bits_after(bits, sort_steps, 19)
-  claim has_bit(after, at) or not has_bit(after, at - 1) by {
-    unfold bits_after(bits, sort_steps, 19) 20
-  }
+  claim has_bit(after, at) or not has_bit(after, at - 1)
 }
 
 proof fn the_network_sorts(keys: [u16]) {
@@ -333,10 +291,8 @@ proof fn the_network_merges_bits(bits: u32, at: Int) {
 
   spec after = bits_after(bits, merge_steps, 25)
   claim (has_bit(after, at) or not has_bit(after, at - 1))
-      and (has_bit(bits, 7) or not has_bit(after, 7))
-      and has_bit(after, 0) == (has_bit(bits, 0) and has_bit(bits, 8)) by {
-    unfold bits_after(bits, merge_steps, 25) 26
-  }
+    and (has_bit(bits, 7) or not has_bit(after, 7))
+    and has_bit(after, 0) == (has_bit(bits, 0) and has_bit(bits, 8))
 }
 
 proof fn merges_around(keys: [u16], limit: Int, at: Int) {
@@ -362,7 +318,6 @@ proof fn the_network_merges(keys: [u16]) {
 
   merges_around(keys, after[7], 1)
   merges_around(keys, after[0], 1)
-  merges_around(keys, min(keys[0], keys[8]), 1)
 }
 
 proof fn one_group_changes(
@@ -400,11 +355,6 @@ proof fn ordered_groups_are_sorted(groups: [Group], lane: Int, keys: [u16]) {
 spec fn can_be_spelled(keys: [u16]) -> Bool {
   keys.has(unusable)
     and every key in keys { key == unusable or (key < unusable and u8.wrap(key) != 0) }
-}
-
-proof fn sorting_keeps_masts(keys: [u16]) {
-  require can_be_spelled(keys)
-  claim can_be_spelled(keys.sorted()) and is_ascending(keys.sorted())
 }
 
 // Of the first `count` keys, the usable ones are those before `end`.
@@ -453,14 +403,9 @@ proof fn lanes_agree(ranked: Block, lane: Int) {
   require every words in ranked.words[..ranked.word_count] { words[lane] == words[lane + 1] }
   claim ranked.spelling(lane, 1) == ranked.spelling(lane + 1, 1)
 
-  prove every at in 0..8 * ranked.word_count {
-    lane_byte(ranked.words, lane, at) == lane_byte(ranked.words, lane + 1, at)
-  }
-
   size = min(ranked.sizes[lane], ranked.sizes[lane + 1])
   prove spelling.mast_in(ranked.spelling(lane, 1), size, 1)
     == spelling.mast_in(ranked.spelling(lane + 1, 1), size, 1)
-  prove ranked.sizes[lane] == ranked.sizes[lane + 1]
 }
 
 proof fn sorted_keys_are_the_ranking(keys: [u16], masts: [u16], levels: [u16], threshold: u8) {

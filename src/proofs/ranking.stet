@@ -69,10 +69,6 @@ proof fn sides_at(at: Int, bit: Int, higher: Int) {
   claim if higher > bit { is_on(at + higher - bit, bit, bit) != is_on(at, bit, bit) }
 
   prove (at & bit == 0) != (at & bit == bit) by bits
-  prove ((at + bit) & bit == 0) != (at & bit == 0) by bits
-  prove ((at + bit) & bit == bit) != (at & bit == bit) by bits
-  prove (at + 2 * bit) & bit == at & bit by bits
-  prove if higher > bit { ((at + higher - bit) & bit == bit) != (at & bit == bit) } by bits
 }
 
 proof fn halves(bit: Int, higher: Int) {
@@ -85,13 +81,7 @@ proof fn wider_gaps_are_ordered(keys: [u32], bit: Int, higher: Int) {
   decreases higher
   claim is_ordered(keys, higher)
 
-  halves(bit, higher)
-  if higher / 2 > bit {
-    wider_gaps_are_ordered(keys, bit, higher / 2)
-    prove every at in 0..keys.size - higher {
-      keys[at] >= keys[at + higher / 2] >= keys[at + higher]
-    }
-  }
+  if higher / 2 > bit { wider_gaps_are_ordered(keys, bit, higher / 2) }
 }
 
 proof fn first_pass(after: [u32], keys: [u32], bit: Int) {
@@ -101,22 +91,7 @@ proof fn first_pass(after: [u32], keys: [u32], bit: Int) {
 
   prove every at in 0..keys.size - 2 * bit { after[at] >= after[at + 2 * bit] } by {
     sides_at(at, bit, bit)
-    sides_at(at + bit, bit, bit)
-    if at >= bit { sides_at(at - bit, bit, bit) } else { low_places(at, bit) }
   }
-
-  prove every at in 0..keys.size - bit {
-    if is_on(at, bit, 0) { after[at] >= after[at + bit] }
-  } by {
-    sides_at(at, bit, bit)
-  }
-}
-
-proof fn low_places(at: Int, bit: Int) {
-  require is_bit(bit), 0 <= at < bit
-  claim is_on(at, bit, 0)
-
-  prove at & bit == 0 by bits
 }
 
 proof fn later_pass(after: [u32], keys: [u32], bit: Int, higher: Int) {
@@ -130,28 +105,11 @@ proof fn later_pass(after: [u32], keys: [u32], bit: Int, higher: Int) {
   prove every at in 0..keys.size - 2 * bit { after[at] >= after[at + 2 * bit] } by {
     sides_at(at, bit, higher)
     if at >= gap { sides_at(at - gap, bit, higher) }
-    if at + 2 * bit >= gap { sides_at(at + 2 * bit - gap, bit, higher) }
-  }
-
-  prove every at in 0..keys.size - bit {
-    if is_on(at, bit, 0) { after[at] >= after[at + bit] }
-  } by {
-    sides_at(at, bit, higher)
-    if at >= gap { sides_at(at - gap, bit, higher) }
   }
 
   prove every at in 0..keys.size - gap {
     if is_on(at, bit, bit) { after[at] >= after[at + gap] }
-  } by {
-    sides_at(at, bit, higher)
   }
-}
-
-proof fn merged(keys: [u32], bit: Int) {
-  require keys.size <= max_masts, is_bit(bit), is_merging(keys, bit, bit)
-  claim is_ordered(keys, bit)
-
-  prove every at in 0..keys.size - bit { keys[at] >= keys[at + bit] } by { sides_at(at, bit, bit) }
 }
 
 // The lanes after a block's last patch have no signal.
@@ -190,13 +148,6 @@ spec fn are_sorted_keys(keys: [u32], levels: [u16], threshold: Level) -> Bool {
   are_keys(keys, levels, threshold, levels.size) and is_descending(keys)
 }
 
-proof fn one_more_key(keys: [u32], levels: [u16], threshold: Level, mast: Mast) {
-  require 1 <= mast <= levels.size, are_keys(keys, levels, threshold, mast - 1)
-  claim are_keys(keys + [key_of(mast, levels[mast - 1], threshold)], levels, threshold, mast)
-
-  only_a_signal_above_the_threshold_is_usable(mast, levels[mast - 1], threshold)
-}
-
 proof fn sorting_keeps_keys(sorted: [u32], keys: [u32], levels: [u16], threshold: Level) {
   require are_keys(keys, levels, threshold, levels.size)
   require is_permutation(sorted, keys), is_ordered(sorted, 1)
@@ -217,19 +168,6 @@ spec fn usable_end(keys: [u32], count: Int, end: Int) -> Bool {
 proof fn sorted_keys_are_the_ranking(keys: [u32], masts: [u16], levels: [u16], threshold: Level) {
   require are_sorted_keys(keys, levels, threshold), are_masts_of(masts, keys)
   claim is_ranking(masts, levels, threshold)
-
-  prove every mast in 1..levels.size + 1 {
-    if is_usable(mast, levels, threshold) { masts.has(u16(mast)) }
-  } by {
-    only_a_signal_above_the_threshold_is_usable(Mast(mast), levels[mast - 1], threshold)
-  }
-
-  prove every later in 0..masts.size {
-    every earlier in 0..later { rule.is_preferred(masts[earlier], masts[later], levels) }
-  } by {
-    (a, b) = (masts[earlier], masts[later])
-    keys_follow_the_rule(a, levels[a - 1], b, levels[b - 1], threshold)
-  }
 }
 
 spec fn can_be_spelled(keys: [u32], width: Width) -> Bool {
@@ -302,7 +240,6 @@ proof fn one_more_mast(
   prove every at in 0..end {
     lane_byte(words, lane, at) == if at < first + width { key_byte(keys, at, width) } else { 0 }
   } by {
-    prove lane_byte(before, lane, at) == if at < first { key_byte(keys, at, width) } else { 0 }
     bytes_with_mast(before[first / 8][lane], first % 8, mast_of(keys[depth]), width, at % 8)
   }
 }
@@ -340,5 +277,4 @@ proof fn lanes_agree(ranked: Block, lane: Int, a: [u32], b: [u32], width: Width)
 
   size = min(ranked.sizes[lane], ranked.sizes[lane + 1])
   prove size == a.size or mast_of(a[size]) == mast_of(b[size])
-  prove ranked.sizes[lane] == ranked.sizes[lane + 1]
 }

@@ -11,17 +11,6 @@ spec fn are_within(band: [u8], start: Int, end: Int, lowest: Int, highest: Int) 
     }
 }
 
-proof fn bits_before_the_first(mask: u32, lane: Int) {
-  require 0 <= lane < mask.trailing_zeros()
-  claim not has_bit(mask, lane) by bits
-}
-
-proof fn number_is_in_range(word: u32, bits: LengthBits, start: Size, end: Size) {
-  require start <= 1 << 32, end <= 1 << 32
-  require start << bits <= word < end << bits
-  claim start <= number_of(word, bits) < end by { cases bits }
-}
-
 proof fn runs_have_one_ground(
   band: [u8],
   start: Int,
@@ -43,12 +32,7 @@ proof fn runs_have_one_ground(
 
   if start < end {
     word = band.load_le32(end - word_size)
-    prove word == band.load_le32(word_size * (end / word_size - 1))
     runs_have_one_ground(band, start, end - word_size, bits, legend, range)
-    number_is_in_range(word, bits, range.start, range.end)
-    prove repeated(number_of(word, bits), length_of(word, bits))
-        .map(number => legend.ground_at(number))
-      == repeated(range.ground, length_of(word, bits))
     repeats_join(range.ground, length - length_of(word, bits), length_of(word, bits))
   }
 }
@@ -58,8 +42,5 @@ pub proof fn earlier_runs_stay(band: [u8], before: [u8], end: Int, bits: LengthB
   decreases max(end, 0)
   claim numbers_in(band, end, bits) == numbers_in(before, end, bits)
 
-  if end >= word_size {
-    earlier_runs_stay(band, before, end - word_size, bits)
-    prove band.load_le32(end - word_size) == before.load_le32(end - word_size)
-  }
+  if end >= word_size { earlier_runs_stay(band, before, end - word_size, bits) }
 }

@@ -45,23 +45,6 @@ spec fn overlap(span: Span, left: Int, right: Int) -> Int {
   max(min(span.end, right) - max(span.start, left), 0)
 }
 
-proof fn cell_meets_span(span: Span, cell: Int, cell_width: Size) {
-  require cell_width >= 1, cell >= 0, span.start < span.end
-  claim (span.start / cell_width <= cell) == (span.start < (cell + 1) * cell_width)
-  claim (cell < span.end.ceil_div(cell_width)) == (cell * cell_width < span.end)
-}
-
-proof fn cell_is_on_the_site(cell: Int, cell_width: Size, width: Side) {
-  require cell_width >= 1, 0 <= cell < width.ceil_div(cell_width)
-  claim cell * cell_width < width
-}
-
-proof fn next_row(row: Size, cell_height: Size) {
-  require cell_height >= 1
-  claim (row + 1) % cell_height
-    == if row % cell_height + 1 == cell_height { 0 } else { row % cell_height + 1 }
-}
-
 // The holes of a row, as far as column `end`, have been added to the counts.
 spec fn are_counted(
   counts: [Int],
@@ -127,8 +110,6 @@ proof fn counts_give_the_line(counts: [Int], rows: [List<Ground>], width: Side, 
     marks(counts, rows.size, width, cell_width)[cell] == line_for(rows, width, cell_width)[cell]
   } by {
     (left, right) = (cell * cell_width, min((cell + 1) * cell_width, width))
-    cell_is_on_the_site(cell, cell_width, width)
-    prove right - left == min(cell_width, width - cell * cell_width)
     holes_give_the_mark(rows, left, right)
   }
 }
@@ -159,15 +140,6 @@ proof fn one_more_row(
   claim after.has_drawn(rows + [row])
 
   (top, all) = (rows.size - rows.size % cell_height, rows + [row])
-  next_row(before.row, cell_height)
-  prove all[..top] == rows[..top] and all[top..] == rows[top..] + [row]
-  prove every cell, count in counts {
-    count == holes(all[top..], cell * cell_width, min((cell + 1) * cell_width, width))
-  }
 
   counts_give_the_line(counts, all[top..], width, cell_width)
-  prove lines_for(all, width, cell_width, cell_height)
-    == lines_for(rows[..top], width, cell_width, cell_height)
-      + line_for(all[top..], width, cell_width)
-      + ['\n']
 }

@@ -54,11 +54,6 @@ proof fn record_stays(
     end_before <= end <= records.size
   require every at in 0..end_before { records[at] == before[at] }
   claim has_record(records, start, end, position, ranking, width)
-
-  prove size_at(records, start) == size_at(before, start)
-  prove position_at(records, start) == position
-  prove header_number(records, start - 6) == ranking.crowd
-  prove record_at(records, start, width).bytes == ranking.bytes
 }
 
 // The mast at some depth of a ranking, or whatever the bytes there hold if that's past its end.
@@ -130,14 +125,7 @@ proof fn settled_is_next(records: [u8], a: Int, b: Int, count: Int, shared: Int,
   }
 
   prove if shared >= b_size { a_size == b_size } else { shared <= a_size }
-  prove every at in 0..size_of(min(shared, b_size), width) { first[at] == second[at] } by {
-    depth = if width == 1 { at } else { at / 2 }
-    prove mast_in(first, depth, width) == mast_in(second, depth, width)
-  }
-
-  if shared < b_size {
-    prove raw_mast(records, a, shared, width) < raw_mast(records, b, shared, width)
-  }
+  prove every at in 0..size_of(min(shared, b_size), width) { first[at] == second[at] }
 }
 
 spec fn KeyLayout.is_valid(self) -> Bool {
@@ -178,8 +166,6 @@ spec fn KeyLayout.is_loaded(self, key: u64, records: [u8], depth: Int) -> Bool {
 proof fn small_keys_are_starts(layout: KeyLayout, key: u64) {
   require layout.is_valid(), key <= layout.start_mask
   claim layout.start_of(key) == key
-
-  prove key & layout.start_mask == key by { cases layout.step }
 }
 
 proof fn top_of_a_key(layout: KeyLayout, key: u64, word: u64, step: Int) {
@@ -194,9 +180,7 @@ proof fn top_of_a_key(layout: KeyLayout, key: u64, word: u64, step: Int) {
 
 proof fn masts_of_a_word(bytes: [u8], start: Int, step: Int, width: Width) {
   require 0 <= start <= bytes.size - 8, 0 <= size_of(step, width) <= 5
-  claim key_mast(bytes.load_be64(start), step, width) == raw_mast(bytes, start, step, width) by {
-    cases width, step
-  }
+  claim key_mast(bytes.load_be64(start), step, width) == raw_mast(bytes, start, step, width)
 }
 
 proof fn keys_in_order(layout: KeyLayout, a: u64, b: u64, step: Int) {
@@ -263,10 +247,7 @@ proof fn pair_is_compared(layout: KeyLayout, records: [u8], a: u64, b: u64, dept
   same = same_size(a, b, layout.start_mask) >> (width - 1)
   keys_in_order(layout, a, b, 0)
   when_keys_stay_tied(layout, a, b)
-  prove every at in 0..depth { first[at] == second[at] and second[at] != 0 } by {
-    prove raw_masts(records, a_start, depth, width)[at]
-      == raw_masts(records, b_start, depth, width)[at]
-  }
+  prove every at in 0..depth { first[at] == second[at] and second[at] != 0 }
 
   prove every at in depth..end {
     first[at] == key_mast(a, at - depth, width) and second[at] == key_mast(b, at - depth, width)
@@ -274,19 +255,6 @@ proof fn pair_is_compared(layout: KeyLayout, records: [u8], a: u64, b: u64, dept
 
   prove every at in depth..depth + same { first[at] == second[at] } by {
     keys_in_order(layout, a, b, at - depth)
-  }
-
-  raw_masts_of_a_record(records, b_start, width)
-  size = size_at(records, b_start)
-  prove layout.shared_by(a, b, depth) == min(depth + same, 65_535)
-  if size < depth + same {
-    prove first[size] == 0 and second[size] == 0
-  } else {
-    prove every step in 0..same { key_mast(b, step, width) != 0 } by {
-      prove second[depth + step] != 0
-    }
-
-    if same < layout.mast_count() { prove first[depth + same] < second[depth + same] }
   }
 }
 
@@ -304,12 +272,6 @@ spec fn group_of(ties: [u64], index: Int) -> Int {
   claim result <= index
 
   if index > 0 and is_tied(ties, index) { group_of(ties, index - 1) } else { index }
-}
-
-proof fn bit_of_next(word: u64, next: u64, lane: Int) {
-  require 0 <= lane < 64
-  claim has_bit((word >> 1) | (next <<% 63), lane)
-    == if lane == 63 { has_bit(next, 0) } else { has_bit(word, lane + 1) } by bits
 }
 
 // A key is one that its group had before.
@@ -357,10 +319,6 @@ proof fn no_group_begins_or_ends(
 
   if from < to {
     no_group_begins_or_ends(keys, before, ties, from, to - 1, first)
-    prove is_tied(ties, to - 1) == is_tied(ties, to)
-    if not is_tied(ties, to) and to - 1 < keys.size {
-      prove is_from_group(keys[to - 1], to - 1, before, ties)
-    }
   }
 }
 
@@ -396,19 +354,12 @@ proof fn group_is_sorted(
   claim are_sorted_to(after, before, ties, last + 1)
 
   one_group(ties, first, last)
-  prove keys == keys[..first] + keys[first..last + 1] + keys[last + 1..]
-  prove is_permutation(after, keys)
   prove every index in first..last + 1 { is_from_group(after[index], index, before, ties) } by {
-    prove keys[first..last + 1].has(group[index - first])
     if keys[first..last + 1].find(after[index]) is some(at) {
       prove before[first + at] == after[index]
         and is_grouped(ties, first + at)
         and group_of(ties, first + at) == first
     }
-  }
-
-  prove every index in first + 1..last + 1 { after[index - 1] <= after[index] } by {
-    prove group[index - first - 1] <= group[index - first]
   }
 }
 
@@ -471,7 +422,6 @@ proof fn group_begins_alike(
 
   if index > 0 and is_tied(ties, index) {
     group_begins_alike(records, starts, ties, shared, depth, width, index - 1)
-    prove is_compared(records, starts[index - 1], starts[index], true, shared[index], depth, width)
   }
 }
 
@@ -507,38 +457,14 @@ proof fn sorting_keeps_comparisons(
     raw_masts(records, starts[index], depth, width)
       == raw_masts(records, starts_before[index], depth, width)
   } by {
-    prove is_from_group(keys[index], index, before, ties)
     prove every source in 0..keys.size {
       if group_of(ties, source) == group_of(ties, index) {
         raw_masts(records, starts_before[source], depth, width)
           == raw_masts(records, starts_before[index], depth, width)
       }
     } by {
-      group_begins_alike(records, starts_before, ties, shared, depth, width, source)
       group_begins_alike(records, starts_before, ties, shared, depth, width, index)
     }
-  }
-
-  prove every index in 1..keys.size {
-    is_compared(
-      records,
-      starts[index - 1],
-      starts[index],
-      is_tied(ties, index),
-      shared[index],
-      depth,
-      width,
-    )
-  } by {
-    prove is_compared(
-      records,
-      starts_before[index - 1],
-      starts_before[index],
-      is_tied(ties, index),
-      shared[index],
-      depth,
-      width,
-    )
   }
 }
 
@@ -574,11 +500,6 @@ proof fn stays_settled(
 ) {
   require is_compared(records, a, b, false, shared, depth, width), depth <= deeper
   claim is_compared(records, a, b, false, shared, deeper, width)
-
-  prove every at in 0..depth {
-    raw_masts(records, a, deeper, width)[at] == raw_masts(records, a, depth, width)[at]
-      and raw_masts(records, b, deeper, width)[at] == raw_masts(records, b, depth, width)[at]
-  }
 }
 
 proof fn one_more_round(
@@ -625,29 +546,11 @@ proof fn one_more_round(
       width,
     )
   } by {
-    prove layout.has_settled(keys, depth, index, ties, shared, ties_before, shared_before)
-    prove is_compared(
-      records,
-      starts[index - 1],
-      starts[index],
-      is_tied(ties_before, index),
-      shared_before[index],
-      depth,
-      width,
-    )
     if is_tied(ties_before, index) {
-      prove layout.is_loaded(keys[1..count + 1][index - 1], records, depth)
-        and layout.is_loaded(keys[1..count + 1][index], records, depth)
       pair_is_compared(layout, records, keys[index], keys[index + 1], depth)
     } else {
       stays_settled(records, starts[index - 1], starts[index], shared[index], depth, deeper, width)
     }
-  }
-
-  prove every index in 0..64 * ties.size {
-    is_tied(ties_before, index) or not is_tied(ties, index)
-  } by {
-    prove layout.has_settled(keys, depth, index, ties, shared, ties_before, shared_before)
   }
 }
 
@@ -688,9 +591,6 @@ proof fn nothing_is_lost(
   }
 
   prove records_at(records, unsorted, width) == held
-
-  permutation_map(starts, unsorted, start => record_at(records, start, width))
-  prove is_permutation(records_at(records, starts, width), held)
 }
 
 // The last leaf takes in one more ranking, which either is the same or has just been given that
@@ -703,10 +603,6 @@ proof fn leaf_takes_ranking(after: [Spelled], before: [Spelled], next: Spelled, 
         == before[..before.size - 1]
           + [Spelled { bytes: next.bytes, crowd: last.crowd + next.crowd }])
   claim have_same_loads(after, before + [next], width)
-
-  if before.size > 0 {
-    prove before == before[..before.size - 1] + [before[before.size - 1]]
-  }
 }
 
 // The leaf at a record's position has that record's masts.

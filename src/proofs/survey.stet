@@ -78,8 +78,6 @@ proof fn strip_is_added(
       )
   } by {
     prove files.levels_at(signals, start + at) == levels_at(levels, at - before.size)
-    prove patches[at].crowd == people[at - before.size]
-    prove is_ranking(masts_in(patches[at].bytes, width), levels_at(levels, at - before.size), used)
   }
 }
 

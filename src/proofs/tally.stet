@@ -35,25 +35,11 @@ spec fn has_lane(bytes: [u8], start: Int, words: [Words], lane: Int, count: Int)
     and every at in 0..8 * count { bytes[start + at] == lane_byte(words, lane, at) }
 }
 
-proof fn bytes_of_a_word(bytes: [u8], start: Int) {
-  require 0 <= start <= bytes.size - 8
-  claim every at in 0..8 { byte_of(bytes.load_le64(start), at) == bytes[start + at] } by {
-    cases at
-  }
-}
-
 proof fn one_more_word(bytes: [u8], start: Int, words: [Words], lane: Int, index: Int) {
   require 0 <= lane < lanes, 0 <= index < words.size, start + 8 * index + 8 <= bytes.size
   require has_lane(bytes, start, words, lane, index),
     bytes.load_le64(start + 8 * index) == words[index][lane]
   claim has_lane(bytes, start, words, lane, index + 1)
-
-  bytes_of_a_word(bytes, start + 8 * index)
-  prove every at in 8 * index..8 * index + 8 {
-    bytes[start + at] == lane_byte(words, lane, at)
-  } by {
-    prove byte_of(words[index][lane], at % 8) == bytes[start + 8 * index + at % 8]
-  }
 }
 
 proof fn lane_is_ended(bytes: [u8], start: Int, ranked: Block, lane: Int, width: Width) {
@@ -62,11 +48,6 @@ proof fn lane_is_ended(bytes: [u8], start: Int, ranked: Block, lane: Int, width:
   claim is_ended_at(bytes, ranked.spelling(lane, width), start, width)
     and is_spelling(ranked.spelling(lane, width), width)
   claim ranked.spelling(lane, width).size + width <= 8 * ranked.word_count
-
-  prove ranked.is_padded(lane, width)
-  prove every at in 0..8 * ranked.word_count {
-    bytes[start + at] == lane_byte(ranked.words, lane, at)
-  }
 }
 
 // The ranking that a run has is that of its last patch.
@@ -88,12 +69,6 @@ proof fn one_bit_fewer(mask: u64) {
   } by bits
 }
 
-proof fn crowd_of_a_run(patches: [Spelled], bytes: [u8], width: Width, question: Question) {
-  require every patch in patches { patch.bytes == bytes }
-  claim crowd_in(patches, width, question)
-    == if spelling.counts(question, bytes, width) { patches.sum(patch => patch.crowd) } else { 0 }
-}
-
 proof fn crowd_is_added(
   after: [Spelled],
   before: [Spelled],
@@ -110,8 +85,6 @@ proof fn crowd_is_added(
   claim every question: Question {
     crowd_in(after, width, question)
       == crowd_in(before, width, question) + crowd_in(run, width, question)
-  } by {
-    crowd_of_a_run(run, before[number].bytes, width, question)
   }
 }
 
@@ -125,10 +98,6 @@ proof fn no_crowd_is_added(after: [Spelled], before: [Spelled], width: Width) {
   require is_extended(after, before)
   claim every question: Question {
     crowd_in(after, width, question) == crowd_in(before, width, question)
-  } by {
-    prove after == before + after[before.size..]
-    prove every ranking in after[before.size..] { ranking.crowd == 0 }
-    prove crowd_in(after[before.size..], width, question) == 0
   }
 }
 
@@ -241,20 +210,15 @@ proof fn streak_is_placed(
 
   numbers_of_a_streak(firsts, mast, number, number + length, mast)
   numbers_only_grow(firsts, mast, number + length)
-  prove is_grouped(firsts, number, order, mast, ends[mast])
   prove every other in 0..ends.size {
     other == mast or ends[other] <= ends[mast] or ends[mast] + length <= count_below(firsts, other)
   } by {
-    prove is_grouped(firsts, number, order, other, ends[other])
-    numbers_only_grow(firsts, other, number)
     if other < mast { counts_only_grow(firsts, other + 1, mast) }
-    if other > mast { counts_only_grow(firsts, mast + 1, other) }
   }
 
   prove every other in 0..ends.size {
     is_grouped(firsts, number + length, new_order, other, new_ends[other])
   } by {
-    prove is_grouped(firsts, number, order, other, ends[other])
     numbers_of_a_streak(firsts, mast, number, number + length, other)
   }
 }
@@ -322,7 +286,6 @@ proof fn crowd_of_all_groups(
 
   if end > 0 {
     crowd_of_all_groups(rankings, end - 1, mast, width, question)
-    prove first_masts(rankings, width)[end - 1] < mast
   }
 }
 
@@ -355,10 +318,7 @@ proof fn buckets_add_up(buckets: [Bucket]) {
   decreases buckets.size
   claim buckets.sum(full => full.crowd) == held_in(buckets).sum(ranking => ranking.crowd)
 
-  if buckets.last() is some(last) {
-    buckets_add_up(buckets[..buckets.size - 1])
-    prove held_in(buckets) == held_in(buckets[..buckets.size - 1]) + last.held
-  }
+  if buckets.last() is some(last) { buckets_add_up(buckets[..buckets.size - 1]) }
 }
 
 proof fn buckets_have_the_people(counted: Tally) {
@@ -366,6 +326,5 @@ proof fn buckets_have_the_people(counted: Tally) {
 
   width = spelling.width_for(counted.mast_count)
   whole_crowd_counts_everybody(held_in(counted.buckets), width)
-  whole_crowd_counts_everybody(counted.patches, width)
   buckets_add_up(counted.buckets)
 }

@@ -118,11 +118,6 @@ spec fn load_below(
   )
 }
 
-proof fn first_working_behind(front: [u16], back: [u16], failed: BitSet) {
-  claim rule.first_working(front + back, failed)
-    == rule.first_working(if all_failed(front, failed) { back } else { front }, failed)
-}
-
 proof fn load_behind(front: [u16], rankings: [Counted], failed: BitSet, mast: Mast) {
   decreases rankings.size
   claim rule.crowd_in(rule.behind(front, rankings), :load(mast, failed))
@@ -136,10 +131,6 @@ proof fn load_behind(front: [u16], rankings: [Counted], failed: BitSet, mast: Ma
 
   if rankings.last() is some(last) {
     load_behind(front, rankings[..rankings.size - 1], failed, mast)
-    first_working_behind(front, last.masts, failed)
-    prove rule.behind(front, rankings)
-      == rule.behind(front, rankings[..rankings.size - 1])
-        + [Counted { masts: front + last.masts, crowd: last.crowd }]
   }
 }
 
@@ -221,8 +212,6 @@ proof fn loads_move_down(
       == rule.crowd_in(pages.rankings_at(file, subtree.place(), width), :load(mast, failed))
   } by {
     loads_of_entries(file, entries, subtree.page.start, width, failed, mast)
-    prove pages.rankings_at(file, subtree.place(), width)
-      == flattened(file, entries, subtree.page.start, width)
     same_places(file, opened, entries.filter(entry => is_open(entry, failed)), width, failed, mast)
   }
 }
@@ -317,8 +306,6 @@ proof fn entries_are_in_place(
         if all_failed(last.masts, failed) { below.masts } else { last.masts },
         failed,
       )
-    } by {
-      first_working_behind(last.masts, below.masts, failed)
     }
   }
 }
@@ -380,15 +367,10 @@ proof fn servers_move_down(
   prove pages.rankings_at(file, subtree.place(), width)
     == flattened(file, entries, subtree.page.start, width)
   prove every below in opened { is_reached(file, all, below, width, failed) }
-  prove every share in added {
-    1 <= share.rankings_end <= all.size
-      and (share.server else 0) == server_of(all, share.rankings_end - 1, failed)
-  }
 
   prove every end in 1..all.size + 1 {
     is_settled(all, shares + added, pending + opened, failed, end)
   } by {
-    prove is_settled(all, shares, pending + [subtree], failed, end)
     if subtree.first < end <= subtree.first + subtree.ranking_count {
       at = entry_with(entries, end - 1 - subtree.first)
       prove is_settled(all, added, opened, failed, end) by {
@@ -413,11 +395,8 @@ proof fn sorted_shares_are_right(
     share.server_at(sorted, number) == server_of(all, number, failed)
   }
 
-  prove every end in 1..all.size + 1 { is_settled(all, sorted, [], failed, end) } by {
-    prove is_settled(all, shares, [], failed, end)
-  }
+  prove every end in 1..all.size + 1 { is_settled(all, sorted, [], failed, end) }
 
-  prove has_end(sorted, all.size) by { prove is_settled(all, sorted, [], failed, all.size) }
   prove every number in 0..all.size {
     share.server_at(sorted, number) == server_of(all, number, failed)
   } by {

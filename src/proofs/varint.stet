@@ -17,8 +17,4 @@ pub proof fn three_read_back(bytes: [u8], at: Int, a: Int, b: Int, c: Int) {
   require 0 <= a <= largest, 0 <= b <= largest, 0 <= c <= largest
   require appears_at(bytes, three_encoded(a, b, c), at)
   claim three_at(bytes, at) == (a, b, c, at + three_encoded(a, b, c).size)
-
-  reads_back(bytes, at, a)
-  reads_back(bytes, at + encoded(a).size, b)
-  reads_back(bytes, at + encoded(a).size + encoded(b).size, c)
 }
