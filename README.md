@@ -62,24 +62,60 @@ maps already cached, the whole run takes 1.6 s, or 1.9 s with AVX2 alone.
 Packing is quickest with at most 255 masts, and no signal map whose maximum is over 255.
 
 ## What's proved
+Each stage below is proved for all inputs. The proofs are about commands that give an answer, and
+they assume that no file changes while it's read. src/rule.stet states the rule that they share.
+
+**Packing**
+- Every patch is ranked once, with the people that the crowd's map gives it. Its ranking has just
+  the masts that are above the threshold there, strongest first, and a tie goes to the lower number.
+  That holds for both ways of ranking. It starts from a binary map's bytes after its header, or from
+  a text map's values once they're parsed.
+- The first working mast of such a ranking is the patch's strongest working mast above the threshold.
+- The tally, the buckets and the sort keep each patch's ranking. Nobody is lost, counted twice or
+  moved to another ranking's mast, whichever masts fail. The sort leaves a branch's rankings all
+  different, and in order.
+- A branch's pages read back as just the rankings that were written, each with its crowd.
+- A band of the map reads back as the ranking numbers that its patches were given.
+- The tallies' people add up to the total of the crowd's map. That the finished tree has that same
+  total is **checked on every run**, and packing stops if it doesn't.
+
+**Answering,** from a pack in today's format whose tree is as packing writes it
+- Each mast's load is the crowd of just those rankings whose first working mast it is, and the rest
+  are without service.
+- A drawing's legend gives each ranking to that same mast, and calls it served only if it has one.
+  So the walk for a drawing can't disagree with the walk for the loads.
+- Each patch of a band gets the legend's ground for its ranking, and patches are cut into rows with
+  none dropped or moved.
+- In text, a character is `.` just if all its patches are served, and `#` just if none is, however
+  far the site is shrunk.
+- In a picture, ground without service never gets a mast's place in the palette.
+
+**Answering,** from any pack, in either format and however damaged
 - Whenever loads are worked out, they and the people without service add up to the crowd that the
   pack records. None of them is negative, and a failed mast carries nobody. The sum holds because
   each page of the tree is checked against its total as it's read, and the pack is refused if it
   doesn't match.
-- No tree, however damaged, can crash the walk that works out the loads.
+- The masts that count as failed are just those whose numbers were given.
+- No tree can crash the walk that works out the loads.
 - The `loads` command never asks for the pack's map.
-- The keys that masts are sorted by follow the rule: only a signal above the threshold counts, the
-  stronger mast comes first, and a tie goes to the lower number.
-- In a picture, ground without service never gets a mast's place in the palette.
 
 ## What's only tested
-- That each patch really goes to the right mast, that the pack's crowd is the total of the crowd's
-  map, and that a sound pack is never refused. Sorting, merging, the tree, the printed loads and the
-  text drawing are compared with a slow model of the spec on generated sites.
+No proof goes all the way from the maps to the answer. These parts join the stages, and are compared
+with a slow model of the spec on generated sites:
+- Putting a pack together in `merge.write`: that each branch and band is added once and in order,
+  that a band is given its branches' numbers, and that people with no mast are set aside. So is the
+  pack's list of contents, which records the crowd and says where the tree and the bands are.
+- That a drawing is given each band once and in order.
+- The table of loads as it's printed.
+- In packs from the first version, that a ranking goes to its first working mast. Their drawings are
+  only compared with those of two samples in today's format.
+
+These are only tested too:
+- Parsing a map's header and a text map's values, and that malformed maps are refused.
+- That sound maps and packs are never refused, and that packing and drawing them never crashes.
 - That the picture is a valid PNG, and agrees with the maps and the loads, on a large site.
-- That malformed maps are refused, and so are damaged packs. Each piece of a pack is checked against
-  its checksum whenever it's read, and no answer uses a piece that wasn't.
-- That packs from the first version give the same answers.
+- That damaged packs are refused. Each piece of a pack is checked against its checksum whenever it's
+  read, and no answer uses a piece that wasn't.
 - That an output never replaces an input, and is saved whole or not at all, even in a power cut.
 
 ## The code
@@ -91,3 +127,5 @@ Packing is quickest with at most 255 masts, and no signal map whose maximum is o
   many, and writes them to an `output`. The three `old_` modules read the first version's packs.
 - **Answers.** `tree` finds each mast's `share` for a set of failures, and `report` prints the
   loads. `run_map` and `ground` turn shares back into ground, which `sketch` and `picture` draw.
+- **Proofs.** `rule`, `pages` and `repeats` only define words for claims, and src/proofs/ has each
+  module's lemmas. `stet doc FILE --code` prints a module without its proofs.
