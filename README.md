@@ -70,7 +70,8 @@ they assume that no file changes while it's read. src/rule.stet states the rule 
   the masts that are above the threshold there, strongest first, and a tie goes to the lower number.
   That holds for both ways of ranking. It starts from a binary map's bytes after its header, or from
   a text map's values once they're parsed.
-- The first working mast of such a ranking is the patch's strongest working mast above the threshold.
+- The first working mast in such a ranking is the patch's strongest working mast above the
+  threshold.
 - The tally, the buckets and the sort keep each patch's ranking. Nobody is lost, counted twice or
   moved to another ranking's mast, whichever masts fail. The sort leaves a branch's rankings all
   different, and in order.
@@ -95,7 +96,7 @@ they assume that no file changes while it's read. src/rule.stet states the rule 
   pack records. None of them is negative, and a failed mast carries nobody. The sum holds because
   each page of the tree is checked against its total as it's read, and the pack is refused if it
   doesn't match.
-- The masts that count as failed are just those whose numbers were given.
+- Once `--failed` is parsed, the masts that count as failed are just those that it names.
 - No tree can crash the walk that works out the loads.
 - The `loads` command never asks for the pack's map.
 
@@ -103,10 +104,11 @@ they assume that no file changes while it's read. src/rule.stet states the rule 
 No proof goes all the way from the maps to the answer. These parts join the stages, and are compared
 with a slow model of the spec on generated sites:
 - Putting a pack together in `merge.write`: that each branch and band is added once and in order,
-  that a band is given its branches' numbers, and that people with no mast are set aside. So is the
-  pack's list of contents, which records the crowd and says where the tree and the bands are.
+  that a band is given its branches' numbers, and that people with no mast are set aside.
+- The order of a pack's pieces in its file, and its list of contents, which records the crowd and
+  says where the tree and the bands are.
 - That a drawing is given each band once and in order.
-- The table of loads as it's printed.
+- Reading the command line, laying out the table of loads, and printing an answer.
 - In packs from the first version, that a ranking goes to its first working mast. Their drawings are
   only compared with those of two samples in today's format.
 

@@ -89,7 +89,8 @@ fn print_loads(packed: Pack, options: LoadsOptions) {
   // Loads come from the tree alone.
   claim Pack.paint never called
 
-  // The table has the loads that were worked out, for the same failures.
+  // The loads are worked out for the failures that were named, and the table has those loads.
+  claim before Pack.loads(_, down) { last failed_masts returned named and identical(named, down) }
   claim before report.load_table(_, down, printed) {
     last Pack.loads(_, asked) returned found and identical(asked, down) and found == printed
   }
@@ -100,6 +101,11 @@ fn print_loads(packed: Pack, options: LoadsOptions) {
 }
 
 fn draw(packed: Pack, options: DrawOptions) {
+  // The legend is made for the failures that were named.
+  claim before Pack.legend(_, down, _) {
+    last failed_masts returned named and identical(named, down)
+  }
+
   failed = failed_masts(options.failed, packed.site.names.size)
   legend = packed.legend(failed, tells_masts_apart: options.png is not none)
   (width, height) = (packed.site.width, packed.site.height)
