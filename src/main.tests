@@ -3,6 +3,7 @@ import codec
 import server/scenarios {
   CommandResult, check_all_or_nothing, read_file, read_file_bytes, run_command, write_file,
 }
+import sim
 import ./model
 
 // With a threshold of 10, the rankings are:
@@ -81,6 +82,20 @@ test "whatever fails, the pack is the old one or the new one" with scenarios {
   with_tool(() => {
     expect run_command("pack --crowd crowd --threshold 10 -o site west") == CommandResult {}
     check_all_or_nothing(pack_sample)
+  })
+}
+
+test "a text map that's emptied as it's read doesn't crash packing" with scenarios {
+  with_tool(() => {
+    (packing, _) = sim.pause_at_file_operation(
+      each(1..=20),
+      1m,
+      () => run_command("pack --crowd crowd --threshold 10 -o site west"),
+      _ => write_file("crowd", ""),
+    )
+
+    expect packing == CommandResult {}
+      or (packing.exit_code == 2 and packing.stderr.starts_with("masts: crowd: "))
   })
 }
 

@@ -1,4 +1,5 @@
 import system { FakeDisk }
+import tasks
 import ./model
 import ./spelled
 
@@ -55,6 +56,13 @@ test "a bad map is named, whether that's found as it's opened or as it's read" {
 test "a map that shrinks while it's open is refused" {
   (crowd, signals) = (grid("crowd", "P5 2 1 255\nab"), [grid("a", "P5 2 1 255\nab")])
   io.open_to_write("./a").resize(12)
+  expect tally_site(crowd, signals, 0) fails io.Error { reason: :changed, .. }
+}
+
+test "a map that's rewritten at the same size while it's open is refused" {
+  (crowd, signals) = (grid("crowd", "P5 2 1 255\nab"), [grid("a", "P5 2 1 255\nab")])
+  _ = tasks.sleep(1s)
+  io.open_to_write(if each(true, false) { "./crowd" } else { "./a" }).write_at(11, "xy")
   expect tally_site(crowd, signals, 0) fails io.Error { reason: :changed, .. }
 }
 
