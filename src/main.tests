@@ -1,7 +1,8 @@
 // These tests run the real main on a simulated machine.
 import codec
 import server/scenarios {
-  CommandResult, check_all_or_nothing, read_file, read_file_bytes, run_command, write_file,
+  CommandResult, check_all_or_nothing, read_file, read_file_bytes, remove_file, run_command, wait,
+  write_file,
 }
 import sim
 import ./model
@@ -96,6 +97,53 @@ test "a text map that's emptied as it's read doesn't crash packing" with scenari
 
     expect packing == CommandResult {}
       or (packing.exit_code == 2 and packing.stderr.starts_with("masts: crowd: "))
+  })
+}
+
+// A map in each format, and then what another program may turn either into.
+const versions: List<Text> = [
+  "P2 2 1 255\n10 20",
+  "P5 2 1 255\nab",
+  "",
+  "P2 2 1 255\n30 00",
+  "P2 1 2 255\n30 00",
+  "P5 2 1 255\nx\u{0}",
+  "P5 1 2 255\nx\u{0}",
+  "P5 2 1 65535\nwxyz",
+]
+
+// Packs the maps "crowd" and "west", and returns the pack unless one of them is refused.
+fn take_pack() -> List<u8>? {
+  packing = run_command("pack --crowd crowd --threshold 10 -o site west")
+  saved = read_file_bytes("site")
+  expect packing.exit_code == if saved is none { 2 } else { 0 }
+  if saved is not none { remove_file("site") }
+  saved
+}
+
+test "whenever a map changes, any pack is that of the old map or of the new one" with scenarios {
+  (name, before, after) =
+    (each("crowd", "west"), versions[each(0, 1)], versions[each(2..versions.size)])
+  scenarios.run(main, autostart: false, () => {
+    for map in ["crowd", "west"] { write_file(map, before) }
+    old_pack = take_pack() else panic("both maps are sound")
+    write_file(name, after)
+    new_pack = take_pack()
+
+    var operation = 1
+    loop {
+      write_file(name, before)
+      wait(1s)
+      (saved, change) =
+        sim.pause_at_file_operation(operation, 1m, take_pack, _ => write_file(name, after))
+      if change is none {
+        expect saved == old_pack
+        break
+      }
+
+      expect saved is none or saved == old_pack or saved == new_pack
+      operation += 1
+    }
   })
 }
 
