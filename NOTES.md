@@ -26,6 +26,8 @@
 - A map with too few or too many values, or one above its own maximum, is refused.
 - A site has 1 to 65,535 masts. Binary maps stay open while they're packed, so the system's limit on
   open files has to allow one for each.
+- A binary map is refused if its size or its time changes while it's being packed. A write that
+  changes neither isn't noticed.
 - Maps and packs have to be files, and not pipes.
 - A pack is for one threshold and one crowd. To change either, pack again.
 - `--failed` may be left out, empty or repeated. A mast number that the pack doesn't have is refused.

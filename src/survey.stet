@@ -18,7 +18,7 @@ import ./tally { Counter, Tally }
 pub data BadMap { name: Text, reason: Text }
 
 // A text map has no fixed place for each value, so it's parsed as it's opened.
-type Values = parsed(List<u16>) | in_file(io.File)
+type Values = parsed(List<u16>) | in_file(file: io.File, opened: io.Stat)
 
 pub type Grid { pub readonly name: Text, pub readonly header: Header, values: Values }
 
@@ -29,13 +29,13 @@ pub data Pace { part_size: Size = tally.max_patches, strip_size: Size = 1 << 14 
 
 // If a map is read as it's needed, its file holds `contents` all the while.
 pub spec fn Grid.holds(self, contents: [u8]) -> Bool {
-  if @values is :in_file(file) { io.holds(file.name, contents) } else { true }
+  if @values is :in_file(file, _) { io.holds(file.name, contents) } else { true }
 }
 
 pub spec fn Grid.value_at(self, contents: [u8], patch: Int) -> u16 {
   match @values {
     :parsed(all) => all.get(patch) else 0
-    :in_file(_) => @header.value_in(contents, @header.size, patch)
+    :in_file(_, _) => @header.value_in(contents, @header.size, patch)
   }
 }
 
@@ -142,6 +142,9 @@ pub fn tally_site(
       Workspaces.give_back(space)
       counted
     })
+
+    crowd.check_unchanged()
+    for signal in signals { signal.check_unchanged() }
 
     prove every files: Files {
       if files.are_held(crowd, signals) {
@@ -361,17 +364,23 @@ fn count_levels(signals: [List<Level>], threshold: Level, people: [u16], edit co
 }
 
 fn grid_of(take file: io.File, name: Str) -> Grid {
+  opened = file.stat()
   header = read_header(file)
   if header.is_text {
-    return Grid {
-      name,
-      header,
-      values: :parsed(header.text_values(file.read_all()[header.size..])),
-    }
+    bytes = file.read_all()
+    if pgm.read_header(bytes) != header { fail file.error(:changed) }
+    return Grid { name, header, values: :parsed(header.text_values(bytes[header.size..])) }
   }
 
   header.check_file_size(file.size())
-  Grid { name, header, values: :in_file(file) }
+  Grid { name, header, values: :in_file(file, opened) }
+}
+
+// A binary map takes many reads, which only make one map if nothing has written to it meanwhile.
+fn Grid.check_unchanged(self) {
+  :in_file(file, opened) = @values else return
+  now = file.stat()
+  if now.size != opened.size or now.modified != opened.modified { fail file.error(:changed) }
 }
 
 // Comments can make a header any length, so this reads until it has a whole one.
@@ -399,7 +408,7 @@ fn Grid.read(self, start: Size, size: Size, edit values: List<u16>, edit scratch
   scratch.grow_to(byte_count, 0)
   match @values {
     :parsed(all) => values.copy_from(all[start..start + size])
-    :in_file(file) => {
+    :in_file(file, _) => {
       edit bytes = scratch[..byte_count]
       @read_bytes(file, start, edit bytes)
       @header.binary_values(bytes, edit values) catch problem { fail @bad_map(problem) }
@@ -418,7 +427,7 @@ fn Grid.read_narrow(self, start: Size, edit values: [u8]) {
     :parsed(all) => for index, value in all[start..start + values.size] {
       values[index] = u8(value)
     }
-    :in_file(file) => {
+    :in_file(file, _) => {
       @read_bytes(file, start, edit values)
       @header.check_bytes(values) catch problem { fail @bad_map(problem) }
     }
