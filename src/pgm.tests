@@ -30,6 +30,7 @@ test "a header that's cut off anywhere asks for more" {
 test "a bad header is refused" {
   expect read_header("") fails :not_pgm
   expect read_header("P6 1 1 255\n") fails :not_pgm
+  expect read_header("P21 1 255\n") fails :not_pgm
   expect read_header("P2 0 1 255\n") fails :bad_side
   expect read_header("P2 1 2147483648 255\n") fails :bad_side
   expect read_header("P2 1 1 0\n") fails :bad_maximum

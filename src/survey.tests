@@ -37,6 +37,11 @@ test "a header may be longer than one read" {
   expect grid("a", "P5\n#{"x".repeat(100_000)}\n2 1 255\nab").header.width == 2
 }
 
+// A file's first read is 8 KB.
+test "a read may end among the zeros that pad a side" {
+  expect grid("a", "P5\n#{"x".repeat(each(8170..8190))}\n0002 0001 255\nab").header.width == 2
+}
+
 test "a map of another shape is refused, even with as many patches" {
   expect tally_site(
     grid("crowd", "P5 2 1 255\nab"),
