@@ -27,6 +27,56 @@ test "a header that's cut off anywhere asks for more" {
   for size in 2..header.size { expect read_header(header[..size]) fails :too_short }
 }
 
+table Blank | text: Str {
+  space     | " "
+  tab       | "\t"
+  newline   | "\n"
+  cr        | "\r"
+  comment   | "# 0 x\n"
+}
+
+// One of a header's numbers, and how it's written.
+data Field { blank: Blank, more_blanks: List<Blank>, zeros: u8, number: Number }
+type Number = u16 where it >= 1
+
+fn Field.text(self) -> Text {
+  blanks = @more_blanks.map(blank => "{blank.text}").join("")
+  "{@blank.text}{blanks}{"0".repeat(@zeros % 4)}{@number}"
+}
+
+test "however a header is written, it's read as it was meant, and any part of it asks for more" (
+  is_text: Bool,
+  width: Field,
+  height: Field,
+  maximum: Field,
+  end: Blank,
+) {
+  header = "P{if is_text { 2 } else { 5 }}{width.text()}{height.text()}{maximum.text()}{end.text}"
+  expect read_header("{header} 7") == Header {
+    is_text,
+    width: width.number,
+    height: height.number,
+    max_value: maximum.number,
+    size: header.size,
+  }
+
+  for size in 2..header.size { expect read_header(header[..size]) fails :too_short }
+}
+
+test "only a space or a comment can part two of a header's fields" {
+  for gap in [2, 4, 6, 8] {
+    for byte in 0..256 {
+      var header = copy "P5 1 1 9 ".bytes
+      header[gap] = u8(byte)
+      if " \t\r\n\u{b}\u{c}".has(u8(byte)) {
+        expect read_header(header) succeeds
+      } else {
+        expect read_header(header) fails _
+      }
+    }
+  }
+}
+
 test "a bad header is refused" {
   expect read_header("") fails :not_pgm
   expect read_header("P6 1 1 255\n") fails :not_pgm
