@@ -28,13 +28,19 @@ pub fn read_header(bytes: [u8]) -> Header fails Problem {
   if not (bytes.starts_with("P2") or bytes.starts_with("P5")) { fail :not_pgm }
 
   var at: Size = 2
-  width = Side.of(read_number(bytes, edit at)) else fail :bad_side
-  height = Side.of(read_number(bytes, edit at)) else fail :bad_side
+  if not can_end_field(bytes, at) { fail :not_pgm }
+
+  columns = read_number(bytes, edit at)
+  rows = read_number(bytes, edit at)
   max_value = read_number(bytes, edit at)
 
   // One space ends the header. Any more would be values of a P5 file.
   at = skip_comment(bytes, at)
   if at == bytes.size { fail :too_short }
+
+  // Only now is each number known to have all its digits.
+  width = Side.of(columns) else fail :bad_side
+  height = Side.of(rows) else fail :bad_side
   if not 1 <= max_value <= 65_535 { fail :bad_maximum }
   Header { is_text: bytes[1] == '2', width, height, max_value: u16(max_value), size: at + 1 }
 }
@@ -105,8 +111,12 @@ fn read_number(bytes: [u8], edit at: Size) -> Int fails Problem {
   if start == bytes.size { fail :too_short }
 
   at = bytes.skip(start, digits)
-  if at < bytes.size and not spaces.has(bytes[at]) and bytes[at] != '#' { fail :not_a_number }
+  if not can_end_field(bytes, at) { fail :not_a_number }
   bytes[start..at].parse_digits(10) else fail :not_a_number
+}
+
+fn can_end_field(bytes: [u8], at: Size) -> Bool {
+  at >= bytes.size or spaces.has(bytes[at]) or bytes[at] == '#'
 }
 
 fn skip_blanks(bytes: [u8], start: Size) -> Size {
