@@ -24,10 +24,14 @@ fn sample(crowd: Size = 70_000, height: Side = 2) -> List<u8> {
 
 // The same site in the first format.
 fn old_sample() -> List<u8> {
-  var site_bytes = List<u8>(), bytes = copy old_pack.magic.bytes
+  var site_bytes = List<u8>()
   sample_site.put(edit site_bytes)
   nodes: List<u8> = [1, 1, 0xe8, 7, 3, 5, 1, 2, 0x90, 0x4e, 1]
-  sections: List<List<u8>> = [site_bytes, nodes, [0, 0xac, 2, 1, 100, 2, 0xc8, 1]]
+  old_pack_of([site_bytes, nodes, [0, 0xac, 2, 1, 100, 2, 0xc8, 1]])
+}
+
+fn old_pack_of(sections: [List<u8>]) -> List<u8> {
+  var bytes = copy old_pack.magic.bytes
   for piece in sections {
     bytes.put_le64(u64(piece.size))
     bytes.put_le32(crc.crc32c(0, piece))
@@ -86,6 +90,18 @@ test "the tree and the map have to fit the site, even if every checksum is right
   for crowd in [999, 69_999, 70_001] { expect read_whole(sample(crowd)) fails Damaged {} }
 
   expect read_whole(sample(height: 3)) fails Damaged {}
+}
+
+fn varints(numbers: [Size]) -> List<u8> {
+  var bytes = List<u8>()
+  for number in numbers { varint.put(edit bytes, number) }
+  bytes
+}
+
+test "a pack in the first format is refused if its patches are too many to count" {
+  huge_site = varints([pgm.max_side, pgm.max_side, 0, 1, 0])
+  runs = varints([0, varint.largest, 0, varint.largest])
+  expect read_whole(old_pack_of([huge_site, [], runs])) fails Damaged {}
 }
 
 test "loads that don't reach a flipped bit are still right" {
