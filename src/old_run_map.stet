@@ -9,6 +9,9 @@ import ./varint { Damaged }
 pub data RunMap { width: Side, height: Side, runs: List<u8> }
 
 pub fn RunMap.stretches(self, legend: Legend) -> List<Stretch> fails Damaged {
+  // No bytes, however damaged, can crash it.
+  claim never panics
+
   var stretches = List<Stretch>(), range = legend.range_of(0)
   var at: Size = 0, left = @width * @height
   while left > 0 {

@@ -54,6 +54,9 @@ spec fn fits(layout: Layout, found: Site) -> Bool {
 }
 
 pub fn open(path: Path) -> Pack {
+  // No file, however damaged, can crash it.
+  claim never panics
+
   file = io.open(path)
   start = file.read_exact(0, magic.size)
   if start == old_pack.magic.bytes {
