@@ -4,7 +4,7 @@ import ./share { Share }
 // Ranking 1 is lost, and there's no ranking 2.
 fn stretches_of(runs: List<u8>) -> List<(Ground, Int)> {
   legend = Legend([Share { server: none, rankings_end: 2, crowd: 0 }], tells_masts_apart: true)
-  map = RunMap { width: 3, height: 3, runs }
+  map = RunMap { patch_count: 9, runs }
   map.stretches(legend).map(stretch => (stretch.ground, stretch.length))
 }
 

@@ -177,7 +177,7 @@ pub fn Pack.paint<C: Canvas + Owned>(self, legend: Legend, take canvas: C) -> C 
       )
     }
     :first_format(sections) => {
-      map = RunMap { width: @site.width, height: @site.height, runs: sections.map.read(@file) }
+      map = RunMap { patch_count: @site.patch_count(), runs: sections.map.read(@file) }
       painter.add(map.stretches(legend))
     }
   }
@@ -221,7 +221,7 @@ fn decode_contents(bytes: [u8], end: Size) -> (Site, Layout) fails Damaged {
   }
 
   found = site.decode(bytes[at..])
-  if next != end or patch_count != found.width * found.height { fail Damaged {} }
+  if next != end or patch_count != found.patch_count() { fail Damaged {} }
 
   crowd = Size.of(found.crowd - uncovered) else fail Damaged {}
   root = Subtree { page, start: magic.size, first: 1, ranking_count: ranking_count - 1, crowd }

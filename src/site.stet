@@ -8,6 +8,9 @@ import ./varint { Damaged }
 
 // `names[0]` is the name of mast 1's map.
 pub data Site { width: Side, height: Side, crowd: Size, names: List<Text> }
+  where width * height <= varint.largest
+
+pub fn Site.patch_count(self) -> Size { @width * @height }
 
 pub fn Site.mast_count(self) -> Mast { Mast(@names.size) }
 
@@ -23,6 +26,8 @@ pub fn decode(bytes: [u8]) -> Site fails Damaged {
   var at: Size = 0
   width = varint.read(bytes, edit at, 1, pgm.max_side)
   height = varint.read(bytes, edit at, 1, pgm.max_side)
+  if width * height > varint.largest { fail Damaged {} }
+
   crowd = varint.read(bytes, edit at, 0, varint.largest)
 
   var names = List<Text>()
