@@ -1,8 +1,8 @@
 // These tests run the real main on a simulated machine.
 import codec
 import server/scenarios {
-  CommandResult, check_all_or_nothing, read_file, read_file_bytes, remove_file, run_command, wait,
-  write_file,
+  CommandResult, check_all_or_nothing, main_host, start_command, read_file, read_file_bytes,
+  remove_file, run_command, wait, write_file,
 }
 import sim
 import ./model
@@ -298,6 +298,23 @@ test "whatever fails, the picture is the old one or the new one" with scenarios 
   with_sample(() => {
     write_file("holes", "an older picture")
     check_all_or_nothing("draw site -f 1 --png holes")
+  })
+}
+
+fn file_names() -> List<Text> { main_host().edit_disk(disk => disk.files.keys().sorted()) }
+
+test "Ctrl-C leaves no half of a pack beside the output" with scenarios {
+  with_sample(() => {
+    before = file_names()
+    packing = start_command(pack_sample)
+    _ = sim.pause_at_file_operation(
+      each(1..=60),
+      1m,
+      () => packing.wait_for_exit(1m),
+      _ => packing.signal(:int),
+    )
+
+    expect file_names() == before
   })
 }
 
