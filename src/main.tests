@@ -1,10 +1,12 @@
 // These tests run the real main on a simulated machine.
 import codec
+import file_details
 import server/scenarios {
   CommandResult, check_all_or_nothing, main_host, start_command, read_file, read_file_bytes,
   remove_file, run_command, wait, write_file,
 }
 import sim
+import unix
 import ./model
 
 // With a threshold of 10, the rankings are:
@@ -315,6 +317,44 @@ test "Ctrl-C leaves no half of a pack beside the output" with scenarios {
     )
 
     expect file_names() == before
+  })
+}
+
+test "however a save is asked to stop, the output is old or new, with nothing beside it"
+    with scenarios {
+  command = each("pack --crowd crowd --threshold 10 west -o", "draw site --png")
+  out = each("out", "link")
+  signal: unix.SignalKind = each(:int, :term, :hup)
+  with_sample(() => {
+    expect run_command("{command} out") == CommandResult {}
+    whole = read_file_bytes("out")
+    main_host().edit_disk(disk => with Fs, Disk, FileInfo, FileControl = edit disk {
+      file_details.make_symlink("out", "link")
+    })
+
+    before = file_names()
+
+    var operation = 1
+    loop {
+      write_file("out", "older")
+      saving = start_command("{command} {out}")
+      (exit_code, sent) = sim.pause_at_file_operation(
+        operation,
+        1m,
+        () => saving.wait_for_exit(1m),
+        _ => saving.signal(signal),
+      )
+
+      expect file_names() == before
+      if sent is none {
+        expect exit_code == 0 and read_file_bytes("out") == whole
+        break
+      }
+
+      expect exit_code == signal.exit_code()
+      expect read_file_bytes("out") == whole or read_file("out") == "older"
+      operation += 1
+    }
   })
 }
 
