@@ -29,6 +29,8 @@
 - A binary map is refused if its size or its time changes while it's being packed. A write that
   changes neither isn't noticed.
 - Maps and packs have to be files, and not pipes.
+- A save that's stopped by Ctrl-C, SIGTERM or SIGHUP removes its unfinished file. A kill or a power
+  cut can leave that hidden beside the output, until the next save to the same name.
 - A pack is for one threshold and one crowd. To change either, pack again.
 - `--failed` may be left out, empty or repeated. A mast number that the pack doesn't have is refused.
 - Ground is drawn as without service even if nobody stands on it.

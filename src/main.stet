@@ -97,7 +97,7 @@ fn print_loads(packed: Pack, options: LoadsOptions) {
 
   failed = failed_masts(options.failed, packed.site.names.size)
   loads = packed.loads(failed)
-  write_output(none, add => add(report.load_table(packed.site, failed, loads)))
+  print(report.load_table(packed.site, failed, loads))
 }
 
 fn draw(packed: Pack, options: DrawOptions) {
@@ -111,10 +111,9 @@ fn draw(packed: Pack, options: DrawOptions) {
   (width, height) = (packed.site.width, packed.site.height)
   if options.png is some(file) {
     png = packed.paint(legend, Picture(width, height)).finish()
-    write_output(file.path(), add => add(png))
+    output.save_bytes(file.path(), png) catch e { fail Failure.write_failed(e.unquoted()) }
   } else {
-    text = packed.paint(legend, Sketch(width, height, options.columns)).finish()
-    write_output(none, add => add(text))
+    print(packed.paint(legend, Sketch(width, height, options.columns)).finish())
   }
 }
 
@@ -155,9 +154,8 @@ fn refuse_to_overwrite(input: cli.File, output: cli.File) {
   }
 }
 
-// Saves a file all or nothing, or prints if there's no path.
-fn write_output(path: Path?, fill: fn(fn([u8]) fails io.Error) fails io.Error) {
-  io.save_or_print(path, fill) catch e { fail Failure.write_failed(e.unquoted()) }
+fn print(text: Str) {
+  io.with_stdout(add => add(text)) catch e { fail Failure.write_failed(e.unquoted()) }
 }
 
 fn run(command: Command) {

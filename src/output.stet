@@ -1,6 +1,7 @@
 // Where a pack's bytes go. Cores take turns to add to it, so that it's written as it's made.
 import file_changes { Writer }
 import io
+import sockets
 
 // Only a plain file can be written from any core. Bytes for anything else are held until the end.
 pub type Output = file(Writer) | held(List<u8>)
@@ -15,12 +16,29 @@ pub fn Output.add(edit self, bytes: [u8]) fails io.Error {
 // Saves what `fill` adds, all or nothing. `fill` has to return the output that it's given.
 pub fn save(path: Path, fill: fn(take Output) -> Output fails io.Error) {
   if (io.stat_no_follow(path)?.kind else :file) is :file {
-    file_changes.save_by_writer(path, (edit writer) => {
+    tidying_up(() => file_changes.save_by_writer(path, (edit writer) => {
       :file(returned) = fill(:file(writer.take())) else panic("the output is returned")
       writer = returned
-    })
+    }))
   } else {
     :held(all) = fill(:held([])) else panic("the output is returned")
-    io.save_or_print(path, add => add(all))
+    save_bytes(path, all)
   }
+}
+
+// Saves a file all or nothing, or writes to the pipe or the device that `path` names.
+pub fn save_bytes(path: Path, bytes: [u8]) {
+  if (io.stat(path)?.kind else :file) is :file {
+    tidying_up(() => io.save_or_print(path, add => add(bytes)))
+  } else {
+    // A pipe leaves nothing behind, and waiting for its reader would hold up Ctrl-C.
+    io.save_or_print(path, add => add(bytes))
+  }
+}
+
+// A signal such as Ctrl-C cancels the save, which removes its unfinished file, and only then ends
+// the program.
+fn tidying_up(saving: fn() fails io.Error) {
+  (_, received) = sockets.until_signal([:int, :term, :hup], 5s, saving)
+  if received is some(signal) { Signals.exit_with_signal(signal) }
 }

@@ -55,3 +55,11 @@ ln -s target.pack link.pack
 "$PROGRAM" pack --crowd sample/crowd.pgm --threshold 58 -o link.pack sample/mast?.pgm
 test -L link.pack
 cmp target.pack site.pack
+
+# A picture for a pipe that has lost its reader ends quietly, as other output does.
+mkfifo pipe
+exec 3<> pipe 4> pipe 3<&-
+status=0
+"$PROGRAM" draw site.pack --png /dev/stdout >&4 2> errors || status=$?
+test "$status" = 141
+test ! -s errors
