@@ -100,6 +100,10 @@ they assume that no file changes while it's read. src/rule.stet states the rule 
 - No tree can crash the walk that works out the loads.
 - The `loads` command never asks for the pack's map.
 
+**Saving**
+- A pack or a picture is only saved once the system has said that its path leads to none of the
+  command's inputs.
+
 ## What's only tested
 No proof goes all the way from the maps to the answer. These parts join the stages, and are compared
 with a slow model of the spec on generated sites:
@@ -118,7 +122,7 @@ These are only tested too:
 - That the picture is a valid PNG, and agrees with the maps and the loads, on a large site.
 - That damaged packs are refused. Each piece of a pack is checked against its checksum whenever it's
   read, and no answer uses a piece that wasn't.
-- That an output never replaces an input, and is saved whole or not at all, even in a power cut.
+- That an output is saved whole or not at all, even in a power cut.
 
 ## The code
 - **Ranking.** `pgm` and `survey` read the maps a part at a time. `narrow` or `ranking` ranks each

@@ -65,6 +65,14 @@ DrawOptions is cli.Cli { failed as "-f --failed MASTS" }
 type Failure = bad_input(Text) | write_failed(Text)
 
 fn pack_site(signal_maps: SignalMaps, options: PackOptions) {
+  // The pack is only saved once each map has been found to be another file.
+  claim before output.save(path, _) {
+    every input in signal_maps + [options.crowd] { is_apart(input, path) }
+  }
+
+  // Patches are ranked at the threshold that was given.
+  claim before survey.tally_site(_, _, threshold, _) { threshold == options.threshold }
+
   // The crowd that the pack records is that of the tallies, and so that of the crowd's map.
   claim before pack.Builder.finish(builder, _, _, _) {
     last survey.tally_site returned tallies and builder.crowd == tally.people_in(tallies)
@@ -90,6 +98,7 @@ fn print_loads(packed: Pack, options: LoadsOptions) {
   claim Pack.paint never called
 
   // The loads are worked out for the failures that were named, and the table has those loads.
+  claim before failed_masts(lists, _) { lists == options.failed }
   claim before Pack.loads(_, down) { last failed_masts returned named and identical(named, down) }
   claim before report.load_table(_, down, printed) {
     last Pack.loads(_, asked) returned found and identical(asked, down) and found == printed
@@ -101,10 +110,13 @@ fn print_loads(packed: Pack, options: LoadsOptions) {
 }
 
 fn draw(packed: Pack, options: DrawOptions) {
-  // The legend is made for the failures that were named.
+  // The legend is made for the failures that were named, and the drawing has that legend.
+  claim before failed_masts(lists, _) { lists == options.failed }
   claim before Pack.legend(_, down, _) {
     last failed_masts returned named and identical(named, down)
   }
+
+  claim before Pack.paint(_, used, _) { last Pack.legend returned made and identical(made, used) }
 
   failed = failed_masts(options.failed, packed.site.names.size)
   legend = packed.legend(failed, tells_masts_apart: options.png is not none)
@@ -148,7 +160,15 @@ fn with_pack(file: cli.File, use: fn(Pack) fails io.Error | varint.Damaged | Fai
   }
 }
 
+spec fn is_apart(input: cli.File, output: Path) -> Bool {
+  any io.is_same_file(first, second) returned false {
+    identical(first, input.path()) and identical(second, output)
+  }
+}
+
 fn refuse_to_overwrite(input: cli.File, output: cli.File) {
+  claim if succeeds { is_apart(input, output.path()) }
+
   if io.is_same_file(input.path(), output.path()) {
     fail Failure.bad_input("{output.text()}: it's an input, so it can't be the output too")
   }
@@ -159,6 +179,14 @@ fn print(text: Str) {
 }
 
 fn run(command: Command) {
+  // These are the only ways that a file is changed.
+  claim never uses files except [files.read, output.save, output.Output.add, output.save_bytes]
+
+  // A picture is only saved once its pack has been found to be another file.
+  claim before output.save_bytes(path, _) {
+    if command is :draw(file, _) { is_apart(file, path) } else { true }
+  }
+
   match command {
     :pack(signal_maps, options) => pack_site(signal_maps, options)
     :loads(file, options) => with_pack(file, packed => print_loads(packed, options))
