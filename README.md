@@ -89,7 +89,8 @@ they assume that no file changes while it's read. src/rule.stet states the rule 
   none dropped or moved.
 - In text, a character is `.` just if all its patches are served, and `#` just if none is, however
   far the site is shrunk.
-- In a picture, ground without service never gets a mast's place in the palette.
+- The function that picks a picture's colors never gives a mast's place in the palette to ground
+  without service. That the pixels have the colors it picks is only tested.
 
 **Answering,** from any pack, in either format and however damaged
 - Whenever loads are worked out, they and the people without service add up to the crowd that the
@@ -97,8 +98,10 @@ they assume that no file changes while it's read. src/rule.stet states the rule 
   each page of the tree is checked against its total as it's read, and the pack is refused if it
   doesn't match.
 - Once `--failed` is parsed, the masts that count as failed are just those that it names.
-- No tree can crash the walk that works out the loads.
-- The `loads` command never asks for the pack's map.
+- No bytes can crash the opening of a pack, the walk that works out the loads, or the reading of a
+  first-format map.
+- The `loads` command never draws from the pack's map. That it reads none of the map's bytes is only
+  tested.
 
 **Saving**
 - A pack or a picture is only saved once the system has said that its path leads to none of the
@@ -118,11 +121,14 @@ with a slow model of the spec on generated sites:
 
 These are only tested too:
 - Parsing a map's header and a text map's values, and that malformed maps are refused.
+- That a map which changes while it's being packed is refused, or else is packed as it was before
+  the change or after it.
 - That sound maps and packs are never refused, and that packing and drawing them never crashes.
 - That the picture is a valid PNG, and agrees with the maps and the loads, on a large site.
 - That damaged packs are refused. Each piece of a pack is checked against its checksum whenever it's
   read, and no answer uses a piece that wasn't.
-- That an output is saved whole or not at all, even in a power cut.
+- That an output is saved whole or not at all, even in a power cut, and that Ctrl-C leaves no
+  unfinished file.
 
 ## The code
 - **Ranking.** `pgm` and `survey` read the maps a part at a time. `narrow` or `ranking` ranks each

@@ -94,7 +94,7 @@ fn pack_site(signal_maps: SignalMaps, options: PackOptions) {
 }
 
 fn print_loads(packed: Pack, options: LoadsOptions) {
-  // Loads come from the tree alone.
+  // Loads are worked out without drawing the map.
   claim Pack.paint never called
 
   // The loads are worked out for the failures that were named, and the table has those loads.
