@@ -5,8 +5,8 @@
   like any other file. So if the name after `-o` is left out, as in `-o mast?.pgm`, the pack
   replaces mast1.pgm and the other masts' numbers each drop by one. The alternative is to refuse any
   output that's already a PGM file.
-- Should one file be allowed as two maps? Today it is, so `--crowd crowd.pgm *.pgm` makes the crowd's
-  map mast 1 as well. The names that `loads` prints show it. The alternative is to refuse that.
+- Should one file be allowed as two maps? Today it is, so `--crowd crowd.pgm *.pgm` makes the
+  crowd's map mast 1 too. The names that `loads` prints show it. The alternative is to refuse that.
 - Is there a largest site? The spec gives none. A made-up pack of under 100 bytes in the first
   format can describe 2^56 patches, and `draw` then runs until it's stopped or out of memory.
 - Is a signal that's exactly at the threshold usable? The spec says "above", so it isn't.
