@@ -7,15 +7,6 @@
   output that's already a PGM file.
 - Should one file be allowed as two maps? Today it is, so `--crowd crowd.pgm *.pgm` makes the
   crowd's map mast 1 too. The names that `loads` prints show it. The alternative is to refuse that.
-- Is there a largest site? The spec gives none. A made-up pack of under 100 bytes in the first
-  format can describe 2^56 patches, and `draw` then runs until it's stopped or out of memory.
-- Is a signal that's exactly at the threshold usable? The spec says "above", so it isn't.
-- What form do the maps come in? The spec doesn't say. They're PGM pictures here, so a signal is a
-  whole number from 0 to 65,535, and dBm have to be shifted into that range first.
-- Can a mast be full? The spec gives no capacity, so a mast takes every patch where it's the
-  strongest one working.
-- Should damage anywhere in a pack's tree stop an answer? The spec asks for quick answers, so only
-  the pages that an answer needs are read and checked. No command checks a whole pack.
 
 ## Rules that must always hold
 1. Each patch goes to its strongest working mast above the threshold, and a tie goes to the lower
@@ -27,8 +18,17 @@
 6. A malformed map is refused. So is a pack that's damaged in any part that a command reads, and
    damage is never turned into an answer.
 7. Writing a pack or a picture never destroys an input, and never leaves half a file.
+8. `check` catches any changed, missing or added byte of a pack, in either format.
+9. A pack that passes `check` is never refused as damaged by `loads` or `draw`, whichever masts
+   fail.
+10. Every pack that `pack` writes passes `check`.
 
 ## Other rules
+- A signal that's exactly at the threshold isn't usable.
+- A mast takes every patch where it's the strongest one working, however many people that is.
+- There's no largest site, and a made-up pack may take as long to draw as the site it describes.
+- Maps are PGM files. So a signal is a whole number from 0 to 65,535, and dBm have to be shifted
+  into that range first.
 - A map's values are taken as they stand, and aren't scaled by the maximum in its header. So all the
   signal maps have to use one scale.
 - A map with too few or too many values, or one above its own maximum, is refused.
@@ -46,6 +46,8 @@
   its patches are served. `--columns` has no effect on a picture.
 - A picture has a pixel for each patch, but a small site is enlarged by a whole factor, to at most
   1,000 pixels on its longer side. Tints repeat after 254 masts.
-- `loads` doesn't read the pack's map, and no command reads the tree's pages below a working mast.
-  So it still answers, and rightly, if only the bytes there are wrong. A pack in the first format
-  has its whole tree read and checked.
+- `loads` doesn't read the pack's map, and neither it nor `draw` reads the tree's pages below a
+  working mast. So they still answer, and rightly, if only the bytes there are wrong. A pack in the
+  first format has its whole tree read and checked.
+- `check` reads the whole pack, and changes no file. It refuses a pack with the message that the
+  other commands give, and takes no longer than about a drawing with every mast down.
