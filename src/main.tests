@@ -74,6 +74,21 @@ test "a pack never replaces a map" with scenarios {
   })
 }
 
+fn map_refusal(name: Str) -> CommandResult {
+  refusal("{name}: it's a map, so it can't be the output")
+}
+
+test "a map isn't lost when the output's name is left out" with scenarios {
+  with_sample(() => {
+    before = read_file_bytes("site")
+    expect run_command("pack --crowd crowd --threshold 10 -o west east south")
+      == map_refusal("west")
+    expect run_command("draw site --png east") == map_refusal("east")
+    for (name, text) in files { expect read_file(name) == text }
+    expect read_file_bytes("site") == before
+  })
+}
+
 test "a pack that can't be saved gives exit code 3" with scenarios {
   with_tool(() => {
     expect run_command("pack --crowd crowd --threshold 10 -o nowhere/site west")
