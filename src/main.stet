@@ -166,6 +166,20 @@ spec fn is_apart(input: cli.File, output: Path) -> Bool {
   }
 }
 
+// The system has said that there's no ordinary file of two bytes or more, or else what they are.
+spec fn has_no_map(path: Path) -> Bool {
+  (any io.stat(asked) returned found {
+    identical(asked, path) and not (found is some(stat) and stat.kind is :file and stat.size >= 2)
+  })
+    or any io.File.read_exact(file, at, size) returned start {
+      file.name == path.display()
+        and at == 0
+        and size == 2
+        and start != "P2".bytes
+        and start != "P5".bytes
+    }
+}
+
 fn refuse_to_overwrite(input: cli.File, output: cli.File) {
   claim if succeeds { is_apart(input, output.path()) }
 
@@ -181,6 +195,10 @@ fn print(text: Str) {
 fn run(command: Command) {
   // These are the only ways that a file is changed.
   claim never uses files except [files.read, output.save, output.Output.add, output.save_bytes]
+
+  // Nothing is saved until its path has been found to lead to no map.
+  claim before output.save(path, _) { has_no_map(path) }
+  claim before output.save_bytes(path, _) { has_no_map(path) }
 
   // A picture is only saved once its pack has been found to be another file.
   claim before output.save_bytes(path, _) {

@@ -89,6 +89,69 @@ test "a map isn't lost when the output's name is left out" with scenarios {
   })
 }
 
+// Each takes its output's name.
+const saving_commands: List<Text> = ["pack --crowd crowd --threshold 10 west -o", "draw site --png"]
+
+// Gives a file some other names, and returns all the ways to reach it.
+fn paths_to(name: Str) -> List<Text> {
+  main_host().edit_disk(disk => with Fs, Disk, FileInfo, FileControl = edit disk {
+    Fs.folders["folder"] = true
+    file_details.make_hard_link("./{name}", "hard")
+    file_details.make_symlink("hard", "link")
+    file_details.make_symlink("link", "chain")
+  })
+
+  [name, "./{name}", "/here/{name}", "folder/../{name}", "hard", "link", "chain"]
+}
+
+fn all_files() -> Map<Text, List<u8>> { main_host().edit_disk(disk => disk.files) }
+
+test "an output is refused just if it begins as a map does, however it's reached" with scenarios {
+  command = saving_commands[each(0, 1)]
+  start = each("", "P", "P2", "P5", "P1", "P6", "p2", "2P", " P2", "MASTPAK2")
+  contents = start + each("", " 1 1 9\n1\n")
+  with_sample(() => {
+    expect run_command("{command} fresh") == CommandResult {}
+    write_file("out", contents)
+    path = paths_to("out")[each(0..7)]
+    before = all_files()
+    if start == "P2" or start == "P5" {
+      expect run_command("{command} {path}") == map_refusal(path)
+      expect all_files() == before
+    } else {
+      expect run_command("{command} {path}") == CommandResult {}
+      expect read_file_bytes(if path.ends_with("out") { "out" } else { "hard" })
+        == read_file_bytes("fresh")
+    }
+  })
+}
+
+test "a map that takes the output's place while the inputs are read is kept" with scenarios {
+  command = saving_commands[each(0, 1)]
+  with_sample(() => {
+    var operation = 1
+    loop {
+      write_file("out", "older")
+      before = file_names()
+      (saving, has_arrived) = sim.pause_at_file_operation(
+        operation,
+        1m,
+        () => run_command("{command} out"),
+        _ => {
+          is_saving = file_names() != before
+          if not is_saving { write_file("out", "P2 1 1 9 1") }
+          not is_saving
+        },
+      )
+
+      if has_arrived != true { break }
+      expect saving == map_refusal("out") and read_file("out") == "P2 1 1 9 1"
+      expect file_names() == before
+      operation += 1
+    }
+  })
+}
+
 test "a pack that can't be saved gives exit code 3" with scenarios {
   with_tool(() => {
     expect run_command("pack --crowd crowd --threshold 10 -o nowhere/site west")
@@ -337,7 +400,7 @@ test "Ctrl-C leaves no half of a pack beside the output" with scenarios {
 
 test "however a save is asked to stop, the output is old or new, with nothing beside it"
     with scenarios {
-  command = each("pack --crowd crowd --threshold 10 west -o", "draw site --png")
+  command = saving_commands[each(0, 1)]
   out = each("out", "link")
   signal: unix.SignalKind = each(:int, :term, :hup)
   with_sample(() => {
