@@ -1,10 +1,8 @@
 # Notes
 
 ## Open questions
-- Should an output be allowed to replace a map that isn't one of the command's inputs? Today it is,
-  like any other file. So if the name after `-o` is left out, as in `-o mast?.pgm`, the pack
-  replaces mast1.pgm and the other masts' numbers each drop by one. The alternative is to refuse any
-  output that's already a PGM file.
+- Should an output that can't be read be replaced? It may be a map, and no map is ever replaced. So
+  if it has two bytes or more, it's left alone and the exit code is 3, even if it could be written.
 - Should one file be allowed as two maps? Today it is, so `--crowd crowd.pgm *.pgm` makes the
   crowd's map mast 1 too. The names that `loads` prints show it. The alternative is to refuse that.
 
@@ -17,7 +15,8 @@
 5. Loads come from the tree alone, without a look at the map.
 6. A malformed map is refused. So is a pack that's damaged in any part that a command reads, and
    damage is never turned into an answer.
-7. Writing a pack or a picture never destroys an input, and never leaves half a file.
+7. No command ever replaces or changes a map. Writing a pack or a picture never destroys an input,
+   and never leaves half a file.
 8. `check` catches any changed, missing or added byte of a pack, in either format.
 9. A pack that passes `check` is never refused as damaged by `loads` or `draw`, whichever masts
    fail.
@@ -37,6 +36,11 @@
 - A binary map is refused if its size or its time changes while it's being packed. A write that
   changes neither isn't noticed.
 - Maps and packs have to be files, and not pipes.
+- An output is refused if it's a map: an ordinary file, or a link to one, that begins with `P2` or
+  `P5`. One that's an input is refused as an input.
+- The output is looked at as the command starts, and again once its contents are made. A map that
+  another program puts there after that isn't noticed, and nor is one that a shell's `>` or `>>`
+  sends printed text to.
 - A save that's stopped by Ctrl-C, SIGTERM or SIGHUP removes its unfinished file. A kill or a power
   cut can leave that hidden beside the output, until the next save to the same name.
 - A pack is for one threshold and one crowd. To change either, pack again.

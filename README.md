@@ -40,6 +40,7 @@ Build it with `stet build -o tmp/masts`. sample/ has a small site with six masts
   where higher is stronger. The sample uses dBm plus 150, so its threshold is -92 dBm.
 - **Masts** are numbered from 1, in the order that their maps are given. A shell puts mast10.pgm
   before mast2.pgm, so check the names that `loads` prints.
+- **An output** may replace an old pack or picture, but is refused if it's a map, whatever its name.
 - **In the picture,** ground that the failures cut off is red, ground that never had service is
   charcoal, and the rest has a pale tint for its mast.
 - **The exit code** is 2 for a bad argument, map or pack, and 3 if output can't be written.
@@ -105,7 +106,7 @@ they assume that no file changes while it's read. src/rule.stet states the rule 
 
 **Saving**
 - A pack or a picture is only saved once the system has said that its path leads to none of the
-  command's inputs.
+  command's inputs, and to no file that begins with `P2` or `P5`.
 
 ## What's only tested
 No proof goes all the way from the maps to the answer. These parts join the stages, and are compared
@@ -127,6 +128,8 @@ These are only tested too:
 - That the picture is a valid PNG, and agrees with the maps and the loads, on a large site.
 - That damaged packs are refused. Each piece of a pack is checked against its checksum whenever it's
   read, and no answer uses a piece that wasn't.
+- That an output which isn't a map is saved, and that a map which takes the output's place while the
+  inputs are read is kept.
 - That an output is saved whole or not at all, even in a power cut, and that Ctrl-C leaves no
   unfinished file.
 

@@ -79,18 +79,17 @@ fn pack_site(signal_maps: SignalMaps, options: PackOptions) {
   }
 
   for input in signal_maps + [options.crowd] { refuse_to_overwrite(input, options.out) }
+  with_output(options.out, path => output.refuse_map(path))
 
   crowd = survey.open(options.crowd.path(), options.crowd.text())
   signals = signal_maps.map(file => survey.open(file.path(), file.text()))
   var tallies: List<Tally>? = survey.tally_site(crowd, signals, options.threshold)
   names = signals.map(signal => signal.name)
-  output.save(options.out.path(), (take out) => {
+  with_output(options.out, path => output.save(path, (take out) => {
     counted = tallies.take() else panic("a pack is filled once")
     builder = merge.write(counted, Mast(signals.size), pack.Builder(out))
     builder.finish(crowd.header.width, crowd.header.height, names)
-  }) catch e {
-    fail Failure.write_failed(e.unquoted())
-  }
+  }))
 }
 
 fn print_loads(packed: Pack, options: LoadsOptions) {
@@ -123,7 +122,7 @@ fn draw(packed: Pack, options: DrawOptions) {
   (width, height) = (packed.site.width, packed.site.height)
   if options.png is some(file) {
     png = packed.paint(legend, Picture(width, height)).finish()
-    output.save_bytes(file.path(), png) catch e { fail Failure.write_failed(e.unquoted()) }
+    with_output(file, path => output.save_bytes(path, png))
   } else {
     print(packed.paint(legend, Sketch(width, height, options.columns)).finish())
   }
@@ -156,6 +155,17 @@ fn with_pack(file: cli.File, use: fn(Pack) fails io.Error | varint.Damaged | Fai
       pack.NotAPack(_) => fail Failure.bad_input("{file.text()}: it isn't a pack")
       varint.Damaged(_) => fail Failure.bad_input("{file.text()}: the pack is damaged")
       else => fail failure
+    }
+  }
+}
+
+// Gives `use` the output's path, and words its failures for the user.
+fn with_output(file: cli.File, use: fn(Path) fails io.Error | output.IsMap) {
+  use(file.path()) catch failure {
+    match failure {
+      output.IsMap(_) =>
+        fail Failure.bad_input("{file.text()}: it's a map, so it can't be the output")
+      io.Error(e) => fail Failure.write_failed(e.unquoted())
     }
   }
 }
@@ -209,7 +219,11 @@ fn run(command: Command) {
     :pack(signal_maps, options) => pack_site(signal_maps, options)
     :loads(file, options) => with_pack(file, packed => print_loads(packed, options))
     :draw(file, options) => {
-      if options.png is some(png) { refuse_to_overwrite(file, png) }
+      if options.png is some(png) {
+        refuse_to_overwrite(file, png)
+        with_output(png, path => output.refuse_map(path))
+      }
+
       with_pack(file, packed => draw(packed, options))
     }
   }

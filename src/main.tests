@@ -152,6 +152,19 @@ test "a map that takes the output's place while the inputs are read is kept" wit
   })
 }
 
+test "an output that can't be read may be a map, so it isn't replaced" with scenarios {
+  with_sample(() => {
+    main_host().edit_disk(disk => with Fs, Disk, FileInfo, FileControl = edit disk {
+      file_details.chmod("east", 0o200)
+    })
+
+    before = all_files()
+    expect run_command("{saving_commands[each(0, 1)]} east")
+      == CommandResult { exit_code: 3, stderr: "masts: east: access is denied\n" }
+    expect all_files() == before
+  })
+}
+
 test "a pack that can't be saved gives exit code 3" with scenarios {
   with_tool(() => {
     expect run_command("pack --crowd crowd --threshold 10 -o nowhere/site west")
@@ -169,7 +182,7 @@ test "whatever fails, the pack is the old one or the new one" with scenarios {
 test "a text map that's emptied as it's read doesn't crash packing" with scenarios {
   with_tool(() => {
     (packing, _) = sim.pause_at_file_operation(
-      each(1..=20),
+      each(1..=40),
       1m,
       () => run_command("pack --crowd crowd --threshold 10 -o site west"),
       _ => write_file("crowd", ""),

@@ -2,6 +2,7 @@
 import file_changes { Writer }
 import io
 import sockets
+import ./pgm
 
 // Only a plain file can be written from any core. Bytes for anything else are held until the end.
 pub type Output = file(Writer) | held(List<u8>)
@@ -13,12 +14,24 @@ pub fn Output.add(edit self, bytes: [u8]) fails io.Error {
   }
 }
 
+pub data IsMap {}
+
+// Fails if `path` leads to a map. A pipe or a device is never read.
+pub fn refuse_map(path: Path) {
+  stat = io.stat(path) else return
+  if stat.kind is not :file or stat.size < pgm.magic_size { return }
+  if io.open(path).read_exact(0, pgm.magic_size) is some(start) and pgm.has_magic(start) {
+    fail IsMap {}
+  }
+}
+
 // Saves what `fill` adds, all or nothing. `fill` has to return the output that it's given.
 pub fn save(path: Path, fill: fn(take Output) -> Output fails io.Error) {
   if (io.stat_no_follow(path)?.kind else :file) is :file {
     tidying_up(() => file_changes.save_by_writer(path, (edit writer) => {
       :file(returned) = fill(:file(writer.take())) else panic("the output is returned")
       writer = returned
+      refuse_map(path)  // One may have arrived while the output was made.
     }))
   } else {
     :held(all) = fill(:held([])) else panic("the output is returned")
@@ -29,7 +42,10 @@ pub fn save(path: Path, fill: fn(take Output) -> Output fails io.Error) {
 // Saves a file all or nothing, or writes to the pipe or the device that `path` names.
 pub fn save_bytes(path: Path, bytes: [u8]) {
   if (io.stat(path)?.kind else :file) is :file {
-    tidying_up(() => io.save_or_print(path, add => add(bytes)))
+    tidying_up(() => io.save_or_print(path, add => {
+      refuse_map(path)
+      add(bytes)
+    }))
   } else {
     // A pipe leaves nothing behind, and waiting for its reader would hold up Ctrl-C.
     io.save_or_print(path, add => add(bytes))
@@ -38,7 +54,7 @@ pub fn save_bytes(path: Path, bytes: [u8]) {
 
 // A signal such as Ctrl-C cancels the save, which removes its unfinished file, and only then ends
 // the program.
-fn tidying_up(saving: fn() fails io.Error) {
+fn tidying_up(saving: fn() fails io.Error | IsMap) {
   (_, received) = sockets.until_signal([:int, :term, :hup], 5s, saving)
   if received is some(signal) { Signals.exit_with_signal(signal) }
 }

@@ -23,11 +23,15 @@ const spaces = ascii_set(" \t\r\n\u{b}\u{c}")
 const digits = ascii_set("0123456789")
 const line_ends = ascii_set("\r\n")
 
+pub const magic_size = 2
+
+pub fn has_magic(bytes: [u8]) -> Bool { bytes.starts_with("P2") or bytes.starts_with("P5") }
+
 // `bytes` may be just the start of a file. If they're too few to tell, it fails with `too_short`.
 pub fn read_header(bytes: [u8]) -> Header fails Problem {
-  if not (bytes.starts_with("P2") or bytes.starts_with("P5")) { fail :not_pgm }
+  if not has_magic(bytes) { fail :not_pgm }
 
-  var at: Size = 2
+  var at: Size = magic_size
   if not can_end_field(bytes, at) { fail :not_pgm }
 
   columns = read_number(bytes, edit at)

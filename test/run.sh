@@ -56,6 +56,21 @@ ln -s target.pack link.pack
 test -L link.pack
 cmp target.pack site.pack
 
+# A map is never the output, even by way of standard output.
+refused() {
+  message=$1
+  shift
+  status=0
+  "$PROGRAM" "$@" 2> errors || status=$?
+  test "$status" = 2
+  test "$(cat errors)" = "masts: $message"
+}
+
+is_a_map="it's a map, so it can't be the output"
+refused "sample/mast1.pgm: $is_a_map" pack --crowd sample/crowd.pgm --threshold 58 -o sample/mast?.pgm
+refused "/dev/stdout: $is_a_map" draw site.pack --png /dev/stdout >> sample/mast6.pgm
+diff -r sample "$(dirname "$0")/../sample"
+
 # A picture for a pipe that has lost its reader ends quietly, as other output does.
 mkfifo pipe
 exec 3<> pipe 4> pipe 3<&-
