@@ -165,6 +165,18 @@ test "an output that can't be read may be a map, so it isn't replaced" with scen
   })
 }
 
+fn crowd_refusal(name: Str) -> CommandResult {
+  refusal("{name}: it's the crowd's map, so it can't be a mast's too")
+}
+
+test "a wildcard doesn't make a mast of the crowd" with scenarios {
+  with_tool(() => {
+    expect run_command("pack --crowd crowd --threshold 10 -o site crowd east south west")
+      == crowd_refusal("crowd")
+    expect read_file_bytes("site") is none
+  })
+}
+
 test "a pack that can't be saved gives exit code 3" with scenarios {
   with_tool(() => {
     expect run_command("pack --crowd crowd --threshold 10 -o nowhere/site west")
