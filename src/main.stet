@@ -70,6 +70,11 @@ fn pack_site(signal_maps: SignalMaps, options: PackOptions) {
     every input in signal_maps + [options.crowd] { is_apart(input, path) }
   }
 
+  // Nor is it saved until each mast's map has been found to be another file than the crowd's.
+  claim before output.save(_, _) {
+    every signal in signal_maps { is_apart(signal, options.crowd.path()) }
+  }
+
   // Patches are ranked at the threshold that was given.
   claim before survey.tally_site(_, _, threshold, _) { threshold == options.threshold }
 
@@ -170,9 +175,9 @@ fn with_output(file: cli.File, use: fn(Path) fails io.Error | output.IsMap) {
   }
 }
 
-spec fn is_apart(input: cli.File, output: Path) -> Bool {
+spec fn is_apart(input: cli.File, other: Path) -> Bool {
   any io.is_same_file(first, second) returned false {
-    identical(first, input.path()) and identical(second, output)
+    identical(first, input.path()) and identical(second, other)
   }
 }
 

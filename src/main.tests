@@ -177,6 +177,37 @@ test "a wildcard doesn't make a mast of the crowd" with scenarios {
   })
 }
 
+test "the crowd's map is no mast's, however either is reached and wherever it's listed"
+    with scenarios {
+  with_sample(() => {
+    paths = paths_to("crowd")
+    (crowd, signal) = (paths[each(0..7)], paths[each(0..7)])
+    var signals: List<Text> = ["west", "east"]
+    signals.insert(each(0..=2), signal)
+    before = all_files()
+    expect run_command("pack --crowd {crowd} --threshold 10 -o site {signals.join(" ")}")
+      == crowd_refusal(signal)
+    expect all_files() == before
+  })
+}
+
+test "a copy of the crowd's map may be a mast's, and two masts may share a map" with scenarios {
+  with_tool(() => {
+    write_file("twin", files[0].1)
+    expect run_command("pack --crowd crowd --threshold 10 -o site twin west west")
+      == CommandResult {}
+    expect run_command("loads site --failed 2").stdout == """
+      mast         people  map
+      1              1016  twin
+      2            failed  west
+      3                39  west
+      no service        8
+      whole crowd    1063
+
+      """
+  })
+}
+
 test "a pack that can't be saved gives exit code 3" with scenarios {
   with_tool(() => {
     expect run_command("pack --crowd crowd --threshold 10 -o nowhere/site west")
