@@ -3,8 +3,6 @@
 ## Open questions
 - Should an output that can't be read be replaced? It may be a map, and no map is ever replaced. So
   if it has two bytes or more, it's left alone and the exit code is 3, even if it could be written.
-- Should one file be allowed as two maps? Today it is, so `--crowd crowd.pgm *.pgm` makes the
-  crowd's map mast 1 too. The names that `loads` prints show it. The alternative is to refuse that.
 
 ## Rules that must always hold
 1. Each patch goes to its strongest working mast above the threshold, and a tie goes to the lower
@@ -33,6 +31,8 @@
 - A map with too few or too many values, or one above its own maximum, is refused.
 - A site has 1 to 65,535 masts. Binary maps stay open while they're packed, so the system's limit on
   open files has to allow one for each.
+- A signal map that's the same file as the crowd's is refused, by any path or link. A separate file
+  with the same contents is allowed, and so is one signal map for two masts.
 - A binary map is refused if its size or its time changes while it's being packed. A write that
   changes neither isn't noticed.
 - Maps and packs have to be files, and not pipes.

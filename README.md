@@ -39,7 +39,8 @@ Build it with `stet build -o tmp/masts`. sample/ has a small site with six masts
   each patch. In the crowd's map that's a number of people. In a mast's it's a signal, on any scale
   where higher is stronger. The sample uses dBm plus 150, so its threshold is -92 dBm.
 - **Masts** are numbered from 1, in the order that their maps are given. A shell puts mast10.pgm
-  before mast2.pgm, so check the names that `loads` prints.
+  before mast2.pgm, so check the names that `loads` prints. Two masts may share a map, but the
+  crowd's map is refused as a mast's.
 - **An output** may replace an old pack or picture, but is refused if it's a map, whatever its name.
 - **In the picture,** ground that the failures cut off is red, ground that never had service is
   charcoal, and the rest has a pale tint for its mast.
@@ -107,6 +108,7 @@ they assume that no file changes while it's read. src/rule.stet states the rule 
 **Saving**
 - A pack or a picture is only saved once the system has said that its path leads to none of the
   command's inputs, and to no file that begins with `P2` or `P5`.
+- A pack is only saved once the system has said that no mast's map is the same file as the crowd's.
 
 ## What's only tested
 No proof goes all the way from the maps to the answer. These parts join the stages, and are compared

@@ -85,6 +85,7 @@ fn pack_site(signal_maps: SignalMaps, options: PackOptions) {
 
   for input in signal_maps + [options.crowd] { refuse_to_overwrite(input, options.out) }
   with_output(options.out, path => output.refuse_map(path))
+  for signal in signal_maps { refuse_crowd_as_mast(signal, options.crowd) }
 
   crowd = survey.open(options.crowd.path(), options.crowd.text())
   signals = signal_maps.map(file => survey.open(file.path(), file.text()))
@@ -200,6 +201,14 @@ fn refuse_to_overwrite(input: cli.File, output: cli.File) {
 
   if io.is_same_file(input.path(), output.path()) {
     fail Failure.bad_input("{output.text()}: it's an input, so it can't be the output too")
+  }
+}
+
+fn refuse_crowd_as_mast(signal: cli.File, crowd: cli.File) {
+  claim if succeeds { is_apart(signal, crowd.path()) }
+
+  if io.is_same_file(signal.path(), crowd.path()) {
+    fail Failure.bad_input("{signal.text()}: it's the crowd's map, so it can't be a mast's too")
   }
 }
 

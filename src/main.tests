@@ -444,7 +444,7 @@ test "Ctrl-C leaves no half of a pack beside the output" with scenarios {
     before = file_names()
     packing = start_command(pack_sample)
     _ = sim.pause_at_file_operation(
-      each(1..=60),
+      each(1..=70),
       1m,
       () => packing.wait_for_exit(1m),
       _ => packing.signal(:int),
