@@ -21,6 +21,9 @@ pub data Tree { mast_count: Mast, crowd: Size, nodes: List<u8> }
 // What a node holds apart from its masts.
 data Node { crowd_before: Size, ends_ranking: Bool, rankings_below: Size, bytes_below: Size }
 
+// Where a subtree's nodes end, and how many rankings the tree has as far as there.
+data End { at: Size, ranking_count: Int }
+
 pub fn Tree.loads(self, failed: BitSet) -> Loads fails Damaged {
   // The loads and the people without service add up to the whole crowd.
   claim if succeeds { result.by_mast.sum() + result.unserved == @crowd }
@@ -85,6 +88,32 @@ pub fn Tree.shares(self, failed: BitSet) -> List<Share> fails Damaged {
 
   shares.push(Share { server, rankings_end, crowd: @crowd - crowd_shared })
   shares
+}
+
+// Checks all that any walk relies on, and returns the number of rankings. A walk with every mast
+// down wouldn't do, since it never skips a subtree by its size, or takes one node's crowd from
+// another's.
+pub fn Tree.check(self) -> Int fails Damaged {
+  // No bytes, however damaged, can crash it.
+  claim never panics
+
+  none_failed = BitSet()
+  var at: Size = 0, ranking_count = 1, crowd_before: Size = 0, ends = List<End>()
+  while at < @nodes.size {
+    invariant ranking_count <= at + 1
+
+    _ = @read_server(edit at, none_failed)
+    node = @read_node(edit at, crowd_before)
+    crowd_before = node.crowd_before
+    ranking_count += Int(node.ends_ranking)
+    ends.push(End { at: at + node.bytes_below, ranking_count: ranking_count + node.rankings_below })
+    while ends.last() is some(end) and end.at <= at {
+      if end != End { at, ranking_count } { fail Damaged {} }
+      _ = ends.pop()
+    }
+  }
+
+  ranking_count
 }
 
 spec fn Tree.can_serve(self, server: Mast?, failed: BitSet) -> Bool {

@@ -46,6 +46,15 @@ test "an unknown mast, a crowd that's too large and a subtree that overruns are 
   expect tree.loads(BitSet()) fails Damaged {}
 }
 
+test "a check finds the wrong counts, sizes and crowds that a walk with every mast down passes" {
+  (at, byte) = each((3, 3), (3, 7), (4, 5), (4, 8), (4, 14), (8, 0), (17, 6))
+  var tree = sample()
+  expect tree.check() == 5
+  tree.nodes[at] = u8(byte)
+  expect tree.loads(BitSet.of([1, 2, 3])) == loads_without([1, 2, 3])
+  expect tree.check() fails Damaged {}
+}
+
 // Writes the nodes for different rankings in dictionary order, which have `depth` masts in common.
 fn nodes_for(rankings: [(List<Int>, Int)], depth: Int, crowd_before: Int) -> List<u8> {
   var nodes = List<u8>(), before = crowd_before
@@ -77,6 +86,8 @@ test "loads and shares are the model's" (seed: u64, failures: u16) {
   rankings = crowds.keys().sorted().map(masts => (masts, crowds[masts]))
   nodes = nodes_for(rankings[1..], 0, rankings[0].1)
   tree = Tree { mast_count: Mast(site.signals.size), crowd: crowds.values().sum(), nodes }
+  expect tree.check() == rankings.size
+
   loads = tree.loads(BitSet.of(failed))
   expect [loads.unserved] + loads.by_mast == site.loads(failed.map(mast => Int(mast)))
 
