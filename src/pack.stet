@@ -176,17 +176,39 @@ pub fn Pack.paint<C: Canvas + Owned>(self, legend: Legend, take canvas: C) -> C 
         (edit so_far, take stretches) => so_far.add(stretches),
       )
     }
-    :first_format(sections) => {
-      map = RunMap { patch_count: @site.patch_count(), runs: sections.map.read(@file) }
-      painter.add(map.stretches(legend))
-    }
+    :first_format(sections) => painter.add(@read_old_map(sections.map).stretches(legend))
   }
 
   painter.finish()
 }
 
+// Reads every byte that `open` didn't, and refuses whatever an answer could refuse. Failures change
+// a legend's ground but not its number of rankings, so a map that fits one legend fits them all.
+pub fn Pack.check(self) {
+  claim never uses files except [files.read]
+
+  match @layout {
+    :paged(_, bands) => {
+      // With every mast down, the walk reads each page, and each mast that's spelled in it.
+      legend = @legend(BitSet().complement(@site.names.size + 1), tells_masts_apart: false)
+      _ = cores.map(bands, band => {
+        _ = run_map.stretches(band.section.read(@file), band.patch_count, legend)
+      })
+    }
+    :first_format(sections) => {
+      rankings_end = @read_old_tree(sections.tree).check()
+      everybody = Share { server: none, rankings_end, crowd: @site.crowd }
+      _ = @read_old_map(sections.map).stretches(Legend([everybody], tells_masts_apart: false))
+    }
+  }
+}
+
 fn Pack.read_old_tree(self, nodes: Section) -> old_tree.Tree {
   old_tree.Tree { mast_count: @site.mast_count(), crowd: @site.crowd, nodes: nodes.read(@file) }
+}
+
+fn Pack.read_old_map(self, runs: Section) -> RunMap {
+  RunMap { patch_count: @site.patch_count(), runs: runs.read(@file) }
 }
 
 fn find_contents(file: io.File) -> Section {

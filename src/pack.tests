@@ -119,3 +119,147 @@ test "loads that don't reach a flipped bit are still right" {
   // These are the bytes of the page below mast 1, and of the map.
   expect answered == 10 + 12
 }
+
+const deep_site = Site { width: 7, height: 2, crowd: 63, names: ["a", "b", "c"] }
+
+// Number  0   1    2       3          4       5
+// Ranking []  [1]  [1, 2]  [1, 2, 3]  [1, 3]  [3, 2]
+// Crowd   1   2    4       8          16      32
+//
+// There's a page below mast 1, and another that's only reached if mast 2 fails too.
+fn deep_sample() -> List<u8> {
+  places: List<(Size, u16, Size)> = [(0, 1, 2), (0, 2, 4), (0, 3, 8), (3, 2, 16), (5, 2, 32)]
+  sorted = Sorted {
+    bytes: concat([[1, 2, 3, 1, 3, 3, 2], [0; 64]]),
+    width: 1,
+    leaves: places.map(((start, size, crowd)) => Leaf { start, size, crowd }),
+    shared: [0, 1, 2, 1, 0],
+  }
+
+  var builder = Builder(:held([]))
+  builder.add_uncovered(1)
+  builder.add_branch(branch.write(sorted, listed: 1))
+  builder = builder.end_tree()
+  builder.add_band(7, [0, 0, 0, 0, 1, 0, 1, 0, 3, 0, 2, 0])
+  builder.add_band(7, [0, 0, 3, 0, 1, 0, 4, 0, 3, 0, 5, 0])
+  :held(bytes) = builder.finish(7, 2, deep_site.names) else panic("it's held")
+  bytes
+}
+
+fn old_deep_sample() -> List<u8> {
+  var site_bytes = List<u8>()
+  deep_site.put(edit site_bytes)
+  nodes: List<u8> = [
+    1, 1, 1, 7, 13,  // [1]
+    1, 2, 3, 3, 4,   // [1, 2]
+    1, 3, 7, 1,      // [1, 2, 3]
+    1, 3, 15, 1,     // [1, 3]
+    2, 3, 2, 31, 1,  // [3, 2]
+  ]
+
+  old_pack_of([site_bytes, nodes, [0, 1, 1, 2, 2, 4, 3, 1, 4, 2, 5, 4]])
+}
+
+fn opened(bytes: [u8]) -> Pack {
+  io.save("pack", bytes, durable: false)
+  open("pack")
+}
+
+fn check_bytes(bytes: [u8]) { opened(bytes).check() }
+
+// What a pack says for each set of failures among its first three masts.
+fn all_answers(pack: Pack) -> List<(Loads, List<Span>)> {
+  List.filled_by(8, bits => {
+    failed = BitSet.of_words([u64(bits) << 1])
+    legend = pack.legend(failed, tells_masts_apart: true)
+    (pack.loads(failed), pack.paint(legend, Spans {}).spans)
+  })
+}
+
+test "a sound pack passes a check, in either format" {
+  for bytes in [sample(), old_sample(), deep_sample(), old_deep_sample()] { check_bytes(bytes) }
+  expect all_answers(opened(deep_sample())) == all_answers(opened(old_deep_sample()))
+}
+
+test "a check catches any changed, missing or added byte" {
+  whole = if each(true, false) { deep_sample() } else { old_deep_sample() }
+  for at in 0..=whole.size {
+    var copies = [0, 1, 0x80, 0xff].map(byte => concat([whole[..at], [u8(byte)], whole[at..]]))
+    if at < whole.size {
+      copies.push(copy whole[..at])
+      copies.push(concat([whole[..at], whole[at + 1..]]))
+      for flips in [1, 2, 3, 4, 8, 16, 32, 64, 128, 255] {
+        copies.push(concat([whole[..at], [whole[at] ^ u8(flips)], whole[at + 1..]]))
+      }
+    }
+
+    for bytes in copies {
+      if bytes.starts_with(magic) or bytes.starts_with(old_pack.magic) {
+        expect check_bytes(bytes) fails Damaged {}
+      } else {
+        expect check_bytes(bytes) fails NotAPack {}
+      }
+    }
+  }
+}
+
+// A sound pack's sections, in the order of the file.
+fn sections_in(pack: Pack) -> List<Section> {
+  match pack.layout {
+    :paged(top, bands) => {
+      var sections = bands.map(band => band.section) + [find_contents(pack.file)]
+      _ = top.loads(BitSet.of([1, 2, 3]), (page, edit bytes) => {
+        sections.push(page)
+        page.read_into(pack.file, edit bytes)
+      })
+
+      sections.sorted_by(piece => piece.start)
+    }
+    :first_format(sections) => [sections.site, sections.tree, sections.map]
+  }
+}
+
+// Changes some bytes of a sound pack, and makes its checksums right again.
+fn forged(whole: [u8], changes: [(Int, u8)]) -> List<u8> {
+  var bytes = copy whole
+  for (at, byte) in changes { bytes[at] = byte }
+  for piece in sections_in(opened(whole)) {
+    at = whole.find_bytes(piece.checksum.le_bytes()) else panic("each checksum is in the pack")
+    bytes.store_le32(at, crc.crc32c(0, bytes[piece.start..piece.start + piece.size]))
+  }
+
+  bytes
+}
+
+// Returns whether a pack passes a check, and then asks it for every answer.
+fn answers_if_it_passes(bytes: [u8]) -> Bool {
+  check_bytes(bytes) catch Damaged {} { return false }
+  _ = all_answers(opened(bytes))
+  true
+}
+
+test "a made-up pack that passes a check is never refused, whichever masts fail" {
+  whole = if each(true, false) { deep_sample() } else { old_deep_sample() }
+  var passed = 0
+  for at in magic.size..whole.size {
+    for byte in [0, 1, 2, 3, 4, 5, 6, 7, 8, 9, 13, 18, 32, 64, 128, 255] {
+      bytes = forged(whole, [(at, u8(byte))])
+      if bytes != whole and answers_if_it_passes(bytes) { passed += 1 }
+    }
+  }
+
+  // Dozens are sound packs of other sites, so the answers were really asked for.
+  expect passed > 50
+}
+
+test "nor is it refused with several numbers made up" (is_old: Bool, changes: List<(u8, u8)>) {
+  whole = if is_old { old_deep_sample() } else { deep_sample() }
+  places = whole.size - magic.size
+  few = changes.first_items(3).map(((at, byte)) => (magic.size + Int(at) % places, byte % 20))
+  _ = answers_if_it_passes(forged(whole, few))
+}
+
+test "a check is quick on a small pack of a huge site" {
+  huge_site = varints([1 << 28, 1 << 28, 0, 1, 0])
+  check_bytes(old_pack_of([huge_site, [], varints([0, 1 << 56])]))
+}
