@@ -35,6 +35,12 @@ Build it with `stet build -o tmp/masts`. sample/ has a small site with six masts
 
     $ tmp/masts draw tmp/site.pack --failed 2,5 --png tmp/holes.png
 
+    $ tmp/masts check tmp/site.pack
+    the pack is sound
+
+- **Check a pack after copying it,** on the machine where it'll be used. `loads` and `draw` read
+  only what they need, so they can pass over damage until the very outage that reaches it. `check`
+  reads every byte. If it says that the pack is damaged, copy it or pack it again.
 - **Maps** are PGM files of one size, text (P2) or binary (P5), with a value from 0 to 65,535 for
   each patch. In the crowd's map that's a number of people. In a mast's it's a signal, on any scale
   where higher is stronger. The sample uses dBm plus 150, so its threshold is -92 dBm.
@@ -60,6 +66,9 @@ maps already cached, the whole run takes 1.6 s, or 1.9 s with AVX2 alone.
 | `loads`, with 60 down | 2 ms | 3 MB |
 | `draw`, as text | 3 ms | 5 MB |
 | `draw`, as a picture | 6 ms | 7 MB |
+
+`check` isn't part of that run. It takes about as long as a drawing with every mast down, which is
+0.07 to 0.22 s on those packs, in 13 MB.
 
 Packing is quickest with at most 255 masts, and no signal map whose maximum is over 255.
 
@@ -104,6 +113,8 @@ they assume that no file changes while it's read. src/rule.stet states the rule 
   first-format map.
 - The `loads` command never draws from the pack's map. That it reads none of the map's bytes is only
   tested.
+- `check` changes no file, and no bytes can crash its pass over a first-format tree. What it catches
+  is only tested.
 
 **Saving**
 - A pack or a picture is only saved once the system has said that its path leads to none of the
@@ -130,6 +141,10 @@ These are only tested too:
 - That the picture is a valid PNG, and agrees with the maps and the loads, on a large site.
 - That damaged packs are refused. Each piece of a pack is checked against its checksum whenever it's
   read, and no answer uses a piece that wasn't.
+- That `check` catches a changed, missing or added byte, and passes every pack that `pack` writes.
+  It rests on the same checksums, which have 32 bits.
+- That a pack which passes `check` is never refused by `loads` or `draw`. The tests forge packs with
+  sound checksums, in both formats, and try every set of failures on those that pass.
 - That an output which isn't a map is saved, and that a map which takes the output's place while the
   inputs are read is kept.
 - That an output is saved whole or not at all, even in a power cut, and that Ctrl-C leaves no

@@ -19,6 +19,7 @@ type Command =
   | pack(signal_maps: SignalMaps, PackOptions)  // pack a PGM map for each mast, from mast 1 on
   | loads(pack: cli.File, LoadsOptions)         // print each working mast's load
   | draw(pack: cli.File, DrawOptions)           // draw the ground without service
+  | check(pack: cli.File)                       // read a whole pack, to see that it isn't damaged
 
 type SignalMaps = List<cli.File> where 1 <= it.size <= ranking.max_masts, "takes 1 to 65535 maps"
 
@@ -134,6 +135,15 @@ fn draw(packed: Pack, options: DrawOptions) {
   }
 }
 
+fn check(packed: Pack) {
+  // A pack is only called sound once it has passed, and checking it changes no file.
+  claim before print(_) { Pack.check returned _ }
+  claim never uses files except [files.read]
+
+  packed.check()
+  print("the pack is sound\n")
+}
+
 fn failed_masts(lists: [MastList], mast_count: Size) -> BitSet {
   // Just the masts that were named count as failed, and a mast that the pack lacks is refused.
   spec named = lists.flat_map(list => list.numbers)
@@ -240,6 +250,7 @@ fn run(command: Command) {
 
       with_pack(file, packed => draw(packed, options))
     }
+    :check(file) => with_pack(file, packed => check(packed))
   }
 }
 

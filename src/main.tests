@@ -33,6 +33,8 @@ fn refusal(message: Str) -> CommandResult {
   CommandResult { exit_code: 2, stderr: "masts: {message}\n" }
 }
 
+const sound = CommandResult { stdout: "the pack is sound\n" }
+
 test "a site is packed quietly" with scenarios {
   with_tool(() => {
     expect run_command(pack_sample) == CommandResult {}
@@ -300,6 +302,7 @@ fn pack_model(site: model.Site) {
   }
 
   expect run_command(command) == CommandResult {}
+  expect run_command("check site") == sound
 }
 
 fn failed_option(failed: [Int]) -> Text { "--failed '{failed.map(mast => "{mast}").join(",")}'" }
@@ -357,9 +360,10 @@ test "a file that isn't a whole pack is refused" with scenarios {
   with_sample(() => {
     bytes = read_file_bytes("site") else panic("it was packed")
     write_file("cut", bytes[..bytes.size - 1])
-    expect run_command("loads cut") == refusal("cut: the pack is damaged")
-    expect run_command("loads crowd") == refusal("crowd: it isn't a pack")
-    expect run_command("loads gone") == refusal("gone: no such file or folder")
+    command = each("loads", "check")
+    expect run_command("{command} cut") == refusal("cut: the pack is damaged")
+    expect run_command("{command} crowd") == refusal("crowd: it isn't a pack")
+    expect run_command("{command} gone") == refusal("gone: no such file or folder")
   })
 }
 
@@ -506,5 +510,60 @@ test "a pack in the first format gives the same answers" with scenarios {
       expect run_command("loads old -f {failed}") == run_command("loads site -f {failed}")
       expect run_command("draw old -f {failed}") == run_command("draw site -f {failed}")
     }
+  })
+}
+
+test "a check passes a pack in either format, and changes no file" with scenarios {
+  with_sample(() => {
+    write_file("old", codec.from_hex(old_sample.replace("\n", "")) else panic("it's hex"))
+    before = all_files()
+    expect run_command("check site") == sound and run_command("check old") == sound
+    expect all_files() == before
+  })
+}
+
+// A pack that's damaged only in its map.
+const bad_copy = """
+  4d41535450414b3200011f0102011202000117020000000000000300000001000000030000000200000000000104
+  000c316530680106187f7d7f5103024902096d617374312e70676d096d617374322e70676d27000000000000004d
+  6e7f2a
+  """
+
+test "a check finds damage that loads pass over" with scenarios {
+  with_tool(() => {
+    write_file("copy.pack", codec.from_hex(bad_copy.replace("\n", "")) else panic("it's hex"))
+    expect run_command("loads copy.pack").stdout == """
+      mast         people  map
+      1                49  mast1.pgm
+      2                23  mast2.pgm
+      no service        1
+      whole crowd      73
+
+      """
+    expect run_command("check copy.pack") == refusal("copy.pack: the pack is damaged")
+  })
+}
+
+test "slips of the hand leave a site's maps and its pack as they were" with scenarios {
+  scenarios.run(main, autostart: false, () => {
+    write_file("crowd.pgm", "P2\n3 2\n99\n10 20 30\n40 50 60\n")
+    write_file("mast1.pgm", "P2\n3 2\n99\n9 7 2\n8 5 0\n")
+    write_file("mast2.pgm", "P2\n3 2\n99\n6 7 8\n6 9 5\n")
+    write_file("mast3.pgm", "P2\n3 2\n99\n0 3 6\n1 7 4\n")
+    (packing, masts) = ("pack --crowd crowd.pgm --threshold 5 -o", "mast1.pgm mast2.pgm mast3.pgm")
+    expect run_command("{packing} {masts}") == map_refusal("mast1.pgm")
+    expect run_command("{packing} site.pack {masts}") == CommandResult {}
+    expect run_command("draw site.pack --png mast2.pgm") == map_refusal("mast2.pgm")
+    expect run_command("{packing} site.pack ./crowd.pgm {masts}") == crowd_refusal("./crowd.pgm")
+    expect run_command("loads site.pack --failed 2").stdout == """
+      mast         people  map
+      1                70  mast1.pgm
+      2            failed  mast2.pgm
+      3                80  mast3.pgm
+      no service       60
+      whole crowd     210
+
+      """
+    expect run_command("check site.pack") == sound
   })
 }

@@ -11,6 +11,7 @@ import math
 import os
 import random
 import re
+import shutil
 import struct
 import subprocess
 import sys
@@ -116,6 +117,18 @@ for failed in [set(), set(rng.sample(masts, MASTS // 2)), set(masts)]:
 
     text = run("draw", "site.pack", option, "--columns", str(SIDE)).split("\n\n")[0]
     assert text.replace("\n", "").encode() == pixels.translate(b"##" + b"." * 254)
+
+# A check passes the pack, and catches a flipped bit wherever it is.
+assert run("check", "site.pack") == "the pack is sound\n"
+shutil.copy("site.pack", "copy.pack")
+with open("copy.pack", "r+b", buffering=0) as file:
+    for at in rng.sample(range(8, os.path.getsize("copy.pack")), 200):
+        byte = os.pread(file.fileno(), 1, at)
+        os.pwrite(file.fileno(), bytes([byte[0] ^ 1 << rng.randrange(8)]), at)
+        done = subprocess.run([os.environ["PROGRAM"], "check", "copy.pack"], capture_output=True)
+        assert (done.returncode, done.stdout) == (2, b""), at
+        assert done.stderr == b"masts: copy.pack: the pack is damaged\n", at
+        os.pwrite(file.fileno(), byte, at)
 
 # One map of two bytes a patch sends the site through the wide ranking, which has to agree.
 wide = bytearray(2 * SIDE * SIDE)

@@ -38,6 +38,11 @@ test -s holes.png
 
 # The first version of the program packed the sample as old.pack.
 old="$(dirname "$0")/../sample/old.pack"
+for pack in site.pack "$old"; do
+  "$PROGRAM" check "$pack" > out
+  echo 'the pack is sound' | diff - out
+done
+
 for failed in '' 1 2,5 1,3,4,6 1,2,3,4,5,6; do
   for pack in site.pack "$old"; do
     "$PROGRAM" draw "$pack" --failed "$failed" --png holes.png
