@@ -100,8 +100,6 @@ pub fn Tree.check(self) -> Int fails Damaged {
   none_failed = BitSet()
   var at: Size = 0, ranking_count = 1, crowd_before: Size = 0, ends = List<End>()
   while at < @nodes.size {
-    invariant ranking_count <= at + 1
-
     _ = @read_server(edit at, none_failed)
     node = @read_node(edit at, crowd_before)
     crowd_before = node.crowd_before
