@@ -252,7 +252,10 @@ test "a made-up pack that passes a check is never refused, whichever masts fail"
   expect passed > 50
 }
 
-test "nor is it refused with several numbers made up" (is_old: Bool, changes: List<(u8, u8)>) {
+test "a pack with several made-up bytes fails a check, or else gives every answer" (
+  is_old: Bool,
+  changes: List<(u8, u8)>,
+) {
   whole = if is_old { old_deep_sample() } else { deep_sample() }
   places = whole.size - magic.size
   few = changes.first_items(3).map(((at, byte)) => (magic.size + Int(at) % places, byte % 20))
