@@ -1,8 +1,7 @@
 # Notes
 
 ## Open questions
-- Should an output that can't be read be replaced? It may be a map, and no map is ever replaced. So
-  if it has two bytes or more, it's left alone and the exit code is 3, even if it could be written.
+None.
 
 ## Rules that must always hold
 1. Each patch goes to its strongest working mast above the threshold, and a tie goes to the lower
@@ -16,13 +15,18 @@
 7. No command ever replaces or changes a map. Writing a pack or a picture never destroys an input,
    and never leaves half a file.
 8. `check` catches any changed, missing or added byte of a pack, in either format.
-9. A pack that passes `check` is never refused as damaged by `loads` or `draw`, whichever masts
-   fail.
+9. A pack that passes `check` is never refused as damaged by `loads`, `draw` or `worst`, whichever
+   masts fail.
 10. Every pack that `pack` writes passes `check`.
+11. No set that `worst` leaves out ranks ahead of one that it lists.
+12. Each row of `worst` has exactly the figures that `loads` gives for those failures and
+    capacities.
+13. `worst` never looks at a pack's map, and changes no file.
 
 ## Other rules
 - A signal that's exactly at the threshold isn't usable.
 - A mast takes every patch where it's the strongest one working, however many people that is.
+  Capacity never moves a patch to another mast.
 - There's no largest site, and a made-up pack may take as long to draw as the site it describes.
 - Maps are PGM files. So a signal is a whole number from 0 to 65,535, and dBm have to be shifted
   into that range first.
@@ -38,13 +42,18 @@
 - Maps and packs have to be files, and not pipes.
 - An output is refused if it's a map: an ordinary file, or a link to one, that begins with `P2` or
   `P5`. One that's an input is refused as an input.
+- An output of two bytes or more that can't be read may be a map. So it's left alone and the exit
+  code is 3, even if it could be written.
 - The output is looked at as the command starts, and again once its contents are made. A map that
   another program puts there after that isn't noticed, and nor is one that a shell's `>` or `>>`
   sends printed text to.
 - A save that's stopped by Ctrl-C, SIGTERM or SIGHUP removes its unfinished file. A kill or a power
   cut can leave that hidden beside the output, until the next save to the same name.
 - A pack is for one threshold and one crowd. To change either, pack again.
-- `--failed` may be left out, empty or repeated. A mast number that the pack doesn't have is refused.
+- `--failed` and `--safe` may be left out, empty or repeated. A mast number that the pack doesn't
+  have is refused.
+- `--capacity` may have spaces around an item, as `--failed` may, but it can't be empty. Two bare
+  numbers, or two for one mast, are refused even if they're equal.
 - Ground is drawn as without service even if nobody stands on it.
 - Text is shrunk to 80 columns unless `--columns` says otherwise, and a character is only `.` if all
   its patches are served. `--columns` has no effect on a picture.
@@ -53,5 +62,7 @@
 - `loads` doesn't read the pack's map, and neither it nor `draw` reads the tree's pages below a
   working mast. So they still answer, and rightly, if only the bytes there are wrong. A pack in the
   first format has its whole tree read and checked.
+- `worst` reads just the pages that `loads` would read for at least one of its sets. If any of them
+  is damaged, it prints no row, even if that set wouldn't have been listed.
 - `check` reads the whole pack, and changes no file. It refuses a pack with the message that the
   other commands give, and takes no longer than about a drawing with every mast down.
