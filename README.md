@@ -23,6 +23,17 @@ Build it with `stet build -o tmp/masts`. sample/ has a small site with six masts
     no service     5050
     whole crowd   16427
 
+    $ tmp/masts loads tmp/site.pack --failed 2,5 --capacity 3000,4=3500
+    mast         people  capacity  over  map
+    1              2004      3000     0  sample/mast1.pgm
+    2            failed      3000     0  sample/mast2.pgm
+    3              3248      3000   248  sample/mast3.pgm
+    4              3578      3500    78  sample/mast4.pgm
+    5            failed      3000     0  sample/mast5.pgm
+    6              2547      3000     0  sample/mast6.pgm
+    no service     5050
+    whole crowd   16427             326
+
     $ tmp/masts draw tmp/site.pack --failed 2,5 --columns 36
     .............+#######++.............
     ............+#########+.............
@@ -47,6 +58,9 @@ Build it with `stet build -o tmp/masts`. sample/ has a small site with six masts
 - **Masts** are numbered from 1, in the order that their maps are given. A shell puts mast10.pgm
   before mast2.pgm, so check the names that `loads` prints. Two masts may share a map, but the
   crowd's map is refused as a mast's.
+- **Capacities** go from 0 to 1,000,000,000. A bare number is every mast's, and `M=N` is mast M's
+  own, which outranks it. A mast with neither has no limit, shown as `-`. `--capacity` may be
+  repeated. A mast is *over* by the people that it carries past its capacity, and they stay with it.
 - **An output** may replace an old pack or picture, but is refused if it's a map, whatever its name.
 - **In the picture,** ground that the failures cut off is red, ground that never had service is
   charcoal, and the rest has a pale tint for its mast.

@@ -3,6 +3,7 @@ import bitset { BitSet }
 import cli
 import io
 import system
+import ./capacity { Capacities }
 import ./merge
 import ./output
 import ./pack { Pack }
@@ -30,7 +31,8 @@ data PackOptions {
 }
 
 data LoadsOptions {
-  failed: List<MastList>,  // the masts that are down, as in 2,5
+  failed: List<MastList>,        // the masts that are down, as in 2,5
+  capacity: List<CapacityList>,  // what every mast or one mast can carry, as in 3000,4=3500
 }
 
 data DrawOptions {
@@ -57,9 +59,26 @@ MastList is FromText {
   }
 }
 
+// Capacities with commas between them.
+type CapacityList { items: List<capacity.Item> }
+
+CapacityList is Shown {
+  fn text(self) -> Text { @items.map(item => "{item}").join(",") }
+}
+
+CapacityList is FromText {
+  misfit = "has to be figures from 0 to 1000000000, for every mast or for one, as in 3000,4=3500"
+
+  fn read(text: Str) -> CapacityList? {
+    var items = List<capacity.Item>()
+    for part in text.split(',') { items.push(try capacity.read_item(part.trim())) }
+    CapacityList { items }
+  }
+}
+
 Command is cli.Cli
 PackOptions is cli.Cli { threshold as "--threshold LEVEL", out as "-o --out" }
-LoadsOptions is cli.Cli { failed as "-f --failed MASTS" }
+LoadsOptions is cli.Cli { failed as "-f --failed MASTS", capacity as "--capacity LIST" }
 DrawOptions is cli.Cli { failed as "-f --failed MASTS" }
 
 // Each case holds the message for the user.
@@ -110,9 +129,20 @@ fn print_loads(packed: Pack, options: LoadsOptions) {
     last Pack.loads(_, asked) returned found and identical(asked, down) and found == printed
   }
 
+  // So does the table with capacities, and they're the ones that were given.
+  claim before given_capacities(lists, _) { lists == options.capacity }
+  claim before report.capacity_table(_, down, printed, limits) {
+    (last Pack.loads(_, asked) returned found and identical(asked, down) and found == printed)
+      and (last given_capacities returned given and given == limits)
+  }
+
   failed = failed_masts(options.failed, packed.site.names.size)
-  loads = packed.loads(failed)
-  print(report.load_table(packed.site, failed, loads))
+  if options.capacity.is_empty() {
+    print(report.load_table(packed.site, failed, packed.loads(failed)))
+  } else {
+    capacities = given_capacities(options.capacity, packed.site.names.size)
+    print(report.capacity_table(packed.site, failed, packed.loads(failed), capacities))
+  }
 }
 
 fn draw(packed: Pack, options: DrawOptions) {
@@ -154,14 +184,25 @@ fn failed_masts(lists: [MastList], mast_count: Size) -> BitSet {
 
   var failed = BitSet()
   for mast in lists.flat_map(list => list.numbers) {
-    if not 1 <= mast <= mast_count {
-      fail Failure.bad_input("there's no mast {mast}, since the masts go from 1 to {mast_count}")
-    }
-
+    if not 1 <= mast <= mast_count { fail no_such_mast(mast, mast_count) }
     failed.add(mast)
   }
 
   failed
+}
+
+fn given_capacities(lists: [CapacityList], mast_count: Size) -> Capacities {
+  Capacities(lists.flat_map(list => list.items), mast_count) catch misfit {
+    fail match misfit {
+      :two_for_all => Failure.bad_input("--capacity has two figures for every mast")
+      :given_twice(mast) => Failure.bad_input("--capacity has two figures for mast {mast}")
+      :no_such_mast(mast) => no_such_mast(mast, mast_count)
+    }
+  }
+}
+
+fn no_such_mast(mast: Int, mast_count: Size) -> Failure {
+  :bad_input("there's no mast {mast}, since the masts go from 1 to {mast_count}")
 }
 
 // Opens a pack for `use`, and names the file if it turns out to be damaged.

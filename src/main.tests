@@ -567,3 +567,75 @@ test "slips of the hand leave a site's maps and its pack as they were" with scen
     expect run_command("check site.pack") == sound
   })
 }
+
+// Packs a site of five masts as "site.pack".
+fn with_five_masts(scene: fn()) {
+  scenarios.run(main, autostart: false, () => {
+    write_file("crowd.pgm", "P2\n4 2\n99\n10 20 30 40\n50 60 70 5\n")
+    write_file("mast1.pgm", "P2\n4 2\n99\n9 8 6 0\n7 0 0 0\n")
+    write_file("mast2.pgm", "P2\n4 2\n99\n0 8 9 7\n9 9 0 5\n")
+    write_file("mast3.pgm", "P2\n4 2\n99\n0 0 7 9\n0 6 6 0\n")
+    write_file("mast4.pgm", "P2\n4 2\n99\n0 0 0 5\n6 7 9 0\n")
+    write_file("mast5.pgm", "P2\n4 2\n99\n0 0 0 0\n0 0 0 3\n")
+    masts = "mast1.pgm mast2.pgm mast3.pgm mast4.pgm mast5.pgm"
+    expect run_command("pack --crowd crowd.pgm --threshold 5 -o site.pack {masts}")
+      == CommandResult {}
+    scene()
+  })
+}
+
+test "with capacities, the loads show how far each mast is over" with scenarios {
+  with_five_masts(() => {
+    expect run_command("loads site.pack --failed 2 --capacity 3=70,2=100 --capacity 4=100,5=0")
+      == CommandResult {
+        stdout: """
+          mast         people  capacity  over  map
+          1                80         -     0  mast1.pgm
+          2            failed       100     0  mast2.pgm
+          3                70        70     0  mast3.pgm
+          4               130       100    30  mast4.pgm
+          5                 0         0     0  mast5.pgm
+          no service        5
+          whole crowd     285              30
+
+          """,
+      }
+
+    expect run_command("loads site.pack --capacity '2=1000000000, 0'").stdout == """
+      mast         people    capacity  over  map
+      1                30           0    30  mast1.pgm
+      2               140  1000000000     0  mast2.pgm
+      3                40           0    40  mast3.pgm
+      4                70           0    70  mast4.pgm
+      5                 0           0     0  mast5.pgm
+      no service        5
+      whole crowd     285               140
+
+      """
+  })
+}
+
+test "capacities that are malformed, given twice or for no mast are refused" with scenarios {
+  with_five_masts(() => {
+    command = "loads site.pack --capacity"
+    expect run_command("{command} 100,2=60 --capacity 2=60")
+      == refusal("--capacity has two figures for mast 2")
+    expect run_command("{command} 100 --capacity 100")
+      == refusal("--capacity has two figures for every mast")
+    for mast in [0, 6, 65_537] {
+      expect run_command("{command} {mast}=1")
+        == refusal("there's no mast {mast}, since the masts go from 1 to 5")
+    }
+
+    malformed = [
+      "", ",", "5,", ",5", "1=2,,5", "=", "1=", "=5", "1=2=3", "-1", "+1", "1=-1", "1.5", "1e3",
+      "a=1", "1 = 2", "1000000001", "1=1000000001", "99999999999999999999",
+    ]
+
+    for list in malformed {
+      refused = run_command("{command}='{list}'")
+      expect refused is CommandResult { exit_code: 2, stdout: "", .. }
+      expect refused.stderr.contains("--capacity has to be figures from 0 to 1000000000")
+    }
+  })
+}

@@ -1,6 +1,7 @@
 // Lays out the loads as a table.
 import bitset { BitSet }
 import unicode
+import ./capacity { Capacities }
 import ./share { Loads }
 import ./site { Site }
 
@@ -51,4 +52,20 @@ fn general_table(site: Site, failed: BitSet, loads: Loads) -> Text {
   rows.push(["no service", "{loads.unserved}"])
   rows.push([widest_label, "{site.crowd}"])
   unicode.format_table(rows, [:left, :right])
+}
+
+// The table of loads, with each mast's capacity and how far it's over.
+pub fn capacity_table(site: Site, failed: BitSet, loads: Loads, capacities: Capacities) -> Text {
+  overs = capacities.overs(loads)
+  var rows: List<List<Text>> = [["mast", "people", "capacity", "over", "map"]]
+  for index, load in loads.by_mast {
+    mast = index + 1
+    people = if failed.has(mast) { "failed" } else { "{load}" }
+    limit = if capacities.by_mast[index] is some(most) { "{most}" } else { "-" }
+    rows.push(["{mast}", people, limit, "{overs[index]}", site.names[index]])
+  }
+
+  rows.push(["no service", "{loads.unserved}"])
+  rows.push([widest_label, "{site.crowd}", "", "{overs.sum()}"])
+  unicode.format_table(rows, [:left, :right, :right, :right])
 }
