@@ -115,3 +115,13 @@ pub fn Site.sketch(self, failed: [Int], columns: Int) -> List<Text> {
 
   lines
 }
+
+// Returns every set of at most `most` of the masts.
+pub fn subsets(masts: [Int], most: Int) -> List<List<Int>> {
+  var sets: List<List<Int>> = [[]]
+  for mast in masts {
+    sets += sets.filter(set => set.size < most).map(set => set + [mast])
+  }
+
+  sets
+}

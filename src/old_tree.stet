@@ -12,6 +12,8 @@
 // Crowds are running totals, so a subtree's crowd is the difference between its first node's and
 // that of the node after it. That's why no person can be dropped or counted twice.
 import bitset { BitSet }
+import ./fallback { Fallbacks }
+import ./outage { Outage, Scope }
 import ./ranking { Mast }
 import ./share { Loads, Share }
 import ./varint { Damaged }
@@ -112,6 +114,49 @@ pub fn Tree.check(self) -> Int fails Damaged {
   }
 
   ranking_count
+}
+
+// Files the people of each node that some outage in the scope reaches.
+pub fn Tree.fallbacks(self, scope: Scope) -> Fallbacks fails Damaged {
+  // Where subtrees don't nest or totals fall, two walks could find different loads.
+  _ = @check()
+
+  var fallbacks = Fallbacks(scope), at: Size = 0, masts = List<Mast>()
+  fallbacks.add_unserved(Outage {}, @crowd_before(0))
+
+  // Each subtree that the walk is in has its end, and the outage that leads into it.
+  var path: List<(Size, Outage)> = [(@nodes.size, Outage {})]
+  while path.last() is some((path_end, above)) {
+    if at == path_end {
+      _ = path.pop()
+      continue
+    }
+
+    masts.clear()
+    for _ in 0..varint.read(@nodes, edit at, 1, @mast_count) {
+      masts.push(Mast(varint.read(@nodes, edit at, 1, @mast_count)))
+    }
+
+    node = @read_node(edit at, 0)
+    end = at + node.bytes_below
+    if fallbacks.add_masts(above, masts, @crowd_before(end) - node.crowd_before) is some(down) {
+      fallbacks.add_unserved(down, @crowd_before(at) - node.crowd_before)
+      path.push((end, down))
+    } else {
+      at = end
+    }
+  }
+
+  fallbacks
+}
+
+// The crowd of all rankings before the node at `start`, or of all there are if the nodes end there.
+fn Tree.crowd_before(self, start: Size) -> Size fails Damaged {
+  if start == @nodes.size { return @crowd }
+
+  var at = start
+  _ = @read_server(edit at, BitSet())
+  @read_node(edit at, 0).crowd_before
 }
 
 spec fn Tree.can_serve(self, server: Mast?, failed: BitSet) -> Bool {

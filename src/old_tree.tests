@@ -1,4 +1,5 @@
 import ./model
+import ./scopes
 
 // Number  0   1    2          3       4
 // Ranking []  [1]  [1, 2, 3]  [1, 3]  [3, 2]
@@ -53,6 +54,9 @@ test "a check finds the wrong counts, sizes and crowds that a walk with every ma
   tree.nodes[at] = u8(byte)
   expect tree.loads(BitSet.of([1, 2, 3])) == loads_without([1, 2, 3])
   expect tree.check() fails Damaged {}
+
+  scope = Scope { mast_count: 3, failed: BitSet(), safe: BitSet(), size: 1 }
+  expect tree.fallbacks(scope) fails Damaged {}
 }
 
 // Writes the nodes for different rankings in dictionary order, which have `depth` masts in common.
@@ -77,7 +81,7 @@ fn nodes_for(rankings: [(List<Int>, Int)], depth: Int, crowd_before: Int) -> Lis
 
 expect nodes_for([([1], 2), ([1, 2, 3], 4), ([1, 3], 8), ([3, 2], 16)], 0, 1) == sample().nodes
 
-test "loads and shares are the model's" (seed: u64, failures: u16) {
+test "loads, shares and fallbacks are the model's" (seed: u64, failures: u16) {
   site = model.random_site(seed)
   failed = site.some_masts(failures)
   var crowds = Map<List<Int>, Int>.of_pairs([([], 0)])
@@ -87,6 +91,7 @@ test "loads and shares are the model's" (seed: u64, failures: u16) {
   nodes = nodes_for(rankings[1..], 0, rankings[0].1)
   tree = Tree { mast_count: Mast(site.signals.size), crowd: crowds.values().sum(), nodes }
   expect tree.check() == rankings.size
+  scopes.check_fallbacks(tree.fallbacks(scopes.random_scope(~seed, site.signals.size)), site)
 
   loads = tree.loads(BitSet.of(failed))
   expect [loads.unserved] + loads.by_mast == site.loads(failed.map(mast => Int(mast)))

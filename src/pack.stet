@@ -16,10 +16,12 @@ import cores
 import crc
 import io
 import ./branch { Branch, Node, rankings_in }
+import ./fallback { Fallbacks }
 import ./ground { Canvas, Legend, Painter, ground_for }
 import ./old_pack
 import ./old_run_map { RunMap }
 import ./old_tree
+import ./outage { Scope }
 import ./output { Output }
 import ./pgm { Side }
 import ./rule { Counted, first_working }
@@ -140,6 +142,14 @@ pub fn Pack.shares(self, failed: BitSet) -> List<Share> {
       shares
     }
     :first_format(sections) => @read_old_tree(sections.tree).shares(failed)
+  }
+}
+
+pub fn Pack.fallbacks(self, scope: Scope) -> Fallbacks {
+  match @layout {
+    :paged(root, _) =>
+      root.fallbacks(scope, (page, edit bytes) => page.read_into(@file, edit bytes))
+    :first_format(sections) => @read_old_tree(sections.tree).fallbacks(scope)
   }
 }
 

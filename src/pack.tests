@@ -1,6 +1,7 @@
 import system { FakeDisk }
 import ./branch { Leaf, Sorted }
 import ./ground { Span }
+import ./scopes
 
 with Fs, Disk, FileInfo, FileControl = FakeDisk.new()
 
@@ -233,8 +234,26 @@ fn forged(whole: [u8], changes: [(Int, u8)]) -> List<u8> {
 
 // Returns whether a pack passes a check, and then asks it for every answer.
 fn answers_if_it_passes(bytes: [u8]) -> Bool {
-  check_bytes(bytes) catch Damaged {} { return false }
+  check_bytes(bytes) catch Damaged {} {
+    damaged = opened(bytes) catch Damaged {} { return false }
+    for size in 1..=3 { _ = can_search(damaged, size) }
+    return false
+  }
+
   _ = all_answers(opened(bytes))
+  for size in 1..=3 { expect can_search(opened(bytes), size) }
+  true
+}
+
+// Returns false if a search is refused. Otherwise it has to agree with the loads of every outage.
+fn can_search(pack: Pack, size: Int) -> Bool {
+  scope = Scope { mast_count: pack.site.mast_count(), failed: BitSet(), safe: BitSet(), size }
+  fallbacks = pack.fallbacks(scope) catch Damaged {} { return false }
+  for set in scopes.sets_in(scope) {
+    loads = pack.loads(BitSet.of(set.map(mast => Size(mast))))
+    expect scopes.loads_in(fallbacks, set) == [loads.unserved] + loads.by_mast
+  }
+
   true
 }
 
@@ -265,4 +284,18 @@ test "a pack with several made-up bytes fails a check, or else gives every answe
 test "a check is quick on a small pack of a huge site" {
   huge_site = varints([1 << 28, 1 << 28, 0, 1, 0])
   check_bytes(old_pack_of([huge_site, [], varints([0, 1 << 56])]))
+}
+
+test "a search is refused just if a flipped bit is in a page that one of its outages reaches" {
+  (whole, size) = (if each(true, false) { deep_sample() } else { old_deep_sample() }, each(1..=3))
+  for at in magic.size..whole.size {
+    var bytes = copy whole
+    bytes[at] ^= 1
+    pack = opened(bytes) catch Damaged {} { continue }
+    scope = Scope { mast_count: 3, failed: BitSet(), safe: BitSet(), size }
+    expect can_search(pack, size) == scopes.sets_in(scope).all(set => {
+      _ = pack.loads(BitSet.of(set.map(mast => Size(mast)))) catch Damaged {} { return false }
+      true
+    })
+  }
 }

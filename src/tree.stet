@@ -17,6 +17,8 @@
 part proofs/tree
 
 import bitset { BitSet }
+import ./fallback { Fallbacks }
+import ./outage { Outage, Scope }
 import ./pages { Entry, Place }
 import ./ranking { Mast }
 import ./rule { Counted }
@@ -319,25 +321,21 @@ fn Tree.share_page(
       continue
     }
 
-    ranking_count = varint.read(page, edit at, 1, rankings_end - number)
-    size = varint.read(page, edit at, 1, subtree.page.start - below)
-    size_below = varint.read(page, edit at, 0, subtree.page.start - below - size)
-    checksum = page.le32(at) else fail Damaged {}
+    linked = subtree.read_link(page, edit at, number, below, crowd)
     if server is none {
       if number > open_start {
         shares.push(Share { server, rankings_end: number, crowd: open_crowd })
         spec new_shares = new_shares + [Share { server, rankings_end: number, crowd: open_crowd }]
       }
 
-      linked = Section { start: below + size_below, size, checksum }
-      pending.push(Subtree { page: linked, start: below, first: number, ranking_count, crowd })
+      pending.push(linked)
       spec opened = opened + [pending[pending.size - 1]]
-      (open_start, open_crowd) = (number + ranking_count, 0)
+      (open_start, open_crowd) = (number + linked.ranking_count, 0)
     } else {
       open_crowd += crowd
     }
 
-    (at, number, below) = (at + 4, number + ranking_count, below + size_below + size)
+    (number, below) = (number + linked.ranking_count, linked.page.start + linked.page.size)
     spec done = done + [entry]
     spec latest = entry
   }
@@ -351,6 +349,27 @@ fn Tree.share_page(
   prove entries == done
     and shares[old shares.size..] == new_shares
     and pending[old pending.size..] == opened
+}
+
+// Reads the rest of a link in this subtree's page. It leads to the rankings from number `first`,
+// whose pages begin at `start`.
+inline fn Subtree.read_link(
+  self,
+  page: [u8],
+  edit at: Size,
+  first: Size,
+  start: Size,
+  crowd: Size,
+) -> Subtree fails Damaged {
+  require first <= @first + @ranking_count, start <= @page.start
+
+  ranking_count = varint.read(page, edit at, 1, @first + @ranking_count - first)
+  size = varint.read(page, edit at, 1, @page.start - start)
+  size_below = varint.read(page, edit at, 0, @page.start - start - size)
+  checksum = page.le32(at) else fail Damaged {}
+  at += 4
+  linked = Section { start: start + size_below, size, checksum }
+  Subtree { page: linked, start, first, ranking_count, crowd }
 }
 
 // Returns the first of some masts that works, and how many come before it.
@@ -372,4 +391,78 @@ inline fn Tree.first_working(self, masts: [u8], failed: BitSet) -> (Mast?, Size)
   }
 
   (none, count)
+}
+
+// A subtree that people reach once `above` is down, along with the masts that had already failed.
+data Reached { subtree: Subtree, above: Outage }
+
+// Reads each page that some outage in the scope reaches, and files the people in it.
+pub fn Tree.fallbacks<E>(
+  self,
+  scope: Scope,
+  read_page: fn(Section, edit List<u8>) fails E | Damaged,
+) -> Fallbacks fails E | Damaged {
+  var fallbacks = Fallbacks(scope)
+  fallbacks.add_unserved(Outage {}, @uncovered)
+  var pending: List<Reached> = [Reached { subtree: @root, above: Outage {} }], page = List<u8>()
+  loop {
+    reached = pending.pop() else return fallbacks
+    fetch(read_page, reached.subtree.page, edit page)
+    @file_page(reached, page, edit fallbacks, edit pending)
+  }
+}
+
+// Files the entries of a page. A link that some outage leads past goes in `pending`.
+fn Tree.file_page(
+  self,
+  reached: Reached,
+  page: [u8],
+  edit fallbacks: Fallbacks,
+  edit pending: List<Reached>,
+) fails Damaged {
+  Reached { subtree, above } = reached
+  rankings_end = subtree.first + subtree.ranking_count
+  var at: Size = 0, number = subtree.first, crowd_left = subtree.crowd, below = subtree.start
+  var masts = List<Mast>()
+  while at < page.size {
+    (head, added, crowd) = varint.read_three(page, edit at)
+    if crowd > crowd_left { fail Damaged {} }
+    crowd_left -= crowd
+    @read_masts(page, edit at, head / 2, added, edit masts)
+
+    past = fallbacks.add_masts(above, masts, crowd)
+    if head % 2 == 0 {
+      if number == rankings_end { fail Damaged {} }
+      if past is some(down) { fallbacks.add_unserved(down, crowd) }
+      number += 1
+    } else {
+      linked = subtree.read_link(page, edit at, number, below, crowd)
+      if past is some(down) { pending.push(Reached { subtree: linked, above: down }) }
+      (number, below) = (number + linked.ranking_count, linked.page.start + linked.page.size)
+    }
+  }
+
+  if crowd_left > 0 or number < rankings_end or below < subtree.page.start { fail Damaged {} }
+}
+
+// Turns the masts of the entry before into those of the one that's being read.
+fn Tree.read_masts(
+  self,
+  page: [u8],
+  edit at: Size,
+  shared: Size,
+  added: Size,
+  edit masts: List<Mast>,
+) fails Damaged {
+  if shared > masts.size or added > @mast_count - shared { fail Damaged {} }
+
+  width = spelling.width_for(@mast_count)
+  bytes = page.slice(at, at + added * width) else fail Damaged {}
+  at += bytes.size
+  masts.truncate(shared)
+  for index in 0..added {
+    mast = spelling.mast_at(bytes, index * width, width)
+    if not 1 <= mast <= @mast_count { fail Damaged {} }
+    masts.push(mast)
+  }
 }

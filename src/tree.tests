@@ -2,6 +2,8 @@ import crc
 import ./branch { Leaf, Sorted }
 import ./bucket
 import ./model
+import ./outage { OutageSize }
+import ./scopes
 import ./spelled
 
 // A tree and the bytes of its pages.
@@ -54,6 +56,14 @@ fn Paged.shares(self, failed: [Size]) -> List<Share> {
   @tree.shares(BitSet.of(failed), (section, edit page) => @read(section, edit page))
 }
 
+fn Paged.fallbacks(self, scope: Scope) -> Fallbacks {
+  @tree.fallbacks(scope, (section, edit page) => @read(section, edit page))
+}
+
+fn scope_of(size: OutageSize, safe: [Size] = []) -> Scope {
+  Scope { mast_count: 3, failed: BitSet(), safe: BitSet.of(safe), size }
+}
+
 fn sample(listed: Size = 2) -> Paged {
   crowds: List<(List<Int>, Int)> = [([], 1), ([1], 2), ([1, 2, 3], 4), ([1, 3], 8), ([3, 2], 16)]
   paged(Map.of_pairs(crowds), 3, listed)
@@ -94,6 +104,7 @@ test "an unknown mast, and a total or a size that doesn't fit, are refused" {
   var tree = sample()
   tree.bytes[at] = u8(byte)
   expect tree.loads([]) fails Damaged {}
+  expect tree.fallbacks(scope_of(1)) fails Damaged {}
 }
 
 test "whatever its bytes, a tree is refused or shares out everyone" (changes: List<(u8, u8)>) {
@@ -118,4 +129,20 @@ test "loads and shares are the model's" (seed: u64, failures: u16, listed: u8, i
   for share in tree.shares(failed) { servers.grow_to(share.rankings_end, share.server else 0) }
   expect servers
     == crowds.keys().sorted().map(masts => masts.first_where(mast => not failed.has(mast)) else 0)
+}
+
+test "a search never reads a page below a safe mast" {
+  var tree = sample()
+  tree.bytes[..12].fill(0xff)
+  expect scopes.loads_in(tree.fallbacks(scope_of(2, safe: [1])), [2, 3]) == [17, 14, 0, 0]
+  expect tree.fallbacks(scope_of(1)) fails Damaged {}
+}
+
+test "the fallbacks have the model's loads in every outage" (seed: u64, listed: u8, is_wide: Bool) {
+  site = model.random_site(seed)
+  var crowds = Map<List<Int>, Int>()
+  for patch, people in site.crowd { crowds.get_or_insert(site.ranking(patch), 0) += people }
+
+  tree = paged(crowds, if is_wide { 300 } else { Mast(site.signals.size) }, 1 + Int(listed) % 8)
+  scopes.check_fallbacks(tree.fallbacks(scopes.random_scope(~seed, site.signals.size)), site)
 }
