@@ -41,11 +41,12 @@ pub fn Capacities.new(items: [Item], mast_count: Size) -> Capacities fails Misfi
   Capacities { by_mast: own.map(capacity => capacity else for_all) }
 }
 
-pub fn over(load: Int, capacity: Capacity?) -> Int {
-  if capacity is some(limit) and load > limit { load - limit } else { 0 }
+// How far a mast is over with some load. Mast 0 stands for no service, which has no limit.
+pub fn Capacities.over_at(self, mast: Int, load: Int) -> Int {
+  if mast > 0 and @by_mast[mast - 1] is some(limit) and load > limit { load - limit } else { 0 }
 }
 
 // How far each mast is over, from mast 1 on.
 pub fn Capacities.overs(self, loads: Loads) -> List<Int> {
-  List.filled_by(loads.by_mast.size, index => over(loads.by_mast[index], @by_mast[index]))
+  List.filled_by(loads.by_mast.size, index => @over_at(index + 1, loads.by_mast[index]))
 }

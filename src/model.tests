@@ -125,3 +125,37 @@ pub fn subsets(masts: [Int], most: Int) -> List<List<Int>> {
 
   sets
 }
+
+// What happens when `down` fail on top of some others.
+pub data Row { down: List<Int>, hurt: Int, unserved: Int, over: Int, overloaded: List<Int> }
+
+pub fn Site.row(self, failed: [Int], down: [Int], capacities: [Int?]) -> Row {
+  loads = @loads(failed + down)
+  var over = 0, overloaded = List<Int>()
+  for mast in 1..loads.size {
+    if capacities[mast - 1] is some(capacity) and loads[mast] > capacity {
+      over += loads[mast] - capacity
+      overloaded.push(mast)
+    }
+  }
+
+  Row { down, hurt: loads[0] + over, unserved: loads[0], over, overloaded }
+}
+
+// Returns a row for every set of `size` more failures, with the worst first.
+pub fn Site.worst(self, failed: [Int], safe: [Int], capacities: [Int?], size: Int) -> List<Row> {
+  left = List.filled_by(@signals.size, at => at + 1).filter(mast => not (failed + safe).has(mast))
+  rows =
+    subsets(left, size).filter(set => set.size == size).map(set => @row(failed, set, capacities))
+  rows.sorted_by(row => (-row.hurt, -row.unserved, row.down))
+}
+
+// Makes up capacities. Many are at or next to a load that their mast can have.
+pub fn Site.random_capacities(self, seed: u64) -> List<Int?> {
+  var rng = random.new(seed)
+  List.filled_by(@signals.size, index => {
+    load = @loads([1 + rng.below(@signals.size)])[index + 1]
+    choices: List<Int?> = [none, 0, max(load - 1, 0), load, load + 1, rng.below(2 * load + 1)]
+    choices[rng.below(choices.size)]
+  })
+}

@@ -26,5 +26,28 @@ pub fn Outage.plus(self, mast: Mast) -> Outage {
   }
 }
 
+// Returns the outage without its highest mast, and that mast.
+pub fn Outage.split_last(self) -> (Outage, Mast) {
+  if @third != 0 {
+    (Outage { first: @first, second: @second }, @third)
+  } else if @second != 0 {
+    (Outage { first: @first }, @second)
+  } else {
+    (Outage {}, @first)
+  }
+}
+
+pub fn Outage.masts(self) -> List<Mast> { [@first, @second, @third].filter(mast => mast != 0) }
+
 // A search tries every outage of `size` masts that are neither failed nor safe.
 pub data Scope { mast_count: Mast, failed: BitSet, safe: BitSet, size: OutageSize }
+
+// The masts that may be in an outage, in rising order.
+pub fn Scope.candidates(self) -> List<Mast> {
+  var masts = List<Mast>()
+  for mast in 1..Int(@mast_count) + 1 {
+    if not @failed.has(mast) and not @safe.has(mast) { masts.push(Mast(mast)) }
+  }
+
+  masts
+}
