@@ -34,6 +34,13 @@ Build it with `stet build -o tmp/masts`. sample/ has a small site with six masts
     no service     5050
     whole crowd   16427             326
 
+    $ tmp/masts worst tmp/site.pack --down 2 --capacity 3000,4=3500 --top 3
+    down  hurt  no service  over  overloaded
+    none  1394          31  1363  2,3,5
+    3,6   6860        4285  2575  2,5
+    3,5   6213        1813  4400  2,6
+    5,6   6213        1688  4525  2,3
+
     $ tmp/masts draw tmp/site.pack --failed 2,5 --columns 36
     .............+#######++.............
     ............+#########+.............
@@ -49,9 +56,9 @@ Build it with `stet build -o tmp/masts`. sample/ has a small site with six masts
     $ tmp/masts check tmp/site.pack
     the pack is sound
 
-- **Check a pack after copying it,** on the machine where it'll be used. `loads` and `draw` read
-  only what they need, so they can pass over damage until the very outage that reaches it. `check`
-  reads every byte. If it says that the pack is damaged, copy it or pack it again.
+- **Check a pack after copying it,** on the machine where it'll be used. `loads`, `worst` and
+  `draw` read only what they need, so they can pass over damage until the very outage that reaches
+  it. `check` reads every byte. If it says that the pack is damaged, copy it or pack it again.
 - **Maps** are PGM files of one size, text (P2) or binary (P5), with a value from 0 to 65,535 for
   each patch. In the crowd's map that's a number of people. In a mast's it's a signal, on any scale
   where higher is stronger. The sample uses dBm plus 150, so its threshold is -92 dBm.
@@ -61,6 +68,15 @@ Build it with `stet build -o tmp/masts`. sample/ has a small site with six masts
 - **Capacities** go from 0 to 1,000,000,000. A bare number is every mast's, and `M=N` is mast M's
   own, which outranks it. A mast with neither has no limit, shown as `-`. `--capacity` may be
   repeated. A mast is *over* by the people that it carries past its capacity, and they stay with it.
+- **`worst` finds the masts to protect.** It tries every set of exactly `--down` more failures (1, 2
+  or 3, and 1 by default) on top of `--failed`. Masts in `--safe` serve as usual, but are in no set.
+  - A set's *hurt* is everyone without service, plus the total over. Losing an overloaded mast can
+    lower it.
+  - The `none` row is the site as it stands. The `--top` worst sets follow (1 to 100,000, and 10 by
+    default). More hurt comes first, then more people without service, and then lower mast numbers.
+  - It refuses a mast that's both failed and safe, too few masts left to fail, and a search of more
+    than 20,000,000 sets. That allows 494 masts that may fail for `--down 3`, and 6,325 for
+    `--down 2`.
 - **An output** may replace an old pack or picture, but is refused if it's a map, whatever its name.
 - **In the picture,** ground that the failures cut off is red, ground that never had service is
   charcoal, and the rest has a pale tint for its mast.

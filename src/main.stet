@@ -5,11 +5,14 @@ import io
 import system
 import ./capacity { Capacities }
 import ./merge
+import ./outage { OutageSize, Scope }
+import ./outlook { Outlook }
 import ./output
 import ./pack { Pack }
 import ./picture { Picture }
 import ./ranking { Level, Mast }
 import ./report
+import ./search
 import ./sketch { Sketch }
 import ./survey
 import ./tally { Tally }
@@ -19,6 +22,7 @@ import ./varint
 type Command =
   | pack(signal_maps: SignalMaps, PackOptions)  // pack a PGM map for each mast, from mast 1 on
   | loads(pack: cli.File, LoadsOptions)         // print each working mast's load
+  | worst(pack: cli.File, WorstOptions)         // find the failures that hurt most
   | draw(pack: cli.File, DrawOptions)           // draw the ground without service
   | check(pack: cli.File)                       // read a whole pack, to see that it isn't damaged
 
@@ -33,6 +37,14 @@ data PackOptions {
 data LoadsOptions {
   failed: List<MastList>,        // the masts that are down, as in 2,5
   capacity: List<CapacityList>,  // what every mast or one mast can carry, as in 3000,4=3500
+}
+
+data WorstOptions {
+  down: OutageSize = 1,          // try every set of this many more failures
+  failed: List<MastList>,        // the masts that are down already, as in 2,5
+  safe: List<MastList>,          // the masts that are protected, and so are in no set
+  capacity: List<CapacityList>,  // what every mast or one mast can carry, as in 3000,4=3500
+  top: search.Top = 10,          // list this many sets
 }
 
 data DrawOptions {
@@ -79,6 +91,14 @@ CapacityList is FromText {
 Command is cli.Cli
 PackOptions is cli.Cli { threshold as "--threshold LEVEL", out as "-o --out" }
 LoadsOptions is cli.Cli { failed as "-f --failed MASTS", capacity as "--capacity LIST" }
+
+WorstOptions is cli.Cli {
+  down as "--down K",
+  failed as "-f --failed MASTS",
+  safe as "--safe MASTS",
+  capacity as "--capacity LIST"
+}
+
 DrawOptions is cli.Cli { failed as "-f --failed MASTS" }
 
 // Each case holds the message for the user.
@@ -123,8 +143,8 @@ fn print_loads(packed: Pack, options: LoadsOptions) {
   claim Pack.paint never called
 
   // The loads are worked out for the failures that were named, and the table has those loads.
-  claim before failed_masts(lists, _) { lists == options.failed }
-  claim before Pack.loads(_, down) { last failed_masts returned named and identical(named, down) }
+  claim before named_masts(lists, _) { lists == options.failed }
+  claim before Pack.loads(_, down) { last named_masts returned named and identical(named, down) }
   claim before report.load_table(_, down, printed) {
     last Pack.loads(_, asked) returned found and identical(asked, down) and found == printed
   }
@@ -136,7 +156,7 @@ fn print_loads(packed: Pack, options: LoadsOptions) {
       and (last given_capacities returned given and given == limits)
   }
 
-  failed = failed_masts(options.failed, packed.site.names.size)
+  failed = named_masts(options.failed, packed.site.names.size)
   if options.capacity.is_empty() {
     print(report.load_table(packed.site, failed, packed.loads(failed)))
   } else {
@@ -145,16 +165,54 @@ fn print_loads(packed: Pack, options: LoadsOptions) {
   }
 }
 
+fn print_worst(packed: Pack, options: WorstOptions) {
+  // The search never draws the map, and changes no file.
+  claim Pack.paint never called
+  claim never uses files except [files.read]
+
+  scope = search_scope(options, packed.site.mast_count())
+  capacities = given_capacities(options.capacity, packed.site.names.size)
+  var outlook = Outlook(packed.fallbacks(scope), capacities)
+  as_it_stands = outlook.outcome()
+  outcomes = [as_it_stands] + search.worst(edit outlook, options.top)
+  print_with(add => {
+    report.outcome_table(outcomes, outcome => search.overloaded(edit outlook, outcome), add)
+  })
+}
+
+fn search_scope(options: WorstOptions, mast_count: Mast) -> Scope {
+  failed = named_masts(options.failed, mast_count)
+  safe = named_masts(options.safe, mast_count)
+  if safe.list().first_where(mast => failed.has(mast)) is some(mast) {
+    fail Failure.bad_input("mast {mast} can't be both failed and safe")
+  }
+
+  scope = Scope { mast_count, failed, safe, size: options.down }
+  left = scope.candidates().size
+  if left < scope.size {
+    fail Failure.bad_input(
+      "--down {scope.size} is too many, with {left.with_noun("mast", "masts")} left to fail"
+    )
+  }
+
+  count = search.outage_count(Mast(left), scope.size)
+  if count > search.max_outages {
+    fail Failure.bad_input("there are {count} sets to try, and the limit is {search.max_outages}")
+  }
+
+  scope
+}
+
 fn draw(packed: Pack, options: DrawOptions) {
   // The legend is made for the failures that were named, and the drawing has that legend.
-  claim before failed_masts(lists, _) { lists == options.failed }
+  claim before named_masts(lists, _) { lists == options.failed }
   claim before Pack.legend(_, down, _) {
-    last failed_masts returned named and identical(named, down)
+    last named_masts returned named and identical(named, down)
   }
 
   claim before Pack.paint(_, used, _) { last Pack.legend returned made and identical(made, used) }
 
-  failed = failed_masts(options.failed, packed.site.names.size)
+  failed = named_masts(options.failed, packed.site.names.size)
   legend = packed.legend(failed, tells_masts_apart: options.png is not none)
   (width, height) = (packed.site.width, packed.site.height)
   if options.png is some(file) {
@@ -174,21 +232,21 @@ fn check(packed: Pack) {
   print("the pack is sound\n")
 }
 
-fn failed_masts(lists: [MastList], mast_count: Size) -> BitSet {
-  // Just the masts that were named count as failed, and a mast that the pack lacks is refused.
+fn named_masts(lists: [MastList], mast_count: Size) -> BitSet {
+  // The set has just the masts that were named, and a mast that the pack lacks is refused.
   spec named = lists.flat_map(list => list.numbers)
   claim succeeds == every mast in named { 1 <= mast <= mast_count }
   claim if succeeds {
     every mast: Mast { result.has(mast) == named.has(mast) }
   }
 
-  var failed = BitSet()
+  var masts = BitSet()
   for mast in lists.flat_map(list => list.numbers) {
     if not 1 <= mast <= mast_count { fail no_such_mast(mast, mast_count) }
-    failed.add(mast)
+    masts.add(mast)
   }
 
-  failed
+  masts
 }
 
 fn given_capacities(lists: [CapacityList], mast_count: Size) -> Capacities {
@@ -263,8 +321,10 @@ fn refuse_crowd_as_mast(signal: cli.File, crowd: cli.File) {
   }
 }
 
-fn print(text: Str) {
-  io.with_stdout(add => add(text)) catch e { fail Failure.write_failed(e.unquoted()) }
+fn print(text: Str) { print_with(add => add(text)) }
+
+fn print_with(fill: fn(fn([u8]) fails io.Error) fails io.Error) {
+  io.with_stdout(fill) catch e { fail Failure.write_failed(e.unquoted()) }
 }
 
 fn run(command: Command) {
@@ -283,6 +343,7 @@ fn run(command: Command) {
   match command {
     :pack(signal_maps, options) => pack_site(signal_maps, options)
     :loads(file, options) => with_pack(file, packed => print_loads(packed, options))
+    :worst(file, options) => with_pack(file, packed => print_worst(packed, options))
     :draw(file, options) => {
       if options.png is some(png) {
         refuse_to_overwrite(file, png)

@@ -1,7 +1,9 @@
-// Lays out the loads as a table.
+// Lays out the loads, and the worst outages, as tables.
 import bitset { BitSet }
 import unicode
 import ./capacity { Capacities }
+import ./outlook { Outcome }
+import ./ranking { Mast }
 import ./share { Loads }
 import ./site { Site }
 
@@ -68,4 +70,32 @@ pub fn capacity_table(site: Site, failed: BitSet, loads: Loads, capacities: Capa
   rows.push(["no service", "{loads.unserved}"])
   rows.push([widest_label, "{site.crowd}", "", "{overs.sum()}"])
   unicode.format_table(rows, [:left, :right, :right, :right])
+}
+
+// Gives `add` the table a line at a time. Each row can name every mast of the site, so the last
+// column is only worked out as it's needed.
+pub fn outcome_table<E>(
+  outcomes: [Outcome],
+  overloaded: fn(Outcome) -> List<Mast>,
+  add: fn([u8]) fails E,
+) fails E {
+  var rows: List<List<Text>> = [["down", "hurt", "no service", "over"]]
+  for outcome in outcomes {
+    down = mast_list(outcome.down.masts(), if_empty: "none")
+    rows.push([down, "{outcome.hurt()}", "{outcome.unserved}", "{outcome.over}"])
+  }
+
+  for index, line in unicode.format_table(rows, [:left, :right, :right, :right]).lines() {
+    last = if index == 0 {
+      "overloaded"
+    } else {
+      mast_list(overloaded(outcomes[index - 1]), if_empty: "-")
+    }
+
+    add("{line}  {last}\n")
+  }
+}
+
+fn mast_list(masts: [Mast], if_empty: Str) -> Text {
+  if masts.is_empty() { if_empty } else { masts.map(mast => "{mast}").join(",") }
 }

@@ -118,6 +118,21 @@ for failed in [set(), set(rng.sample(masts, MASTS // 2)), set(masts)]:
     text = run("draw", "site.pack", option, "--columns", str(SIDE)).split("\n\n")[0]
     assert text.replace("\n", "").encode() == pixels.translate(b"##" + b"." * 254)
 
+# A search lists each set once and in order, with the figures that loads gives.
+capacity = f"--capacity={sum(crowd) // MASTS},1=0"
+options = ["site.pack", "--down=3", "--failed=2", "--safe=3", capacity]
+_, *rows = map(str.split, run("worst", *options, "--top=100000").splitlines())
+order = [(-int(row[1]), -int(row[2]), *map(int, row[0].split(","))) for row in rows[1:]]
+assert order == sorted(order)
+assert len({key[2:] for key in order}) == len(order) == min(math.comb(MASTS - 2, 3), 100_000)
+assert [line.split() for line in run("worst", *options).splitlines()[1:]] == rows[:11]
+for down, *figures in rows[:11] + rng.sample(rows, 100):
+    option = "--failed=2" + ("" if down == "none" else f",{down}")
+    report = subprocess.check_output([os.environ["PROGRAM"], "loads", "site.pack", option, capacity])
+    _, *loads, unserved, whole = map(str.split, report.decode().splitlines())
+    overloaded = ",".join(load[0] for load in loads if load[3] != "0") or "-"
+    assert figures == [str(int(unserved[2]) + int(whole[3])), unserved[2], whole[3], overloaded]
+
 # A check passes the pack, and catches a flipped bit wherever it is.
 assert run("check", "site.pack") == "the pack is sound\n"
 shutil.copy("site.pack", "copy.pack")

@@ -21,6 +21,28 @@ no service     5050
 whole crowd   16427
 END
 
+"$PROGRAM" loads site.pack --failed 2,5 --capacity 3000,4=3500 > out
+diff - out <<'END'
+mast         people  capacity  over  map
+1              2004      3000     0  sample/mast1.pgm
+2            failed      3000     0  sample/mast2.pgm
+3              3248      3000   248  sample/mast3.pgm
+4              3578      3500    78  sample/mast4.pgm
+5            failed      3000     0  sample/mast5.pgm
+6              2547      3000     0  sample/mast6.pgm
+no service     5050
+whole crowd   16427             326
+END
+
+"$PROGRAM" worst site.pack --down 2 --capacity 3000,4=3500 --top 3 > out
+diff - out <<'END'
+down  hurt  no service  over  overloaded
+none  1394          31  1363  2,3,5
+3,6   6860        4285  2575  2,5
+3,5   6213        1813  4400  2,6
+5,6   6213        1688  4525  2,3
+END
+
 "$PROGRAM" draw site.pack --failed 2,5 --columns 36 > out
 diff - out <<'END'
 .............+#######++.............
@@ -50,6 +72,11 @@ for failed in '' 1 2,5 1,3,4,6 1,2,3,4,5,6; do
   done
 
   cmp site.pack.out old.pack.out
+done
+
+for down in 1 2 3; do
+  "$PROGRAM" worst site.pack --down "$down" --capacity 3000 --top 20 > out
+  "$PROGRAM" worst "$old" --down "$down" --capacity 3000 --top 20 | diff - out
 done
 
 # A pack can go down a pipe, or through a link, which stays a link.
