@@ -25,9 +25,35 @@ pub fn read_item(text: Str) -> Item? {
   Item { mast: try first.parse_digits(10), capacity }
 }
 
+pub spec fn are_sound(items: [Item], mast_count: Size) -> Bool {
+  every later, item in items {
+    (if item.mast is some(mast) { 1 <= mast <= mast_count })
+      and every earlier in 0..later { items[earlier].mast != item.mast }
+  }
+}
+
+pub spec fn given_for(items: [Item], mast: Int?) -> Capacity? {
+  at = try items.find_where(item => item.mast == mast)
+  items[at].capacity
+}
+
 pub fn Capacities.new(items: [Item], mast_count: Size) -> Capacities fails Misfit {
+  // Items are refused just if one is for a mast that the site lacks, or two are for the same masts.
+  claim succeeds == are_sound(items, mast_count)
+
+  // A mast has its own capacity wherever that's listed, or else the bare number, or else no limit.
+  claim if succeeds {
+    result.by_mast.size == mast_count and every index, found in result.by_mast {
+      found == (given_for(items, index + 1) else given_for(items, none))
+    }
+  }
+
   var for_all: Capacity? = none, own: List<Capacity?> = List.filled(mast_count, none)
-  for item in items {
+  for at, item in items {
+    invariant own.size == mast_count and are_sound(items[..at], mast_count)
+    invariant for_all == given_for(items[..at], none)
+    invariant every index, found in own { found == given_for(items[..at], index + 1) }
+
     if item.mast is some(mast) {
       if not 1 <= mast <= mast_count { fail Misfit.no_such_mast(mast) }
       if own[mast - 1] is not none { fail Misfit.given_twice(mast) }
@@ -41,12 +67,30 @@ pub fn Capacities.new(items: [Item], mast_count: Size) -> Capacities fails Misfi
   Capacities { by_mast: own.map(capacity => capacity else for_all) }
 }
 
+// A mast is over by its load minus its capacity, or by 0 if that's negative or there's no limit.
+pub spec fn Capacities.excess(self, mast: Int, load: Int) -> Int {
+  if @by_mast.get(mast - 1) is some(some(limit)) { max(load - limit, 0) } else { 0 }
+}
+
+pub spec fn Capacities.total_over(self, loads: Loads) -> Int {
+  range_list(0, @by_mast.size).sum(index => @excess(index + 1, loads.by_mast.get(index) else 0))
+}
+
 // How far a mast is over with some load. Mast 0 stands for no service, which has no limit.
 pub fn Capacities.over_at(self, mast: Int, load: Int) -> Int {
+  claim result == @excess(mast, load)
+
   if mast > 0 and @by_mast[mast - 1] is some(limit) and load > limit { load - limit } else { 0 }
 }
 
 // How far each mast is over, from mast 1 on.
 pub fn Capacities.overs(self, loads: Loads) -> List<Int> {
+  require loads.by_mast.size == @by_mast.size
+  claim result.size == @by_mast.size and result.sum() == @total_over(loads)
+  claim every index, over in result { over == @excess(index + 1, loads.by_mast[index]) }
+
+  // Nobody is counted as over who isn't carried, so a failed mast is over by 0.
+  claim every index, over in result { 0 <= over <= max(loads.by_mast[index], 0) }
+
   List.filled_by(loads.by_mast.size, index => @over_at(index + 1, loads.by_mast[index]))
 }
