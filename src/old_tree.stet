@@ -118,6 +118,8 @@ pub fn Tree.check(self) -> Int fails Damaged {
 
 // Files the people of each node that some outage in the scope reaches.
 pub fn Tree.fallbacks(self, scope: Scope) -> Fallbacks fails Damaged {
+  claim if succeeds { identical(result.scope, scope) }
+
   // Where subtrees don't nest or totals fall, two walks could find different loads.
   _ = @check()
 
@@ -127,6 +129,8 @@ pub fn Tree.fallbacks(self, scope: Scope) -> Fallbacks fails Damaged {
   // Each subtree that the walk is in has its end, and the outage that leads into it.
   var path: List<(Size, Outage)> = [(@nodes.size, Outage {})]
   while path.last() is some((path_end, above)) {
+    invariant identical(fallbacks.scope, scope)
+
     if at == path_end {
       _ = path.pop()
       continue

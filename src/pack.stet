@@ -146,9 +146,23 @@ pub fn Pack.shares(self, failed: BitSet) -> List<Share> {
 }
 
 pub fn Pack.fallbacks(self, scope: Scope) -> Fallbacks {
+  claim never uses files except [files.read]
+
+  // In every outage of the scope, each mast gets just the people whose first working mast it is.
+  claim if succeeds { identical(result.scope, scope) }
+  claim every contents: List<u8> {
+    if succeeds and @holds(contents) { result.are_for(@rankings(contents)) }
+  }
+
   match @layout {
-    :paged(root, _) =>
-      root.fallbacks(scope, (page, edit bytes) => page.read_into(@file, edit bytes))
+    :paged(root, _) => {
+      fallbacks = root.fallbacks(scope, (page, edit bytes) => page.read_into(@file, edit bytes))
+      prove every contents: List<u8> {
+        if io.holds(@file.name, contents) { tree.pages_are_from(contents) }
+      }
+
+      fallbacks
+    }
     :first_format(sections) => @read_old_tree(sections.tree).fallbacks(scope)
   }
 }

@@ -14,10 +14,10 @@
 // A link goes on with three varints: the subtree's number of rankings, the size of its page, and
 // the size of all the pages below that. It ends with its page's checksum, low byte first. The pages
 // below a page come just before it, in the order of their links.
-part proofs/tree
+part proofs/tree, proofs/tree_fallbacks
 
 import bitset { BitSet }
-import ./fallback { Fallbacks }
+import ./fallback { Fallbacks, Query }
 import ./outage { Outage, Scope }
 import ./pages { Entry, Place }
 import ./ranking { Mast }
@@ -402,13 +402,46 @@ pub fn Tree.fallbacks<E>(
   scope: Scope,
   read_page: fn(Section, edit List<u8>) fails E | Damaged,
 ) -> Fallbacks fails E | Damaged {
+  // In every outage of the scope, each mast gets just the people whose first working mast it is.
+  claim if succeeds { identical(result.scope, scope) }
+  claim every file: List<u8> {
+    if succeeds and @is_read_from(file) { result.are_for(@rankings(file)) }
+  }
+
   var fallbacks = Fallbacks(scope)
   fallbacks.add_unserved(Outage {}, @uncovered)
   var pending: List<Reached> = [Reached { subtree: @root, above: Outage {} }], page = List<u8>()
   loop {
+    invariant identical(fallbacks.scope, scope)
+    invariant every file: List<u8> {
+      if @is_read_from(file) {
+        all_are_whole(file, pending, @width()) and every query: Query {
+          if query.is_in(scope) {
+            fallbacks.answer(query) + still_to_file(file, pending, @width(), query)
+              == rule.crowd_in(@rankings(file), :load(query.mast, query.all_down))
+          }
+        }
+      }
+    }
+
     reached = pending.pop() else return fallbacks
     fetch(read_page, reached.subtree.page, edit page)
+    spec (before, left) = (fallbacks, pending)
     @file_page(reached, page, edit fallbacks, edit pending)
+    spec opened = pending[left.size..]
+    prove pending == left + opened
+    prove every file: List<u8> {
+      if @is_read_from(file) {
+        all_are_whole(file, pending, @width()) and every query: Query {
+          if query.is_in(scope) {
+            fallbacks.answer(query) + still_to_file(file, pending, @width(), query)
+              == rule.crowd_in(@rankings(file), :load(query.mast, query.all_down))
+          }
+        }
+      }
+    } by {
+      fallbacks_move_down(file, reached, @width(), before, fallbacks, opened)
+    }
   }
 }
 
@@ -420,15 +453,33 @@ fn Tree.file_page(
   edit fallbacks: Fallbacks,
   edit pending: List<Reached>,
 ) fails Damaged {
+  spec entries = pages.entries_after(page, pages.no_entry(reached.subtree.start), @width())
+  claim if succeeds {
+    (old pending).is_prefix_of(pending)
+      and is_filed(entries, reached.above, old fallbacks, fallbacks, pending[old pending.size..])
+  }
+
   Reached { subtree, above } = reached
   rankings_end = subtree.first + subtree.ranking_count
   var at: Size = 0, number = subtree.first, crowd_left = subtree.crowd, below = subtree.start
   var masts = List<Mast>()
+  spec var done: List<Entry> = [],
+    latest = pages.no_entry(subtree.start),
+    opened: List<Reached> = []
   while at < page.size {
+    invariant entries == done + pages.entries_after(page, latest, @width())
+    invariant latest.end == at and latest.masts == masts and not masts.has(0)
+    invariant latest.place.page_start + latest.place.page_size == below
+    invariant pending == old pending + opened
+    invariant is_filed(done, above, old fallbacks, fallbacks, opened)
+
+    spec entry = pages.next_entry(page, latest, @width())
     (head, added, crowd) = varint.read_three(page, edit at)
     if crowd > crowd_left { fail Damaged {} }
     crowd_left -= crowd
     @read_masts(page, edit at, head / 2, added, edit masts)
+
+    prove entry.masts == masts and entry.place.crowd == crowd and entry.is_link == (head % 2 == 1)
 
     past = fallbacks.add_masts(above, masts, crowd)
     if head % 2 == 0 {
@@ -437,12 +488,21 @@ fn Tree.file_page(
       number += 1
     } else {
       linked = subtree.read_link(page, edit at, number, below, crowd)
-      if past is some(down) { pending.push(Reached { subtree: linked, above: down }) }
+      prove linked.place() == entry.place
+      if past is some(down) {
+        pending.push(Reached { subtree: linked, above: down })
+        spec opened = opened + [Reached { subtree: linked, above: down }]
+      }
+
       (number, below) = (number + linked.ranking_count, linked.page.start + linked.page.size)
     }
+
+    spec done = done + [entry]
+    spec latest = entry
   }
 
   if crowd_left > 0 or number < rankings_end or below < subtree.page.start { fail Damaged {} }
+  prove entries == done and pending[old pending.size..] == opened
 }
 
 // Turns the masts of the entry before into those of the one that's being read.
@@ -454,6 +514,16 @@ fn Tree.read_masts(
   added: Size,
   edit masts: List<Mast>,
 ) fails Damaged {
+  claim if succeeds {
+    size = spelling.size_of(added, @width())
+    at == old at + size
+      and at <= page.size
+      and shared <= old masts.size
+      and masts == (old masts)[..shared] + spelling.masts_in(page[old at..at], @width())
+  }
+
+  claim if succeeds and not (old masts).has(0) { not masts.has(0) }
+
   if shared > masts.size or added > @mast_count - shared { fail Damaged {} }
 
   width = spelling.width_for(@mast_count)
@@ -461,6 +531,9 @@ fn Tree.read_masts(
   at += bytes.size
   masts.truncate(shared)
   for index in 0..added {
+    invariant masts == (old masts)[..shared] + spelling.masts_in(bytes, width)[..index]
+    invariant if not (old masts).has(0) { not masts.has(0) }
+
     mast = spelling.mast_at(bytes, index * width, width)
     if not 1 <= mast <= @mast_count { fail Damaged {} }
     masts.push(mast)
