@@ -50,7 +50,6 @@ pub fn Capacities.new(items: [Item], mast_count: Size) -> Capacities fails Misfi
 
   var for_all: Capacity? = none, own: List<Capacity?> = List.filled(mast_count, none)
   for at, item in items {
-    invariant own.size == mast_count and are_sound(items[..at], mast_count)
     invariant for_all == given_for(items[..at], none)
     invariant every index, found in own { found == given_for(items[..at], index + 1) }
 

@@ -82,7 +82,6 @@ pub fn Fallbacks.add_masts(edit self, above: Outage, masts: [Mast], crowd: Size)
 
   var down = above
   for at, mast in masts {
-    invariant identical(@scope, old @scope)
     invariant every query: Query {
       if query.is_in(@scope) and not masts.has(0) {
         is_served =

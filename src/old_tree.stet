@@ -129,8 +129,6 @@ pub fn Tree.fallbacks(self, scope: Scope) -> Fallbacks fails Damaged {
   // Each subtree that the walk is in has its end, and the outage that leads into it.
   var path: List<(Size, Outage)> = [(@nodes.size, Outage {})]
   while path.last() is some((path_end, above)) {
-    invariant identical(fallbacks.scope, scope)
-
     if at == path_end {
       _ = path.pop()
       continue

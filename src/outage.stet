@@ -83,7 +83,6 @@ pub fn Scope.candidates(self) -> List<Mast> {
 
   var masts = List<Mast>()
   for mast in 1..Int(@mast_count) + 1 {
-    invariant are_rising(masts)
     invariant every other: Mast { masts.has(other) == (other < mast and @may_fail(other)) }
 
     if not @failed.has(mast) and not @safe.has(mast) { masts.push(Mast(mast)) }

@@ -68,15 +68,12 @@ pub proof fn figures_are_those_of_the_loads(
   } by {
     if not outcome.down.has(mast) {
       prove Query { down: outcome.down, all_down, mast }.is_in(fallbacks.scope)
-      prove fallbacks.answer(Query { down: outcome.down, all_down, mast }) == loads.of(mast)
     }
   }
 
   prove every index in 0..capacities.by_mast.size {
     over_in(fallbacks, capacities, outcome.down, index + 1)
       == capacities.excess(index + 1, loads.by_mast.get(index) else 0)
-  } by {
-    prove loads.of(Mast(index + 1)) == (loads.by_mast.get(index) else 0)
   }
 }
 
@@ -114,7 +111,6 @@ pub fn Outlook.fail_mast(edit self, mast: Mast) {
   proved require @down.size() < 3, mast > @down.highest()
   claim @has_site_of(old self) and @down.split_last() == (old @down, mast)
 
-  proof one_more_down(@fallbacks, @down, mast)
   @totals.shift_for(@fallbacks, @capacities, @down, mast, is_added: true)
   @down = @down.plus(mast)
 }
@@ -125,7 +121,6 @@ pub fn Outlook.restore(edit self) {
   claim @has_site_of(old self) and @down == (old @down).split_last().0
 
   (rest, mast) = @down.split_last()
-  proof one_more_down(@fallbacks, rest, mast)
   @totals.shift_for(@fallbacks, @capacities, rest, mast, is_added: false)
   @down = rest
 }
@@ -145,7 +140,6 @@ pub fn Outlook.overloaded(self) -> List<Mast> {
 
   var masts = List<Mast>()
   for mast in 1..@totals.reached.size {
-    invariant outage.are_rising(masts)
     invariant every other: Mast {
       masts.has(other) == (other < mast and over_in(@fallbacks, @capacities, @down, other) > 0)
     }

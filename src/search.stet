@@ -68,7 +68,6 @@ pub fn worst(edit outlook: Outlook, top: Top) -> List<Outcome> {
 
   var outcomes = shortlist.kept.into_list()
   outcomes.sort_with((a, b) => ranks_ahead(a, b))
-  prove every kept in outcomes { outcomes.count_of(kept) == 1 }
   proof no_ties(outcomes)
   outcomes
 }

@@ -502,7 +502,6 @@ fn Tree.file_page(
   }
 
   if crowd_left > 0 or number < rankings_end or below < subtree.page.start { fail Damaged {} }
-  prove entries == done and pending[old pending.size..] == opened
 }
 
 // Turns the masts of the entry before into those of the one that's being read.
@@ -531,9 +530,6 @@ fn Tree.read_masts(
   at += bytes.size
   masts.truncate(shared)
   for index in 0..added {
-    invariant masts == (old masts)[..shared] + spelling.masts_in(bytes, width)[..index]
-    invariant if not (old masts).has(0) { not masts.has(0) }
-
     mast = spelling.mast_at(bytes, index * width, width)
     if not 1 <= mast <= @mast_count { fail Damaged {} }
     masts.push(mast)

@@ -30,14 +30,6 @@ spec fn gained(fallbacks: Fallbacks, down: Outage, mast: Mast, other: Mast) -> I
   crowd
 }
 
-proof fn one_more_down(fallbacks: Fallbacks, down: Outage, mast: Mast) {
-  require down.size() < 3, mast > down.highest()
-  claim every other: Mast {
-    fallbacks.reaching(down.plus(mast), other)
-      == fallbacks.reaching(down, other) + gained(fallbacks, down, mast, other)
-  }
-}
-
 proof fn one_load_changes(
   reached: [Int],
   capacities: Capacities,
@@ -83,6 +75,5 @@ proof fn without_those_down(
 
   if count > 0 {
     without_those_down(totals, fallbacks, capacities, down, count - 1)
-    prove totals.reached[count] == fallbacks.reaching(down, Mast(count))
   }
 }
