@@ -100,6 +100,10 @@ maps already cached, the whole run takes 1.6 s, or 1.9 s with AVX2 alone.
 `check` isn't part of that run. It takes about as long as a drawing with every mast down, which is
 0.07 to 0.22 s on those packs, in 13 MB.
 
+Nor is `worst`. With `--down 3` and capacities it takes 0.1 s on those packs, in 13 MB, or 0.2 s to
+list 100,000 sets. A first-format pack of that site takes 0.5 s. A search at the limit of 20,000,000
+sets takes about a second if each mast has a few neighbors, and 40 s if each borders every other.
+
 Packing is quickest with at most 255 masts, and no signal map whose maximum is over 255.
 
 ## What's proved
@@ -133,16 +137,29 @@ they assume that no file changes while it's read. src/rule.stet states the rule 
 - The function that picks a picture's colors never gives a mast's place in the palette to ground
   without service. That the pixels have the colors it picks is only tested.
 
+**Searching**
+- From a pack in today's format whose tree is as packing writes it, the search has the same loads
+  for each set as `loads` has for those failures. So a row's people without service, total over and
+  overloaded masts are those that come from `loads` with the same capacities.
+- By those figures, no set that's left out ranks ahead of one that's listed, and none is left out
+  unless the list is full. The list is in order, and has no set twice.
+- Each listed set has exactly `--down` masts, and none is failed or safe.
+- Once the options are parsed, the search uses just those masts and capacities. The rows that go to
+  be printed are the site as it stands, and then just what was found.
+
 **Answering,** from any pack, in either format and however damaged
 - Whenever loads are worked out, they and the people without service add up to the crowd that the
   pack records. None of them is negative, and a failed mast carries nobody. The sum holds because
   each page of the tree is checked against its total as it's read, and the pack is refused if it
   doesn't match.
 - Once `--failed` is parsed, the masts that count as failed are just those that it names.
+- Once `--capacity` is parsed, a mast has its own capacity, or else the bare number, or else no
+  limit. It's refused just for two bare numbers, a mast given twice, or one that the pack lacks. A
+  mast is over by its load minus its capacity, and never by less than 0 or more than it carries.
 - No bytes can crash the opening of a pack, the walk that works out the loads, or the reading of a
   first-format map.
-- The `loads` command never draws from the pack's map. That it reads none of the map's bytes is only
-  tested.
+- `loads` and `worst` never draw from the pack's map, and `worst` changes no file. That they read
+  none of the map's bytes is only tested.
 - `check` changes no file, and no bytes can crash its pass over a first-format tree. What it catches
   is only tested.
 
@@ -159,22 +176,23 @@ with a slow model of the spec on generated sites:
 - The order of a pack's pieces in its file, and its list of contents, which records the crowd and
   says where the tree and the bands are.
 - That a drawing is given each band once and in order.
-- Reading the command line, laying out the table of loads, and printing an answer.
-- In packs from the first version, that a ranking goes to its first working mast. Their drawings are
-  only compared with those of two samples in today's format.
+- Reading the command line, laying out the tables of loads and of sets, and printing an answer.
+- In packs from the first version, that a ranking goes to its first working mast, in `loads` and in
+  `worst`. Their drawings are only compared with those of two samples in today's format.
 
 These are only tested too:
 - Parsing a map's header and a text map's values, and that malformed maps are refused.
 - That a map which changes while it's being packed is refused, or else is packed as it was before
   the change or after it.
+- That `worst` refuses too few masts and too many sets, and that no search crashes.
 - That sound maps and packs are never refused, and that packing and drawing them never crashes.
 - That the picture is a valid PNG, and agrees with the maps and the loads, on a large site.
 - That damaged packs are refused. Each piece of a pack is checked against its checksum whenever it's
   read, and no answer uses a piece that wasn't.
 - That `check` catches a changed, missing or added byte, and passes every pack that `pack` writes.
   It rests on the same checksums, which have 32 bits.
-- That a pack which passes `check` is never refused by `loads` or `draw`. The tests forge packs with
-  sound checksums, in both formats, and try every set of failures on those that pass.
+- That a pack which passes `check` is never refused by `loads`, `worst` or `draw`. The tests forge
+  packs with sound checksums, in both formats, and try every set of failures on those that pass.
 - That an output which isn't a map is saved, and that a map which takes the output's place while the
   inputs are read is kept.
 - That an output is saved whole or not at all, even in a power cut, and that Ctrl-C leaves no
@@ -189,5 +207,8 @@ These are only tested too:
   many, and writes them to an `output`. The three `old_` modules read the first version's packs.
 - **Answers.** `tree` finds each mast's `share` for a set of failures, and `report` prints the
   loads. `run_map` and `ground` turn shares back into ground, which `sketch` and `picture` draw.
+- **The search.** One walk of the tree fills a `fallback` table for every `outage` of up to three
+  masts. An `outlook` keeps the loads and what's over `capacity` up to date from it, while `search`
+  fails each set in turn.
 - **Proofs.** `rule`, `pages` and `repeats` only define words for claims, and src/proofs/ has each
   module's lemmas. `stet doc FILE --code` prints a module without its proofs.
