@@ -128,8 +128,9 @@ assert len({key[2:] for key in order}) == len(order) == min(math.comb(MASTS - 2,
 assert [line.split() for line in run("worst", *options).splitlines()[1:]] == rows[:11]
 for down, *figures in rows[:11] + rng.sample(rows, 100):
     option = "--failed=2" + ("" if down == "none" else f",{down}")
-    report = subprocess.check_output([os.environ["PROGRAM"], "loads", "site.pack", option, capacity])
-    _, *loads, unserved, whole = map(str.split, report.decode().splitlines())
+    command = [os.environ["PROGRAM"], "loads", "site.pack", option, capacity]
+    report = subprocess.check_output(command, text=True)
+    _, *loads, unserved, whole = map(str.split, report.splitlines())
     overloaded = ",".join(load[0] for load in loads if load[3] != "0") or "-"
     assert figures == [str(int(unserved[2]) + int(whole[3])), unserved[2], whole[3], overloaded]
 
