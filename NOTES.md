@@ -1,12 +1,17 @@
 # Notes
 
 ## Open questions
-None.
+- **Should `--attendance` ever round a figure the far way?** Its ticket shows 33.3 as 33 and 66.7 as
+  67, but figures that are each rounded to the nearest don't always add up. Three equal loads at an
+  attendance of 100 would be 33, 33 and 33, which breaks rule 2 and the spec's last sentence. So
+  rule 2 is kept, and they show as 34, 33 and 33. Wherever the nearest figures do add up, they're
+  the ones that are shown.
 
 ## Rules that must always hold
 1. Each patch goes to its strongest working mast above the threshold, and a tie goes to the lower
    mast number.
-2. The masts' loads plus the people without service add up to the whole crowd.
+2. The masts' loads plus the people without service add up to the whole crowd. With `--attendance`,
+   that's the attendance.
 3. A failed mast carries nobody.
 4. A drawing never shows ground as served when it isn't, and it agrees with the loads.
 5. Loads come from the tree alone, without a look at the map.
@@ -20,8 +25,10 @@ None.
 10. Every pack that `pack` writes passes `check`.
 11. No set that `worst` leaves out ranks ahead of one that it lists.
 12. Each row of `worst` has exactly the figures that `loads` gives for those failures and
-    capacities.
+    capacities, with no `--attendance`.
 13. `worst` never looks at a pack's map, and changes no file.
+14. Every figure that's scaled to an attendance is less than one person away from its exact value.
+15. An attendance that equals the pack's whole crowd changes nothing in the table.
 
 ## Other rules
 - A signal that's exactly at the threshold isn't usable.
@@ -54,6 +61,8 @@ None.
   have is refused.
 - `--capacity` may have spaces around an item, as `--failed` may, but it can't be empty. Two bare
   numbers, or two for one mast, are refused even if they're equal.
+- Scaled figures are rounded down, and the people left over go one each to the figures with the
+  largest fractions. Of equal fractions the lower mast number comes first, and `no service` last.
 - Ground is drawn as without service even if nobody stands on it.
 - Text is shrunk to 80 columns unless `--columns` says otherwise, and a character is only `.` if all
   its patches are served. `--columns` has no effect on a picture.
