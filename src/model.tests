@@ -63,6 +63,25 @@ pub fn Site.loads(self, failed: [Int]) -> List<Int> {
   loads
 }
 
+// Scales what `Site.loads` returns. Each figure is rounded to the nearest person. Then, only while
+// they don't add up, the one that's furthest off in that direction is moved by a person.
+pub fn scaled(loads: [Int], attendance: Int) -> List<Int> {
+  crowd = loads.sum()
+  var shown = loads.map(load => Int((2 * i128(load) * attendance + crowd) / (2 * crowd)))
+  while shown.sum() != attendance {
+    table_order = List.filled_by(loads.size, row => (row + 1) % loads.size)
+    shortest_first =
+      table_order.sorted_by(at => i128(shown[at]) * crowd - i128(loads[at]) * attendance)
+    if shown.sum() < attendance {
+      shown[shortest_first[0]] += 1
+    } else {
+      shown[shortest_first[loads.size - 1]] -= 1
+    }
+  }
+
+  shown
+}
+
 // Returns the masts whose bits are set, where the lowest bit stands for mast 1.
 pub fn Site.some_masts(self, bits: u16) -> List<Size> {
   var masts = List<Size>()
