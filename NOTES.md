@@ -63,6 +63,7 @@
   numbers, or two for one mast, are refused even if they're equal.
 - Scaled figures are rounded down, and the people left over go one each to the figures with the
   largest fractions. Of equal fractions the lower mast number comes first, and `no service` last.
+- If `--attendance` is repeated, the last one counts, as with `--down` and `--top`.
 - Ground is drawn as without service even if nobody stands on it.
 - Text is shrunk to 80 columns unless `--columns` says otherwise, and a character is only `.` if all
   its patches are served. `--columns` has no effect on a picture.

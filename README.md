@@ -34,6 +34,17 @@ Build it with `stet build -o tmp/masts`. sample/ has a small site with six masts
     no service     5050
     whole crowd   16427             326
 
+    $ tmp/masts loads tmp/site.pack --failed 2,5 --attendance 21000
+    mast         people  map
+    1              2562  sample/mast1.pgm
+    2            failed  sample/mast2.pgm
+    3              4152  sample/mast3.pgm
+    4              4574  sample/mast4.pgm
+    5            failed  sample/mast5.pgm
+    6              3256  sample/mast6.pgm
+    no service     6456
+    whole crowd   21000
+
     $ tmp/masts worst tmp/site.pack --down 2 --capacity 3000,4=3500 --top 3
     down  hurt  no service  over  overloaded
     none  1394          31  1363  2,3,5
@@ -68,6 +79,11 @@ Build it with `stet build -o tmp/masts`. sample/ has a small site with six masts
 - **Capacities** go from 0 to 1,000,000,000. A bare number is every mast's, and `M=N` is mast M's
   own, which outranks it. A mast with neither has no limit, shown as `-`. `--capacity` may be
   repeated. A mast is *over* by the people that it carries past its capacity, and they stay with it.
+- **`--attendance N` scales `loads` to the day's real count,** from 1 to 1,000,000,000. The crowd
+  stands where it did, but is N people strong. It's refused for a pack with nobody in it.
+  - Figures are rounded to the nearest person, unless they then wouldn't add up to N. In that case
+    those closest to a half go the other way, so three equal loads at 100 show as 34, 33 and 33.
+  - Capacities aren't scaled, and `over` comes from the load that's shown.
 - **`worst` finds the masts to protect.** It tries every set of exactly `--down` more failures (1, 2
   or 3, and 1 by default) on top of `--failed`. Masts in `--safe` serve as usual, but are in no set.
   - A set's *hurt* is everyone without service, plus the total over. Losing an overloaded mast can

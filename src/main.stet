@@ -3,6 +3,7 @@ import bitset { BitSet }
 import cli
 import io
 import system
+import ./attendance { Attendance }
 import ./capacity { Capacities }
 import ./merge
 import ./outage { Outage, OutageSize, Scope }
@@ -13,6 +14,7 @@ import ./picture { Picture }
 import ./ranking { Level, Mast }
 import ./report
 import ./search
+import ./share { Loads }
 import ./sketch { Sketch }
 import ./survey
 import ./tally { Tally }
@@ -37,6 +39,7 @@ data PackOptions {
 data LoadsOptions {
   failed: List<MastList>,        // the masts that are down, as in 2,5
   capacity: List<CapacityList>,  // what every mast or one mast can carry, as in 3000,4=3500
+  attendance: Attendance?,       // scale the loads to a crowd of this many people
 }
 
 data WorstOptions {
@@ -90,7 +93,10 @@ CapacityList is FromText {
 
 Command is cli.Cli
 PackOptions is cli.Cli { threshold as "--threshold LEVEL", out as "-o --out" }
-LoadsOptions is cli.Cli { failed as "-f --failed MASTS", capacity as "--capacity LIST" }
+
+LoadsOptions is cli.Cli {
+  failed as "-f --failed MASTS", capacity as "--capacity LIST", attendance as "--attendance N"
+}
 
 WorstOptions is cli.Cli {
   down as "--down K",
@@ -142,26 +148,45 @@ fn print_loads(packed: Pack, options: LoadsOptions) {
   // Loads are worked out without drawing the map.
   claim Pack.paint never called
 
-  // The loads are worked out for the failures that were named, and the table has those loads.
+  // The loads are worked out for the failures and attendance given, and the table has those loads.
   claim before named_masts(lists, _) { lists == options.failed }
-  claim before Pack.loads(_, down) { last named_masts returned named and identical(named, down) }
-  claim before report.load_table(_, down, printed) {
-    last Pack.loads(_, asked) returned found and identical(asked, down) and found == printed
+  claim before shown_loads(_, down, attending) {
+    attending == options.attendance and last named_masts returned named and identical(named, down)
+  }
+
+  claim before report.load_table(_, _, down, printed) {
+    last shown_loads(_, asked, _) returned found and identical(asked, down) and found == printed
   }
 
   // So does the table with capacities, and they're the ones that were given.
   claim before given_capacities(lists, _) { lists == options.capacity }
-  claim before report.capacity_table(_, down, printed, limits) {
-    (last Pack.loads(_, asked) returned found and identical(asked, down) and found == printed)
+  claim before report.capacity_table(_, _, down, printed, limits) {
+    (last shown_loads(_, asked, _) returned found and identical(asked, down) and found == printed)
       and (last given_capacities returned given and given == limits)
   }
 
-  failed = named_masts(options.failed, packed.site.names.size)
+  names = packed.site.names
+  crowd = options.attendance else packed.site.crowd
+  failed = named_masts(options.failed, names.size)
   if options.capacity.is_empty() {
-    print(report.load_table(packed.site, failed, packed.loads(failed)))
+    loads = shown_loads(packed, failed, options.attendance)
+    print(report.load_table(names, crowd, failed, loads))
   } else {
-    capacities = given_capacities(options.capacity, packed.site.names.size)
-    print(report.capacity_table(packed.site, failed, packed.loads(failed), capacities))
+    capacities = given_capacities(options.capacity, names.size)
+    loads = shown_loads(packed, failed, options.attendance)
+    print(report.capacity_table(names, crowd, failed, loads, capacities))
+  }
+}
+
+fn shown_loads(packed: Pack, failed: BitSet, attending: Attendance?) -> Loads {
+  // They're the pack's loads for those failures, and they're only changed for an attendance.
+  claim before Pack.loads(_, down) { identical(down, failed) }
+  claim if succeeds and attending is none { last Pack.loads returned found and found == result }
+
+  loads = packed.loads(failed)
+  people = attending else return loads
+  attendance.scale(loads, people) catch _ {
+    fail Failure.bad_input("--attendance has no crowd to scale, since the pack has nobody in it")
   }
 }
 

@@ -5,31 +5,30 @@ import ./capacity { Capacities }
 import ./outlook { Outcome }
 import ./ranking { Mast }
 import ./share { Loads }
-import ./site { Site }
 
 const widest_label = "whole crowd"
 
 // A name with only these characters needs no escaping.
 const plain = ascii_set_where(byte => byte is ' '..='~')
 
-pub fn load_table(site: Site, failed: BitSet, loads: Loads) -> Text {
-  if not site.names.all(name => not name.is_empty() and name.skip(0, plain) == name.size) {
-    return general_table(site, failed, loads)
+pub fn load_table(names: [Text], crowd: Size, failed: BitSet, loads: Loads) -> Text {
+  if not names.all(name => not name.is_empty() and name.skip(0, plain) == name.size) {
+    return general_table(names, crowd, failed, loads)
   }
 
   // No load is more than the whole crowd.
-  people_width = max("{site.crowd}".size, "people".size)
+  people_width = max("{crowd}".size, "people".size)
   var text = ""
-  text.reserve(64 * (site.names.size + 3))
+  text.reserve(64 * (names.size + 3))
   put_row(edit text, "mast", "people", people_width)
   text.add("  map\n")
   for index, load in loads.by_mast {
     mast = index + 1
     put_row(edit text, "{mast}", if failed.has(mast) { "failed" } else { "{load}" }, people_width)
-    text.add("  {site.names[index]}\n")
+    text.add("  {names[index]}\n")
   }
 
-  for (label, people) in [("no service", loads.unserved), (widest_label, site.crowd)] {
+  for (label, people) in [("no service", loads.unserved), (widest_label, crowd)] {
     put_row(edit text, label, "{people}", people_width)
     text.push('\n')
   }
@@ -44,31 +43,37 @@ fn put_row(edit text: Text, label: Str, people: Str, people_width: Size) {
 }
 
 // This is right for any names, but it takes a tenth of a typical `loads`.
-fn general_table(site: Site, failed: BitSet, loads: Loads) -> Text {
+fn general_table(names: [Text], crowd: Size, failed: BitSet, loads: Loads) -> Text {
   var rows: List<List<Text>> = [["mast", "people", "map"]]
   for index, load in loads.by_mast {
     mast = index + 1
-    rows.push(["{mast}", if failed.has(mast) { "failed" } else { "{load}" }, site.names[index]])
+    rows.push(["{mast}", if failed.has(mast) { "failed" } else { "{load}" }, names[index]])
   }
 
   rows.push(["no service", "{loads.unserved}"])
-  rows.push([widest_label, "{site.crowd}"])
+  rows.push([widest_label, "{crowd}"])
   unicode.format_table(rows, [:left, :right])
 }
 
 // The table of loads, with each mast's capacity and how far it's over.
-pub fn capacity_table(site: Site, failed: BitSet, loads: Loads, capacities: Capacities) -> Text {
+pub fn capacity_table(
+  names: [Text],
+  crowd: Size,
+  failed: BitSet,
+  loads: Loads,
+  capacities: Capacities,
+) -> Text {
   overs = capacities.overs(loads)
   var rows: List<List<Text>> = [["mast", "people", "capacity", "over", "map"]]
   for index, load in loads.by_mast {
     mast = index + 1
     people = if failed.has(mast) { "failed" } else { "{load}" }
     limit = if capacities.by_mast[index] is some(most) { "{most}" } else { "-" }
-    rows.push(["{mast}", people, limit, "{overs[index]}", site.names[index]])
+    rows.push(["{mast}", people, limit, "{overs[index]}", names[index]])
   }
 
   rows.push(["no service", "{loads.unserved}"])
-  rows.push([widest_label, "{site.crowd}", "", "{overs.sum()}"])
+  rows.push([widest_label, "{crowd}", "", "{overs.sum()}"])
   unicode.format_table(rows, [:left, :right, :right, :right])
 }
 

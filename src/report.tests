@@ -14,18 +14,13 @@ test "the quick table is the general one, whatever the names and loads" (seed: u
     if rng.below(3) == 0 { failed.add(mast) }
   }
 
-  site = Site {
-    width: 1,
-    height: 1,
-    crowd: loads.by_mast.sum() + loads.unserved,
-    names: loads.by_mast.map(_ => names[rng.below(choices)]),
-  }
-
-  expect load_table(site, failed, loads) == general_table(site, failed, loads)
+  crowd = loads.by_mast.sum() + loads.unserved
+  maps = loads.by_mast.map(_ => names[rng.below(choices)])
+  expect load_table(maps, crowd, failed, loads) == general_table(maps, crowd, failed, loads)
 }
 
 test "each name gives the general table" {
-  site = Site { width: 1, height: 1, crowd: 0, names: [names[each(0..names.size)]] }
+  maps = [names[each(0..names.size)]]
   loads = Loads { by_mast: [0], unserved: 0 }
-  expect load_table(site, BitSet(), loads) == general_table(site, BitSet(), loads)
+  expect load_table(maps, 0, BitSet(), loads) == general_table(maps, 0, BitSet(), loads)
 }

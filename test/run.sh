@@ -34,6 +34,19 @@ no service     5050
 whole crowd   16427             326
 END
 
+"$PROGRAM" loads site.pack --failed 2,5 --attendance 21000 > out
+diff - out <<'END'
+mast         people  map
+1              2562  sample/mast1.pgm
+2            failed  sample/mast2.pgm
+3              4152  sample/mast3.pgm
+4              4574  sample/mast4.pgm
+5            failed  sample/mast5.pgm
+6              3256  sample/mast6.pgm
+no service     6456
+whole crowd   21000
+END
+
 "$PROGRAM" worst site.pack --down 2 --capacity 3000,4=3500 --top 3 > out
 diff - out <<'END'
 down  hurt  no service  over  overloaded
