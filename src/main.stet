@@ -165,6 +165,11 @@ fn print_loads(packed: Pack, options: LoadsOptions) {
       and (last given_capacities returned given and given == limits)
   }
 
+  // In either table, the whole crowd is the one that was asked for, and the loads add up to it.
+  spec whole = options.attendance else packed.site.crowd
+  claim before report.load_table(_, total, _, printed) { printed.total() == total == whole }
+  claim before report.capacity_table(_, total, _, printed, _) { printed.total() == total == whole }
+
   names = packed.site.names
   crowd = options.attendance else packed.site.crowd
   failed = named_masts(options.failed, names.size)
@@ -179,9 +184,22 @@ fn print_loads(packed: Pack, options: LoadsOptions) {
 }
 
 fn shown_loads(packed: Pack, failed: BitSet, attending: Attendance?) -> Loads {
-  // They're the pack's loads for those failures, and they're only changed for an attendance.
+  // They're the pack's loads for those failures, scaled to any attendance that isn't its own crowd.
+  spec crowd = attending else packed.site.crowd
   claim before Pack.loads(_, down) { identical(down, failed) }
-  claim if succeeds and attending is none { last Pack.loads returned found and found == result }
+  claim if succeeds {
+    last Pack.loads returned found
+      and if crowd == packed.site.crowd {
+        result == found
+      } else {
+        attendance.is_scaled(result, found, crowd)
+      }
+  }
+
+  // Scaled or not, they add up to the crowd, and a failed mast carries nobody.
+  claim if succeeds {
+    result.total() == crowd and result.is_sound(packed.site.mast_count(), failed)
+  }
 
   loads = packed.loads(failed)
   people = attending else return loads
