@@ -1,5 +1,5 @@
 #!/usr/bin/env python3
-"""Runs the largest searches through the built program, $PROGRAM, in the current folder.
+"""Runs the largest searches and scaled table through the built $PROGRAM, in the current folder.
 
 Each site is a ring. Patch P has P people, and hears masts P, P + 1, P + 2 and so on, in that order.
 """
@@ -52,3 +52,12 @@ pack_ring(10, 1, 65_535)
 rows = search("--capacity=9", "--top=100000")
 assert len(rows) == 65_536
 assert rows[1:3] == [["10", "10", "10", "0", "-"], ["9", "10", "9", "1", "10"]]
+
+# The most masts, at the largest attendance. Each figure is within a person, and they add up.
+command = [PROGRAM, "loads", "ring.pack", "--failed=3", "--attendance=1000000000"]
+table = subprocess.check_output(command, text=True)
+_, *masts, unserved, whole = map(str.split, table.splitlines())
+shown = [int(row[1]) for row in masts if row[1] != "failed"] + [int(unserved[2])]
+loads = [1, 2, *range(4, 11), *[0] * 65_525, 3]
+assert len(shown) == len(loads) and sum(shown) == int(whole[2]) == 10**9
+assert all(abs(figure * 55 - load * 10**9) < 55 for figure, load in zip(shown, loads))
