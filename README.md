@@ -120,6 +120,8 @@ Nor is `worst`. With `--down 3` and capacities it takes 0.1 s on those packs, in
 list 100,000 sets. A first-format pack of that site takes 0.5 s. A search at the limit of 20,000,000
 sets takes about a second if each mast has a few neighbors, and 40 s if each borders every other.
 
+`--attendance` adds about 2 ms to `loads` with 65,535 masts, and too little to measure with 120.
+
 Packing is quickest with at most 255 masts, and no signal map whose maximum is over 255.
 
 ## What's proved
@@ -164,10 +166,10 @@ they assume that no file changes while it's read. src/rule.stet states the rule 
   be printed are the site as it stands, and then just what was found.
 
 **Answering,** from any pack, in either format and however damaged
-- Whenever loads are worked out, they and the people without service add up to the crowd that the
-  pack records. None of them is negative, and a failed mast carries nobody. The sum holds because
-  each page of the tree is checked against its total as it's read, and the pack is refused if it
-  doesn't match.
+- Whenever loads are worked out, and before any scaling, they and the people without service add up
+  to the crowd that the pack records. None of them is negative, and a failed mast carries nobody.
+  The sum holds because each page of the tree is checked against its total as it's read, and the
+  pack is refused if it doesn't match.
 - Once `--failed` is parsed, the masts that count as failed are just those that it names.
 - Once `--capacity` is parsed, a mast has its own capacity, or else the bare number, or else no
   limit. It's refused just for two bare numbers, a mast given twice, or one that the pack lacks. A
@@ -178,6 +180,13 @@ they assume that no file changes while it's read. src/rule.stet states the rule 
   none of the map's bytes is only tested.
 - `check` changes no file, and no bytes can crash its pass over a first-format tree. What it catches
   is only tested.
+
+**Scaling** to an attendance, from any pack
+- Every figure that goes to be printed is less than one person away from its exact value.
+- Those figures add up to the attendance, which is the table's whole crowd. None is negative, and a
+  figure of 0 stays 0, so a failed mast still carries nobody.
+- An attendance that equals the pack's whole crowd changes no figure.
+- Scaling fails just if there's nobody to scale.
 
 **Saving**
 - A pack or a picture is only saved once the system has said that its path leads to none of the
@@ -200,6 +209,8 @@ These are only tested too:
 - Parsing a map's header and a text map's values, and that malformed maps are refused.
 - That a map which changes while it's being packed is refused, or else is packed as it was before
   the change or after it.
+- Which way a scaled figure is rounded: to the nearest wherever those add up, and otherwise as
+  NOTES.md says.
 - That `worst` refuses too few masts and too many sets, and that no search crashes.
 - That sound maps and packs are never refused, and that packing and drawing them never crashes.
 - That the picture is a valid PNG, and agrees with the maps and the loads, on a large site.
@@ -222,7 +233,8 @@ These are only tested too:
 - **The file.** `pack` holds the `site`, the `tree` and the `run_map`, each in one `section` or
   many, and writes them to an `output`. The three `old_` modules read the first version's packs.
 - **Answers.** `tree` finds each mast's `share` for a set of failures, and `report` prints the
-  loads. `run_map` and `ground` turn shares back into ground, which `sketch` and `picture` draw.
+  loads, scaled to any `attendance`. `run_map` and `ground` turn shares back into ground, which
+  `sketch` and `picture` draw.
 - **The search.** One walk of the tree fills a `fallback` table for every `outage` of up to three
   masts. An `outlook` keeps the loads and what's over `capacity` up to date from it, while `search`
   fails each set in turn.
