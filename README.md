@@ -125,83 +125,81 @@ sets takes about a second if each mast has a few neighbors, and 40 s if each bor
 Packing is quickest with at most 255 masts, and no signal map whose maximum is over 255.
 
 ## What's proved
-Each stage below is proved for all inputs. The proofs are about commands that give an answer, and
-they assume that no file changes while it's read. src/rule.stet states the rule that they share.
+Each stage below is proved for all inputs, but **no proof goes all the way from the maps to the
+answer.** The steps that join the stages are only tested, and the next section lists them. The
+proofs are about commands that give an answer, and they assume that no file changes while it's read.
 
-**Packing**
+A patch's *ranking* is its usable masts, best first. A pack holds its tree of rankings in pieces,
+and its map in *bands* of patches. src/rule.stet states the rule that the proofs share.
+
+**Packing,** once the maps are open and their text is parsed
 - Every patch is ranked once, with the people that the crowd's map gives it. Its ranking has just
   the masts that are above the threshold there, strongest first, and a tie goes to the lower number.
-  That holds for both ways of ranking. It starts from a binary map's bytes after its header, or from
-  a text map's values once they're parsed.
 - The first working mast in such a ranking is the patch's strongest working mast above the
   threshold.
-- The tally, the buckets and the sort keep each patch's ranking. Nobody is lost, counted twice or
-  moved to another ranking's mast, whichever masts fail. The sort leaves a branch's rankings all
-  different, and in order.
-- A branch's pages read back as just the rankings that were written, each with its crowd.
-- A band of the map reads back as the ranking numbers that its patches were given.
-- The tallies' people add up to the total of the crowd's map. That the finished tree has that same
-  total is **checked on every run**, and packing stops if it doesn't.
+- Merging identical rankings changes no patch's ranking. Nobody is lost, counted twice or moved to
+  another mast, whichever masts fail.
+- Each piece of the tree, and each band of the map, reads back as it was written.
+- The people who are counted add up to the total of the crowd's map. That the finished tree has that
+  same total is **checked on every run**, and packing stops if it doesn't.
 
-**Answering,** from a pack in today's format whose tree is as packing writes it
-- Each mast's load is the crowd of just those rankings whose first working mast it is, and the rest
-  are without service.
-- A drawing's legend gives each ranking to that same mast, and calls it served only if it has one.
-  So the walk for a drawing can't disagree with the walk for the loads.
-- Each patch of a band gets the legend's ground for its ranking, and patches are cut into rows with
-  none dropped or moved.
+**Answering,** from a pack in today's format, as `pack` writes it
+- Each mast's load is just the people whose first working mast it is, and the rest are without
+  service.
+- A drawing takes a patch as served just if its ranking has a working mast, as the loads do. No
+  patch is dropped or moved as bands are cut into rows.
 - In text, a character is `.` just if all its patches are served, and `#` just if none is, however
   far the site is shrunk.
-- The function that picks a picture's colors never gives a mast's place in the palette to ground
-  without service. That the pixels have the colors it picks is only tested.
+- A picture never picks a mast's tint for ground without service. That the colors all differ, and
+  that each pixel gets the right one, is only tested.
 
-**Searching**
-- From a pack in today's format whose tree is as packing writes it, the search has the same loads
-  for each set as `loads` has for those failures. So a row's people without service, total over and
-  overloaded masts are those that come from `loads` with the same capacities.
-- By those figures, no set that's left out ranks ahead of one that's listed, and none is left out
-  unless the list is full. The list is in order, and has no set twice.
+**Searching,** from a pack in today's format, as `pack` writes it
+- A row's people without service, total over and overloaded masts are those that `loads` gives for
+  the same failures and capacities, with no `--attendance`.
+- No set that's left out ranks ahead of one that's listed, and none is left out unless the list is
+  full. The list is in order, and has no set twice.
 - Each listed set has exactly `--down` masts, and none is failed or safe.
-- Once the options are parsed, the search uses just those masts and capacities. The rows that go to
-  be printed are the site as it stands, and then just what was found.
+- The rows that go to be printed are the site as it stands, and then just what the search found.
 
 **Answering,** from any pack, in either format and however damaged
-- Whenever loads are worked out, and before any scaling, they and the people without service add up
-  to the crowd that the pack records. None of them is negative, and a failed mast carries nobody.
-  The sum holds because each page of the tree is checked against its total as it's read, and the
-  pack is refused if it doesn't match.
-- Once `--failed` is parsed, the masts that count as failed are just those that it names.
-- Once `--capacity` is parsed, a mast has its own capacity, or else the bare number, or else no
-  limit. It's refused just for two bare numbers, a mast given twice, or one that the pack lacks. A
-  mast is over by its load minus its capacity, and never by less than 0 or more than it carries.
-- No bytes can crash the opening of a pack, the walk that works out the loads, or the reading of a
-  first-format map.
-- `loads` and `worst` never draw from the pack's map, and `worst` changes no file. That they read
-  none of the map's bytes is only tested.
-- `check` changes no file, and no bytes can crash its pass over a first-format tree. What it catches
-  is only tested.
+- Before any scaling, the loads and the people without service add up to the crowd that the pack
+  records. In today's format that's **checked on every run**, and the pack is refused if they don't.
+- No load is negative, and a failed mast carries nobody.
+- Once `--failed` and `--safe` are parsed, the masts that count as failed or safe are just those
+  that they name.
+- Given one list of capacities, a mast has its own, or else the bare number, or else no limit. The
+  list is refused just for two bare numbers, a mast given twice, or one that the pack lacks. Making
+  that list from the `--capacity` options is only tested.
+- A mast is over by its load minus its capacity, and never by less than 0 or more than it carries.
+- No bytes can crash the opening of a pack, or the walk of the tree that works out the loads. Nor
+  can they crash the reading of a first-format map, or `check`'s pass over a first-format tree.
+- `loads` and `worst` never draw from the pack's map. That they read none of its bytes is only
+  tested.
+- `worst` and `check` change no file. What `check` catches is only tested.
 
 **Scaling** to an attendance, from any pack
-- Every figure that goes to be printed is less than one person away from its exact value.
-- Those figures add up to the attendance, which is the table's whole crowd. None is negative, and a
-  figure of 0 stays 0, so a failed mast still carries nobody.
+- Each mast's load, and the people without service, are less than one person away from their exact
+  values. The total over isn't always, since it adds up rounded loads.
+- The loads and the people without service add up to the attendance, which is the table's whole
+  crowd. None is negative, and a figure of 0 stays 0, so a failed mast still carries nobody.
 - An attendance that equals the pack's whole crowd changes no figure.
 - Scaling fails just if there's nobody to scale.
 
 **Saving**
 - A pack or a picture is only saved once the system has said that its path leads to none of the
-  command's inputs, and to no file that begins with `P2` or `P5`.
+  command's inputs, and to no file that begins with `P2` or `P5`, as a map does.
 - A pack is only saved once the system has said that no mast's map is the same file as the crowd's.
 
 ## What's only tested
-No proof goes all the way from the maps to the answer. These parts join the stages, and are compared
-with a slow model of the spec on generated sites:
-- Putting a pack together in `merge.write`: that each branch and band is added once and in order,
-  that a band is given its branches' numbers, and that people with no mast are set aside.
+These steps join the proved stages, and are compared with a slow model of the spec on generated
+sites:
+- Reading the command line, and giving each mast the right map and name, in the order given.
+- Putting a pack together: that each piece of the tree and each band of the map is added once and in
+  order, that the map points to the right rankings, and that people with no mast are set aside.
 - The order of a pack's pieces in its file, and its list of contents, which records the crowd and
   says where the tree and the bands are.
 - That a drawing is given each band once and in order.
-- Reading the command line, laying out the tables of loads and of sets, and printing an answer.
+- Laying out the tables of loads and of sets, and printing an answer.
 - In packs from the first version, that a ranking goes to its first working mast, in `loads` and in
   `worst`. Their drawings are only compared with those of two samples in today's format.
 
