@@ -1,11 +1,7 @@
 # Notes
 
 ## Open questions
-- **Should `--attendance` ever round a figure the far way?** Its ticket shows 33.3 as 33 and 66.7 as
-  67, but figures that are each rounded to the nearest don't always add up. Three equal loads at an
-  attendance of 100 would be 33, 33 and 33, which breaks rule 2 and the spec's last sentence. So
-  rule 2 is kept, and they show as 34, 33 and 33. Wherever the nearest figures do add up, they're
-  the ones that are shown.
+None.
 
 ## Rules that must always hold
 1. Each patch goes to its strongest working mast above the threshold, and a tie goes to the lower
@@ -27,7 +23,8 @@
 12. Each row of `worst` has exactly the figures that `loads` gives for those failures and
     capacities, with no `--attendance`.
 13. `worst` never looks at a pack's map, and changes no file.
-14. Every figure that's scaled to an attendance is less than one person away from its exact value.
+14. Scaled to an attendance, each mast's load and the people without service are less than one
+    person away from their exact values.
 15. An attendance that equals the pack's whole crowd changes nothing in the table.
 
 ## Other rules
@@ -63,6 +60,8 @@
   numbers, or two for one mast, are refused even if they're equal.
 - Scaled figures are rounded down, and the people left over go one each to the figures with the
   largest fractions. Of equal fractions the lower mast number comes first, and `no service` last.
+- The total over is the sum of the figures that are shown above it. With `--attendance`, it needn't
+  be within a person of exact.
 - If `--attendance` is repeated, the last one counts, as with `--down` and `--top`.
 - Ground is drawn as without service even if nobody stands on it.
 - Text is shrunk to 80 columns unless `--columns` says otherwise, and a character is only `.` if all
