@@ -437,6 +437,19 @@ test "a picture is saved, but never over its pack" with scenarios {
   })
 }
 
+fn pack_refusal(name: Str) -> CommandResult {
+  refusal("{name}: it's a pack, so a picture can't replace it")
+}
+
+test "a pack isn't lost when the picture's name is left out" with scenarios {
+  with_sample(() => {
+    expect run_command("pack --crowd crowd --threshold 10 -o other west").exit_code == 0
+    before = all_files()
+    expect run_command("draw --png site other") == pack_refusal("site")
+    expect all_files() == before
+  })
+}
+
 test "whatever fails, the picture is the old one or the new one" with scenarios {
   with_sample(() => {
     write_file("holes", "an older picture")
