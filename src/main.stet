@@ -390,6 +390,16 @@ spec fn has_no_map(path: Path) -> Bool {
     }
 }
 
+// The system has said that there's no ordinary file of seven bytes or more, or else what they are.
+spec fn has_no_pack(path: Path) -> Bool {
+  (any io.stat(asked) returned found {
+    identical(asked, path) and not (found is some(stat) and stat.kind is :file and stat.size >= 7)
+  })
+    or any io.File.read_exact(file, at, size) returned start {
+      file.name == path.display() and at == 0 and size == 7 and start != "MASTPAK".bytes
+    }
+}
+
 fn refuse_to_overwrite(input: cli.File, output: cli.File) {
   claim if succeeds { is_apart(input, output.path()) }
 
@@ -419,6 +429,10 @@ fn run(command: Command) {
   // Nothing is saved until its path has been found to lead to no map.
   claim before output.save(path, _) { has_no_map(path) }
   claim before output.save_bytes(path, _) { has_no_map(path) }
+
+  // Only `pack` may save over a pack.
+  claim before output.save(path, _) { command is :pack(_, _) or has_no_pack(path) }
+  claim before output.save_bytes(path, _) { command is :pack(_, _) or has_no_pack(path) }
 
   // A picture is only saved once its pack has been found to be another file.
   claim before output.save_bytes(path, _) {

@@ -109,9 +109,28 @@ fn paths_to(name: Str) -> List<Text> {
 
 fn all_files() -> Map<Text, List<u8>> { main_host().edit_disk(disk => disk.files) }
 
-test "an output is refused just if it begins as a map does, however it's reached" with scenarios {
+test "an output is refused just if it's a map, or a pack under a picture, however it's reached"
+    with scenarios {
   command = saving_commands[each(0, 1)]
-  start = each("", "P", "P2", "P5", "P1", "P6", "p2", "2P", " P2", "MASTPAK2")
+  start = each(
+    "",
+    "P",
+    "P2",
+    "P5",
+    "P1",
+    "P6",
+    "p2",
+    "2P",
+    " P2",
+    "MASTPA",
+    "MASTPAK",
+    "MASTPAK1",
+    "MASTPAK2",
+    "MASTPAK9",
+    "mastpak2",
+    " MASTPAK2",
+  )
+
   contents = start + each("", " 1 1 9\n1\n")
   with_sample(() => {
     expect run_command("{command} fresh") == CommandResult {}
@@ -121,6 +140,9 @@ test "an output is refused just if it begins as a map does, however it's reached
     if start == "P2" or start == "P5" {
       expect run_command("{command} {path}") == map_refusal(path)
       expect all_files() == before
+    } else if start.starts_with("MASTPAK") and command.starts_with("draw") {
+      expect run_command("{command} {path}") == pack_refusal(path)
+      expect all_files() == before
     } else {
       expect run_command("{command} {path}") == CommandResult {}
       expect read_file_bytes(if path.ends_with("out") { "out" } else { "hard" })
@@ -129,8 +151,14 @@ test "an output is refused just if it begins as a map does, however it's reached
   })
 }
 
-test "a map that takes the output's place while the inputs are read is kept" with scenarios {
-  command = saving_commands[each(0, 1)]
+test "a map or a pack that takes the output's place while the inputs are read is kept"
+    with scenarios {
+  (command, arrival, refused) = each(
+    (saving_commands[0], "P2 1 1 9 1", map_refusal("out")),
+    (saving_commands[1], "P2 1 1 9 1", map_refusal("out")),
+    (saving_commands[1], "MASTPAK2", pack_refusal("out")),
+  )
+
   with_sample(() => {
     var operation = 1
     loop {
@@ -142,13 +170,13 @@ test "a map that takes the output's place while the inputs are read is kept" wit
         () => run_command("{command} out"),
         _ => {
           is_saving = file_names() != before
-          if not is_saving { write_file("out", "P2 1 1 9 1") }
+          if not is_saving { write_file("out", arrival) }
           not is_saving
         },
       )
 
       if has_arrived != true { break }
-      expect saving == map_refusal("out") and read_file("out") == "P2 1 1 9 1"
+      expect saving == refused and read_file("out") == arrival
       expect file_names() == before
       operation += 1
     }
