@@ -26,6 +26,7 @@ None.
 14. Scaled to an attendance, each mast's load and the people without service are less than one
     person away from their exact values.
 15. An attendance that equals the pack's whole crowd changes nothing in the table.
+16. A picture never replaces a pack.
 
 ## Other rules
 - A signal that's exactly at the threshold isn't usable.
@@ -45,12 +46,13 @@ None.
   changes neither isn't noticed.
 - Maps and packs have to be files, and not pipes.
 - An output is refused if it's a map: an ordinary file, or a link to one, that begins with `P2` or
-  `P5`. One that's an input is refused as an input.
+  `P5`. A picture's is also refused if it's a pack, sound or damaged, which begins with `MASTPAK`.
+  One that's an input is refused as an input.
 - An output of two bytes or more that can't be read may be a map. So it's left alone and the exit
   code is 3, even if it could be written.
-- The output is looked at as the command starts, and again once its contents are made. A map that
-  another program puts there after that isn't noticed, and nor is one that a shell's `>` or `>>`
-  sends printed text to.
+- The output is looked at as the command starts, and again once its contents are made. A map or a
+  pack that another program puts there after that isn't noticed, and nor is one that a shell's `>`
+  or `>>` sends printed text to.
 - A save that's stopped by Ctrl-C, SIGTERM or SIGHUP removes its unfinished file. A kill or a power
   cut can leave that hidden beside the output, until the next save to the same name.
 - A pack is for one threshold and one crowd. To change either, pack again.

@@ -93,7 +93,8 @@ Build it with `stet build -o tmp/masts`. sample/ has a small site with six masts
   - It refuses a mast that's both failed and safe, too few masts left to fail, and a search of more
     than 20,000,000 sets. That allows 494 masts that may fail for `--down 3`, and 6,325 for
     `--down 2`.
-- **An output** may replace an old pack or picture, but is refused if it's a map, whatever its name.
+- **An output** is refused if it's a map, whatever its name. A pack may replace an old pack or
+  picture, but a picture never replaces a pack.
 - **In the picture,** ground that the failures cut off is red, ground that never had service is
   charcoal, and the rest has a pale tint for its mast.
 - **The exit code** is 2 for a bad argument, map or pack, and 3 if output can't be written.
@@ -188,6 +189,8 @@ and its map in *bands* of patches. src/rule.stet states the rule that the proofs
 **Saving**
 - A pack or a picture is only saved once the system has said that its path leads to none of the
   command's inputs, and to no file that begins with `P2` or `P5`, as a map does.
+- A picture is only saved once the system has said that its path leads to no file that begins with
+  `MASTPAK`, as a pack does.
 - A pack is only saved once the system has said that no mast's map is the same file as the crowd's.
 
 ## What's only tested
@@ -218,8 +221,8 @@ These are only tested too:
   It rests on the same checksums, which have 32 bits.
 - That a pack which passes `check` is never refused by `loads`, `worst` or `draw`. The tests forge
   packs with sound checksums, in both formats, and try every set of failures on those that pass.
-- That an output which isn't a map is saved, and that a map which takes the output's place while the
-  inputs are read is kept.
+- That any other output is saved, and that a map which takes the output's place while the inputs are
+  read is kept, as is a pack which takes a picture's.
 - That an output is saved whole or not at all, even in a power cut, and that Ctrl-C leaves no
   unfinished file.
 

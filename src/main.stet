@@ -130,7 +130,7 @@ fn pack_site(signal_maps: SignalMaps, options: PackOptions) {
   }
 
   for input in signal_maps + [options.crowd] { refuse_to_overwrite(input, options.out) }
-  with_output(options.out, path => output.refuse_map(path))
+  with_output(options.out, path => output.refuse_occupied(path, :pack))
   for signal in signal_maps { refuse_crowd_as_mast(signal, options.crowd) }
 
   crowd = survey.open(options.crowd.path(), options.crowd.text())
@@ -302,7 +302,7 @@ fn draw(packed: Pack, options: DrawOptions) {
   (width, height) = (packed.site.width, packed.site.height)
   if options.png is some(file) {
     png = packed.paint(legend, Picture(width, height)).finish()
-    with_output(file, path => output.save_bytes(path, png))
+    with_output(file, path => output.save_bytes(path, :picture, png))
   } else {
     print(packed.paint(legend, Sketch(width, height, options.columns)).finish())
   }
@@ -360,11 +360,13 @@ fn with_pack(file: cli.File, use: fn(Pack) fails io.Error | varint.Damaged | Fai
 }
 
 // Gives `use` the output's path, and words its failures for the user.
-fn with_output(file: cli.File, use: fn(Path) fails io.Error | output.IsMap) {
+fn with_output(file: cli.File, use: fn(Path) fails io.Error | output.Occupant) {
   use(file.path()) catch failure {
     match failure {
-      output.IsMap(_) =>
+      output.Occupant(:map) =>
         fail Failure.bad_input("{file.text()}: it's a map, so it can't be the output")
+      output.Occupant(:pack) =>
+        fail Failure.bad_input("{file.text()}: it's a pack, so a picture can't replace it")
       io.Error(e) => fail Failure.write_failed(e.unquoted())
     }
   }
@@ -428,14 +430,14 @@ fn run(command: Command) {
 
   // Nothing is saved until its path has been found to lead to no map.
   claim before output.save(path, _) { has_no_map(path) }
-  claim before output.save_bytes(path, _) { has_no_map(path) }
+  claim before output.save_bytes(path, _, _) { has_no_map(path) }
 
   // Only `pack` may save over a pack.
   claim before output.save(path, _) { command is :pack(_, _) or has_no_pack(path) }
-  claim before output.save_bytes(path, _) { command is :pack(_, _) or has_no_pack(path) }
+  claim before output.save_bytes(path, _, _) { command is :pack(_, _) or has_no_pack(path) }
 
   // A picture is only saved once its pack has been found to be another file.
-  claim before output.save_bytes(path, _) {
+  claim before output.save_bytes(path, _, _) {
     if command is :draw(file, _) { is_apart(file, path) } else { true }
   }
 
@@ -446,7 +448,7 @@ fn run(command: Command) {
     :draw(file, options) => {
       if options.png is some(png) {
         refuse_to_overwrite(file, png)
-        with_output(png, path => output.refuse_map(path))
+        with_output(png, path => output.refuse_occupied(path, :picture))
       }
 
       with_pack(file, packed => draw(packed, options))

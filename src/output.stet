@@ -2,6 +2,7 @@
 import file_changes { Writer }
 import io
 import sockets
+import ./pack
 import ./pgm
 
 // Only a plain file can be written from any core. Bytes for anything else are held until the end.
@@ -14,36 +15,47 @@ pub fn Output.add(edit self, bytes: [u8]) fails io.Error {
   }
 }
 
-pub data IsMap {}
+// What's being saved.
+pub type Kind = pack | picture
 
-// Fails if `path` leads to a map. A pipe or a device is never read.
-pub fn refuse_map(path: Path) {
+// What's in the output's place, and mustn't be replaced.
+pub type Occupant = map | pack
+
+// Fails if `path` leads to a map, or to a pack that a picture would replace. A pipe or a device is
+// never read.
+pub fn refuse_occupied(path: Path, kind: Kind) {
   stat = io.stat(path) else return
   if stat.kind is not :file or stat.size < pgm.magic_size { return }
-  if io.open(path).read_exact(0, pgm.magic_size) is some(start) and pgm.has_magic(start) {
-    fail IsMap {}
+
+  file = io.open(path)
+  if file.read_exact(0, pgm.magic_size) is some(start) and pgm.has_magic(start) {
+    fail Occupant.map
+  }
+
+  if kind is :picture and file.read_exact(0, pack.magic_stem.size) == pack.magic_stem.bytes {
+    fail Occupant.pack
   }
 }
 
-// Saves what `fill` adds, all or nothing. `fill` has to return the output that it's given.
+// Saves the pack that `fill` adds, all or nothing. `fill` has to return the output that it's given.
 pub fn save(path: Path, fill: fn(take Output) -> Output fails io.Error) {
   if (io.stat_no_follow(path)?.kind else :file) is :file {
     tidying_up(() => file_changes.save_by_writer(path, (edit writer) => {
       :file(returned) = fill(:file(writer.take())) else panic("the output is returned")
       writer = returned
-      refuse_map(path)  // One may have arrived while the output was made.
+      refuse_occupied(path, :pack)  // A map may have arrived while the output was made.
     }))
   } else {
     :held(all) = fill(:held([])) else panic("the output is returned")
-    save_bytes(path, all)
+    save_bytes(path, :pack, all)
   }
 }
 
 // Saves a file all or nothing, or writes to the pipe or the device that `path` names.
-pub fn save_bytes(path: Path, bytes: [u8]) {
+pub fn save_bytes(path: Path, kind: Kind, bytes: [u8]) {
   if (io.stat(path)?.kind else :file) is :file {
     tidying_up(() => io.save_or_print(path, add => {
-      refuse_map(path)
+      refuse_occupied(path, kind)
       add(bytes)
     }))
   } else {
@@ -54,7 +66,7 @@ pub fn save_bytes(path: Path, bytes: [u8]) {
 
 // A signal such as Ctrl-C cancels the save, which removes its unfinished file, and only then ends
 // the program.
-fn tidying_up(saving: fn() fails io.Error | IsMap) {
+fn tidying_up(saving: fn() fails io.Error | Occupant) {
   (_, received) = sockets.until_signal([:int, :term, :hup], 5s, saving)
   if received is some(signal) { Signals.exit_with_signal(signal) }
 }

@@ -32,6 +32,9 @@ import ./site { Site }
 import ./tree { Subtree, Tree }
 import ./varint { Damaged }
 
+// A pack in any format begins with this.
+pub const magic_stem = "MASTPAK"
+
 const magic = "MASTPAK2"
 const trailer_size = 12
 
