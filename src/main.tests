@@ -239,6 +239,19 @@ test "a copy of the crowd's map may be a mast's, and two masts may share a map" 
   })
 }
 
+fn scale_warning(wide: Str, narrow: Str) -> Text {
+  "masts: warning: {wide} has a maximum over 255 and {narrow} doesn't, "
+    + "so check that they use one scale\n"
+}
+
+test "a map that was exported at 16 bits gets a warning, and is taken as it stands" with scenarios {
+  with_tool(() => {
+    write_file("south", "P2 4 2 65535\n0 0 0 0\n2570 5140 15420 2570\n")
+    expect run_command(pack_sample) == CommandResult { stderr: scale_warning("south", "west") }
+    expect run_command("loads site").stdout.contains("\nno service        0\n")
+  })
+}
+
 test "a pack that can't be saved gives exit code 3" with scenarios {
   with_tool(() => {
     expect run_command("pack --crowd crowd --threshold 10 -o nowhere/site west")
