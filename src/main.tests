@@ -226,7 +226,7 @@ test "a copy of the crowd's map may be a mast's, and two masts may share a map" 
   with_tool(() => {
     write_file("twin", files[0].1)
     expect run_command("pack --crowd crowd --threshold 10 -o site twin west west")
-      == CommandResult {}
+      == CommandResult { stderr: scale_warning("twin", "west") }
     expect run_command("loads site --failed 2").stdout == """
       mast         people  map
       1              1016  twin
@@ -242,6 +242,38 @@ test "a copy of the crowd's map may be a mast's, and two masts may share a map" 
 fn scale_warning(wide: Str, narrow: Str) -> Text {
   "masts: warning: {wide} has a maximum over 255 and {narrow} doesn't, "
     + "so check that they use one scale\n"
+}
+
+// The warning, if any, for signal maps with these maximums that are named from mast0 on.
+fn warning_for(maximums: [u16]) -> Text {
+  wide = maximums.find_where(maximum => maximum > 255) else return ""
+  narrow = maximums.find_where(maximum => maximum <= 255) else return ""
+  scale_warning("mast{wide}", "mast{narrow}")
+}
+
+test "a warning names the first signal map of each depth, whatever the crowd's is" with scenarios {
+  maximums = List.filled_by(each(1..=3), _ => u16(each(99, 255, 256, 65_535)))
+  with_tool(() => {
+    write_file("crowd", "P2 1 1 {each(255, 256)} 7")
+    var command = "pack --crowd crowd --threshold 10 -o site"
+    for index, maximum in maximums {
+      value = if maximum > 255 { "\u{0}a" } else { "a" }
+      write_file(
+        "mast{index}",
+        if index == 1 { "P2 1 1 {maximum} 97" } else { "P5 1 1 {maximum} {value}" },
+      )
+      command.add(" mast{index}")
+    }
+
+    expect run_command(command) == CommandResult { stderr: warning_for(maximums) }
+  })
+}
+
+test "a pack that fails gives its reason and no warning" with scenarios {
+  with_tool(() => {
+    expect run_command("pack --crowd west --threshold 10 -o nowhere/site crowd east")
+      == CommandResult { exit_code: 3, stderr: "masts: nowhere/site: no such file or folder\n" }
+  })
 }
 
 test "a map that was exported at 16 bits gets a warning, and is taken as it stands" with scenarios {
@@ -343,7 +375,8 @@ fn pack_model(site: model.Site) {
     command.add(" mast{index}")
   }
 
-  expect run_command(command) == CommandResult {}
+  warning = warning_for(site.signals.map(signal => model.maximum_for(signal)))
+  expect run_command(command) == CommandResult { stderr: warning }
   expect run_command("check site") == sound
 }
 

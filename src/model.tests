@@ -92,9 +92,12 @@ pub fn Site.some_masts(self, bits: u16) -> List<Size> {
   masts
 }
 
+// The maximum in the header of a map with these values.
+pub fn maximum_for(values: [u16]) -> u16 { max(values.max() else 1, 1) }
+
 // Writes one of the site's maps as a PGM file, with the least maximum that will do.
 pub fn Site.pgm(self, values: [u16], is_text: Bool) -> List<u8> {
-  maximum = max(values.max() else 1, 1)
+  maximum = maximum_for(values)
   var file = concat(["P{if is_text { 2 } else { 5 }}\n{@width} {@height}\n{maximum}\n"])
   for value in values {
     if is_text {
