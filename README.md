@@ -73,6 +73,9 @@ Build it with `stet build -o tmp/masts`. sample/ has a small site with six masts
 - **Maps** are PGM files of one size, text (P2) or binary (P5), with a value from 0 to 65,535 for
   each patch. In the crowd's map that's a number of people. In a mast's it's a signal, on any scale
   where higher is stronger. The sample uses dBm plus 150, so its threshold is -92 dBm.
+- **Signal maps have to use one scale,** since their values are taken as they stand. `pack` warns if
+  one's header has a maximum over 255 and another's doesn't, and names the first of each kind. No
+  other difference of scale is noticed. The crowd's map doesn't count.
 - **Masts** are numbered from 1, in the order that their maps are given. A shell puts mast10.pgm
   before mast2.pgm, so check the names that `loads` prints. Two masts may share a map, but the
   crowd's map is refused as a mast's.
@@ -208,6 +211,7 @@ sites:
 
 These are only tested too:
 - Parsing a map's header and a text map's values, and that malformed maps are refused.
+- That `pack` warns of signal maps of two depths.
 - That a map which changes while it's being packed is refused, or else is packed as it was before
   the change or after it.
 - Which way a scaled figure is rounded: to the nearest wherever those add up, and otherwise as

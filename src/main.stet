@@ -16,7 +16,7 @@ import ./report
 import ./search
 import ./share { Loads }
 import ./sketch { Sketch }
-import ./survey
+import ./survey { Grid }
 import ./tally { Tally }
 import ./varint
 
@@ -142,6 +142,24 @@ fn pack_site(signal_maps: SignalMaps, options: PackOptions) {
     builder = merge.write(counted, Mast(signals.size), pack.Builder(out))
     builder.finish(crowd.header.width, crowd.header.height, names)
   }))
+
+  // A message would damage a pack that went down the same stream.
+  if is_standard_error(options.out) { return }
+  warn_of_two_scales(signals)
+}
+
+// The pack is saved by now, so a failure to look mustn't fail the command.
+fn is_standard_error(file: cli.File) -> Bool {
+  io.is_same_file(file.path(), "/dev/stderr") catch _ { false }
+}
+
+fn warn_of_two_scales(signals: [Grid]) {
+  wide = signals.first_where(signal => signal.header.max_value > 255) else return
+  narrow = signals.first_where(signal => signal.header.max_value <= 255) else return
+  tell(
+    "warning: {wide.name} has a maximum over 255 and {narrow.name} doesn't, "
+      + "so check that they use one scale"
+  )
 }
 
 fn print_loads(packed: Pack, options: LoadsOptions) {
@@ -457,8 +475,12 @@ fn run(command: Command) {
   }
 }
 
+// Prints a line on standard error.
+fn tell(message: Str) { Log.line("masts: {system.unquoted_line(message)}") }
+
 fn report_error(exit_code: u8, message: Str) -> u8 {
-  io.report(exit_code, "masts: {system.unquoted_line(message)}")
+  tell(message)
+  exit_code
 }
 
 fn main() -> u8 {

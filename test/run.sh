@@ -101,6 +101,28 @@ ln -s target.pack link.pack
 test -L link.pack
 cmp target.pack site.pack
 
+# A message that can't be written, or that would land in the pack, does no harm.
+sed '4s/99/65535/' sample/mast3.pgm > wide.pgm
+pack_two_scales() {
+  "$PROGRAM" pack --crowd sample/crowd.pgm --threshold 58 -o "$1" sample/mast1.pgm wide.pgm
+}
+
+pack_two_scales /dev/stdout 2> errors > two.pack
+diff - errors <<'END'
+masts: warning: wide.pgm has a maximum over 255 and sample/mast1.pgm doesn't, so check that they use one scale
+END
+
+pack_two_scales /dev/stdout 2>&1 | cmp - two.pack
+pack_two_scales /dev/stderr 2> again.pack
+cmp again.pack two.pack
+
+mkfifo pipe
+exec 3<> pipe 4> pipe 3<&-
+pack_two_scales unread.pack 2>&4
+pack_two_scales full.pack 2> /dev/full
+pack_two_scales closed.pack 2>&-
+for pack in unread.pack full.pack closed.pack; do cmp "$pack" two.pack; done
+
 # A map is never the output, even by way of standard output.
 refused() {
   message=$1
@@ -117,8 +139,6 @@ refused "/dev/stdout: $is_a_map" draw site.pack --png /dev/stdout >> sample/mast
 diff -r sample "$(dirname "$0")/../sample"
 
 # A picture for a pipe that has lost its reader ends quietly, as other output does.
-mkfifo pipe
-exec 3<> pipe 4> pipe 3<&-
 status=0
 "$PROGRAM" draw site.pack --png /dev/stdout >&4 2> errors || status=$?
 test "$status" = 141
