@@ -730,6 +730,25 @@ test "capacities that are malformed, given twice or for no mast are refused" wit
   })
 }
 
+fn is_comma_refusal(refused: CommandResult) -> Bool {
+  refused is CommandResult { exit_code: 2, stdout: "", .. }
+    and refused.stderr.contains("--capacity")
+    and refused.stderr.contains("figures are written without commas")
+}
+
+test "a comma in a mast's capacity doesn't give the rest of it to every other mast" with scenarios {
+  with_five_masts(() => {
+    command = "{each("loads", "worst")} site.pack --capacity"
+    for list in ["4=3,500", "1=3,500,2=4000", "2=60,130"] {
+      expect is_comma_refusal(run_command("{command} {list}"))
+    }
+
+    for list in ["500,4=3", "'4=3, 500'", "4=3000,500", "4=3,50", "4=3 --capacity 500"] {
+      expect run_command("{command} {list}").exit_code == 0
+    }
+  })
+}
+
 test "the worst failures of five masts, with and without capacities" with scenarios {
   with_five_masts(() => {
     expect run_command("worst site.pack") == CommandResult {
@@ -745,7 +764,7 @@ test "the worst failures of five masts, with and without capacities" with scenar
         """,
     }
 
-    expect run_command("worst site.pack --capacity 2=60,130") == CommandResult {
+    expect run_command("worst site.pack --capacity '2=60, 130'") == CommandResult {
       stdout: """
         down  hurt  no service  over  overloaded
         none    85           5    80  2
