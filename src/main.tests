@@ -749,6 +749,36 @@ test "a comma in a mast's capacity doesn't give the rest of it to every other ma
   })
 }
 
+type LargeCapacity = Int where 1000 <= it <= 1_000_000_000
+
+test "no mast's capacity is misread for being written with commas" (figure: LargeCapacity)
+    with scenarios {
+  list = "{each("", "1=20,", "1=20, ")}4={figure.with_commas()}{each("", ",5=20")}"
+  with_five_masts(() => {
+    expect is_comma_refusal(run_command("{each("loads", "worst")} site.pack --capacity '{list}'"))
+  })
+}
+
+test "any list that can't be a figure with commas means what its items do apart" with scenarios {
+  with_five_masts(() => {
+    for own in ["3", "30", "300", "003", "3000", "0003"] {
+      for other in ["5", "50", "500", "050", "5000", "0500", "1=5", "1=500"] {
+        apart = run_command("loads site.pack --capacity 4={own} --capacity {other}")
+        expect apart.exit_code == 0
+        for list in ["4={own}, {other}", "4={own} ,{other}", "{other},4={own}"] {
+          expect run_command("loads site.pack --capacity '{list}'") == apart
+        }
+
+        for list in ["4={own},{other}", " 4={own},{other} "] {
+          together = run_command("loads site.pack --capacity '{list}'")
+          is_one_figure = own.size <= 3 and (other == "500" or other == "050")
+          expect if is_one_figure { is_comma_refusal(together) } else { together == apart }
+        }
+      }
+    }
+  })
+}
+
 test "the worst failures of five masts, with and without capacities" with scenarios {
   with_five_masts(() => {
     expect run_command("worst site.pack") == CommandResult {
