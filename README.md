@@ -82,6 +82,9 @@ Build it with `stet build -o tmp/masts`. sample/ has a small site with six masts
 - **Capacities** go from 0 to 1,000,000,000. A bare number is every mast's, and `M=N` is mast M's
   own, which outranks it. A mast with neither has no limit, shown as `-`. `--capacity` may be
   repeated. A mast is *over* by the people that it carries past its capacity, and they stay with it.
+  - Figures are written without commas. So a list such as `4=3,500` is refused, where `M=N` has one
+    to three digits in N, and is followed by a comma and a bare number of exactly three digits, with
+    no space beside that comma. If you mean two items, write `500,4=3` or `'4=3, 500'`.
 - **`--attendance N` scales `loads` to the day's real count,** from 1 to 1,000,000,000. The crowd
   stands where it did, but is N people strong. It's refused for a pack with nobody in it.
   - Figures are rounded to the nearest person, unless they then wouldn't add up to N. In that case
@@ -173,7 +176,7 @@ and its map in *bands* of patches. src/rule.stet states the rule that the proofs
   that they name.
 - Given one list of capacities, a mast has its own, or else the bare number, or else no limit. The
   list is refused just for two bare numbers, a mast given twice, or one that the pack lacks. Making
-  that list from the `--capacity` options is only tested.
+  that list from the `--capacity` options, and refusing a comma in a figure, are only tested.
 - A mast is over by its load minus its capacity, and never by less than 0 or more than it carries.
 - No bytes can crash the opening of a pack, or the walk of the tree that works out the loads. Nor
   can they crash the reading of a first-format map, or `check`'s pass over a first-format tree.

@@ -11,18 +11,27 @@ pub data Item { mast: Int?, capacity: Capacity }
 
 pub type Misfit = two_for_all | given_twice(mast: Int) | no_such_mast(mast: Int)
 
-Item is Shown {
-  fn text(self) -> Text {
-    if @mast is some(mast) { "{mast}={@capacity}" } else { "{@capacity}" }
-  }
-}
-
 // Reads `N` or `M=N`.
 pub fn read_item(text: Str) -> Item? {
   (first, second) = text.cut('=')
   capacity = try Capacity.of(try (second else first).parse_digits(10))
   if second is none { return Item { mast: none, capacity } }
   Item { mast: try first.parse_digits(10), capacity }
+}
+
+// Whether a comma in a list of items could be inside a mast's figure, as in `4=3,500`.
+pub fn splits_a_figure(list: Str) -> Bool {
+  parts = list.split(',').list()
+  for at in 1..parts.size {
+    (_, some(thousands)) = parts[at - 1].cut('=') else continue
+    if has_digits(thousands, 1, 3) and has_digits(parts[at].trim_end(), 3, 3) { return true }
+  }
+
+  false
+}
+
+fn has_digits(text: Str, least: Size, most: Size) -> Bool {
+  least <= text.size <= most and text.bytes.all(byte => byte.is_digit())
 }
 
 pub spec fn are_sound(items: [Item], mast_count: Size) -> Bool {

@@ -75,19 +75,22 @@ MastList is FromText {
 }
 
 // Capacities with commas between them.
-type CapacityList { items: List<capacity.Item> }
+type WrittenCapacities { written: Text, items: List<capacity.Item> }
 
-CapacityList is Shown {
-  fn text(self) -> Text { @items.map(item => "{item}").join(",") }
+type CapacityList = WrittenCapacities
+  where not capacity.splits_a_figure(it.written), "figures are written without commas, as in 4=3500"
+
+WrittenCapacities is Shown {
+  fn text(self) -> Text { @written }
 }
 
-CapacityList is FromText {
+WrittenCapacities is FromText {
   misfit = "has to be figures from 0 to 1000000000, for every mast or for one, as in 3000,4=3500"
 
-  fn read(text: Str) -> CapacityList? {
+  fn read(text: Str) -> WrittenCapacities? {
     var items = List<capacity.Item>()
     for part in text.split(',') { items.push(try capacity.read_item(part.trim())) }
-    CapacityList { items }
+    WrittenCapacities { written: text, items }
   }
 }
 
