@@ -208,6 +208,13 @@ test "a wildcard doesn't make a mast of the crowd" with scenarios {
   })
 }
 
+test "packing shows that a mast's map became the crowd, whose name was left out" with scenarios {
+  with_tool(() => {
+    expect run_command("pack --crowd east south west --threshold 10 -o site")
+      == CommandResult { stderr: "masts: packed 2 masts, and a crowd of 146 from east\n" }
+  })
+}
+
 test "the crowd's map is no mast's, however either is reached and wherever it's listed"
     with scenarios {
   with_sample(() => {
