@@ -36,9 +36,17 @@ fn refusal(message: Str) -> CommandResult {
 
 const sound = CommandResult { stdout: "the pack is sound\n" }
 
-test "a site is packed quietly" with scenarios {
+fn packed(masts: Str, crowd: Int, map: Str = "crowd", warning: Str = "") -> CommandResult {
+  CommandResult { stderr: "{warning}masts: packed {masts}, and a crowd of {crowd} from {map}\n" }
+}
+
+fn masts_text(count: Size) -> Text {
+  if count == 1 { "1 mast" } else { "{count} masts" }
+}
+
+test "a site is packed, with one line to say what it has" with scenarios {
   with_tool(() => {
-    expect run_command(pack_sample) == CommandResult {}
+    expect run_command(pack_sample) == packed("3 masts", 1063)
     expect read_file_bytes("site") is some(bytes) and bytes.starts_with("MASTPAK2")
   })
 }
@@ -95,6 +103,10 @@ test "a map isn't lost when the output's name is left out" with scenarios {
 // Each takes its output's name.
 const saving_commands: List<Text> = ["pack --crowd crowd --threshold 10 west -o", "draw site --png"]
 
+fn saved_by(command: Str) -> CommandResult {
+  if command.starts_with("pack") { packed("1 mast", 1063) } else { CommandResult {} }
+}
+
 // Gives a file some other names, and returns all the ways to reach it.
 fn paths_to(name: Str) -> List<Text> {
   main_host().edit_disk(disk => with Fs, Disk, FileInfo, FileControl = edit disk {
@@ -133,7 +145,7 @@ test "an output is refused just if it's a map, or a pack under a picture, howeve
 
   contents = start + each("", " 1 1 9\n1\n")
   with_sample(() => {
-    expect run_command("{command} fresh") == CommandResult {}
+    expect run_command("{command} fresh") == saved_by(command)
     write_file("out", contents)
     path = paths_to("out")[each(0..7)]
     before = all_files()
@@ -144,7 +156,7 @@ test "an output is refused just if it's a map, or a pack under a picture, howeve
       expect run_command("{command} {path}") == pack_refusal(path)
       expect all_files() == before
     } else {
-      expect run_command("{command} {path}") == CommandResult {}
+      expect run_command("{command} {path}") == saved_by(command)
       expect read_file_bytes(if path.ends_with("out") { "out" } else { "hard" })
         == read_file_bytes("fresh")
     }
@@ -233,7 +245,7 @@ test "a copy of the crowd's map may be a mast's, and two masts may share a map" 
   with_tool(() => {
     write_file("twin", files[0].1)
     expect run_command("pack --crowd crowd --threshold 10 -o site twin west west")
-      == CommandResult { stderr: scale_warning("twin", "west") }
+      == packed("3 masts", 1063, warning: scale_warning("twin", "west"))
     expect run_command("loads site --failed 2").stdout == """
       mast         people  map
       1              1016  twin
@@ -272,11 +284,25 @@ test "a warning names the first signal map of each depth, whatever the crowd's i
       command.add(" mast{index}")
     }
 
-    expect run_command(command) == CommandResult { stderr: warning_for(maximums) }
+    expect run_command(command)
+      == packed(masts_text(maximums.size), 7, warning: warning_for(maximums))
   })
 }
 
-test "a pack that fails gives its reason and no warning" with scenarios {
+test "a name in the warning or the last line is shown as it is in a refusal" with scenarios {
+  name = each("two words", "new\nline", "\u{1b}[2J", "é\"")
+  with_tool(() => {
+    command = "pack --crowd '{name}' --threshold 10 -o site west"
+    missing = run_command(command).stderr
+    shown = missing.trim_prefix("masts: ").trim_suffix(": no such file or folder\n")
+    write_file(name, files[0].1)
+    expect run_command(command) == packed("1 mast", 1063, shown)
+    expect run_command("pack --crowd crowd --threshold 10 -o site west '{name}'")
+      == packed("2 masts", 1063, warning: scale_warning(shown, "west"))
+  })
+}
+
+test "a pack that fails gives its reason and nothing else" with scenarios {
   with_tool(() => {
     expect run_command("pack --crowd west --threshold 10 -o nowhere/site crowd east")
       == CommandResult { exit_code: 3, stderr: "masts: nowhere/site: no such file or folder\n" }
@@ -286,7 +312,8 @@ test "a pack that fails gives its reason and no warning" with scenarios {
 test "a map that was exported at 16 bits gets a warning, and is taken as it stands" with scenarios {
   with_tool(() => {
     write_file("south", "P2 4 2 65535\n0 0 0 0\n2570 5140 15420 2570\n")
-    expect run_command(pack_sample) == CommandResult { stderr: scale_warning("south", "west") }
+    expect run_command(pack_sample)
+      == packed("3 masts", 1063, warning: scale_warning("south", "west"))
     expect run_command("loads site").stdout.contains("\nno service        0\n")
   })
 }
@@ -300,7 +327,7 @@ test "a pack that can't be saved gives exit code 3" with scenarios {
 
 test "whatever fails, the pack is the old one or the new one" with scenarios {
   with_tool(() => {
-    expect run_command("pack --crowd crowd --threshold 10 -o site west") == CommandResult {}
+    expect run_command("pack --crowd crowd --threshold 10 -o site west") == packed("1 mast", 1063)
     check_all_or_nothing(pack_sample)
   })
 }
@@ -314,7 +341,7 @@ test "a text map that's emptied as it's read doesn't crash packing" with scenari
       _ => write_file("crowd", ""),
     )
 
-    expect packing == CommandResult {}
+    expect packing == packed("1 mast", 1063)
       or (packing.exit_code == 2 and packing.stderr.starts_with("masts: crowd: "))
   })
 }
@@ -368,7 +395,7 @@ test "whenever a map changes, any pack is that of the old map or of the new one"
 
 fn with_sample(scene: fn()) {
   with_tool(() => {
-    expect run_command(pack_sample) == CommandResult {}
+    expect run_command(pack_sample) == packed("3 masts", 1063)
     scene()
   })
 }
@@ -383,7 +410,8 @@ fn pack_model(site: model.Site) {
   }
 
   warning = warning_for(site.signals.map(signal => model.maximum_for(signal)))
-  expect run_command(command) == CommandResult { stderr: warning }
+  crowd = site.crowd.sum(people => Int(people))
+  expect run_command(command) == packed(masts_text(site.signals.size), crowd, warning: warning)
   expect run_command("check site") == sound
 }
 
@@ -561,7 +589,7 @@ test "however a save is asked to stop, the output is old or new, with nothing be
   out = each("out", "link")
   signal: unix.SignalKind = each(:int, :term, :hup)
   with_sample(() => {
-    expect run_command("{command} out") == CommandResult {}
+    expect run_command("{command} out") == saved_by(command)
     whole = read_file_bytes("out")
     main_host().edit_disk(disk => with Fs, Disk, FileInfo, FileControl = edit disk {
       file_details.make_symlink("out", "link")
@@ -649,7 +677,7 @@ test "slips of the hand leave a site's maps and its pack as they were" with scen
     write_file("mast3.pgm", "P2\n3 2\n99\n0 3 6\n1 7 4\n")
     (packing, masts) = ("pack --crowd crowd.pgm --threshold 5 -o", "mast1.pgm mast2.pgm mast3.pgm")
     expect run_command("{packing} {masts}") == map_refusal("mast1.pgm")
-    expect run_command("{packing} site.pack {masts}") == CommandResult {}
+    expect run_command("{packing} site.pack {masts}") == packed("3 masts", 210, "crowd.pgm")
     expect run_command("draw site.pack --png mast2.pgm") == map_refusal("mast2.pgm")
     expect run_command("{packing} site.pack ./crowd.pgm {masts}") == crowd_refusal("./crowd.pgm")
     expect run_command("loads site.pack --failed 2").stdout == """
@@ -676,7 +704,7 @@ fn with_five_masts(scene: fn()) {
     write_file("mast5.pgm", "P2\n4 2\n99\n0 0 0 0\n0 0 0 3\n")
     masts = "mast1.pgm mast2.pgm mast3.pgm mast4.pgm mast5.pgm"
     expect run_command("pack --crowd crowd.pgm --threshold 5 -o site.pack {masts}")
-      == CommandResult {}
+      == packed("5 masts", 285, "crowd.pgm")
     scene()
   })
 }
@@ -864,7 +892,7 @@ test "a search that's out of range, or has too few masts to fail, is refused" wi
 test "only the masts that are left to fail count toward the most sets" with scenarios {
   with_tool(() => {
     expect run_command("pack --crowd crowd --threshold 10 -o site{" west".repeat(496)}")
-      == CommandResult {}
+      == packed("496 masts", 1063)
     expect run_command("worst site --down 3 --failed 7")
       == refusal("there are 20092215 sets to try, and the limit is 20000000")
 
@@ -952,8 +980,10 @@ fn with_four_masts(scene: fn()) {
     write_file("mast3.pgm", "P2\n4 2\n99\n0 0 6 9\n0 0 8 5\n")
     write_file("mast4.pgm", "P2\n4 2\n99\n0 0 0 6\n0 0 0 0\n")
     packing = "pack --threshold 5 mast1.pgm mast2.pgm mast3.pgm mast4.pgm"
-    expect run_command("{packing} --crowd crowd.pgm -o site.pack") == CommandResult {}
-    expect run_command("{packing} --crowd empty.pgm -o empty.pack") == CommandResult {}
+    expect run_command("{packing} --crowd crowd.pgm -o site.pack")
+      == packed("4 masts", 290, "crowd.pgm")
+    expect run_command("{packing} --crowd empty.pgm -o empty.pack")
+      == packed("4 masts", 0, "empty.pgm")
     scene()
   })
 }
@@ -1051,7 +1081,8 @@ test "a small attendance narrows the column that a large crowd needed" with scen
   with_tool(() => {
     write_file("crowd", "P2 20 1 65535{" 65535".repeat(20)}")
     write_file("west", "P2 20 1 99{" 99".repeat(20)}")
-    expect run_command("pack --crowd crowd --threshold 10 -o site west") == CommandResult {}
+    expect run_command("pack --crowd crowd --threshold 10 -o site west")
+      == packed("1 mast", 1_310_700)
     expect run_command("loads site --attendance 1").stdout == """
       mast         people  map
       1                 1  west

@@ -110,6 +110,7 @@ pack_two_scales() {
 pack_two_scales /dev/stdout 2> errors > two.pack
 diff - errors <<'END'
 masts: warning: wide.pgm has a maximum over 255 and sample/mast1.pgm doesn't, so check that they use one scale
+masts: packed 2 masts, and a crowd of 16427 from sample/crowd.pgm
 END
 
 pack_two_scales /dev/stdout 2>&1 | cmp - two.pack
