@@ -37,8 +37,9 @@ None.
   into that range first.
 - A map's values are taken as they stand, and aren't scaled by the maximum in its header. So all the
   signal maps have to use one scale.
-- `pack` exits with 0 even if its warning can't be written. It prints none if the pack itself went
-  to standard error, as with `-o /dev/stdout 2>&1`, since that would break rule 10.
+- `pack` exits with 0 even if its warning or its last line can't be written. It prints neither if
+  the pack itself went to standard error, as with `-o /dev/stdout 2>&1`, since that would break
+  rule 10.
 - A map with too few or too many values, or one above its own maximum, is refused.
 - A site has 1 to 65,535 masts. Binary maps stay open while they're packed, so the system's limit on
   open files has to allow one for each.

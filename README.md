@@ -11,6 +11,7 @@ Each patch goes to its strongest working mast above the threshold. A tie goes to
 Build it with `stet build -o tmp/masts`. sample/ has a small site with six masts.
 
     $ tmp/masts pack --crowd sample/crowd.pgm --threshold 58 -o tmp/site.pack sample/mast?.pgm
+    masts: packed 6 masts, and a crowd of 16427 from sample/crowd.pgm
 
     $ tmp/masts loads tmp/site.pack --failed 2,5
     mast         people  map
@@ -67,6 +68,8 @@ Build it with `stet build -o tmp/masts`. sample/ has a small site with six masts
     $ tmp/masts check tmp/site.pack
     the pack is sound
 
+- **Read the line that `pack` ends with,** on standard error. If the crowd's name is left out, a
+  mast's map is taken as the crowd, and that line is where it shows.
 - **Check a pack after copying it,** on the machine where it'll be used. `loads`, `worst` and
   `draw` read only what they need, so they can pass over damage until the very outage that reaches
   it. `check` reads every byte. If it says that the pack is damaged, copy it or pack it again.
@@ -148,7 +151,8 @@ and its map in *bands* of patches. src/rule.stet states the rule that the proofs
   another mast, whichever masts fail.
 - Each piece of the tree, and each band of the map, reads back as it was written.
 - The people who are counted add up to the total of the crowd's map. That the finished tree has that
-  same total is **checked on every run**, and packing stops if it doesn't.
+  same total is **checked on every run**, and packing stops if it doesn't. It's also the crowd that
+  goes to be printed in `pack`'s last line.
 
 **Answering,** from a pack in today's format, as `pack` writes it
 - Each mast's load is just the people whose first working mast it is, and the rest are without
@@ -214,7 +218,7 @@ sites:
 
 These are only tested too:
 - Parsing a map's header and a text map's values, and that malformed maps are refused.
-- That `pack` warns of signal maps of two depths.
+- That `pack` warns of signal maps of two depths, and ends with its line of masts and people.
 - That a map which changes while it's being packed is refused, or else is packed as it was before
   the change or after it.
 - Which way a scaled figure is rounded: to the nearest wherever those add up, and otherwise as

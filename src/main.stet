@@ -132,13 +132,22 @@ fn pack_site(signal_maps: SignalMaps, options: PackOptions) {
     last survey.tally_site returned tallies and builder.crowd == tally.people_in(tallies)
   }
 
+  // So is the crowd that's reported, and that's only done once the pack is saved.
+  claim before tell_packed(_, people, _) {
+    output.save returned _
+      and last survey.tally_site returned tallies
+      and people == tally.people_in(tallies)
+  }
+
   for input in signal_maps + [options.crowd] { refuse_to_overwrite(input, options.out) }
   with_output(options.out, path => output.refuse_occupied(path, :pack))
   for signal in signal_maps { refuse_crowd_as_mast(signal, options.crowd) }
 
   crowd = survey.open(options.crowd.path(), options.crowd.text())
   signals = signal_maps.map(file => survey.open(file.path(), file.text()))
-  var tallies: List<Tally>? = survey.tally_site(crowd, signals, options.threshold)
+  tallied = survey.tally_site(crowd, signals, options.threshold)
+  people = tally.total_crowd(tallied)
+  var tallies: List<Tally>? = tallied
   names = signals.map(signal => signal.name)
   with_output(options.out, path => output.save(path, (take out) => {
     counted = tallies.take() else panic("a pack is filled once")
@@ -149,6 +158,7 @@ fn pack_site(signal_maps: SignalMaps, options: PackOptions) {
   // A message would damage a pack that went down the same stream.
   if is_standard_error(options.out) { return }
   warn_of_two_scales(signals)
+  tell_packed(signals.size, people, crowd.name)
 }
 
 // The pack is saved by now, so a failure to look mustn't fail the command.
@@ -163,6 +173,12 @@ fn warn_of_two_scales(signals: [Grid]) {
     "warning: {wide.name} has a maximum over 255 and {narrow.name} doesn't, "
       + "so check that they use one scale"
   )
+}
+
+fn tell_packed(mast_count: Size, people: Int, crowd_map: Str) {
+  // `with_noun` would put a comma in the figure.
+  masts = if mast_count == 1 { "1 mast" } else { "{mast_count} masts" }
+  tell("packed {masts}, and a crowd of {people} from {crowd_map}")
 }
 
 fn print_loads(packed: Pack, options: LoadsOptions) {

@@ -292,11 +292,11 @@ test "a warning names the first signal map of each depth, whatever the crowd's i
 test "a name in the warning or the last line is shown as it is in a refusal" with scenarios {
   name = each("two words", "new\nline", "\u{1b}[2J", "é\"")
   with_tool(() => {
-    command = "pack --crowd '{name}' --threshold 10 -o site west"
-    missing = run_command(command).stderr
-    shown = missing.trim_prefix("masts: ").trim_suffix(": no such file or folder\n")
     write_file(name, files[0].1)
-    expect run_command(command) == packed("1 mast", 1063, shown)
+    shown =
+      run_command("check '{name}'").stderr.trim_prefix("masts: ").trim_suffix(": it isn't a pack\n")
+    expect run_command("pack --crowd '{name}' --threshold 10 -o site west")
+      == packed("1 mast", 1063, shown)
     expect run_command("pack --crowd crowd --threshold 10 -o site west '{name}'")
       == packed("2 masts", 1063, warning: scale_warning(shown, "west"))
   })
@@ -1151,5 +1151,49 @@ test "the scaled table is the model's, and the pack's own crowd changes nothing"
     for options in [command, "{command} --capacity 7"] {
       expect run_command("{options} --attendance {loads.sum()}") == run_command(options)
     }
+  })
+}
+
+test "each slip on one small site is shown or refused" with scenarios {
+  scenarios.run(main, autostart: false, () => {
+    write_file("crowd.pgm", "P2\n3 2\n99\n10 20 30\n40 50 60\n")
+    write_file("mast1.pgm", "P2\n3 2\n99\n9 7 2\n8 5 0\n")
+    write_file("mast2.pgm", "P2\n3 2\n99\n6 7 8\n6 9 5\n")
+    write_file("mast3.pgm", "P2\n3 2\n99\n0 3 6\n1 7 4\n")
+    write_file("wide.pgm", "P2\n3 2\n65535\n0 3 6\n1 300 4\n")
+    packing = "pack --crowd crowd.pgm --threshold 5 -o site.pack mast1.pgm mast2.pgm"
+    expect run_command("{packing} mast3.pgm") == packed("3 masts", 210, "crowd.pgm")
+    expect run_command("pack --crowd mast1.pgm mast2.pgm mast3.pgm --threshold 5 -o slip.pack")
+      == packed("2 masts", 31, "mast1.pgm")
+    expect run_command("draw --png site.pack slip.pack") == pack_refusal("site.pack")
+    expect run_command("loads site.pack --capacity '2=60, 100'").stdout == """
+      mast         people  capacity  over  map
+      1                70       100     0  mast1.pgm
+      2                80        60    20  mast2.pgm
+      3                 0       100     0  mast3.pgm
+      no service       60
+      whole crowd     210              20
+
+      """
+    expect is_comma_refusal(run_command("loads site.pack --capacity 1=3,500,2=4000"))
+    expect run_command("worst site.pack --capacity 1=1000,100").stdout == """
+      down  hurt  no service  over  overloaded
+      none    60          60     0  -
+      1      110          60    50  2
+      2       60          60     0  -
+      3       60          60     0  -
+
+      """
+    expect run_command("{packing} wide.pgm")
+      == packed("3 masts", 210, "crowd.pgm", scale_warning("wide.pgm", "mast1.pgm"))
+    expect run_command("loads site.pack").stdout == """
+      mast         people  map
+      1                70  mast1.pgm
+      2                30  mast2.pgm
+      3                50  wide.pgm
+      no service       60
+      whole crowd     210
+
+      """
   })
 }

@@ -24,7 +24,9 @@ def pack_ring(size, heard, mast_count):
 
     names = [str(mast if mast <= size else 0) for mast in range(1, mast_count + 1)]
     options = ["--crowd", "crowd", "--threshold", "0", "-o", "ring.pack"]
-    subprocess.check_call([PROGRAM, "pack", *options, *names])
+    done = subprocess.run([PROGRAM, "pack", *options, *names], capture_output=True, text=True)
+    line = f"masts: packed {mast_count} masts, and a crowd of {size * (size + 1) // 2} from crowd\n"
+    assert (done.returncode, done.stderr) == (0, line), done
 
 
 def search(*options):
