@@ -583,11 +583,12 @@ test "Ctrl-C leaves no half of a pack beside the output" with scenarios {
   })
 }
 
-test "however a save is asked to stop, the output is old or new, with nothing beside it"
+test "however a save is stopped, and however slow, the output is old or new, with nothing beside it"
     with scenarios {
   command = saving_commands[each(0, 1)]
   out = each("out", "link")
   signal: unix.SignalKind = each(:int, :term, :hup)
+  stall = each(0s, 24h)
   with_sample(() => {
     expect run_command("{command} out") == saved_by(command)
     whole = read_file_bytes("out")
@@ -603,9 +604,12 @@ test "however a save is asked to stop, the output is old or new, with nothing be
       saving = start_command("{command} {out}")
       (exit_code, sent) = sim.pause_at_file_operation(
         operation,
-        1m,
-        () => saving.wait_for_exit(1m),
-        _ => saving.signal(signal),
+        stall + 1m,
+        () => saving.wait_for_exit(stall + 1m),
+        _ => {
+          saving.signal(signal)
+          wait(stall)
+        },
       )
 
       expect file_names() == before
