@@ -27,6 +27,7 @@ None.
     person away from their exact values.
 15. An attendance that equals the pack's whole crowd changes nothing in the table.
 16. A picture never replaces a pack.
+17. A save that's stopped by one Ctrl-C, SIGTERM or SIGHUP leaves no unfinished file.
 
 ## Other rules
 - A signal that's exactly at the threshold isn't usable.
@@ -56,8 +57,10 @@ None.
 - The output is looked at as the command starts, and again once its contents are made. A map or a
   pack that another program puts there after that isn't noticed, and nor is one that a shell's `>`
   or `>>` sends printed text to.
-- A save that's stopped by Ctrl-C, SIGTERM or SIGHUP removes its unfinished file. A kill or a power
-  cut can leave that hidden beside the output, until the next save to the same name.
+- A save that's stopped keeps any old output, unless the new one has already taken its place. It
+  takes as long as the disk needs to remove its unfinished file, and then ends by the signal.
+- A second Ctrl-C counts as a kill. A kill or a power cut can leave the unfinished file hidden
+  beside the output, until the next save to the same name.
 - A pack is for one threshold and one crowd. To change either, pack again.
 - `--failed` and `--safe` may be left out, empty or repeated. A mast number that the pack doesn't
   have is refused.

@@ -104,6 +104,8 @@ Build it with `stet build -o tmp/masts`. sample/ has a small site with six masts
     `--down 2`.
 - **An output** is refused if it's a map, whatever its name. A pack may replace an old pack or
   picture, but a picture never replaces a pack.
+- **Ctrl-C** stops a save, removes its unfinished file and keeps any old output. Press it once,
+  since a second one counts as a kill.
 - **In the picture,** ground that the failures cut off is red, ground that never had service is
   charcoal, and the rest has a pale tint for its mast.
 - **The exit code** is 2 for a bad argument, map or pack, and 3 if output can't be written.
@@ -234,8 +236,9 @@ These are only tested too:
   packs with sound checksums, in both formats, and try every set of failures on those that pass.
 - That any other output is saved, and that a map which takes the output's place while the inputs are
   read is kept, as is a pack which takes a picture's.
-- That an output is saved whole or not at all, even in a power cut, and that Ctrl-C leaves no
-  unfinished file.
+- That an output is saved whole or not at all, even in a power cut.
+- That one Ctrl-C, SIGTERM or SIGHUP leaves no unfinished file, however slow the save is, and stops
+  a slow pack within two seconds.
 
 ## The code
 - **Ranking.** `pgm` and `survey` read the maps a part at a time. `narrow` or `ranking` ranks each

@@ -9,6 +9,7 @@ import masks
 import ./block
 import ./branch { Branch }
 import ./bucket { Bucket }
+import ./output { Stopped }
 import ./pack { Builder }
 import ./ranking { Mast }
 import ./repeats { expanded, repeated }
@@ -18,6 +19,9 @@ import ./sorting { Sorter }
 import ./spares { Spares }
 import ./spelling { Spelled, Width, crowd_in }
 import ./tally { Runs, Tally, held_in, is_by_first_mast, lengths_of, run_lengths }
+
+// A group that weighs no more than this takes a core about a tenth of a second at most.
+const quick_weight = 32 << 20
 
 // A part's bucket holds rankings `start..end` of all those that begin with `mast`.
 data Place { mast: Mast, start: Size, end: Size }
@@ -76,7 +80,7 @@ fn write_branches(take groups: List<Group>, take progress: Progress) -> Progress
       (edit left) => left.pop(),
       :in_order,
       progress,
-      (take group) => write_branch(group),
+      (take group) => write_or_stop(group),
       (edit so_far, take written) => {
         first = so_far.builder.ranking_count
         so_far.builder.add_branch(written.0)
@@ -86,6 +90,26 @@ fn write_branches(take groups: List<Group>, take progress: Progress) -> Progress
 
     finished
   }
+}
+
+// One mast may come first everywhere, so a branch can take any time. A slow one is left to a helper
+// thread, which a signal cuts short. A quick one just runs to its end, and so can use a spare
+// sorter.
+fn write_or_stop(group: Group) -> (Branch, List<u32>) {
+  output.heed_signals()
+  if group.weight() > quick_weight {
+    frozen = cores.compute(() => {
+      var fresh = Sorter(group.width)
+      Frozen.of(write_branch(group, edit fresh))  // Any other result would be copied.
+    })
+
+    return (frozen else fail Stopped {}).into_owned()
+  }
+
+  var sorter = Sorters.borrow() else Sorter(group.width)
+  written = write_branch(group, edit sorter)
+  Sorters.give_back(sorter)
+  written
 }
 
 // Moves each of a tally's buckets to its mast's group.
@@ -133,6 +157,9 @@ fn deal_out(take counted: Tally, edit groups: [Group]) -> Part {
   Part { places, runs }
 }
 
+// Roughly how many bytes it takes to sort the group, which is a guide to how long that takes.
+fn Group.weight(self) -> Int { @buckets.sum(full => full.spelled_size + 32 * full.count) }
+
 fn Group.add(edit self, take full: Bucket, width: Width) {
   require width == @width
   proved require is_by_first_mast(full, width)
@@ -143,8 +170,8 @@ fn Group.add(edit self, take full: Bucket, width: Width) {
 }
 
 // Also returns each ranking's number in the branch.
-fn write_branch(take group: Group) -> (Branch, List<u32>) {
-  spec held = held_in((old group).buckets)
+fn write_branch(group: Group, edit sorter: Sorter) -> (Branch, List<u32>) {
+  spec held = held_in(group.buckets)
   spec rankings = branch.rankings_in(result.0.nodes)
 
   // Each ranking's number leads to its own masts, and the branch has the group's loads.
@@ -157,13 +184,11 @@ fn write_branch(take group: Group) -> (Branch, List<u32>) {
     rule.crowd_in(rankings, question) == crowd_in(held, group.width, question)
   }
 
-  var sorter = Sorters.borrow() else Sorter(group.width)
   if sorter.sorted.width != group.width { panic("a site has one width") }
 
   numbers = sorter.sort(group.buckets)
   written = branch.write(sorter.sorted)
   proof spelling.counted_has_the_same_loads(sorter.sorted.rankings(), group.width)
-  Sorters.give_back(sorter)
   (written, numbers)
 }
 

@@ -2,15 +2,25 @@
 import file_changes { Writer }
 import io
 import sockets
+import tasks
 import ./pack
 import ./pgm
+
+// A save looks for a signal each time that it has written this many bytes.
+const piece_size = 4 << 20
+
+// Once a signal has come, a save gets all the time that it needs to remove its unfinished file.
+const grace = Duration.from_ms(Int.max_value())
+
+// A signal came before the save was done.
+pub data Stopped {}
 
 // Only a plain file can be written from any core. Bytes for anything else are held until the end.
 pub type Output = file(Writer) | held(List<u8>)
 
-pub fn Output.add(edit self, bytes: [u8]) fails io.Error {
+pub fn Output.add(edit self, bytes: [u8]) fails io.Error | Stopped {
   match edit self {
-    :file(writer) => writer.add(bytes)
+    :file(writer) => add_until_stopped(bytes, piece => writer.add(piece))
     :held(all) => all.extend(bytes)
   }
 }
@@ -37,8 +47,9 @@ pub fn refuse_occupied(path: Path, kind: Kind) {
   }
 }
 
-// Saves the pack that `fill` adds, all or nothing. `fill` has to return the output that it's given.
-pub fn save(path: Path, fill: fn(take Output) -> Output fails io.Error) {
+// Saves the pack that `fill` adds, all or nothing. `fill` has to return the output that it's
+// given. A signal is only noticed as it adds or waits, so it mustn't compute for long in between.
+pub fn save(path: Path, fill: fn(take Output) -> Output fails io.Error | Stopped) {
   if (io.stat_no_follow(path)?.kind else :file) is :file {
     tidying_up(() => file_changes.save_by_writer(path, (edit writer) => {
       :file(returned) = fill(:file(writer.take())) else panic("the output is returned")
@@ -56,7 +67,7 @@ pub fn save_bytes(path: Path, kind: Kind, bytes: [u8]) {
   if (io.stat(path)?.kind else :file) is :file {
     tidying_up(() => io.save_or_print(path, add => {
       refuse_occupied(path, kind)
-      add(bytes)
+      add_until_stopped(bytes, add)
     }))
   } else {
     // A pipe leaves nothing behind, and waiting for its reader would hold up Ctrl-C.
@@ -64,9 +75,21 @@ pub fn save_bytes(path: Path, kind: Kind, bytes: [u8]) {
   }
 }
 
+// Fails if a signal has canceled the save.
+pub fn heed_signals() {
+  if not tasks.yield_now() { fail Stopped {} }
+}
+
+fn add_until_stopped(bytes: [u8], add: fn([u8]) fails io.Error) {
+  for piece in bytes.chunks(piece_size) {
+    heed_signals()
+    add(piece)
+  }
+}
+
 // A signal such as Ctrl-C cancels the save, which removes its unfinished file, and only then ends
 // the program.
-fn tidying_up(saving: fn() fails io.Error | Occupant) {
-  (_, received) = sockets.until_signal([:int, :term, :hup], 5s, saving)
+fn tidying_up(saving: fn() fails io.Error | Occupant | Stopped) {
+  (_, received) = sockets.until_signal([:int, :term, :hup], grace, saving)
   if received is some(signal) { Signals.exit_with_signal(signal) }
 }

@@ -21,8 +21,8 @@ def save(name, values):
     return name
 
 
-def stop(maps, sent, written, out="site.pack"):
-    """Sends a signal once the unfinished file has `written` bytes."""
+def stop(maps, sent, written=0, delay=0, out="site.pack"):
+    """Sends a signal `delay` seconds after the unfinished file has `written` bytes."""
     with open("site.pack", "w") as file:
         file.write("older")
     before = sorted(os.listdir())
@@ -37,6 +37,7 @@ def stop(maps, sent, written, out="site.pack"):
         time.sleep(0.001)
 
     with open(names[0], "rb") as unfinished:
+        time.sleep(delay)
         packing.send_signal(sent)
         start, size = time.monotonic(), os.fstat(unfinished.fileno()).st_size
         _, errors = packing.communicate()
@@ -58,8 +59,8 @@ noisy = [save(f"noisy{number}", rng.randbytes(WIDTH * HEIGHT)) for number in ran
 os.symlink("site.pack", "link.pack")
 
 # Nearly every patch has its own ranking. If they all begin alike, one core has to sort them all.
-for sent in [signal.SIGINT, signal.SIGTERM, signal.SIGHUP]:
-    stop([strongest] * 240 + noisy, sent, written=0)
+for sent, delay in [(signal.SIGINT, 0), (signal.SIGTERM, 0.2), (signal.SIGHUP, 0.5)]:
+    stop([strongest] * 240 + noisy, sent, delay=delay)
 
 # These are stopped as they write many branches, one huge branch, and a pack that was made whole.
 stop(noisy * 10, signal.SIGINT, written=1)
