@@ -36,8 +36,7 @@ None.
 - There's no largest site, and a made-up pack may take as long to draw as the site it describes.
 - Maps are PGM files. So a signal is a whole number from 0 to 65,535, and dBm have to be shifted
   into that range first.
-- A map's values are taken as they stand, and aren't scaled by the maximum in its header. So all the
-  signal maps have to use one scale.
+- A map's values aren't scaled by the maximum in its header, even if `pack` warns of it.
 - `pack` exits with 0 even if its warning or its last line can't be written. It prints neither if
   the pack itself went to standard error, as with `-o /dev/stdout 2>&1`, since that would break
   rule 10.

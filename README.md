@@ -152,9 +152,9 @@ and its map in *bands* of patches. src/rule.stet states the rule that the proofs
 - Merging identical rankings changes no patch's ranking. Nobody is lost, counted twice or moved to
   another mast, whichever masts fail.
 - Each piece of the tree, and each band of the map, reads back as it was written.
-- The people who are counted add up to the total of the crowd's map. That the finished tree has that
-  same total is **checked on every run**, and packing stops if it doesn't. It's also the crowd that
-  goes to be printed in `pack`'s last line.
+- The people who are counted add up to the total of the crowd's map, and that's the figure that goes
+  to be printed in `pack`'s last line. That the finished tree has that same total is **checked on
+  every run**, and packing stops if it doesn't.
 
 **Answering,** from a pack in today's format, as `pack` writes it
 - Each mast's load is just the people whose first working mast it is, and the rest are without
@@ -234,8 +234,8 @@ These are only tested too:
   It rests on the same checksums, which have 32 bits.
 - That a pack which passes `check` is never refused by `loads`, `worst` or `draw`. The tests forge
   packs with sound checksums, in both formats, and try every set of failures on those that pass.
-- That any other output is saved, and that a map which takes the output's place while the inputs are
-  read is kept, as is a pack which takes a picture's.
+- That an output is saved if there's no reason to refuse it. That a map which takes the output's
+  place while the inputs are read is kept, as is a pack which takes a picture's.
 - That an output is saved whole or not at all, even in a power cut.
 - That one Ctrl-C, SIGTERM or SIGHUP leaves no unfinished file, however slow the save is, and stops
   a slow pack within two seconds.
