@@ -111,6 +111,19 @@ Build it with `stet build -o tmp/masts`. sample/ has a small site with six masts
 - **The exit code** is 2 for a bad argument, map or pack, and 3 if output can't be written.
 - **Packs from the first version** still open, and give the same answers. Pack again to make them
   quick. sample/old.pack is one.
+- **A pack is for one threshold and one crowd.** To change either, pack again. A signal that's
+  exactly at the threshold isn't usable.
+- **Text** is shrunk to 80 columns unless `--columns` says otherwise.
+
+## Limits
+- A text map that's cut inside its last value is accepted, since what's left is still a number. Its
+  last patch then has the wrong value.
+- `pack` keeps every binary map open, and needs up to about 20 more open files than it has binary
+  maps. If the system's limit (`ulimit -Hn`) is lower, it may stop.
+- A search is slow if every mast borders every other. The slowest with `--down 3` takes about 40 s,
+  but one with `--down 2` and 6,325 such masts took 21 minutes.
+- Maps and packs have to be files, and not pipes. A named pipe with no writer, given as an input,
+  makes a command wait.
 
 ## Speed
 `python3 bench/planning_run.py FOLDER tmp/masts` makes up a site of 4,000 by 3,000 patches and 120
@@ -130,7 +143,8 @@ maps already cached, the whole run takes 1.6 s, or 1.9 s with AVX2 alone.
 
 Nor is `worst`. With `--down 3` and capacities it takes 0.1 s on those packs, in 13 MB, or 0.2 s to
 list 100,000 sets. A first-format pack of that site takes 0.5 s. A search at the limit of 20,000,000
-sets takes about a second if each mast has a few neighbors, and 40 s if each borders every other.
+sets takes about a second if each mast has a few neighbors, and far longer if each borders every
+other (see Limits).
 
 `--attendance` adds about 2 ms to `loads` with 65,535 masts, and too little to measure with 120.
 
