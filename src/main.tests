@@ -1201,3 +1201,102 @@ test "each slip on one small site is shown or refused" with scenarios {
       """
   })
 }
+
+test "a site with a comment, a binary map and an accent is packed, reported and drawn"
+    with scenarios {
+  scenarios.run(main, autostart: false, () => {
+    write_file(
+      "crowd.pgm",
+      "P2\n6 5\n9\n5 6 1 0 3 7\n4 3 1 1 5 5\n3 5 5 5 4 2\n4 1 1 6 4 5\n2 2 2 2 0 5\n",
+    )
+    write_file(
+      "gate.pgm",
+      "P2\n# by the gate\n6 5\n99\n"
+        + "90 80 70 50 0 0\n90 80 60 50 0 0\n80 70 60 0 0 0\n70 60 55 0 0 0\n60 50 0 0 0 0\n",
+    )
+    write_file("café.pgm", "P5\n6 5\n99\n0<FPF00<KZP<00FPF<00<F<0000<20")
+    write_file(
+      "field.pgm",
+      "P2\n6 5\n99\n"
+        + "0 0 0 0 0 0\n0 0 0 55 0 60\n0 0 70 55 70 80\n0 50 70 60 80 90\n0 51 60 70 90 90\n",
+    )
+    packing = "pack --crowd crowd.pgm --threshold 50 -o site.pack gate.pgm"
+    expect run_command("{packing} café.pgm field.pgm") == packed("3 masts", 99, "crowd.pgm")
+    expect run_command("loads site.pack -f 3 --failed '3, 1'") == CommandResult {
+      stdout: """
+        mast         people  map
+        1            failed  gate.pgm
+        2                54  café.pgm
+        3            failed  field.pgm
+        no service       45
+        whole crowd      99
+
+        """,
+    }
+
+    expect run_command("draw site.pack --failed 2") == CommandResult {
+      stdout: """
+        ...###
+        ....#.
+        ......
+        ......
+        ......
+
+        # no service   . served
+
+        """,
+    }
+
+    expect run_command("draw site.pack --failed 1 --columns 3") == CommandResult {
+      stdout: "+.+\n+..\n\n# no service   + partly served   . served   (each is 2 by 4 patches)\n",
+    }
+
+    write_file("small.pgm", "P2\n2 1\n99\n60 70\n")
+    before = all_files()
+    expect run_command("draw site.pack --png nowhere/holes.png") == CommandResult {
+      exit_code: 3,
+      stderr: "masts: nowhere/holes.png: no such file or folder\n",
+    }
+
+    expect run_command("{packing} small.pgm")
+      == refusal("small.pgm: it's 2 by 1 patches, but the crowd's map is 6 by 5")
+    expect all_files() == before
+  })
+}
+
+// The site of the test above, as the first version of the program packed it.
+const old_gate_site = """
+  4d41535450414b312100000000000000285a11692900000000000000192f3c592e000000000000004a4210080605
+  630308676174652e70676d09636166c3a92e70676d096669656c642e70676d010107030401021f01010229070d01
+  01310101033203040101470101034c050901025a0304010162010101020203020001010102010401050103010501
+  0102060105020801010209010501080107010101070208010702
+  """
+
+test "a pack in the first format is scaled and searched with capacities" with scenarios {
+  scenarios.run(main, autostart: false, () => {
+    write_file("old.pack", codec.from_hex(old_gate_site.replace("\n", "")) else panic("it's hex"))
+    expect run_command("loads old.pack --failed 2 --capacity 3=400 --attendance 1000")
+      == CommandResult {
+        stdout: """
+          mast         people  capacity  over  map
+          1               354         -     0  gate.pgm
+          2            failed         -     0  café.pgm
+          3               495       400    95  field.pgm
+          no service      151
+          whole crowd    1000              95
+
+          """,
+      }
+
+    expect run_command("worst old.pack --down 2 --capacity 45") == CommandResult {
+      stdout: """
+        down  hurt  no service  over  overloaded
+        none     7           7     0  -
+        2,3     58          58     0  -
+        1,2     54          50     4  3
+        1,3     54          45     9  2
+
+        """,
+    }
+  })
+}
