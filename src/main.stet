@@ -503,7 +503,7 @@ fn report_error(exit_code: u8, message: Str) -> u8 {
   exit_code
 }
 
-fn main() -> u8 {
+pub fn main() -> u8 {
   command = cli.read<Command>("masts") catch e { return cli.report(e) }
   run(command) catch failure {
     return match failure {

@@ -1,5 +1,4 @@
 // These tests run the real main on a simulated machine.
-import codec
 import file_details
 import server/scenarios {
   CommandResult, check_all_or_nothing, main_host, start_command, read_file, read_file_bytes,
@@ -8,41 +7,12 @@ import server/scenarios {
 import sim
 import unix
 import ./model
+import ./scenes {
+  all_files, cells, failed_option, file_names, files, from_hex, masts_text, old_sample, pack_model,
+  pack_sample, packed, paths_to, refusal, scale_warning, sound, warning_for, with_five_masts,
+  with_machine, with_sample, with_tool,
+}
 import ./scopes
-
-// With a threshold of 10, the rankings are:
-//
-//   [1]  [1, 2]  [2, 1]  [2]
-//   []   [1, 3]  [3, 2]  []
-const files: List<(Text, Text)> = [
-  ("crowd", "P2 4 2 9999\n1 2 4 8\n16 32 1000 0\n"),
-  ("west", "P2 4 2 99\n50 30 20 10\n10 40 0 0\n"),
-  ("east", "P2 4 2 99\n0 30 40 50\n0 10 11 5\n"),
-  ("south", "P2 4 2 99\n0 0 0 0\n10 20 60 10\n"),
-]
-
-const pack_sample = "pack --crowd crowd --threshold 10 -o site west east south"
-
-fn with_tool(scene: fn()) {
-  scenarios.run(main, autostart: false, () => {
-    for (name, text) in files { write_file(name, text) }
-    scene()
-  })
-}
-
-fn refusal(message: Str) -> CommandResult {
-  CommandResult { exit_code: 2, stderr: "masts: {message}\n" }
-}
-
-const sound = CommandResult { stdout: "the pack is sound\n" }
-
-fn packed(masts: Str, crowd: Int, map: Str = "crowd", warning: Str = "") -> CommandResult {
-  CommandResult { stderr: "{warning}masts: packed {masts}, and a crowd of {crowd} from {map}\n" }
-}
-
-fn masts_text(count: Size) -> Text {
-  if count == 1 { "1 mast" } else { "{count} masts" }
-}
 
 test "a site is packed, with one line to say what it has" with scenarios {
   with_tool(() => {
@@ -106,20 +76,6 @@ const saving_commands: List<Text> = ["pack --crowd crowd --threshold 10 west -o"
 fn saved_by(command: Str) -> CommandResult {
   if command.starts_with("pack") { packed("1 mast", 1063) } else { CommandResult {} }
 }
-
-// Gives a file some other names, and returns all the ways to reach it.
-fn paths_to(name: Str) -> List<Text> {
-  main_host().edit_disk(disk => with Fs, Disk, FileInfo, FileControl = edit disk {
-    Fs.folders["folder"] = true
-    file_details.make_hard_link("./{name}", "hard")
-    file_details.make_symlink("hard", "link")
-    file_details.make_symlink("link", "chain")
-  })
-
-  [name, "./{name}", "/here/{name}", "folder/../{name}", "hard", "link", "chain"]
-}
-
-fn all_files() -> Map<Text, List<u8>> { main_host().edit_disk(disk => disk.files) }
 
 test "an output is refused just if it's a map, or a pack under a picture, however it's reached"
     with scenarios {
@@ -258,18 +214,6 @@ test "a copy of the crowd's map may be a mast's, and two masts may share a map" 
   })
 }
 
-fn scale_warning(wide: Str, narrow: Str) -> Text {
-  "masts: warning: {wide} has a maximum over 255 and {narrow} doesn't, "
-    + "so check that they use one scale\n"
-}
-
-// The warning, if any, for signal maps with these maximums that are named from mast0 on.
-fn warning_for(maximums: [u16]) -> Text {
-  wide = maximums.find_where(maximum => maximum > 255) else return ""
-  narrow = maximums.find_where(maximum => maximum <= 255) else return ""
-  scale_warning("mast{wide}", "mast{narrow}")
-}
-
 test "a warning names the first signal map of each depth, whatever the crowd's is" with scenarios {
   maximums = List.filled_by(each(1..=3), _ => u16(each(99, 255, 256, 65_535)))
   with_tool(() => {
@@ -370,7 +314,7 @@ fn take_pack() -> List<u8>? {
 test "whenever a map changes, any pack is that of the old map or of the new one" with scenarios {
   (name, before, after) =
     (each("crowd", "west"), versions[each(0, 1)], versions[each(2..versions.size)])
-  scenarios.run(main, autostart: false, () => {
+  with_machine(() => {
     for map in ["crowd", "west"] { write_file(map, before) }
     old_pack = take_pack() else panic("both maps are sound")
     write_file(name, after)
@@ -392,30 +336,6 @@ test "whenever a map changes, any pack is that of the old map or of the new one"
     }
   })
 }
-
-fn with_sample(scene: fn()) {
-  with_tool(() => {
-    expect run_command(pack_sample) == packed("3 masts", 1063)
-    scene()
-  })
-}
-
-// Packs a generated site as the file "site".
-fn pack_model(site: model.Site) {
-  write_file("crowd", site.pgm(site.crowd, is_text: false))
-  var command = "pack --crowd crowd --threshold {site.threshold} -o site"
-  for index, signal in site.signals {
-    write_file("mast{index}", site.pgm(signal, is_text: index % 2 == 1))
-    command.add(" mast{index}")
-  }
-
-  warning = warning_for(site.signals.map(signal => model.maximum_for(signal)))
-  crowd = site.crowd.sum(people => Int(people))
-  expect run_command(command) == packed(masts_text(site.signals.size), crowd, warning: warning)
-  expect run_command("check site") == sound
-}
-
-fn failed_option(failed: [Int]) -> Text { "--failed '{failed.map(mast => "{mast}").join(",")}'" }
 
 test "the sample's loads, with and without a failure" with scenarios {
   with_sample(() => {
@@ -566,8 +486,6 @@ test "whatever fails, the picture is the old one or the new one" with scenarios 
   })
 }
 
-fn file_names() -> List<Text> { main_host().edit_disk(disk => disk.files.keys().sorted()) }
-
 test "Ctrl-C leaves no half of a pack beside the output" with scenarios {
   with_sample(() => {
     before = file_names()
@@ -625,16 +543,9 @@ test "however a save is stopped, and however slow, the output is old or new, wit
   })
 }
 
-// This is the sample as the first version of the program packed it.
-const old_sample = """
-  4d41535450414b3115000000000000001c4da9081b00000000000000b6bab4651000000000000000b3a37b0c
-  0402a708030477657374046561737405736f75746801011005080102110101031301010233030401013b0102
-  03023f0101010201050104010001030106010001
-  """
-
 test "a pack in the first format gives the same answers" with scenarios {
   with_sample(() => {
-    write_file("old", codec.from_hex(old_sample.replace("\n", "")) else panic("it's hex"))
+    write_file("old", old_sample)
     for failed in ["''", "1", "2", "3", "1,2", "1,3", "2,3", "1,2,3"] {
       expect run_command("loads old -f {failed}") == run_command("loads site -f {failed}")
       expect run_command("draw old -f {failed}") == run_command("draw site -f {failed}")
@@ -644,7 +555,7 @@ test "a pack in the first format gives the same answers" with scenarios {
 
 test "a check passes a pack in either format, and changes no file" with scenarios {
   with_sample(() => {
-    write_file("old", codec.from_hex(old_sample.replace("\n", "")) else panic("it's hex"))
+    write_file("old", old_sample)
     before = all_files()
     expect run_command("check site") == sound and run_command("check old") == sound
     expect all_files() == before
@@ -660,7 +571,7 @@ const bad_copy = """
 
 test "a check finds damage that loads pass over" with scenarios {
   with_tool(() => {
-    write_file("copy.pack", codec.from_hex(bad_copy.replace("\n", "")) else panic("it's hex"))
+    write_file("copy.pack", from_hex(bad_copy))
     expect run_command("loads copy.pack").stdout == """
       mast         people  map
       1                49  mast1.pgm
@@ -673,12 +584,19 @@ test "a check finds damage that loads pass over" with scenarios {
   })
 }
 
-test "slips of the hand leave a site's maps and its pack as they were" with scenarios {
-  scenarios.run(main, autostart: false, () => {
+// Has the maps of a site of three masts, but no pack.
+fn with_three_masts(scene: fn()) {
+  with_machine(() => {
     write_file("crowd.pgm", "P2\n3 2\n99\n10 20 30\n40 50 60\n")
     write_file("mast1.pgm", "P2\n3 2\n99\n9 7 2\n8 5 0\n")
     write_file("mast2.pgm", "P2\n3 2\n99\n6 7 8\n6 9 5\n")
     write_file("mast3.pgm", "P2\n3 2\n99\n0 3 6\n1 7 4\n")
+    scene()
+  })
+}
+
+test "slips of the hand leave a site's maps and its pack as they were" with scenarios {
+  with_three_masts(() => {
     (packing, masts) = ("pack --crowd crowd.pgm --threshold 5 -o", "mast1.pgm mast2.pgm mast3.pgm")
     expect run_command("{packing} {masts}") == map_refusal("mast1.pgm")
     expect run_command("{packing} site.pack {masts}") == packed("3 masts", 210, "crowd.pgm")
@@ -694,22 +612,6 @@ test "slips of the hand leave a site's maps and its pack as they were" with scen
 
       """
     expect run_command("check site.pack") == sound
-  })
-}
-
-// Packs a site of five masts as "site.pack".
-fn with_five_masts(scene: fn()) {
-  scenarios.run(main, autostart: false, () => {
-    write_file("crowd.pgm", "P2\n4 2\n99\n10 20 30 40\n50 60 70 5\n")
-    write_file("mast1.pgm", "P2\n4 2\n99\n9 8 6 0\n7 0 0 0\n")
-    write_file("mast2.pgm", "P2\n4 2\n99\n0 8 9 7\n9 9 0 5\n")
-    write_file("mast3.pgm", "P2\n4 2\n99\n0 0 7 9\n0 6 6 0\n")
-    write_file("mast4.pgm", "P2\n4 2\n99\n0 0 0 5\n6 7 9 0\n")
-    write_file("mast5.pgm", "P2\n4 2\n99\n0 0 0 0\n0 0 0 3\n")
-    masts = "mast1.pgm mast2.pgm mast3.pgm mast4.pgm mast5.pgm"
-    expect run_command("pack --crowd crowd.pgm --threshold 5 -o site.pack {masts}")
-      == packed("5 masts", 285, "crowd.pgm")
-    scene()
   })
 }
 
@@ -907,7 +809,7 @@ test "only the masts that are left to fail count toward the most sets" with scen
 
 test "a search gives the same answers in either format, and changes no file" with scenarios {
   with_sample(() => {
-    write_file("old", codec.from_hex(old_sample.replace("\n", "")) else panic("it's hex"))
+    write_file("old", old_sample)
     before = all_files()
     for options in ["--down 1", "--down 2", "--down 3", "--down 2 -f 1", "--safe 2"] {
       searched = run_command("worst site --capacity 13 {options}")
@@ -930,10 +832,6 @@ test "a search prints nothing from a pack whose tree is damaged" with scenarios 
 
 fn joined(masts: [Int], if_empty: Str) -> Text {
   if masts.is_empty() { if_empty } else { masts.map(mast => "{mast}").join(",") }
-}
-
-fn cells(table: Str) -> List<List<Text>> {
-  table.lines().map(line => line.words().map(word => "{word}"))
 }
 
 test "the printed search is the model's, and each row agrees with loads" (seed: u64)
@@ -976,7 +874,7 @@ test "the printed search is the model's, and each row agrees with loads" (seed: 
 
 // Packs a site of four masts, with 290 people as "site.pack" and with nobody as "empty.pack".
 fn with_four_masts(scene: fn()) {
-  scenarios.run(main, autostart: false, () => {
+  with_machine(() => {
     write_file("crowd.pgm", "P2\n4 2\n99\n10 20 30 40\n50 60 73 7\n")
     write_file("empty.pgm", "P2\n4 2\n99\n0 0 0 0\n0 0 0 0\n")
     write_file("mast1.pgm", "P2\n4 2\n99\n9 7 2 0\n8 6 0 0\n")
@@ -1122,7 +1020,7 @@ test "an attendance that's malformed, out of range or for an empty pack is refus
 
 test "an attendance gives the same answers in either format, and changes no file" with scenarios {
   with_sample(() => {
-    write_file("old", codec.from_hex(old_sample.replace("\n", "")) else panic("it's hex"))
+    write_file("old", old_sample)
     before = all_files()
     for options in ["", "-f 1", "-f 2,3 --capacity 13", "-f 1,2,3"] {
       scaled = run_command("loads site --attendance 777 {options}")
@@ -1159,11 +1057,7 @@ test "the scaled table is the model's, and the pack's own crowd changes nothing"
 }
 
 test "each slip on one small site is shown or refused" with scenarios {
-  scenarios.run(main, autostart: false, () => {
-    write_file("crowd.pgm", "P2\n3 2\n99\n10 20 30\n40 50 60\n")
-    write_file("mast1.pgm", "P2\n3 2\n99\n9 7 2\n8 5 0\n")
-    write_file("mast2.pgm", "P2\n3 2\n99\n6 7 8\n6 9 5\n")
-    write_file("mast3.pgm", "P2\n3 2\n99\n0 3 6\n1 7 4\n")
+  with_three_masts(() => {
     write_file("wide.pgm", "P2\n3 2\n65535\n0 3 6\n1 300 4\n")
     packing = "pack --crowd crowd.pgm --threshold 5 -o site.pack mast1.pgm mast2.pgm"
     expect run_command("{packing} mast3.pgm") == packed("3 masts", 210, "crowd.pgm")
@@ -1204,7 +1098,7 @@ test "each slip on one small site is shown or refused" with scenarios {
 
 test "a site with a comment, a binary map and an accent is packed, reported and drawn"
     with scenarios {
-  scenarios.run(main, autostart: false, () => {
+  with_machine(() => {
     write_file(
       "crowd.pgm",
       "P2\n6 5\n9\n5 6 1 0 3 7\n4 3 1 1 5 5\n3 5 5 5 4 2\n4 1 1 6 4 5\n2 2 2 2 0 5\n",
@@ -1273,8 +1167,8 @@ const old_gate_site = """
   """
 
 test "a pack in the first format is scaled and searched with capacities" with scenarios {
-  scenarios.run(main, autostart: false, () => {
-    write_file("old.pack", codec.from_hex(old_gate_site.replace("\n", "")) else panic("it's hex"))
+  with_machine(() => {
+    write_file("old.pack", from_hex(old_gate_site))
     expect run_command("loads old.pack --failed 2 --capacity 3=400 --attendance 1000")
       == CommandResult {
         stdout: """
