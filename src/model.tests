@@ -27,6 +27,13 @@ pub fn Site.ranking(self, patch: Int) -> List<Int> {
   ranking
 }
 
+// Returns the crowd of each ranking. The empty ranking is always there, as it is in a tree.
+pub fn Site.crowds_by_ranking(self) -> Map<List<Int>, Int> {
+  var crowds = Map<List<Int>, Int>.of_pairs([([], 0)])
+  for patch, people in @crowd { crowds.get_or_insert(@ranking(patch), 0) += people }
+  crowds
+}
+
 // Makes up a site. It has few different levels, so that ties and signals right at the threshold are
 // common, and its signals stay level for a while, so that neighbors often share a ranking.
 pub fn random_site(seed: u64) -> Site {

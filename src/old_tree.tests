@@ -84,9 +84,7 @@ expect nodes_for([([1], 2), ([1, 2, 3], 4), ([1, 3], 8), ([3, 2], 16)], 0, 1) ==
 test "loads, shares and fallbacks are the model's" (seed: u64, failures: u16) {
   site = model.random_site(seed)
   failed = site.some_masts(failures)
-  var crowds = Map<List<Int>, Int>.of_pairs([([], 0)])
-  for patch, people in site.crowd { crowds.get_or_insert(site.ranking(patch), 0) += people }
-
+  crowds = site.crowds_by_ranking()
   rankings = crowds.keys().sorted().map(masts => (masts, crowds[masts]))
   nodes = nodes_for(rankings[1..], 0, rankings[0].1)
   tree = Tree { mast_count: Mast(site.signals.size), crowd: crowds.values().sum(), nodes }

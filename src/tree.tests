@@ -117,9 +117,7 @@ test "whatever its bytes, a tree is refused or shares out everyone" (changes: Li
 test "loads and shares are the model's" (seed: u64, failures: u16, listed: u8, is_wide: Bool) {
   site = model.random_site(seed)
   failed = site.some_masts(failures)
-  var crowds = Map<List<Int>, Int>.of_pairs([([], 0)])
-  for patch, people in site.crowd { crowds.get_or_insert(site.ranking(patch), 0) += people }
-
+  crowds = site.crowds_by_ranking()
   tree = paged(crowds, if is_wide { 300 } else { Mast(site.signals.size) }, 1 + Int(listed) % 8)
   loads = tree.loads(failed)
   expect [loads.unserved] + loads.by_mast[..site.signals.size].list()
@@ -140,9 +138,7 @@ test "a search never reads a page below a safe mast" {
 
 test "the fallbacks have the model's loads in every outage" (seed: u64, listed: u8, is_wide: Bool) {
   site = model.random_site(seed)
-  var crowds = Map<List<Int>, Int>()
-  for patch, people in site.crowd { crowds.get_or_insert(site.ranking(patch), 0) += people }
-
+  crowds = site.crowds_by_ranking()
   tree = paged(crowds, if is_wide { 300 } else { Mast(site.signals.size) }, 1 + Int(listed) % 8)
   scopes.check_fallbacks(tree.fallbacks(scopes.random_scope(~seed, site.signals.size)), site)
 }
