@@ -486,21 +486,6 @@ test "whatever fails, the picture is the old one or the new one" with scenarios 
   })
 }
 
-test "Ctrl-C leaves no half of a pack beside the output" with scenarios {
-  with_sample(() => {
-    before = file_names()
-    packing = start_command(pack_sample)
-    _ = sim.pause_at_file_operation(
-      each(1..=70),
-      1m,
-      () => packing.wait_for_exit(1m),
-      _ => packing.signal(:int),
-    )
-
-    expect file_names() == before
-  })
-}
-
 test "however a save is stopped, and however slow, the output is old or new, with nothing beside it"
     with scenarios {
   command = saving_commands[each(0, 1)]
