@@ -2,9 +2,9 @@
 import bitset { BitSet }
 import cli
 import io
-import system
 import ./attendance { Attendance }
 import ./capacity { Capacities }
+import ./commands/messages { Failure, print, print_with, tell, with_output, with_pack }
 import ./merge
 import ./outage { Outage, OutageSize, Scope }
 import ./outlook { Outcome, Outlook }
@@ -18,7 +18,6 @@ import ./share { Loads }
 import ./sketch { Sketch }
 import ./survey { Grid }
 import ./tally { Tally }
-import ./varint
 
 // Works out a festival site's coverage when masts fail.
 type Command =
@@ -109,9 +108,6 @@ WorstOptions is cli.Cli {
 }
 
 DrawOptions is cli.Cli { failed as "-f --failed MASTS" }
-
-// Each case holds the message for the user.
-type Failure = bad_input(Text) | write_failed(Text)
 
 fn pack_site(signal_maps: SignalMaps, options: PackOptions) {
   // The pack is only saved once each map has been found to be another file.
@@ -385,31 +381,6 @@ fn no_such_mast(mast: Int, mast_count: Size) -> Failure {
   :bad_input("there's no mast {mast}, since the masts go from 1 to {mast_count}")
 }
 
-// Opens a pack for `use`, and names the file if it turns out to be damaged.
-fn with_pack(file: cli.File, use: fn(Pack) fails io.Error | varint.Damaged | Failure) {
-  use(pack.open(file.path())) catch failure {
-    match failure {
-      pack.NotAPack(_) => fail Failure.bad_input("{file.text()}: it isn't a pack")
-      varint.Damaged(_) => fail Failure.bad_input("{file.text()}: the pack is damaged")
-      else => fail failure
-    }
-  }
-}
-
-// Gives `use` the output's path, and words its failures for the user.
-fn with_output(file: cli.File, use: fn(Path) fails io.Error | output.Occupant | output.Stopped) {
-  use(file.path()) catch failure {
-    match failure {
-      output.Occupant(:map) =>
-        fail Failure.bad_input("{file.text()}: it's a map, so it can't be the output")
-      output.Occupant(:pack) =>
-        fail Failure.bad_input("{file.text()}: it's a pack, so a picture can't replace it")
-      output.Stopped(_) => fail Failure.write_failed("{file.text()}: it was stopped")
-      io.Error(e) => fail Failure.write_failed(e.unquoted())
-    }
-  }
-}
-
 spec fn is_apart(input: cli.File, other: Path) -> Bool {
   any io.is_same_file(first, second) returned false {
     identical(first, input.path()) and identical(second, other)
@@ -456,12 +427,6 @@ fn refuse_crowd_as_mast(signal: cli.File, crowd: cli.File) {
   }
 }
 
-fn print(text: Str) { print_with(add => add(text)) }
-
-fn print_with(fill: fn(fn([u8]) fails io.Error) fails io.Error) {
-  io.with_stdout(fill) catch e { fail Failure.write_failed(e.unquoted()) }
-}
-
 fn run(command: Command) {
   // These are the only ways that a file is changed.
   claim never uses files except [files.read, output.save, output.Output.add, output.save_bytes]
@@ -494,9 +459,6 @@ fn run(command: Command) {
     :check(file) => with_pack(file, packed => check(packed))
   }
 }
-
-// Prints a line on standard error.
-fn tell(message: Str) { Log.line("masts: {system.unquoted_line(message)}") }
 
 fn report_error(exit_code: u8, message: Str) -> u8 {
   tell(message)
