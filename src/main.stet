@@ -3,7 +3,7 @@ import bitset { BitSet }
 import cli
 import io
 import ./attendance { Attendance }
-import ./capacity { Capacities }
+import ./commands/lists { CapacityList, MastList, given_capacities, named_masts }
 import ./commands/messages { Failure, print, print_with, tell, with_output, with_pack }
 import ./merge
 import ./outage { Outage, OutageSize, Scope }
@@ -53,44 +53,6 @@ data DrawOptions {
   failed: List<MastList>,        // the masts that are down, as in 2,5
   columns: sketch.Columns = 80,  // shrink the text to fit this many characters
   png: cli.File?,                // save a picture in place of printing text
-}
-
-// Mast numbers with commas between them. It may be empty, for the sake of scripts.
-type MastList { numbers: List<Int> }
-
-MastList is Shown {
-  fn text(self) -> Text { @numbers.map(number => "{number}").join(",") }
-}
-
-MastList is FromText {
-  misfit = "has to be mast numbers with commas between them, as in 2,5"
-
-  fn read(text: Str) -> MastList? {
-    var numbers = List<Int>()
-    if text.is_empty() { return MastList { numbers } }
-    for part in text.split(',') { numbers.push(try part.trim().parse_digits(10)) }
-    MastList { numbers }
-  }
-}
-
-// Capacities with commas between them.
-type WrittenCapacities { written: Text, items: List<capacity.Item> }
-
-type CapacityList = WrittenCapacities
-  where not capacity.splits_a_figure(it.written), "figures are written without commas, as in 4=3500"
-
-WrittenCapacities is Shown {
-  fn text(self) -> Text { @written }
-}
-
-WrittenCapacities is FromText {
-  misfit = "has to be figures from 0 to 1000000000, for every mast or for one, as in 3000,4=3500"
-
-  fn read(text: Str) -> WrittenCapacities? {
-    var items = List<capacity.Item>()
-    for part in text.split(',') { items.push(try capacity.read_item(part.trim())) }
-    WrittenCapacities { written: text, items }
-  }
 }
 
 Command is cli.Cli
@@ -348,37 +310,6 @@ fn check(packed: Pack) {
 
   packed.check()
   print("the pack is sound\n")
-}
-
-fn named_masts(lists: [MastList], mast_count: Size) -> BitSet {
-  // The set has just the masts that were named, and a mast that the pack lacks is refused.
-  spec named = lists.flat_map(list => list.numbers)
-  claim succeeds == every mast in named { 1 <= mast <= mast_count }
-  claim if succeeds {
-    every mast: Mast { result.has(mast) == named.has(mast) }
-  }
-
-  var masts = BitSet()
-  for mast in lists.flat_map(list => list.numbers) {
-    if not 1 <= mast <= mast_count { fail no_such_mast(mast, mast_count) }
-    masts.add(mast)
-  }
-
-  masts
-}
-
-fn given_capacities(lists: [CapacityList], mast_count: Size) -> Capacities {
-  Capacities(lists.flat_map(list => list.items), mast_count) catch misfit {
-    fail match misfit {
-      :two_for_all => Failure.bad_input("--capacity has two figures for every mast")
-      :given_twice(mast) => Failure.bad_input("--capacity has two figures for mast {mast}")
-      :no_such_mast(mast) => no_such_mast(mast, mast_count)
-    }
-  }
-}
-
-fn no_such_mast(mast: Int, mast_count: Size) -> Failure {
-  :bad_input("there's no mast {mast}, since the masts go from 1 to {mast_count}")
 }
 
 spec fn is_apart(input: cli.File, other: Path) -> Bool {

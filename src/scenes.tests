@@ -127,3 +127,9 @@ pub fn paths_to(name: Str) -> List<Text> {
 pub fn all_files() -> Map<Text, List<u8>> { main_host().edit_disk(disk => disk.files) }
 
 pub fn file_names() -> List<Text> { main_host().edit_disk(disk => disk.files.keys().sorted()) }
+
+pub fn is_comma_refusal(refused: CommandResult) -> Bool {
+  refused is CommandResult { exit_code: 2, stdout: "", .. }
+    and refused.stderr.contains("--capacity")
+    and refused.stderr.contains("figures are written without commas")
+}
