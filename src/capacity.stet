@@ -19,9 +19,8 @@ pub fn read_item(text: Str) -> Item? {
   Item { mast: try first.parse_digits(10), capacity }
 }
 
-// Whether a comma in a list of items could be inside a mast's figure, as in `4=3,500`.
-pub fn splits_a_figure(list: Str) -> Bool {
-  parts = list.split(',').list()
+// Whether a comma between a list's parts could be inside a mast's figure, as in `4=3,500`.
+pub fn splits_a_figure(parts: [Text]) -> Bool {
   for at in 1..parts.size {
     (_, some(thousands)) = parts[at - 1].cut('=') else continue
     if has_digits(thousands, 1, 3) and has_digits(parts[at].trim_end(), 3, 3) { return true }

@@ -255,8 +255,8 @@ fn search_scope(options: WorstOptions, mast_count: Mast) -> Scope {
   // The scope has just the masts that were named, and none of them is both failed and safe.
   claim if succeeds {
     result.mast_count == mast_count and result.size == options.down and every mast: Mast {
-      result.failed.has(mast) == options.failed.flat_map(list => list.numbers).has(mast)
-        and result.safe.has(mast) == options.safe.flat_map(list => list.numbers).has(mast)
+      result.failed.has(mast) == options.failed.flat_map(list => list.items).has(mast)
+        and result.safe.has(mast) == options.safe.flat_map(list => list.items).has(mast)
         and not (result.failed.has(mast) and result.safe.has(mast))
     }
   }

@@ -4,59 +4,73 @@ import ../capacity { Capacities }
 import ../ranking { Mast }
 import ./messages { Failure }
 
-// Mast numbers with commas between them. It may be empty, for the sake of scripts.
-pub data MastList { numbers: List<Int> }
+pub type MastList = CommaList<MastNumber>
 
-pub MastList is Shown {
-  fn text(self) -> Text { @numbers.map(number => "{number}").join(",") }
+pub type CapacityList = CommaList<capacity.Item>
+  where not capacity.splits_a_figure(it.parts), "figures are written without commas, as in 4=3500"
+
+// A mast's number as it was given, which the pack may not have.
+type MastNumber = Int
+
+// Items with commas between them. `parts` has each item as it was written, with any spaces.
+pub data CommaList<T> { parts: List<Text>, items: List<T> }
+
+trait Listed {
+  const list_misfit: Str
+  const allows_empty_list: Bool
+  read_item(text: Str) -> Self? uses nothing
 }
 
-pub MastList is FromText {
-  misfit = "has to be mast numbers with commas between them, as in 2,5"
+MastNumber is Listed {
+  list_misfit = "has to be mast numbers with commas between them, as in 2,5"
+  allows_empty_list = true  // This is for the sake of scripts.
 
-  fn read(text: Str) -> MastList? {
-    var numbers = List<Int>()
-    if text.is_empty() { return MastList { numbers } }
-    for part in text.split(',') { numbers.push(try part.trim().parse_digits(10)) }
-    MastList { numbers }
+  fn read_item(text: Str) -> MastNumber? { text.parse_digits(10) }
+}
+
+capacity.Item is Listed {
+  list_misfit =
+    "has to be figures from 0 to 1000000000, for every mast or for one, as in 3000,4=3500"
+
+  allows_empty_list = false
+
+  fn read_item(text: Str) -> capacity.Item? { capacity.read_item(text) }
+}
+
+pub CommaList<T> is Shown {
+  fn text(self) -> Text { @parts.join(",") }
+}
+
+pub CommaList<T: Listed + Owned> is FromText {
+  misfit = T.list_misfit
+
+  fn read(text: Str) -> CommaList<T>? {
+    var list = CommaList<T> { parts: [], items: [] }
+    if text.is_empty() and T.allows_empty_list { return list }
+    for part in text.split(',') {
+      list.items.push(try T.read_item(part.trim()))
+      list.parts.push(part)
+    }
+
+    list
   }
 }
 
 pub fn named_masts(lists: [MastList], mast_count: Size) -> BitSet {
   // The set has just the masts that were named, and a mast that the pack lacks is refused.
-  spec named = lists.flat_map(list => list.numbers)
+  spec named = lists.flat_map(list => list.items)
   claim succeeds == every mast in named { 1 <= mast <= mast_count }
   claim if succeeds {
     every mast: Mast { result.has(mast) == named.has(mast) }
   }
 
   var masts = BitSet()
-  for mast in lists.flat_map(list => list.numbers) {
+  for mast in lists.flat_map(list => list.items) {
     if not 1 <= mast <= mast_count { fail no_such_mast(mast, mast_count) }
     masts.add(mast)
   }
 
   masts
-}
-
-// Capacities with commas between them.
-pub type WrittenCapacities { written: Text, items: List<capacity.Item> }
-
-pub type CapacityList = WrittenCapacities
-  where not capacity.splits_a_figure(it.written), "figures are written without commas, as in 4=3500"
-
-pub WrittenCapacities is Shown {
-  fn text(self) -> Text { @written }
-}
-
-pub WrittenCapacities is FromText {
-  misfit = "has to be figures from 0 to 1000000000, for every mast or for one, as in 3000,4=3500"
-
-  fn read(text: Str) -> WrittenCapacities? {
-    var items = List<capacity.Item>()
-    for part in text.split(',') { items.push(try capacity.read_item(part.trim())) }
-    WrittenCapacities { written: text, items }
-  }
 }
 
 pub fn given_capacities(lists: [CapacityList], mast_count: Size) -> Capacities {
