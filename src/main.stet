@@ -3,6 +3,7 @@ import bitset { BitSet }
 import cli
 import io
 import ./attendance { Attendance }
+import ./commands/guards { is_apart, refuse_crowd_as_mast, refuse_unsafe_output }
 import ./commands/lists { CapacityList, MastList, given_capacities, named_masts }
 import ./commands/messages { Failure, print, print_with, tell, with_output, with_pack }
 import ./merge
@@ -97,8 +98,7 @@ fn pack_site(signal_maps: SignalMaps, options: PackOptions) {
       and people == tally.people_in(tallies)
   }
 
-  for input in signal_maps + [options.crowd] { refuse_to_overwrite(input, options.out) }
-  with_output(options.out, path => output.refuse_occupied(path, :pack))
+  refuse_unsafe_output(options.out, :pack, signal_maps + [options.crowd])
   for signal in signal_maps { refuse_crowd_as_mast(signal, options.crowd) }
 
   crowd = survey.open(options.crowd.path(), options.crowd.text())
@@ -312,12 +312,6 @@ fn check(packed: Pack) {
   print("the pack is sound\n")
 }
 
-spec fn is_apart(input: cli.File, other: Path) -> Bool {
-  any io.is_same_file(first, second) returned false {
-    identical(first, input.path()) and identical(second, other)
-  }
-}
-
 // The system has said that there's no ordinary file of two bytes or more, or else what they are.
 spec fn has_no_map(path: Path) -> Bool {
   (any io.stat(asked) returned found {
@@ -342,22 +336,6 @@ spec fn has_no_pack(path: Path) -> Bool {
     }
 }
 
-fn refuse_to_overwrite(input: cli.File, output: cli.File) {
-  claim if succeeds { is_apart(input, output.path()) }
-
-  if io.is_same_file(input.path(), output.path()) {
-    fail Failure.bad_input("{output.text()}: it's an input, so it can't be the output too")
-  }
-}
-
-fn refuse_crowd_as_mast(signal: cli.File, crowd: cli.File) {
-  claim if succeeds { is_apart(signal, crowd.path()) }
-
-  if io.is_same_file(signal.path(), crowd.path()) {
-    fail Failure.bad_input("{signal.text()}: it's the crowd's map, so it can't be a mast's too")
-  }
-}
-
 fn run(command: Command) {
   // These are the only ways that a file is changed.
   claim never uses files except [files.read, output.save, output.Output.add, output.save_bytes]
@@ -380,11 +358,7 @@ fn run(command: Command) {
     :loads(file, options) => with_pack(file, packed => print_loads(packed, options))
     :worst(file, options) => with_pack(file, packed => print_worst(packed, options))
     :draw(file, options) => {
-      if options.png is some(png) {
-        refuse_to_overwrite(file, png)
-        with_output(png, path => output.refuse_occupied(path, :picture))
-      }
-
+      if options.png is some(png) { refuse_unsafe_output(png, :picture, [file]) }
       with_pack(file, packed => draw(packed, options))
     }
     :check(file) => with_pack(file, packed => check(packed))

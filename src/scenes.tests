@@ -133,3 +133,25 @@ pub fn is_comma_refusal(refused: CommandResult) -> Bool {
     and refused.stderr.contains("--capacity")
     and refused.stderr.contains("figures are written without commas")
 }
+
+// Each takes its output's name.
+pub const saving_commands: List<Text> = [
+  "pack --crowd crowd --threshold 10 west -o",
+  "draw site --png",
+]
+
+pub fn saved_by(command: Str) -> CommandResult {
+  if command.starts_with("pack") { packed("1 mast", 1063) } else { CommandResult {} }
+}
+
+pub fn map_refusal(name: Str) -> CommandResult {
+  refusal("{name}: it's a map, so it can't be the output")
+}
+
+pub fn pack_refusal(name: Str) -> CommandResult {
+  refusal("{name}: it's a pack, so a picture can't replace it")
+}
+
+pub fn crowd_refusal(name: Str) -> CommandResult {
+  refusal("{name}: it's the crowd's map, so it can't be a mast's too")
+}
