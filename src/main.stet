@@ -1,10 +1,9 @@
 // masts: packs a site's signal maps, and reports on its coverage when masts fail.
-import bitset { BitSet }
 import cli
 import io
-import ./attendance { Attendance }
 import ./commands/guards { is_apart, refuse_unsafe_output }
 import ./commands/lists { CapacityList, MastList, given_capacities, named_masts }
+import ./commands/loads
 import ./commands/messages { Failure, print, print_with, tell, with_output, with_pack }
 import ./commands/pack
 import ./outage { Outage, OutageSize, Scope }
@@ -15,7 +14,6 @@ import ./picture { Picture }
 import ./ranking { Mast }
 import ./report
 import ./search
-import ./share { Loads }
 import ./sketch { Sketch }
 import ./survey
 
@@ -23,16 +21,10 @@ import ./survey
 type Command =
   // pack a PGM map for each mast, from mast 1 on
   | pack(signal_maps: pack.SignalMaps, pack.Options)
-  | loads(pack: cli.File, LoadsOptions)  // print each working mast's load
-  | worst(pack: cli.File, WorstOptions)  // find the failures that hurt most
-  | draw(pack: cli.File, DrawOptions)    // draw the ground without service
-  | check(pack: cli.File)                // read a whole pack, to see that it isn't damaged
-
-data LoadsOptions {
-  failed: List<MastList>,        // the masts that are down, as in 2,5
-  capacity: List<CapacityList>,  // what every mast or one mast can carry, as in 3000,4=3500
-  attendance: Attendance?,       // scale the loads to a crowd of this many people
-}
+  | loads(pack: cli.File, loads.Options)  // print each working mast's load
+  | worst(pack: cli.File, WorstOptions)   // find the failures that hurt most
+  | draw(pack: cli.File, DrawOptions)     // draw the ground without service
+  | check(pack: cli.File)                 // read a whole pack, to see that it isn't damaged
 
 data WorstOptions {
   down: OutageSize = 1,          // try every set of this many more failures
@@ -50,10 +42,6 @@ data DrawOptions {
 
 Command is cli.Cli
 
-LoadsOptions is cli.Cli {
-  failed as "-f --failed MASTS", capacity as "--capacity LIST", attendance as "--attendance N"
-}
-
 WorstOptions is cli.Cli {
   down as "--down K",
   failed as "-f --failed MASTS",
@@ -62,70 +50,6 @@ WorstOptions is cli.Cli {
 }
 
 DrawOptions is cli.Cli { failed as "-f --failed MASTS" }
-
-fn print_loads(packed: Pack, options: LoadsOptions) {
-  // Loads are worked out without drawing the map.
-  claim Pack.paint never called
-
-  // The loads are worked out for the failures and attendance given, and the table has those loads.
-  claim before named_masts(lists, _) { lists == options.failed }
-  claim before shown_loads(_, down, attending) {
-    attending == options.attendance and last named_masts returned named and identical(named, down)
-  }
-
-  claim before report.load_table(_, _, down, printed) {
-    last shown_loads(_, asked, _) returned found and identical(asked, down) and found == printed
-  }
-
-  // So does the table with capacities, and they're the ones that were given.
-  claim before given_capacities(lists, _) { lists == options.capacity }
-  claim before report.capacity_table(_, _, down, printed, limits) {
-    (last shown_loads(_, asked, _) returned found and identical(asked, down) and found == printed)
-      and (last given_capacities returned given and given == limits)
-  }
-
-  // In either table, the whole crowd is the one that was asked for, and the loads add up to it.
-  spec whole = options.attendance else packed.site.crowd
-  claim before report.load_table(_, total, _, printed) { printed.total() == total == whole }
-  claim before report.capacity_table(_, total, _, printed, _) { printed.total() == total == whole }
-
-  names = packed.site.names
-  crowd = options.attendance else packed.site.crowd
-  failed = named_masts(options.failed, names.size)
-  if options.capacity.is_empty() {
-    loads = shown_loads(packed, failed, options.attendance)
-    print(report.load_table(names, crowd, failed, loads))
-  } else {
-    capacities = given_capacities(options.capacity, names.size)
-    loads = shown_loads(packed, failed, options.attendance)
-    print(report.capacity_table(names, crowd, failed, loads, capacities))
-  }
-}
-
-fn shown_loads(packed: Pack, failed: BitSet, attending: Attendance?) -> Loads {
-  // They're the pack's loads for those failures, scaled to any attendance that isn't its own crowd.
-  spec crowd = attending else packed.site.crowd
-  claim before Pack.loads(_, down) { identical(down, failed) }
-  claim if succeeds {
-    last Pack.loads returned found
-      and if crowd == packed.site.crowd {
-        result == found
-      } else {
-        attendance.is_scaled(result, found, crowd)
-      }
-  }
-
-  // Scaled or not, they add up to the crowd, and a failed mast carries nobody.
-  claim if succeeds {
-    result.total() == crowd and result.is_sound(packed.site.mast_count(), failed)
-  }
-
-  loads = packed.loads(failed)
-  people = attending else return loads
-  attendance.scale(loads, people) catch _ {
-    fail Failure.bad_input("--attendance has no crowd to scale, since the pack has nobody in it")
-  }
-}
 
 fn print_worst(packed: Pack, options: WorstOptions) {
   // The search never draws the map, and changes no file.
@@ -279,7 +203,7 @@ fn run(command: Command) {
 
   match command {
     :pack(signal_maps, options) => pack.run(signal_maps, options)
-    :loads(file, options) => with_pack(file, packed => print_loads(packed, options))
+    :loads(file, options) => loads.run(file, options)
     :worst(file, options) => with_pack(file, packed => print_worst(packed, options))
     :draw(file, options) => {
       if options.png is some(png) { refuse_unsafe_output(png, :picture, [file]) }

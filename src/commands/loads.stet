@@ -1,0 +1,87 @@
+// `masts loads` prints each working mast's load.
+import bitset { BitSet }
+import cli
+import ../attendance { Attendance }
+import ../pack { Pack }
+import ../report
+import ../share { Loads }
+import ./lists { CapacityList, MastList, given_capacities, named_masts }
+import ./messages { Failure, print, with_pack }
+
+pub data Options {
+  failed: List<MastList>,        // the masts that are down, as in 2,5
+  capacity: List<CapacityList>,  // what every mast or one mast can carry, as in 3000,4=3500
+  attendance: Attendance?,       // scale the loads to a crowd of this many people
+}
+
+pub Options is cli.Cli {
+  failed as "-f --failed MASTS", capacity as "--capacity LIST", attendance as "--attendance N"
+}
+
+pub fn run(file: cli.File, options: Options) {
+  with_pack(file, packed => print_loads(packed, options))
+}
+
+fn print_loads(packed: Pack, options: Options) {
+  // Loads are worked out without drawing the map.
+  claim Pack.paint never called
+
+  // The loads are worked out for the failures and attendance given, and the table has those loads.
+  claim before named_masts(lists, _) { lists == options.failed }
+  claim before shown_loads(_, down, attending) {
+    attending == options.attendance and last named_masts returned named and identical(named, down)
+  }
+
+  claim before report.load_table(_, _, down, printed) {
+    last shown_loads(_, asked, _) returned found and identical(asked, down) and found == printed
+  }
+
+  // So does the table with capacities, and they're the ones that were given.
+  claim before given_capacities(lists, _) { lists == options.capacity }
+  claim before report.capacity_table(_, _, down, printed, limits) {
+    (last shown_loads(_, asked, _) returned found and identical(asked, down) and found == printed)
+      and (last given_capacities returned given and given == limits)
+  }
+
+  // In either table, the whole crowd is the one that was asked for, and the loads add up to it.
+  spec whole = options.attendance else packed.site.crowd
+  claim before report.load_table(_, total, _, printed) { printed.total() == total == whole }
+  claim before report.capacity_table(_, total, _, printed, _) { printed.total() == total == whole }
+
+  (names, mast_count) = (packed.site.names, packed.site.mast_count())
+  crowd = options.attendance else packed.site.crowd
+  failed = named_masts(options.failed, mast_count)
+  if options.capacity.is_empty() {
+    loads = shown_loads(packed, failed, options.attendance)
+    print(report.load_table(names, crowd, failed, loads))
+  } else {
+    capacities = given_capacities(options.capacity, mast_count)
+    loads = shown_loads(packed, failed, options.attendance)
+    print(report.capacity_table(names, crowd, failed, loads, capacities))
+  }
+}
+
+fn shown_loads(packed: Pack, failed: BitSet, attending: Attendance?) -> Loads {
+  // They're the pack's loads for those failures, scaled to any attendance that isn't its own crowd.
+  spec crowd = attending else packed.site.crowd
+  claim before Pack.loads(_, down) { identical(down, failed) }
+  claim if succeeds {
+    last Pack.loads returned found
+      and if crowd == packed.site.crowd {
+        result == found
+      } else {
+        attendance.is_scaled(result, found, crowd)
+      }
+  }
+
+  // Scaled or not, they add up to the crowd, and a failed mast carries nobody.
+  claim if succeeds {
+    result.total() == crowd and result.is_sound(packed.site.mast_count(), failed)
+  }
+
+  loads = packed.loads(failed)
+  people = attending else return loads
+  attendance.scale(loads, people) catch _ {
+    fail Failure.bad_input("--attendance has no crowd to scale, since the pack has nobody in it")
+  }
+}
