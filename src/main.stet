@@ -1,16 +1,14 @@
 // masts: packs a site's signal maps, and reports on its coverage when masts fail.
 import cli
 import io
-import ./commands/guards { is_apart, refuse_unsafe_output }
-import ./commands/lists { MastList, named_masts }
+import ./commands/check
+import ./commands/draw
+import ./commands/guards { is_apart }
 import ./commands/loads
-import ./commands/messages { Failure, print, tell, with_output, with_pack }
+import ./commands/messages { Failure, tell }
 import ./commands/pack
 import ./commands/worst
 import ./output
-import ./pack as pack_file { Pack }
-import ./picture { Picture }
-import ./sketch { Sketch }
 import ./survey
 
 // Works out a festival site's coverage when masts fail.
@@ -19,47 +17,10 @@ type Command =
   | pack(signal_maps: pack.SignalMaps, pack.Options)
   | loads(pack: cli.File, loads.Options)  // print each working mast's load
   | worst(pack: cli.File, worst.Options)  // find the failures that hurt most
-  | draw(pack: cli.File, DrawOptions)     // draw the ground without service
+  | draw(pack: cli.File, draw.Options)    // draw the ground without service
   | check(pack: cli.File)                 // read a whole pack, to see that it isn't damaged
 
-data DrawOptions {
-  failed: List<MastList>,        // the masts that are down, as in 2,5
-  columns: sketch.Columns = 80,  // shrink the text to fit this many characters
-  png: cli.File?,                // save a picture in place of printing text
-}
-
 Command is cli.Cli
-
-DrawOptions is cli.Cli { failed as "-f --failed MASTS" }
-
-fn draw(packed: Pack, options: DrawOptions) {
-  // The legend is made for the failures that were named, and the drawing has that legend.
-  claim before named_masts(lists, _) { lists == options.failed }
-  claim before Pack.legend(_, down, _) {
-    last named_masts returned named and identical(named, down)
-  }
-
-  claim before Pack.paint(_, used, _) { last Pack.legend returned made and identical(made, used) }
-
-  failed = named_masts(options.failed, packed.site.names.size)
-  legend = packed.legend(failed, tells_masts_apart: options.png is not none)
-  (width, height) = (packed.site.width, packed.site.height)
-  if options.png is some(file) {
-    png = packed.paint(legend, Picture(width, height)).finish()
-    with_output(file, path => output.save_bytes(path, :picture, png))
-  } else {
-    print(packed.paint(legend, Sketch(width, height, options.columns)).finish())
-  }
-}
-
-fn check(packed: Pack) {
-  // A pack is only called sound once it has passed, and checking it changes no file.
-  claim before print(_) { Pack.check returned _ }
-  claim never uses files except [files.read]
-
-  packed.check()
-  print("the pack is sound\n")
-}
 
 // The system has said that there's no ordinary file of two bytes or more, or else what they are.
 spec fn has_no_map(path: Path) -> Bool {
@@ -106,11 +67,8 @@ fn run(command: Command) {
     :pack(signal_maps, options) => pack.run(signal_maps, options)
     :loads(file, options) => loads.run(file, options)
     :worst(file, options) => worst.run(file, options)
-    :draw(file, options) => {
-      if options.png is some(png) { refuse_unsafe_output(png, :picture, [file]) }
-      with_pack(file, packed => draw(packed, options))
-    }
-    :check(file) => with_pack(file, packed => check(packed))
+    :draw(file, options) => draw.run(file, options)
+    :check(file) => check.run(file)
   }
 }
 

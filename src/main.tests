@@ -6,11 +6,10 @@ import server/scenarios {
   CommandResult, check_all_or_nothing, main_host, read_file, read_file_bytes, run_command,
   start_command, wait, write_file,
 }
-import ./model
 import ./scenes {
-  all_files, crowd_refusal, failed_option, file_names, from_hex, is_comma_refusal, map_refusal,
-  old_sample, pack_model, pack_refusal, pack_sample, packed, refusal, saved_by, saving_commands,
-  scale_warning, sound, with_machine, with_sample, with_tool,
+  all_files, crowd_refusal, file_names, from_hex, is_comma_refusal, map_refusal, old_sample,
+  pack_refusal, pack_sample, packed, refusal, saved_by, saving_commands, scale_warning, sound,
+  with_machine, with_sample, with_tool,
 }
 
 test "a map or a pack that takes the output's place while the inputs are read is kept"
@@ -63,18 +62,6 @@ test "a file that isn't a whole pack is refused" with scenarios {
   })
 }
 
-test "the sample's ground without service, whole and shrunk" with scenarios {
-  with_sample(() => {
-    key = "# no service   . served"
-    expect run_command("draw site") == CommandResult { stdout: "....\n#..#\n\n{key}\n" }
-    expect run_command("draw site -f 1,3") == CommandResult { stdout: "#...\n##.#\n\n{key}\n" }
-    expect run_command("draw site -f 1,2,3") == CommandResult { stdout: "####\n####\n\n{key}\n" }
-    expect run_command("draw site -f 1,2 --columns 2").stdout
-      == "++\n\n# no service   + partly served   . served   (each is 2 by 4 patches)\n"
-    expect run_command("draw site --columns 0") is CommandResult { exit_code: 2, stdout: "", .. }
-  })
-}
-
 test "damage to the map stops a drawing, but loads and a search never look there" with scenarios {
   with_sample(() => {
     var bytes = read_file_bytes("site") else panic("it was packed")
@@ -84,18 +71,6 @@ test "damage to the map stops a drawing, but loads and a search never look there
     expect run_command("draw damaged") == refusal("damaged: the pack is damaged")
     expect run_command("loads damaged -f 2") == run_command("loads site -f 2")
     expect run_command("worst damaged --down 3") == run_command("worst site --down 3")
-  })
-}
-
-test "the drawing is the model's, at any width" (seed: u64, failures: u16, width: u8)
-    with scenarios {
-  site = model.random_site(seed)
-  failed = site.some_masts(failures).map(mast => Int(mast))
-  columns = 1 + Int(width) % 50
-  with_tool(() => {
-    pack_model(site)
-    printed = run_command("draw site {failed_option(failed)} --columns {columns}").stdout
-    expect printed.cut_text("\n\n").0 == site.sketch(failed, columns).join("\n")
   })
 }
 
@@ -155,37 +130,6 @@ test "a pack in the first format gives the same answers" with scenarios {
       expect run_command("loads old -f {failed}") == run_command("loads site -f {failed}")
       expect run_command("draw old -f {failed}") == run_command("draw site -f {failed}")
     }
-  })
-}
-
-test "a check passes a pack in either format, and changes no file" with scenarios {
-  with_sample(() => {
-    write_file("old", old_sample)
-    before = all_files()
-    expect run_command("check site") == sound and run_command("check old") == sound
-    expect all_files() == before
-  })
-}
-
-// A pack that's damaged only in its map.
-const bad_copy = """
-  4d41535450414b3200011f0102011202000117020000000000000300000001000000030000000200000000000104
-  000c316530680106187f7d7f5103024902096d617374312e70676d096d617374322e70676d27000000000000004d
-  6e7f2a
-  """
-
-test "a check finds damage that loads pass over" with scenarios {
-  with_tool(() => {
-    write_file("copy.pack", from_hex(bad_copy))
-    expect run_command("loads copy.pack").stdout == """
-      mast         people  map
-      1                49  mast1.pgm
-      2                23  mast2.pgm
-      no service        1
-      whole crowd      73
-
-      """
-    expect run_command("check copy.pack") == refusal("copy.pack: the pack is damaged")
   })
 }
 
