@@ -9,14 +9,48 @@ import ./share { Loads }
 const widest_label = "whole crowd"
 
 // A name with only these characters needs no escaping.
-const plain = ascii_set_where(byte => byte is ' '..='~')
+const printable = ascii_set_where(byte => byte is ' '..='~')
 
-pub fn load_table(names: [Text], crowd: Size, failed: BitSet, loads: Loads) -> Text {
-  if not names.all(name => not name.is_empty() and name.skip(0, plain) == name.size) {
-    return general_table(names, crowd, failed, loads)
+// With `capacities`, it also shows each mast's capacity and how far it's over.
+pub fn load_table(names: [Text], failed: BitSet, loads: Loads, capacities: Capacities?) -> Text {
+  if capacities is none and names.all(name => is_printable(name)) {
+    quick_load_table(names, failed, loads)
+  } else {
+    plain_load_table(names, failed, loads, capacities)
+  }
+}
+
+fn is_printable(name: Str) -> Bool { not name.is_empty() and name.skip(0, printable) == name.size }
+
+// This is right for any table, but it takes a tenth of a typical `loads`.
+fn plain_load_table(names: [Text], failed: BitSet, loads: Loads, capacities: Capacities?) -> Text {
+  // Capacities bring two more columns, between the people and the map.
+  has_limits = capacities is not none
+  overs = capacities?.overs(loads) else []
+  headings: List<Text> = if has_limits { ["capacity", "over"] } else { [] }
+  totals: List<Text> = if has_limits { ["", "{overs.sum()}"] } else { [] }
+
+  var rows: List<List<Text>> = [["mast", "people"] + headings + ["map"]]
+  for index, load in loads.by_mast {
+    mast = index + 1
+    people = if failed.has(mast) { "failed" } else { "{load}" }
+    if capacities is some(limits) {
+      limit = if limits.by_mast[index] is some(most) { "{most}" } else { "-" }
+      rows.push(["{mast}", people, limit, "{overs[index]}", names[index]])
+    } else {
+      rows.push(["{mast}", people, names[index]])
+    }
   }
 
+  rows.push(["no service", "{loads.unserved}"])
+  rows.push([widest_label, "{loads.whole_crowd()}"] + totals)
+  unicode.format_table(rows, [:left, :right] + List.filled(headings.size, :right))
+}
+
+// Gives the same text as `plain_load_table`, if there are no capacities and each name is printable.
+fn quick_load_table(names: [Text], failed: BitSet, loads: Loads) -> Text {
   // No load is more than the whole crowd.
+  crowd = loads.whole_crowd()
   people_width = max("{crowd}".size, "people".size)
   var text = ""
   text.reserve(64 * (names.size + 3))
@@ -40,41 +74,6 @@ fn put_row(edit text: Text, label: Str, people: Str, people_width: Size) {
   text.add(label)
   for _ in label.size + people.size..widest_label.size + 2 + people_width { text.push(' ') }
   text.add(people)
-}
-
-// This is right for any names, but it takes a tenth of a typical `loads`.
-fn general_table(names: [Text], crowd: Size, failed: BitSet, loads: Loads) -> Text {
-  var rows: List<List<Text>> = [["mast", "people", "map"]]
-  for index, load in loads.by_mast {
-    mast = index + 1
-    rows.push(["{mast}", if failed.has(mast) { "failed" } else { "{load}" }, names[index]])
-  }
-
-  rows.push(["no service", "{loads.unserved}"])
-  rows.push([widest_label, "{crowd}"])
-  unicode.format_table(rows, [:left, :right])
-}
-
-// The table of loads, with each mast's capacity and how far it's over.
-pub fn capacity_table(
-  names: [Text],
-  crowd: Size,
-  failed: BitSet,
-  loads: Loads,
-  capacities: Capacities,
-) -> Text {
-  overs = capacities.overs(loads)
-  var rows: List<List<Text>> = [["mast", "people", "capacity", "over", "map"]]
-  for index, load in loads.by_mast {
-    mast = index + 1
-    people = if failed.has(mast) { "failed" } else { "{load}" }
-    limit = if capacities.by_mast[index] is some(most) { "{most}" } else { "-" }
-    rows.push(["{mast}", people, limit, "{overs[index]}", names[index]])
-  }
-
-  rows.push(["no service", "{loads.unserved}"])
-  rows.push([widest_label, "{crowd}", "", "{overs.sum()}"])
-  unicode.format_table(rows, [:left, :right, :right, :right])
 }
 
 // Gives `add` the table a line at a time. Each row can name every mast of the site, so the last

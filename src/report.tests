@@ -2,7 +2,7 @@ import random
 
 const names: List<Text> = ["a.pgm", " a b ", "~", " ", "", "café", "a\tb", "\u{1b}[0m", "\u{7f}"]
 
-test "the quick table is the general one, whatever the names and loads" (seed: u64) {
+test "the quick table is the plain one, whatever the names and loads" (seed: u64) {
   var rng = random.new(seed), failed = BitSet()
   choices = 1 + rng.below(names.size)
   loads = Loads {
@@ -14,13 +14,12 @@ test "the quick table is the general one, whatever the names and loads" (seed: u
     if rng.below(3) == 0 { failed.add(mast) }
   }
 
-  crowd = loads.by_mast.sum() + loads.unserved
   maps = loads.by_mast.map(_ => names[rng.below(choices)])
-  expect load_table(maps, crowd, failed, loads) == general_table(maps, crowd, failed, loads)
+  expect load_table(maps, failed, loads, none) == plain_load_table(maps, failed, loads, none)
 }
 
-test "each name gives the general table" {
+test "each name gives the plain table" {
   maps = [names[each(0..names.size)]]
   loads = Loads { by_mast: [0], unserved: 0 }
-  expect load_table(maps, 0, BitSet(), loads) == general_table(maps, 0, BitSet(), loads)
+  expect load_table(maps, BitSet(), loads, none) == plain_load_table(maps, BitSet(), loads, none)
 }

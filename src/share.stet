@@ -15,6 +15,12 @@ pub spec fn can_serve(server: Mast?, mast_count: Mast, failed: BitSet) -> Bool {
 
 pub spec fn Loads.total(self) -> Int { @by_mast.sum() + @unserved }
 
+pub fn Loads.whole_crowd(self) -> Int {
+  claim result == @total()
+
+  @by_mast.sum() + @unserved
+}
+
 // Every mast has a load, nothing is negative, and a failed mast carries nobody.
 pub spec fn Loads.is_sound(self, mast_count: Mast, failed: BitSet) -> Bool {
   @by_mast.size == mast_count and @unserved >= 0 and every index, load in @by_mast {

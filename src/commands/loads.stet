@@ -32,33 +32,34 @@ fn print_loads(packed: Pack, options: Options) {
     attending == options.attendance and last named_masts returned named and identical(named, down)
   }
 
-  claim before report.load_table(_, _, down, printed) {
+  claim before report.load_table(_, down, printed, _) {
     last shown_loads(_, asked, _) returned found and identical(asked, down) and found == printed
   }
 
-  // So does the table with capacities, and they're the ones that were given.
-  claim before given_capacities(lists, _) { lists == options.capacity }
-  claim before report.capacity_table(_, _, down, printed, limits) {
-    (last shown_loads(_, asked, _) returned found and identical(asked, down) and found == printed)
-      and (last given_capacities returned given and given == limits)
-  }
-
-  // In either table, the whole crowd is the one that was asked for, and the loads add up to it.
+  // They add up to the crowd that was asked for, which is then the table's whole crowd.
   spec whole = options.attendance else packed.site.crowd
-  claim before report.load_table(_, total, _, printed) { printed.total() == total == whole }
-  claim before report.capacity_table(_, total, _, printed, _) { printed.total() == total == whole }
+  claim before report.load_table(_, _, printed, _) { printed.total() == whole }
 
-  (names, mast_count) = (packed.site.names, packed.site.mast_count())
-  crowd = options.attendance else packed.site.crowd
-  failed = named_masts(options.failed, mast_count)
-  if options.capacity.is_empty() {
-    loads = shown_loads(packed, failed, options.attendance)
-    print(report.load_table(names, crowd, failed, loads))
-  } else {
-    capacities = given_capacities(options.capacity, mast_count)
-    loads = shown_loads(packed, failed, options.attendance)
-    print(report.capacity_table(names, crowd, failed, loads, capacities))
+  // The table has capacities just if some were given, and then it has those.
+  claim before given_capacities(lists, _) { lists == options.capacity }
+  claim before report.load_table(_, _, _, limits) {
+    if options.capacity.is_empty() {
+      limits is none
+    } else {
+      last given_capacities returned given and limits == given
+    }
   }
+
+  mast_count = packed.site.mast_count()
+  failed = named_masts(options.failed, mast_count)
+  capacities = if options.capacity.is_empty() {
+    none
+  } else {
+    given_capacities(options.capacity, mast_count)
+  }
+
+  loads = shown_loads(packed, failed, options.attendance)
+  print(report.load_table(packed.site.names, failed, loads, capacities))
 }
 
 fn shown_loads(packed: Pack, failed: BitSet, attending: Attendance?) -> Loads {
