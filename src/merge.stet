@@ -9,7 +9,6 @@ import masks
 import ./block
 import ./branch { Branch }
 import ./bucket { Bucket }
-import ./output { Stopped }
 import ./pack { Builder }
 import ./ranking { Mast }
 import ./repeats { expanded, repeated }
@@ -18,6 +17,7 @@ import ./run_map { LengthBits }
 import ./sorting { Sorter }
 import ./spares { Spares }
 import ./spelling { Spelled, Width, crowd_in }
+import ./stopping { Stopped }
 import ./tally { Runs, Tally, held_in, is_by_first_mast, lengths_of, run_lengths }
 
 // A group that weighs no more than this takes a core about a tenth of a second at most.
@@ -96,7 +96,7 @@ fn write_branches(take groups: List<Group>, take progress: Progress) -> Progress
 // thread, which a signal cuts short. A quick one just runs to its end, and so can use a spare
 // sorter.
 fn write_or_stop(group: Group) -> (Branch, List<u32>) {
-  output.heed_signals()
+  stopping.heed_signals()
   if group.weight() > quick_weight {
     frozen = cores.compute(() => {
       var fresh = Sorter(group.width)

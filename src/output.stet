@@ -1,19 +1,9 @@
 // Where a pack's bytes go. Cores take turns to add to it, so that it's written as it's made.
 import file_changes { Writer }
 import io
-import sockets
-import tasks
 import ./pack
 import ./pgm
-
-// A save looks for a signal each time that it has written this many bytes.
-const piece_size = 4 << 20
-
-// Once a signal has come, a save gets all the time that it needs to remove its unfinished file.
-const grace = Duration.from_ms(Int.max_value())
-
-// A signal came before the save was done.
-pub data Stopped {}
+import ./stopping { Stopped, add_until_stopped, tidying_up }
 
 // Only a plain file can be written from any core. Bytes for anything else are held until the end.
 pub type Output = file(Writer) | held(List<u8>)
@@ -73,23 +63,4 @@ pub fn save_bytes(path: Path, kind: Kind, bytes: [u8]) {
     // A pipe leaves nothing behind, and waiting for its reader would hold up Ctrl-C.
     io.save_or_print(path, add => add(bytes))
   }
-}
-
-// Fails if a signal has canceled the save.
-pub fn heed_signals() {
-  if not tasks.yield_now() { fail Stopped {} }
-}
-
-fn add_until_stopped(bytes: [u8], add: fn([u8]) fails io.Error) {
-  for piece in bytes.chunks(piece_size) {
-    heed_signals()
-    add(piece)
-  }
-}
-
-// A signal such as Ctrl-C cancels the save, which removes its unfinished file, and only then ends
-// the program.
-fn tidying_up(saving: fn() fails io.Error | Occupant | Stopped) {
-  (_, received) = sockets.until_signal([:int, :term, :hup], grace, saving)
-  if received is some(signal) { Signals.exit_with_signal(signal) }
 }
