@@ -9,6 +9,7 @@ import ./commands/messages { Failure, tell }
 import ./commands/pack
 import ./commands/worst
 import ./output
+import ./saving
 import ./survey
 
 // Works out a festival site's coverage when masts fail.
@@ -48,18 +49,18 @@ spec fn has_no_pack(path: Path) -> Bool {
 
 fn run(command: Command) {
   // These are the only ways that a file is changed.
-  claim never uses files except [files.read, output.save, output.Output.add, output.save_bytes]
+  claim never uses files except [files.read, saving.save_pack, output.Output.add, saving.save_bytes]
 
   // Nothing is saved until its path has been found to lead to no map.
-  claim before output.save(path, _) { has_no_map(path) }
-  claim before output.save_bytes(path, _, _) { has_no_map(path) }
+  claim before saving.save_pack(path, _) { has_no_map(path) }
+  claim before saving.save_bytes(path, _, _) { has_no_map(path) }
 
   // Only `pack` may save over a pack.
-  claim before output.save(path, _) { command is :pack(_, _) or has_no_pack(path) }
-  claim before output.save_bytes(path, _, _) { command is :pack(_, _) or has_no_pack(path) }
+  claim before saving.save_pack(path, _) { command is :pack(_, _) or has_no_pack(path) }
+  claim before saving.save_bytes(path, _, _) { command is :pack(_, _) or has_no_pack(path) }
 
   // A picture is only saved once its pack has been found to be another file.
-  claim before output.save_bytes(path, _, _) {
+  claim before saving.save_bytes(path, _, _) {
     if command is :draw(file, _) { is_apart(file, path) } else { true }
   }
 

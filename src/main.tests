@@ -1,51 +1,8 @@
-// These tests run the real main on a simulated machine.
-import sim
-import server/scenarios {
-  CommandResult, check_all_or_nothing, read_file, read_file_bytes, run_command, write_file,
-}
+// Tests that use several commands together. Each command has its own tests in commands/.
+import server/scenarios { CommandResult, read_file_bytes, run_command, write_file }
 import ./scenes {
-  all_files, crowd_refusal, file_names, from_hex, is_comma_refusal, map_refusal, old_sample,
-  pack_refusal, pack_sample, packed, refusal, saving_commands, scale_warning, sound, with_machine,
-  with_sample, with_tool,
-}
-
-test "a map or a pack that takes the output's place while the inputs are read is kept"
-    with scenarios {
-  (command, arrival, refused) = each(
-    (saving_commands[0], "P2 1 1 9 1", map_refusal("out")),
-    (saving_commands[1], "P2 1 1 9 1", map_refusal("out")),
-    (saving_commands[1], "MASTPAK2", pack_refusal("out")),
-  )
-
-  with_sample(() => {
-    var operation = 1
-    loop {
-      write_file("out", "older")
-      before = file_names()
-      (saving, has_arrived) = sim.pause_at_file_operation(
-        operation,
-        1m,
-        () => run_command("{command} out"),
-        _ => {
-          is_saving = file_names() != before
-          if not is_saving { write_file("out", arrival) }
-          not is_saving
-        },
-      )
-
-      if has_arrived != true { break }
-      expect saving == refused and read_file("out") == arrival
-      expect file_names() == before
-      operation += 1
-    }
-  })
-}
-
-test "whatever fails, the pack is the old one or the new one" with scenarios {
-  with_tool(() => {
-    expect run_command("pack --crowd crowd --threshold 10 -o site west") == packed("1 mast", 1063)
-    check_all_or_nothing(pack_sample)
-  })
+  all_files, crowd_refusal, from_hex, is_comma_refusal, map_refusal, old_sample, pack_refusal,
+  packed, refusal, scale_warning, sound, with_machine, with_sample,
 }
 
 test "a file that isn't a whole pack is refused" with scenarios {
@@ -68,13 +25,6 @@ test "damage to the map stops a drawing, but loads and a search never look there
     expect run_command("draw damaged") == refusal("damaged: the pack is damaged")
     expect run_command("loads damaged -f 2") == run_command("loads site -f 2")
     expect run_command("worst damaged --down 3") == run_command("worst site --down 3")
-  })
-}
-
-test "whatever fails, the picture is the old one or the new one" with scenarios {
-  with_sample(() => {
-    write_file("holes", "an older picture")
-    check_all_or_nothing("draw site -f 1 --png holes")
   })
 }
 

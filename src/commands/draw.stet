@@ -1,8 +1,8 @@
 // `masts draw` shows the ground without service, as text or as a picture.
 import cli
-import ../output
 import ../pack { Pack }
 import ../picture { Picture }
+import ../saving
 import ../sketch { Sketch }
 import ./guards { refuse_unsafe_output }
 import ./lists { MastList, named_masts }
@@ -35,7 +35,7 @@ fn draw(packed: Pack, options: Options) {
   (width, height) = (packed.site.width, packed.site.height)
   if options.png is some(file) {
     png = packed.paint(legend, Picture(width, height)).finish()
-    with_output(file, path => output.save_bytes(path, :picture, png))
+    with_output(file, path => saving.save_picture(path, png))
   } else {
     print(packed.paint(legend, Sketch(width, height, options.columns)).finish())
   }

@@ -1,7 +1,7 @@
 // Refuses a command line that would lose a file or misuse one, before any work is done.
 import cli
 import io
-import ../output
+import ../occupant
 import ./messages { Failure, with_output }
 
 // The system has said that these are two different files.
@@ -13,7 +13,7 @@ pub spec fn is_apart(input: cli.File, other: Path) -> Bool {
 
 // Refuses an output that's one of the inputs, or holds something that this kind of save has to
 // keep.
-pub fn refuse_unsafe_output(out: cli.File, kind: output.Kind, inputs: [cli.File]) {
+pub fn refuse_unsafe_output(out: cli.File, kind: occupant.Kind, inputs: [cli.File]) {
   claim if succeeds {
     every input in inputs { is_apart(input, out.path()) }
   }
@@ -24,7 +24,7 @@ pub fn refuse_unsafe_output(out: cli.File, kind: output.Kind, inputs: [cli.File]
     }
   }
 
-  with_output(out, path => output.refuse_occupied(path, kind))
+  with_output(out, path => occupant.refuse_occupied(path, kind))
 }
 
 pub fn refuse_crowd_as_mast(signal: cli.File, crowd: cli.File) {

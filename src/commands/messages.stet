@@ -2,7 +2,7 @@
 import cli
 import io
 import system
-import ../output
+import ../occupant { Occupant }
 import ../pack { Pack }
 import ../stopping { Stopped }
 import ../varint
@@ -22,12 +22,12 @@ pub fn with_pack(file: cli.File, use: fn(Pack) fails io.Error | varint.Damaged |
 }
 
 // Gives `use` the output's path, and words its failures for the user.
-pub fn with_output(file: cli.File, use: fn(Path) fails io.Error | output.Occupant | Stopped) {
+pub fn with_output(file: cli.File, use: fn(Path) fails io.Error | Occupant | Stopped) {
   use(file.path()) catch failure {
     match failure {
-      output.Occupant(:map) =>
+      Occupant(:map) =>
         fail Failure.bad_input("{file.text()}: it's a map, so it can't be the output")
-      output.Occupant(:pack) =>
+      Occupant(:pack) =>
         fail Failure.bad_input("{file.text()}: it's a pack, so a picture can't replace it")
       Stopped(_) => fail Failure.write_failed("{file.text()}: it was stopped")
       io.Error(e) => fail Failure.write_failed(e.unquoted())

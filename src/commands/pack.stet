@@ -2,9 +2,9 @@
 import cli
 import io
 import ../merge
-import ../output
 import ../pack { Builder }
 import ../ranking { Level, Mast }
+import ../saving
 import ../survey { Grid }
 import ../tally { Tally }
 import ./guards { is_apart, refuse_crowd_as_mast, refuse_unsafe_output }
@@ -23,12 +23,12 @@ pub Options is cli.Cli { threshold as "--threshold LEVEL", out as "-o --out" }
 
 pub fn run(signal_maps: SignalMaps, options: Options) {
   // The pack is only saved once each map has been found to be another file.
-  claim before output.save(path, _) {
+  claim before saving.save_pack(path, _) {
     every input in signal_maps + [options.crowd] { is_apart(input, path) }
   }
 
   // Nor is it saved until each mast's map has been found to be another file than the crowd's.
-  claim before output.save(_, _) {
+  claim before saving.save_pack(_, _) {
     every signal in signal_maps { is_apart(signal, options.crowd.path()) }
   }
 
@@ -42,7 +42,7 @@ pub fn run(signal_maps: SignalMaps, options: Options) {
 
   // So is the crowd that's reported, and that's only done once the pack is saved.
   claim before tell_packed(_, people, _) {
-    output.save returned _
+    saving.save_pack returned _
       and last survey.tally_site returned tallies
       and people == tally.people_in(tallies)
   }
@@ -56,7 +56,7 @@ pub fn run(signal_maps: SignalMaps, options: Options) {
   people = tally.total_crowd(tallied)
   var tallies: List<Tally>? = tallied
   names = signals.map(signal => signal.name)
-  with_output(options.out, path => output.save(path, (take out) => {
+  with_output(options.out, path => saving.save_pack(path, (take out) => {
     counted = tallies.take() else panic("a pack is filled once")
     builder = merge.write(counted, Mast(signals.size), Builder(out))
     builder.finish(crowd.header.width, crowd.header.height, names)
