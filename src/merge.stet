@@ -23,6 +23,10 @@ import ./tally { Runs, Tally, held_in, is_by_first_mast, lengths_of, run_lengths
 // A group that weighs no more than this takes a core about a tenth of a second at most.
 const quick_weight = 32 << 20
 
+// Besides its masts, each ranking has a header, a key, a leaf and a number while it's sorted. This
+// is a round figure for their bytes, since a weight only decides which thread does the sorting.
+const weight_per_ranking = 32
+
 // A part's bucket holds rankings `start..end` of all those that begin with `mast`.
 data Place { mast: Mast, start: Size, end: Size }
 
@@ -30,9 +34,9 @@ type Part { places: List<Place>, runs: Runs }
   claim @runs.numbers.size == lengths_of(@runs.ends).size
 
 // Each part's bucket for one mast.
-type Group { width: Width, buckets: List<Bucket> = [], count: Size = 0 }
+type Group { mast: Mast, width: Width, buckets: List<Bucket> = [], count: Size = 0 }
   claim @count == held_in(@buckets).size
-    and every full in @buckets { is_by_first_mast(full, @width) }
+    and every full in @buckets { full.mast == @mast and is_by_first_mast(full, @width) }
 
 // The tree's numbers for the rankings in one mast's buckets, each less `first`.
 data Numbering { first: Size, numbers: List<u32> }
@@ -48,7 +52,8 @@ pub fn write(take tallies: List<Tally>, mast_count: Mast, take builder: Builder)
 
   whole_crowd = builder.crowd + tally.total_crowd(tallies)
   width = spelling.width_for(mast_count)
-  var groups = List.filled(Int(mast_count) + 1, Group { width }), parts = List<Part>()
+  var groups = List.filled_by(Int(mast_count) + 1, mast => Group { mast: Mast(mast), width })
+  var parts = List<Part>()
   for counted in take tallies { parts.push(deal_out(counted, edit groups)) }
 
   // An empty ranking is in no branch, and has the number 0.
@@ -158,10 +163,12 @@ fn deal_out(take counted: Tally, edit groups: [Group]) -> Part {
 }
 
 // Roughly how many bytes it takes to sort the group, which is a guide to how long that takes.
-fn Group.weight(self) -> Int { @buckets.sum(full => full.spelled_size + 32 * full.count) }
+fn Group.weight(self) -> Int {
+  @buckets.sum(full => full.spelled_size + weight_per_ranking * full.count)
+}
 
 fn Group.add(edit self, take full: Bucket, width: Width) {
-  require width == @width
+  require width == @width, full.mast == @mast
   proved require is_by_first_mast(full, width)
   claim held_in(@buckets) == held_in(old @buckets) + full.held and @width == old @width
 
@@ -171,6 +178,7 @@ fn Group.add(edit self, take full: Bucket, width: Width) {
 
 // Also returns each ranking's number in the branch.
 fn write_branch(group: Group, edit sorter: Sorter) -> (Branch, List<u32>) {
+  require group.mast >= 1
   spec held = held_in(group.buckets)
   spec rankings = branch.rankings_in(result.0.nodes)
 

@@ -28,7 +28,7 @@ pub fn Sorter.new(width: Width) -> Sorter {
 
 // Sorts rankings that all begin with one mast, and returns which leaf each of them became.
 pub fn Sorter.sort(edit self, buckets: [Bucket]) -> List<u32> {
-  require buckets.all(full => full.mast >= 1 and full.mast == buckets[0].mast)
+  proved require every full in buckets { full.mast >= 1 and full.mast == buckets[0].mast }
   proved require every full in buckets { is_by_first_mast(full, @sorted.width) }
 
   // Identical rankings are merged, and the rest are in dictionary order.
