@@ -6,8 +6,8 @@
 part proofs/bucket
 
 import masks
+import ./mast { Mast }
 import ./pages { part_of }
-import ./ranking { Mast }
 import ./spelling { Spelled, Width }
 import ./varint
 

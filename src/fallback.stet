@@ -5,8 +5,8 @@
 // to mast 2 under {4}, to mast 7 under {2, 4}, and to no service under {2, 4, 7}. A working mast's
 // load in an outage is then all that's filed for it under that outage's subsets.
 import bitset { BitSet }
+import ./mast { Mast }
 import ./outage { Outage, Scope }
-import ./ranking { Mast }
 import ./rule { Counted }
 
 // Mast 0 stands for no service.

@@ -1,7 +1,7 @@
 // What each patch of ground gets after some masts have failed.
 part proofs/ground
 
-import ./ranking { Mast }
+import ./mast { Mast }
 import ./repeats { repeated }
 import ./share { Share }
 import ./varint { Damaged }

@@ -9,8 +9,8 @@ import masks
 import ./block
 import ./branch { Branch }
 import ./bucket { Bucket }
+import ./mast { Mast }
 import ./pack { Builder }
-import ./ranking { Mast }
 import ./repeats { expanded, repeated }
 import ./rule { Question }
 import ./run_map { LengthBits }

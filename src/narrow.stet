@@ -1,6 +1,6 @@
 // Ranks the usable masts at each patch, where levels and mast numbers each fit in a byte.
 //
-// It works as ranking.stet does, but a key is half the size, and rows are sorted in registers.
+// It works as wide.stet does, but a key is half the size, and rows are sorted in registers.
 part proofs/narrow
 
 import masks

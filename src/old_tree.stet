@@ -13,9 +13,9 @@
 // that of the node after it. That's why no person can be dropped or counted twice.
 import bitset { BitSet }
 import ./fallback { Fallbacks }
+import ./mast { Mast }
 import ./outage { Outage, Scope }
-import ./ranking { Mast }
-import ./share { Loads, Share }
+import ./share { Loads, Share, can_serve }
 import ./varint { Damaged }
 
 pub data Tree { mast_count: Mast, crowd: Size, nodes: List<u8> }
@@ -27,15 +27,8 @@ data Node { crowd_before: Size, ends_ranking: Bool, rankings_below: Size, bytes_
 data End { at: Size, ranking_count: Int }
 
 pub fn Tree.loads(self, failed: BitSet) -> Loads fails Damaged {
-  // The loads and the people without service add up to the whole crowd.
-  claim if succeeds { result.by_mast.sum() + result.unserved == @crowd }
-
-  // Every mast has a load, nothing is negative, and a failed mast carries nobody.
-  claim if succeeds { result.by_mast.size == @mast_count and result.unserved >= 0 }
   claim if succeeds {
-    every index, load in result.by_mast {
-      load >= 0 and if failed.has(index + 1) { load == 0 }
-    }
+    result.total() == @crowd and result.is_sound(@mast_count, failed)
   }
 
   // No bytes, however damaged, can crash it.
@@ -65,7 +58,7 @@ pub fn Tree.shares(self, failed: BitSet) -> List<Share> fails Damaged {
   }
 
   claim if succeeds {
-    every share in result { @can_serve(share.server, failed) }
+    every share in result { can_serve(share.server, @mast_count, failed) }
   }
 
   // The share that's open begins with the empty ranking.
@@ -161,13 +154,9 @@ fn Tree.crowd_before(self, start: Size) -> Size fails Damaged {
   @read_node(edit at, 0).crowd_before
 }
 
-spec fn Tree.can_serve(self, server: Mast?, failed: BitSet) -> Bool {
-  if server is some(mast) { 1 <= mast <= @mast_count and not failed.has(mast) } else { true }
-}
-
 // Reads a node's masts, and returns the first that works.
 fn Tree.read_server(self, edit at: Size, failed: BitSet) -> Mast? fails Damaged {
-  claim if succeeds { @can_serve(result, failed) and old at < at }
+  claim if succeeds { can_serve(result, @mast_count, failed) and old at < at }
 
   var server: Mast? = none
   for _ in 0..varint.read(@nodes, edit at, 1, @mast_count) {

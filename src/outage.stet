@@ -1,6 +1,6 @@
 // The sets of masts whose failure a search tries.
 import bitset { BitSet }
-import ./ranking { Mast }
+import ./mast { Mast }
 
 pub type OutageSize = Int where 1 <= it <= 3
 

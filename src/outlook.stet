@@ -6,8 +6,8 @@ part proofs/outlook
 import bitset { BitSet }
 import ./capacity { Capacities }
 import ./fallback { Fallbacks, Query }
+import ./mast { Mast }
 import ./outage { Outage }
-import ./ranking { Mast }
 import ./rule { Counted }
 import ./share { Loads }
 

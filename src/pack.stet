@@ -19,8 +19,6 @@ import ./branch { Branch, Node, rankings_in }
 import ./fallback { Fallbacks }
 import ./ground { Canvas, Legend, Painter, ground_for }
 import ./old_pack
-import ./old_run_map { RunMap }
-import ./old_tree
 import ./outage { Scope }
 import ./output { Output }
 import ./pgm { Side }
@@ -51,7 +49,7 @@ pub type Pack { pub readonly site: Site, file: io.File, layout: Layout }
 spec fn fits(layout: Layout, found: Site) -> Bool {
   if layout is :paged(top, bands) {
     top.uncovered + top.root.crowd == found.crowd
-      and top.mast_count == found.names.size
+      and top.mast_count == found.mast_count()
       and bands.sum(band => band.patch_count) == found.width * found.height
   } else {
     true
@@ -110,7 +108,7 @@ pub fn Pack.loads(self, failed: BitSet) -> Loads {
 
       loads
     }
-    :first_format(sections) => @read_old_tree(sections.tree).loads(failed)
+    :first_format(sections) => sections.read_tree(@file, @site).loads(failed)
   }
 }
 
@@ -144,7 +142,7 @@ pub fn Pack.shares(self, failed: BitSet) -> List<Share> {
 
       shares
     }
-    :first_format(sections) => @read_old_tree(sections.tree).shares(failed)
+    :first_format(sections) => sections.read_tree(@file, @site).shares(failed)
   }
 }
 
@@ -166,7 +164,7 @@ pub fn Pack.fallbacks(self, scope: Scope) -> Fallbacks {
 
       fallbacks
     }
-    :first_format(sections) => @read_old_tree(sections.tree).fallbacks(scope)
+    :first_format(sections) => sections.read_tree(@file, @site).fallbacks(scope)
   }
 }
 
@@ -203,7 +201,7 @@ pub fn Pack.paint<C: Canvas + Owned>(self, legend: Legend, take canvas: C) -> C 
         (edit so_far, take stretches) => so_far.add(stretches),
       )
     }
-    :first_format(sections) => painter.add(@read_old_map(sections.map).stretches(legend))
+    :first_format(sections) => painter.add(sections.read_map(@file, @site).stretches(legend))
   }
 
   painter.finish()
@@ -217,25 +215,13 @@ pub fn Pack.check(self) {
   match @layout {
     :paged(_, bands) => {
       // With every mast down, the walk reads each page, and each mast that's spelled in it.
-      legend = @legend(BitSet().complement(@site.names.size + 1), tells_masts_apart: false)
+      legend = @legend(BitSet().complement(Int(@site.mast_count()) + 1), tells_masts_apart: false)
       _ = cores.map(bands, band => {
         _ = run_map.stretches(band.section.read(@file), band.patch_count, legend)
       })
     }
-    :first_format(sections) => {
-      rankings_end = @read_old_tree(sections.tree).check()
-      everybody = Share { server: none, rankings_end, crowd: @site.crowd }
-      _ = @read_old_map(sections.map).stretches(Legend([everybody], tells_masts_apart: false))
-    }
+    :first_format(sections) => sections.check(@file, @site)
   }
-}
-
-fn Pack.read_old_tree(self, nodes: Section) -> old_tree.Tree {
-  old_tree.Tree { mast_count: @site.mast_count(), crowd: @site.crowd, nodes: nodes.read(@file) }
-}
-
-fn Pack.read_old_map(self, runs: Section) -> RunMap {
-  RunMap { patch_count: @site.patch_count(), runs: runs.read(@file) }
 }
 
 fn find_contents(file: io.File) -> Section {

@@ -2,8 +2,8 @@
 import bitset { BitSet }
 import unicode
 import ./capacity { Capacities }
+import ./mast { Mast }
 import ./outlook { Outcome }
-import ./ranking { Mast }
 import ./share { Loads }
 
 const widest_label = "whole crowd"

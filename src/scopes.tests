@@ -2,9 +2,9 @@
 import bitset { BitSet }
 import random
 import ./fallback { Fallbacks }
+import ./mast { Mast }
 import ./model
 import ./outage { Outage, Scope }
-import ./ranking { Mast }
 
 pub fn random_scope(seed: u64, mast_count: Size) -> Scope {
   var rng = random.new(seed), failed = BitSet(), safe = BitSet()

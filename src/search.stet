@@ -3,9 +3,9 @@ part proofs/search
 
 import ./capacity { Capacities }
 import ./fallback { Fallbacks }
+import ./mast { Mast }
 import ./outage { Outage, OutageSize, are_rising }
 import ./outlook { Outcome, Outlook, are_overloaded, over_in }
-import ./ranking { Mast }
 
 pub type Top = Int where 1 <= it <= 100_000
 

@@ -1,6 +1,6 @@
 // What a walk of the tree finds for one set of failures.
 import bitset { BitSet }
-import ./ranking { Mast }
+import ./mast { Mast }
 import ./rule { Counted, first_working }
 
 // Consecutive rankings that go to one mast, or to none. They start where the share before ends.

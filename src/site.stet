@@ -2,13 +2,13 @@
 //
 // It's saved as varints: the width, the height, the crowd, the number of masts, and each mast's
 // name as a size and then UTF-8.
+import ./mast { Mast, max_masts }
 import ./pgm { Side }
-import ./ranking { Mast }
 import ./varint { Damaged }
 
 // `names[0]` is the name of mast 1's map.
 pub data Site { width: Side, height: Side, crowd: Size, names: List<Text> }
-  where width * height <= varint.largest
+  where width * height <= varint.largest, names.size <= max_masts
 
 pub fn Site.patch_count(self) -> Size { @width * @height }
 
@@ -31,7 +31,7 @@ pub fn decode(bytes: [u8]) -> Site fails Damaged {
   crowd = varint.read(bytes, edit at, 0, varint.largest)
 
   var names = List<Text>()
-  for _ in 0..varint.read(bytes, edit at, 1, ranking.max_masts) {
+  for _ in 0..varint.read(bytes, edit at, 1, max_masts) {
     size = varint.read(bytes, edit at, 0, bytes.size)
     name = bytes.slice(at, at + size)?.utf8() else fail Damaged {}
     names.push(name)

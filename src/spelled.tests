@@ -2,9 +2,9 @@
 import ./block { Block }
 import ./bucket { Bucket, Ranking, slack }
 import ./model { Site }
-import ./ranking
 import ./spelling { Width }
 import ./tally { Counter, Tally }
+import ./wide
 
 // Returns each ranking's bytes and crowd.
 pub fn contents(full: Bucket) -> List<(List<u8>, Int)> {
@@ -80,9 +80,9 @@ pub fn patch_rankings(counted: Tally, width: Width) -> List<List<Int>> {
 
 // Ranks `size` patches by the wide ranking, and passes `visit` each block's start and rankings.
 pub fn each_block(signals: [List<u16>], size: Size, threshold: u16, visit: fn(Size, Block)) {
-  var scratch = ranking.Scratch(), ranked = Block {}
+  var scratch = wide.Scratch(), ranked = Block {}
   for start in 0..size by block.lanes {
-    ranking.rank_block(
+    wide.rank_block(
       signals,
       start,
       min(block.lanes, size - start),

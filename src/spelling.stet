@@ -2,7 +2,7 @@
 //
 // A mast takes one byte if the site has few enough, and otherwise two. No mast is 0, so rankings
 // that end with a 0 are in dictionary order when their bytes are.
-import ./ranking { Mast }
+import ./mast { Mast }
 import ./rule { Counted, Question }
 
 pub type Width = Int where 1 <= it <= 2

@@ -7,13 +7,14 @@ part proofs/survey
 import cores
 import io
 import ./block { Block, lanes }
+import ./mast { Level, Mast, max_masts }
 import ./narrow { Strip }
 import ./pgm { Header }
-import ./ranking { Level, Mast }
 import ./rule { is_ranking, levels_at }
 import ./spares { Spares }
 import ./spelling { Spelled, masts_in }
 import ./tally { Counter, Tally }
+import ./wide
 
 pub data BadMap { name: Text, reason: Text }
 
@@ -76,7 +77,7 @@ pub spec fn Files.have(
   signals: [Grid],
   threshold: Level,
 ) -> Bool {
-  signals.size <= ranking.max_masts and every at, patch in patches {
+  signals.size <= max_masts and every at, patch in patches {
     patch.crowd == crowd.value_at(@crowd, start + at)
       and is_ranking(
         masts_in(patch.bytes, spelling.width_for(Mast(signals.size))),
@@ -347,7 +348,7 @@ fn count_levels(signals: [List<Level>], threshold: Level, people: [u16], edit co
   claim are_added(counter.patches, old counter.patches, people, signals, threshold)
   claim counter.mast_count == old counter.mast_count
 
-  var scratch = ranking.Scratch(), ranked = Block {}
+  var scratch = wide.Scratch(), ranked = Block {}
   for index in 0..people.size.ceil_div(lanes) {
     invariant are_added(
       counter.patches,
@@ -358,7 +359,7 @@ fn count_levels(signals: [List<Level>], threshold: Level, people: [u16], edit co
     )
 
     (start, end) = (index * lanes, min(index * lanes + lanes, people.size))
-    ranking.rank_block(signals, start, end - start, threshold, edit scratch, edit ranked)
+    wide.rank_block(signals, start, end - start, threshold, edit scratch, edit ranked)
     counter.add(ranked, people[start..end])
   }
 }

@@ -8,7 +8,7 @@ part proofs/tally
 import masks
 import ./block { Block, Words, byte_of, lane_byte, lanes }
 import ./bucket { Bucket, Ranking }
-import ./ranking { Mast }
+import ./mast { Mast }
 import ./repeats { expanded, repeated }
 import ./rule { Question }
 import ./spelling { Spelled, Width, crowd_in, have_same_loads, is_ended_at, is_spelling, mast_in }

@@ -18,9 +18,9 @@ part proofs/tree, proofs/tree_fallbacks
 
 import bitset { BitSet }
 import ./fallback { Fallbacks, Query }
+import ./mast { Mast }
 import ./outage { Outage, Scope }
 import ./pages { Entry, Place }
-import ./ranking { Mast }
 import ./rule { Counted }
 import ./section { Section }
 import ./share { Loads, Share, can_serve, load_in }

@@ -1,7 +1,7 @@
 // The lists of masts and of capacities that the commands' options take.
 import bitset { BitSet }
 import ../capacity { Capacities }
-import ../ranking { Mast }
+import ../mast { Mast }
 import ./messages { Failure }
 
 pub type MastList = CommaList<MastNumber>

@@ -1,17 +1,16 @@
 // `masts pack` reads a site's maps, and saves them as a pack.
 import cli
 import io
+import ../mast { Level, Mast, max_masts }
 import ../merge
 import ../pack { Builder }
-import ../ranking { Level, Mast }
 import ../saving
 import ../survey { Grid }
 import ../tally { Tally }
 import ./guards { is_apart, refuse_crowd_as_mast, refuse_unsafe_output }
 import ./messages { tell, with_output }
 
-pub type SignalMaps = List<cli.File>
-  where 1 <= it.size <= ranking.max_masts, "takes 1 to 65535 maps"
+pub type SignalMaps = List<cli.File> where 1 <= it.size <= max_masts, "takes 1 to 65535 maps"
 
 pub data Options {
   crowd: cli.File,   // a PGM map of the people on each patch

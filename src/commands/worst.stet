@@ -1,9 +1,9 @@
 // `masts worst` lists the failures that hurt most.
 import cli
+import ../mast { Mast }
 import ../outage { Outage, OutageSize, Scope }
 import ../outlook { Outcome, Outlook }
 import ../pack { Pack }
-import ../ranking { Mast }
 import ../report
 import ../search
 import ./lists { CapacityList, MastList, given_capacities, named_masts }

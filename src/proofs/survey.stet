@@ -9,7 +9,7 @@ spec fn are_added(
   signals: [List<Level>],
   threshold: Level,
 ) -> Bool {
-  signals.size <= ranking.max_masts
+  signals.size <= max_masts
     and patches.size == before.size + people.size
     and before.is_prefix_of(patches)
     and every at in 0..people.size {

@@ -1,5 +1,5 @@
 // Why the merge exchange sorts, and why sorted keys are a patch's ranking.
-part of ranking
+part of wide
 
 spec fn column(rows: [Keys], lane: Int) -> [u32] {
   require 0 <= lane < lanes

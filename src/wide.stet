@@ -1,21 +1,16 @@
-// Ranks the usable masts at each patch of any site. Most sites can use narrow.stet instead.
+// Ranks the usable masts at each patch, where levels and mast numbers may each take two bytes. That
+// suits any site, but most can use its quicker partner, narrow.stet.
 //
 // Patches are ranked 64 at a time, one in each vector lane. A mast's signal and its number are
 // folded into one key, so a sorting network of vector minimums and maximums puts every lane in
 // order with no branch that depends on a signal.
-part proofs/ranking
+part proofs/wide
 
 import masks
 import ./block { Block, PatchCount, byte_of, lane_byte, lanes }
+import ./mast { Level, Mast, max_masts }
 import ./rule { is_ranking, is_usable, levels_at }
 import ./spelling { Width, size_of }
-
-// Masts are numbered from 1. The limit is what fits in a key beside a level.
-pub const max_masts = 65_535
-pub type Mast = u16
-
-// A signal's strength, on any scale where higher is stronger.
-pub type Level = u16
 
 // One key for each patch of a block.
 type Keys = [u32; lanes]
