@@ -1,4 +1,7 @@
-"""Times a crew's planning run, which is the load that TICKET.md describes.
+"""Times a crew's planning run, on a made-up site of 4,000 by 3,000 patches and 120 masts.
+
+At each of three thresholds it packs the site. It then asks for the loads with each mast down, and
+with 200 random sets of 2 to 60 down, and draws ten such sets as text and ten as pictures.
 
 usage: python3 bench/planning_run.py FOLDER PROGRAM...
 
