@@ -12,7 +12,11 @@ pub data Site { width: Side, height: Side, crowd: Size, names: List<Text> }
 
 pub fn Site.patch_count(self) -> Size { @width * @height }
 
-pub fn Site.mast_count(self) -> Mast { Mast(@names.size) }
+pub fn Site.mast_count(self) -> Mast {
+  claim result == @names.size
+
+  Mast(@names.size)
+}
 
 pub fn Site.put(self, edit out: List<u8>) {
   for number in [@width, @height, @crowd, @names.size] { varint.put(edit out, number) }
