@@ -1,14 +1,17 @@
 # masts
 
-Works out a festival site's coverage when masts fail. It ranks the usable masts at each patch of
-ground once, and merges the rankings into a prefix tree with crowd totals. After that, the loads for
-any set of failures come from the tree alone. The map is kept only as runs of ranking numbers, for
-drawing.
+`masts` is for the crew that puts up temporary cell masts at a festival. It tells them what happens
+when masts fail: how many people each remaining mast has to carry, which ground is left without
+service, and which failures would hurt most.
 
-Each patch goes to its strongest working mast above the threshold. A tie goes to the lower number.
+The site is divided into a grid of *patches*. The crew brings a map of each mast's signal on every
+patch, and a map of the crowd. Each patch goes to its strongest working mast above a signal
+threshold, and a tie goes to the lower mast number. The maps are read once and saved as a *pack*,
+which then answers for any set of failures, usually in milliseconds.
 
-## Running it
-Build it with `stet build -o tmp/masts`. sample/ has a small site with six masts.
+## A first run
+The folder sample/ has a small site with six masts. From the top of the project, build the program
+with `stet build -o tmp/masts`. Then pack the site, and ask for the loads with masts 2 and 5 down.
 
     $ tmp/masts pack --crowd sample/crowd.pgm --threshold 58 -o tmp/site.pack sample/mast?.pgm
     masts: packed 6 masts, and a crowd of 16427 from sample/crowd.pgm
@@ -24,6 +27,33 @@ Build it with `stet build -o tmp/masts`. sample/ has a small site with six masts
     no service     5050
     whole crowd   16427
 
+So 5,050 of the 16,427 people would have no service. The examples below all use this pack.
+
+## The commands
+Each command lists its options with `--help`. The exit code is 2 for a bad argument, map or pack,
+and 3 if output can't be written.
+
+### `pack` reads the maps
+A pack is for one threshold and one crowd, so pack again to change either. A signal that's exactly
+at the threshold isn't usable.
+
+- **Read the line that `pack` ends with,** on standard error. If the crowd's name is left out, a
+  mast's map is taken as the crowd, and that line is where it shows.
+- **Maps** are PGM files of one size, text (P2) or binary (P5), with a value from 0 to 65,535 for
+  each patch. In the crowd's map that's a number of people. In a mast's it's a signal, on any scale
+  where higher is stronger. The sample uses dBm plus 150, so its threshold is -92 dBm.
+- **Signal maps have to use one scale,** since their values are taken as they stand. `pack` warns if
+  one's header has a maximum over 255 and another's doesn't, and names the first of each kind. No
+  other difference of scale is noticed. The crowd's map doesn't count.
+- **Masts** are numbered from 1, in the order that their maps are given. A shell puts mast10.pgm
+  before mast2.pgm, so check the names that `loads` prints. Two masts may share a map, but the
+  crowd's map is refused as a mast's.
+
+### `loads` prints each mast's load
+`--failed` names the masts that are down. With `--capacity`, the table also shows how far each mast
+is *over*, which is the number of people that it carries past its capacity. They stay with that
+mast, since a capacity never moves a patch to another.
+
     $ tmp/masts loads tmp/site.pack --failed 2,5 --capacity 3000,4=3500
     mast         people  capacity  over  map
     1              2004      3000     0  sample/mast1.pgm
@@ -34,6 +64,16 @@ Build it with `stet build -o tmp/masts`. sample/ has a small site with six masts
     6              2547      3000     0  sample/mast6.pgm
     no service     5050
     whole crowd   16427             326
+
+- **Capacities** go from 0 to 1,000,000,000. A bare number is every mast's, and `M=N` is mast M's
+  own, which outranks it. A mast with neither has no limit, shown as `-`. `--capacity` may be
+  repeated.
+- **Figures are written without commas.** So a list such as `4=3,500` is refused, where `M=N` has
+  one to three digits in N, and is followed by a comma and a bare number of exactly three digits,
+  with no space beside that comma. If you mean two items, write `500,4=3` or `'4=3, 500'`.
+
+`--attendance N` scales the loads to the day's real count, from 1 to 1,000,000,000. The crowd stands
+where it did, but is N people strong. It's refused for a pack with nobody in it.
 
     $ tmp/masts loads tmp/site.pack --failed 2,5 --attendance 21000
     mast         people  map
@@ -46,12 +86,34 @@ Build it with `stet build -o tmp/masts`. sample/ has a small site with six masts
     no service     6456
     whole crowd   21000
 
+- **Figures are rounded** to the nearest person, unless they then wouldn't add up to N. In that case
+  those closest to a half go the other way, so three equal loads at 100 show as 34, 33 and 33.
+- **Capacities aren't scaled.** Each `over` comes from the load that's shown, and their total is the
+  sum of those figures, so it needn't be within a person of exact.
+
+### `worst` finds the masts to protect
+It tries every set of exactly `--down` more failures (1, 2 or 3, and 1 by default) on top of
+`--failed`. Masts in `--safe` serve as usual, but are in no set. It takes `--capacity` as `loads`
+does.
+
     $ tmp/masts worst tmp/site.pack --down 2 --capacity 3000,4=3500 --top 3
     down  hurt  no service  over  overloaded
     none  1394          31  1363  2,3,5
     3,6   6860        4285  2575  2,5
     3,5   6213        1813  4400  2,6
     5,6   6213        1688  4525  2,3
+
+- A set's *hurt* is everyone without service, plus the total over. Losing an overloaded mast can
+  lower it.
+- The `none` row is the site as it stands. The `--top` worst sets follow (1 to 100,000, and 10 by
+  default). More hurt comes first, then more people without service, and then lower mast numbers.
+- It refuses a mast that's both failed and safe, too few masts left to fail, and a search of more
+  than 20,000,000 sets. That allows 494 masts that may fail for `--down 3`, and 6,325 for
+  `--down 2`.
+
+### `draw` shows the ground without service
+It prints text, which is shrunk to 80 columns unless `--columns` says otherwise. A character is only
+`.` if all its patches are served.
 
     $ tmp/masts draw tmp/site.pack --failed 2,5 --columns 36
     .............+#######++.............
@@ -63,57 +125,26 @@ Build it with `stet build -o tmp/masts`. sample/ has a small site with six masts
 
     # no service   + partly served   . served   (each is 2 by 4 patches)
 
+With `--png` it saves a picture instead. Ground that the failures cut off is red, ground that never
+had service is charcoal, and the rest has a pale tint for its mast.
+
     $ tmp/masts draw tmp/site.pack --failed 2,5 --png tmp/holes.png
+
+### `check` looks for damage
+Check a pack after copying it, on the machine where it'll be used. `loads`, `worst` and `draw` read
+only what they need, so they can pass over damage until the very outage that reaches it. `check`
+reads every byte. If it says that the pack is damaged, copy it or pack it again.
 
     $ tmp/masts check tmp/site.pack
     the pack is sound
 
-- **Read the line that `pack` ends with,** on standard error. If the crowd's name is left out, a
-  mast's map is taken as the crowd, and that line is where it shows.
-- **Check a pack after copying it,** on the machine where it'll be used. `loads`, `worst` and
-  `draw` read only what they need, so they can pass over damage until the very outage that reaches
-  it. `check` reads every byte. If it says that the pack is damaged, copy it or pack it again.
-- **Maps** are PGM files of one size, text (P2) or binary (P5), with a value from 0 to 65,535 for
-  each patch. In the crowd's map that's a number of people. In a mast's it's a signal, on any scale
-  where higher is stronger. The sample uses dBm plus 150, so its threshold is -92 dBm.
-- **Signal maps have to use one scale,** since their values are taken as they stand. `pack` warns if
-  one's header has a maximum over 255 and another's doesn't, and names the first of each kind. No
-  other difference of scale is noticed. The crowd's map doesn't count.
-- **Masts** are numbered from 1, in the order that their maps are given. A shell puts mast10.pgm
-  before mast2.pgm, so check the names that `loads` prints. Two masts may share a map, but the
-  crowd's map is refused as a mast's.
-- **Capacities** go from 0 to 1,000,000,000. A bare number is every mast's, and `M=N` is mast M's
-  own, which outranks it. A mast with neither has no limit, shown as `-`. `--capacity` may be
-  repeated. A mast is *over* by the people that it carries past its capacity, and they stay with it.
-  - Figures are written without commas. So a list such as `4=3,500` is refused, where `M=N` has one
-    to three digits in N, and is followed by a comma and a bare number of exactly three digits, with
-    no space beside that comma. If you mean two items, write `500,4=3` or `'4=3, 500'`.
-- **`--attendance N` scales `loads` to the day's real count,** from 1 to 1,000,000,000. The crowd
-  stands where it did, but is N people strong. It's refused for a pack with nobody in it.
-  - Figures are rounded to the nearest person, unless they then wouldn't add up to N. In that case
-    those closest to a half go the other way, so three equal loads at 100 show as 34, 33 and 33.
-  - Capacities aren't scaled, and `over` comes from the load that's shown.
-- **`worst` finds the masts to protect.** It tries every set of exactly `--down` more failures (1, 2
-  or 3, and 1 by default) on top of `--failed`. Masts in `--safe` serve as usual, but are in no set.
-  - A set's *hurt* is everyone without service, plus the total over. Losing an overloaded mast can
-    lower it.
-  - The `none` row is the site as it stands. The `--top` worst sets follow (1 to 100,000, and 10 by
-    default). More hurt comes first, then more people without service, and then lower mast numbers.
-  - It refuses a mast that's both failed and safe, too few masts left to fail, and a search of more
-    than 20,000,000 sets. That allows 494 masts that may fail for `--down 3`, and 6,325 for
-    `--down 2`.
-- **An output** is refused if it's a map, whatever its name. A pack may replace an old pack or
-  picture, but a picture never replaces a pack.
-- **Ctrl-C** stops a save, removes its unfinished file and keeps any old output. Press it once,
-  since a second one counts as a kill.
-- **In the picture,** ground that the failures cut off is red, ground that never had service is
-  charcoal, and the rest has a pale tint for its mast.
-- **The exit code** is 2 for a bad argument, map or pack, and 3 if output can't be written.
-- **Packs from the first version** still open, and give the same answers. Pack again to make them
-  quick. sample/old.pack is one.
-- **A pack is for one threshold and one crowd.** To change either, pack again. A signal that's
-  exactly at the threshold isn't usable.
-- **Text** is shrunk to 80 columns unless `--columns` says otherwise.
+## Packs and pictures on disk
+- An output is refused if it's a map, whatever its name. A pack may replace an old pack or picture,
+  but a picture never replaces a pack.
+- Ctrl-C stops a save, removes its unfinished file and keeps any old output. Press it once, since a
+  second one counts as a kill.
+- Packs from the first version still open, and give the same answers. Pack again to make them quick.
+  sample/old.pack is one.
 
 ## Limits
 - A text map that's cut inside its last value is accepted, since what's left is still a number. Its
@@ -151,12 +182,17 @@ other (see Limits).
 Packing is quickest with at most 255 masts, and no signal map whose maximum is over 255.
 
 ## What's proved
-Each stage below is proved for all inputs, but **no proof goes all the way from the maps to the
-answer.** The steps that join the stages are only tested, and the next section lists them. The
-proofs are about commands that give an answer, and they assume that no file changes while it's read.
+What's *proved* holds for every input, and what's *tested* has only been tried on many. In short,
+it's proved that each patch's masts are put in the right order, that people go to the first of them
+that works, and that `worst` misses no worse set. But **no proof goes all the way from the maps to
+the answer.** The steps that join the proved stages are only tested, and the next section lists
+them. The proofs are about commands that give an answer, and they assume that no file changes while
+it's read.
 
-A patch's *ranking* is its usable masts, best first. A pack holds its tree of rankings in pieces,
-and its map in *bands* of patches. src/rule.stet states the rule that the proofs share.
+A patch's *ranking* is its usable masts, best first. `pack` merges the rankings into a prefix *tree*
+with crowd totals, and the loads come from that tree alone. The pack's *map* is only for drawing,
+and says which ranking each patch has. The tree is stored in pieces, and the map in *bands* of
+patches. src/rule.stet states the rule that the proofs share.
 
 **Packing,** once the maps are open and their text is parsed
 - Every patch is ranked once, with the people that the crowd's map gives it. Its ranking has just
@@ -207,8 +243,8 @@ and its map in *bands* of patches. src/rule.stet states the rule that the proofs
 **Scaling** to an attendance, from any pack
 - Each mast's load, and the people without service, are less than one person away from their exact
   values. The total over isn't always, since it adds up rounded loads.
-- The loads and the people without service add up to the attendance, which is the table's whole
-  crowd. None is negative, and a figure of 0 stays 0, so a failed mast still carries nobody.
+- The loads and the people without service add up to the attendance. None is negative, and a figure
+  of 0 stays 0, so a failed mast still carries nobody.
 - An attendance that equals the pack's whole crowd changes no figure.
 - Scaling fails just if there's nobody to scale.
 
@@ -255,17 +291,31 @@ These are only tested too:
   a slow pack within two seconds.
 
 ## The code
-- **Ranking.** `pgm` and `survey` read the maps a part at a time. `narrow` or `ranking` ranks each
-  `block` of patches with a vector sorting network, in the bytes that `spelling` describes.
+The modules are in src/, and a .tests file has the tests of the module that it's named for.
+
+- **Commands.** `main` reads the command line, and runs `pack`, `loads`, `worst`, `draw` or `check`
+  in src/commands/. There they share the `lists` that their options take, the `guards` on their
+  files, and their `messages`.
+- **Ranking.** `pgm` and `survey` read the maps a part at a time. `narrow` ranks each `block` of
+  patches with a vector sorting network, in the bytes that `spelling` describes. `wide` does the
+  same where a `mast`'s number or its level needs two bytes.
 - **Merging.** `tally` merges most of a part's identical rankings, and keeps them in a `bucket` for
   each first mast. `merge` then has `sorting` and `branch` make each mast's branch of the tree.
+  Cores hand on their scratch space as `spares`.
 - **The file.** `pack` holds the `site`, the `tree` and the `run_map`, each in one `section` or
-  many, and writes them to an `output`. The three `old_` modules read the first version's packs.
-- **Answers.** `tree` finds each mast's `share` for a set of failures, and `report` prints the
+  many, with numbers as `varint` describes. It writes them to an `output`. `old_pack` reads the
+  first version's packs, with `old_tree` and `old_run_map`.
+- **Saving.** `saving` writes a pack or a picture whole or not at all. `occupant` refuses to replace
+  a file that has to be kept, and `stopping` handles Ctrl-C.
+- **Answers.** `tree` finds each mast's `share` for a set of failures, and `report` lays out the
   loads, scaled to any `attendance`. `run_map` and `ground` turn shares back into ground, which
-  `sketch` and `picture` draw.
+  `sketch` and `picture` draw. `run_zlib` compresses the picture.
 - **The search.** One walk of the tree fills a `fallback` table for every `outage` of up to three
   masts. An `outlook` keeps the loads and what's over `capacity` up to date from it, while `search`
   fails each set in turn.
 - **Proofs.** `rule`, `pages` and `repeats` only define words for claims, and src/proofs/ has each
   module's lemmas. `stet doc FILE --code` prints a module without its proofs.
+- **Tests.** model.tests is the slow model of the spec, and scenes.tests has the sites and helpers
+  that the commands' tests share. The scripts in test/ run the built program.
+
+To check a change, run `stet prove --thorough` and then `stet test --thorough --scripts`.
