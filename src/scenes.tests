@@ -1,6 +1,5 @@
 // What the tests of the commands share. They run the real main on a simulated machine.
 import codec
-import file_details
 import server/scenarios { CommandResult, main_host, run_command, write_file }
 import ./main
 import ./model
@@ -13,6 +12,24 @@ pub fn from_hex(lines: Str) -> List<u8> {
 
 pub fn refusal(message: Str) -> CommandResult {
   CommandResult { exit_code: 2, stderr: "masts: {message}\n" }
+}
+
+pub fn map_refusal(name: Str) -> CommandResult {
+  refusal("{name}: it's a map, so it can't be the output")
+}
+
+pub fn pack_refusal(name: Str) -> CommandResult {
+  refusal("{name}: it's a pack, so a picture can't replace it")
+}
+
+pub fn crowd_refusal(name: Str) -> CommandResult {
+  refusal("{name}: it's the crowd's map, so it can't be a mast's too")
+}
+
+pub fn is_comma_refusal(refused: CommandResult) -> Bool {
+  refused is CommandResult { exit_code: 2, stdout: "", .. }
+    and refused.stderr.contains("--capacity")
+    and refused.stderr.contains("figures are written without commas")
 }
 
 pub const sound = CommandResult { stdout: "the pack is sound\n" }
@@ -112,27 +129,9 @@ pub fn cells(table: Str) -> List<List<Text>> {
   table.lines().map(line => line.words().map(word => "{word}"))
 }
 
-// Gives a file some other names, and returns all the ways to reach it.
-pub fn paths_to(name: Str) -> List<Text> {
-  main_host().edit_disk(disk => with Fs, Disk, FileInfo, FileControl = edit disk {
-    Fs.folders["folder"] = true
-    file_details.make_hard_link("./{name}", "hard")
-    file_details.make_symlink("hard", "link")
-    file_details.make_symlink("link", "chain")
-  })
-
-  [name, "./{name}", "/here/{name}", "folder/../{name}", "hard", "link", "chain"]
-}
-
 pub fn all_files() -> Map<Text, List<u8>> { main_host().edit_disk(disk => disk.files) }
 
 pub fn file_names() -> List<Text> { main_host().edit_disk(disk => disk.files.keys().sorted()) }
-
-pub fn is_comma_refusal(refused: CommandResult) -> Bool {
-  refused is CommandResult { exit_code: 2, stdout: "", .. }
-    and refused.stderr.contains("--capacity")
-    and refused.stderr.contains("figures are written without commas")
-}
 
 // Each takes its output's name.
 pub const saving_commands: List<Text> = [
@@ -142,16 +141,4 @@ pub const saving_commands: List<Text> = [
 
 pub fn saved_by(command: Str) -> CommandResult {
   if command.starts_with("pack") { packed("1 mast", 1063) } else { CommandResult {} }
-}
-
-pub fn map_refusal(name: Str) -> CommandResult {
-  refusal("{name}: it's a map, so it can't be the output")
-}
-
-pub fn pack_refusal(name: Str) -> CommandResult {
-  refusal("{name}: it's a pack, so a picture can't replace it")
-}
-
-pub fn crowd_refusal(name: Str) -> CommandResult {
-  refusal("{name}: it's the crowd's map, so it can't be a mast's too")
 }

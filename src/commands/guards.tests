@@ -3,7 +3,7 @@ import server/scenarios {
   CommandResult, main_host, read_file, read_file_bytes, run_command, write_file,
 }
 import ../scenes {
-  all_files, crowd_refusal, files, map_refusal, pack_refusal, packed, paths_to, refusal, saved_by,
+  all_files, crowd_refusal, files, map_refusal, pack_refusal, packed, refusal, saved_by,
   saving_commands, scale_warning, with_sample, with_tool,
 }
 
@@ -48,6 +48,18 @@ test "a pack isn't lost when the picture's name is left out" with scenarios {
     expect run_command("draw --png site other") == pack_refusal("site")
     expect all_files() == before
   })
+}
+
+// Gives a file some other names, and returns all the ways to reach it.
+fn paths_to(name: Str) -> List<Text> {
+  main_host().edit_disk(disk => with Fs, Disk, FileInfo, FileControl = edit disk {
+    Fs.folders["folder"] = true
+    file_details.make_hard_link("./{name}", "hard")
+    file_details.make_symlink("hard", "link")
+    file_details.make_symlink("link", "chain")
+  })
+
+  [name, "./{name}", "/here/{name}", "folder/../{name}", "hard", "link", "chain"]
 }
 
 test "an output is refused just if it's a map, or a pack under a picture, however it's reached"
